@@ -1,0 +1,73 @@
+// The log. Each traveler's personal fields are a row apart from their event, so that they can be
+// removed without touching the event or anyone else's row.
+import json { Json }
+import server/store
+import ./names { Name, Position, Traveler }
+import ./rejection { Rejection }
+
+pub const max_travelers = 500
+
+pub type Fields = Map<Text, Text>
+
+// An event as its producer sends it.
+pub data NewEvent is Json { fields: Fields = Map(), personal: Map<Traveler, Fields> = Map() }
+  where personal.size <= max_travelers
+
+// The part of an event that's kept for good. `traveler_count` includes those who've been erased.
+pub data Event { at: Moment, fields: Fields, traveler_count: Size }
+
+pub type EventLog {
+  pub readonly next: Position = 1,
+  pub readonly events: store.Table<Position, Event, store.OnDisk> = store.Table(),
+  pub readonly personal: store.Table<(Position, Traveler), Fields, store.OnDisk> = store.Table(),
+  positions_by_key: store.Table<(Text, Name), Position, store.OnDisk> = store.Table(),
+}
+
+pub EventLog is store.Tables
+
+pub fn empty() -> EventLog { EventLog {} }
+
+// Adds an event, unless this producer has used the key before. A retry then gets the first try's
+// position and stores nothing, so it can't bring back fields that were erased in between.
+pub fn EventLog.append(
+  edit self,
+  producer: Str,
+  key: Name,
+  event: NewEvent,
+  now: Moment,
+) -> Position {
+  if @positions_by_key.get((producer, key)) is some(earlier) {
+    if not @could_be(earlier, event) { fail Rejection.conflict }
+    return earlier
+  }
+
+  position = @next
+  @next += 1
+  @positions_by_key.insert((producer, key), position)
+  @events.insert(position, Event {
+    at: now,
+    fields: event.fields,
+    traveler_count: event.personal.size,
+  })
+
+  for traveler, fields in event.personal { @personal.insert((position, traveler), fields) }
+  position
+}
+
+// Whether `event` agrees with all that's left of the one at this position.
+fn EventLog.could_be(self, position: Position, event: NewEvent) -> Bool {
+  stored = @events.get(position) else panic("a key's event is never removed")
+  stored.fields == event.fields
+    and stored.traveler_count == event.personal.size
+    and @personal_at(position).all((traveler, fields) => event.personal.get(traveler) == fields)
+}
+
+// The personal fields of an event that haven't been erased.
+pub fn EventLog.personal_at(self, position: Position) -> Map<Traveler, Fields> {
+  var found = Map<Traveler, Fields>()
+  for ((_, traveler), fields) in @personal.all().under(position).to_list() {
+    found[traveler] = fields
+  }
+
+  found
+}

@@ -1,0 +1,28 @@
+test "a malformed command is refused" {
+  for line in [
+    "APPEND",
+    "APPEND k1",
+    `APPEND k/1 {}`,
+    `APPEND k1 {} {}`,
+    `APPEND k1 {"persnal":{"t-ann":{"name":"Ann"}}}`,
+    `APPEND k1 {"personal":{"Ann Ash":{"name":"Ann"}}}`,
+    `APPEND k1 {"personal":{"t-ann":{"name":"Ann"},"t-ann":{"seat":"4"}}}`,
+    `APPEND k1 {"fields":{"seat":4}}`,
+  ] {
+    expect parse(line) fails :bad
+  }
+}
+
+fn group_booking(size: Int) -> Text {
+  travelers = List.filled_by(size, i => "\"t{i}\":\{}").join(",")
+  "APPEND k1 \{\"personal\":\{{travelers}}}"
+}
+
+test "an event has 500 travelers at most" {
+  expect parse(group_booking(500)) is :append(_, event) and event.personal.size == 500
+  expect parse(group_booking(501)) fails :bad
+}
+
+test "no line makes the parser panic" (line: List<u8>) {
+  _ = parse(line) catch _ { return }
+}

@@ -1,0 +1,5 @@
+// Why a command was refused. The client gets "ERR" and the case's name.
+pub type Rejection =
+  | unknown   // There's no such command.
+  | bad       // An argument is missing, malformed or out of range.
+  | conflict  // The producer has used that key for a different event.

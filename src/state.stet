@@ -1,0 +1,19 @@
+// All that's saved, and the rules that every change to it has to follow.
+import server/saved_state
+import server/store
+import ./events { EventLog }
+
+pub data State { log: EventLog = events.empty() }
+
+pub State is store.Tables
+
+pub const database = saved_state.Database<State>.new()
+
+pub State is saved_state.Stored {
+  // This runs after every change, and nothing is saved if a rule is broken.
+  fn rules(before: State, after: State, edit tx: saved_state.Tx) {
+    events_are_fixed = after.log.events.all_old_rows(before.log.events, _ => false)
+      and after.log.next >= before.log.next
+    tx.guard_rule("an event is never changed, moved or removed", events_are_fixed)
+  }
+}
