@@ -1,9 +1,38 @@
 // What the scenes share: the server's settings, and clients that talk to it.
-import server/scenarios { write_bytes }
+import server/scenarios { close, write_bytes, write_bytes_until }
 
-pub const settings: [Str] = ["--listen", "127.0.0.1:8090", "--data", "data"]
+pub const settings: [Str] = [
+  "--listen", "127.0.0.1:8090", "--data", "data",
+  "PRODUCERS=shop:the-test-token-of-shop,kiosk:the-test-token-of-kiosk",
+  "CONSUMERS=billing:the-test-token-of-billing,crm:the-test-token-of-crm,stats:the-test-token-of-stats",
+  "OPERATORS=desk:the-test-token-of-desk,legal:the-test-token-of-legal",
+]
 
-// Sends a line on the named connection, and returns the reply, which is empty if there wasn't one.
-pub fn send(client: Str, line: Str) -> Text {
-  write_bytes(client, "{line}\n", 10s).bytes().utf8_lossy().trim_end()
+pub fn sign_in_line(client: Str) -> Text { "AUTH the-test-token-of-{client}\n" }
+
+// Signs in on a new connection, and sends one command. Returns the reply, which is empty if there
+// wasn't one.
+pub fn send(client: Str, command: Str) -> Text {
+  received = write_bytes_until(
+    client,
+    "{sign_in_line(client)}{command}\n",
+    10s,
+    reply => replies_in(reply.bytes()).size == 2 and reply.bytes().ends_with("\n"),
+  )
+  close(client)
+  replies_in(received.bytes()).get(1) else ""
+}
+
+fn replies_in(received: [u8]) -> List<Text> {
+  var replies = List<Text>()
+  for line in received.utf8_lossy().lines() {
+    if line.starts_with("OK") or line.starts_with("ERR") { replies.push(line) }
+  }
+
+  replies
+}
+
+// Writes on a connection that stays open, and returns all that arrives within a second.
+pub fn exchange(connection: Str, text: Str) -> Text {
+  write_bytes(connection, text, 1s).bytes().utf8_lossy()
 }

@@ -6,6 +6,7 @@ import tasks
 import server/listener
 import server/saved_state
 import server/saved_state_disk
+import ./access { Accounts }
 import ./state { database }
 import ./talk
 
@@ -14,13 +15,13 @@ data Options is cli.Cli {
   data: cli.File,       // the folder that holds the log
 }
 
-fn serve(address: net.Address) {
+fn serve(address: net.Address, accounts: Accounts) {
   has_listened = listener.serve(
     address.host,
     address.port,
     talk.options,
     port => Console.line("listening on {address.line_with_port(port)}"),
-    connection => talk.handle_connection(edit connection),
+    connection => talk.handle_connection(edit connection, accounts),
     talk.send_goodbye,
   )
   if not has_listened { tasks.quit(1) }
@@ -29,7 +30,8 @@ fn serve(address: net.Address) {
 fn main() {
   system.private_file_modes()  // so that this machine's other users can't read what it saves
   options = cli.read<Options>("booking-log")
+  accounts = access.accounts_from_env()
   with saved_state.Store = saved_state_disk.open_in(database, options.data.path()) {
-    database.upkeep().run(() => serve(options.listen))
+    database.upkeep().run(() => serve(options.listen, accounts))
   }
 }

@@ -1,7 +1,7 @@
 // These tests run the real main on a simulated network, disk and clock.
 import tasks
-import server/scenarios { power_loss, start, write_bytes }
-import ./clients { send }
+import server/scenarios { checkpoint, kill, power_loss, start, write_bytes }
+import ./clients { send, sign_in_line }
 
 with scenarios
 
@@ -21,8 +21,10 @@ test "events get the next position, and a retry gets its first one, even after a
 
     power_loss()
     start([])
-    expect send("kiosk", "APPEND k1 {ann_alone}") == `OK {"position":1}`
-    expect send("kiosk", "APPEND k3 \{}") == `OK {"position":3}`
+    expect send("shop", "APPEND k1 {ann_alone}") == `OK {"position":1}`
+
+    // Each producer has its own keys.
+    expect send("kiosk", "APPEND k1 \{}") == `OK {"position":3}`
   })
 }
 
@@ -50,12 +52,44 @@ test "producers that append at once get different positions" {
   })
 }
 
+// ## Connections
+
 test "a line that isn't a command, or is too long, closes the connection" {
   with_server(() => {
-    reply = write_bytes("shop", "HELLO\nAPPEND k1 \{}\n", 5s)
-    expect reply.bytes() == "ERR unknown\n" and reply.is_closed()
+    reply = write_bytes("first", "{sign_in_line("shop")}HELLO\nAPPEND k1 \{}\n", 5s)
+    expect reply.bytes() == "OK \{}\nERR unknown\n" and reply.is_closed()
 
-    long = write_bytes("kiosk", "APPEND k1 {" ".repeat(65_536)}\{}\n", 5s)
-    expect long.bytes() == "ERR long\n" and long.is_closed()
+    long = write_bytes("second", "{sign_in_line("shop")}APPEND k1 {" ".repeat(65_536)}\{}\n", 5s)
+    expect long.bytes() == "OK \{}\nERR long\n" and long.is_closed()
+  })
+}
+
+test "nothing runs without a valid token" {
+  with_server(() => {
+    for first_line in ["AUTH the-test-token-of-nobody", "AUTH ", "AUTH", `APPEND k1 {}`] {
+      reply = write_bytes(first_line, "{first_line}\nAPPEND k2 \{}\n", 5s)
+      expect reply.bytes() == "ERR denied\n" and reply.is_closed()
+    }
+
+    expect send("shop", `APPEND k3 {}`) == `OK {"position":1}`
+  })
+}
+
+test "each command is for one role" {
+  with_server(() => {
+    for (allowed, command) in [("shop", `APPEND k1 {}`)] {
+      for client in ["shop", "billing", "desk"] {
+        expect (send(client, command) == "ERR denied") == (client != allowed)
+      }
+    }
+  })
+}
+
+test "the server doesn't start if a token has two roles" {
+  with_server(() => {
+    kill()
+    since = checkpoint()
+    start([each("CONSUMERS=a:the-test-token-of-shop", "OPERATORS=a:the-test-token-of-crm")])
+    expect since.exit_codes() == [2]
   })
 }

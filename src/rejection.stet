@@ -2,4 +2,5 @@
 pub type Rejection =
   | unknown   // There's no such command.
   | bad       // An argument is missing, malformed or out of range.
+  | denied    // The caller hasn't signed in, or their role doesn't allow this.
   | conflict  // The producer has used that key for a different event.

@@ -2,10 +2,12 @@
 import error
 import net
 import server/listener
+import ./access { Accounts, Caller }
 import ./commands
 import ./protocol
 import ./rejection { Rejection }
 
+const max_sign_in_size = 1 << 10
 const max_line_size = 64 << 10
 
 pub const options: listener.Options = listener.Options {
@@ -15,11 +17,13 @@ pub const options: listener.Options = listener.Options {
   memory_per_connection: 1 << 20,
 }
 
-pub fn handle_connection(edit connection: listener.Connection) {
+pub fn handle_connection(edit connection: listener.Connection, accounts: Accounts) {
+  caller = sign_in(edit connection, accounts) else return connection.send("ERR denied\n")
+  connection.send("OK \{}\n")
   loop {
     connection.mark_idle()
     line = connection.read_line(max_line_size)
-    reply = ("OK {commands.run("", protocol.parse(line))}") catch e {
+    reply = ("OK {commands.run(caller, protocol.parse(line))}") catch e {
       match e {
         // The client may be speaking another protocol, so its later lines mustn't run as commands.
         Rejection(:unknown) => return connection.send("ERR unknown\n")
@@ -33,6 +37,12 @@ pub fn handle_connection(edit connection: listener.Connection) {
 
     connection.send("{reply}\n")
   }
+}
+
+fn sign_in(edit connection: listener.Connection, accounts: Accounts) -> Caller? {
+  connection.mark_idle()
+  line = connection.read_line(max_sign_in_size)
+  accounts.sign_in(connection.socket, try (try line.utf8()).strip_prefix("AUTH "))
 }
 
 pub fn send_goodbye(socket: net.Conn, reason: listener.EndReason) {
