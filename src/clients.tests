@@ -10,8 +10,8 @@ pub const settings: [Str] = [
 
 pub fn sign_in_line(client: Str) -> Text { "AUTH the-test-token-of-{client}\n" }
 
-// Signs in on a new connection, and sends one command. Returns the reply, which is empty if there
-// wasn't one.
+// Signs in on a new connection, and sends one command. Returns the reply without its times, or an
+// empty text if there wasn't one.
 pub fn send(client: Str, command: Str) -> Text {
   received = write_bytes_until(
     client,
@@ -20,7 +20,18 @@ pub fn send(client: Str, command: Str) -> Text {
     reply => replies_in(reply.bytes()).size == 2 and reply.bytes().ends_with("\n"),
   )
   close(client)
-  replies_in(received.bytes()).get(1) else ""
+  without_times(replies_in(received.bytes()).get(1) else "")
+}
+
+fn without_times(reply: Str) -> Text {
+  var text: Text = reply
+  for name in ["at", "opened", "asked", "completed", "since"] {
+    while text.cut_text(",\"{name}\":\"") is (before, some(rest)) {
+      text = before + (rest.cut('"').1 else "")
+    }
+  }
+
+  text
 }
 
 fn replies_in(received: [u8]) -> List<Text> {

@@ -1,25 +1,45 @@
 // Carries out a command. A write returns only once it's on disk.
 import json { Json }
 import server/rules
+import server/store
 import ./access { Caller }
-import ./names { Position }
+import ./events { NewEvent }
+import ./names { Consumer, Name, Position }
 import ./protocol { Command }
+import ./reading { Page, PageSize }
 import ./rejection { Rejection }
 import ./state { database }
 
 data Appended is Json { position: Position }
+data Recipients is Json { consumers: List<Consumer> }
 
 // Returns the JSON of the reply.
 pub fn run(caller: Caller, command: Command) -> Text {
   if not caller.may_run(command) { fail Rejection.denied }
 
   match command {
-    :append(key, event) => {
-      position = database.change(
-        rules.no_caller(),
-        (state, tx) => state.log.append(caller.name, key, event, tx.now),
-      )
-      json.encode(Appended { position })
-    }
+    :append(key, event) => json.encode(append(caller.name, key, event))
+    :read(from, count) => json.encode(read_events(caller.name, from, count))
+    :sent(position) => json.encode(recipients(position))
   }
+}
+
+fn append(producer: Str, key: Name, event: NewEvent) -> Appended {
+  database.change(rules.no_caller(), (state, tx) => {
+    Appended { position: state.log.append(producer, key, event, tx.now) }
+  })
+}
+
+fn read_events(consumer: Consumer, from: Position, count: PageSize) -> Page {
+  database.change(
+    rules.no_caller(),
+    (state, _) => reading.deliver(edit state, consumer, from, count),
+  )
+}
+
+fn recipients(position: Position) -> Recipients {
+  store.read_state(database.state(), state => {
+    if position >= state.log.next { fail Rejection.missing }
+    Recipients { consumers: state.sent.recipients(position) }
+  })
 }

@@ -1,6 +1,6 @@
 // These tests run the real main on a simulated network, disk and clock.
 import tasks
-import server/scenarios { checkpoint, kill, power_loss, start, write_bytes }
+import server/scenarios { checkpoint, kill, power_loss, set_disk_fault, start, write_bytes }
 import ./clients { send, sign_in_line }
 
 with scenarios
@@ -11,6 +11,13 @@ const ann_alone = `{"fields":{"train":"IC 5"},"personal":{"t-ann":{"name":"Ann A
 
 const ann_and_bo =
   `{"fields":{"train":"IC 7"},"personal":{"t-ann":{"name":"Ann Ash"},"t-bo":{"name":"Bo Birch"}}}`
+
+// Appends these to an empty log.
+fn append_all(events: [Str]) {
+  for i, event in events {
+    expect send("shop", "APPEND k{i + 1} {event}").starts_with("OK")
+  }
+}
 
 // ## Appending
 
@@ -52,6 +59,36 @@ test "producers that append at once get different positions" {
   })
 }
 
+// ## Reading
+
+test "a consumer reads events in order, and the positions that it was sent are saved" {
+  with_server(() => {
+    append_all([ann_alone, ann_and_bo, `{}`])
+    expect send("billing", "READ 1 1")
+      == `OK {"events":[{"position":1,"fields":{"train":"IC 5"},"personal":{"t-ann":{"name":"Ann Ash"}},"erased":0}],"next":2}`
+    expect send("crm", "READ 1 2").ends_with(`"t-bo":{"name":"Bo Birch"}},"erased":0}],"next":3}`)
+    expect send("crm", "READ 4 9") == `OK {"events":[],"next":4}`
+    expect send("crm", "READ 5 9") == "ERR missing"
+
+    power_loss()
+    start([])
+    expect send("desk", "SENT 1") == `OK {"consumers":["billing","crm"]}`
+    expect send("desk", "SENT 2") == `OK {"consumers":["crm"]}`
+    expect send("desk", "SENT 3") == `OK {"consumers":[]}`
+    expect send("desk", "SENT 4") == "ERR missing"
+  })
+}
+
+test "an event isn't sent if that can't be recorded" {
+  with_server(() => {
+    append_all([ann_alone])
+    set_disk_fault(:full)
+    expect send("billing", "READ 1 1") == "ERR down"
+    set_disk_fault(:ok)
+    expect send("desk", "SENT 1") == `OK {"consumers":[]}`
+  })
+}
+
 // ## Connections
 
 test "a line that isn't a command, or is too long, closes the connection" {
@@ -77,7 +114,11 @@ test "nothing runs without a valid token" {
 
 test "each command is for one role" {
   with_server(() => {
-    for (allowed, command) in [("shop", `APPEND k1 {}`)] {
+    for (allowed, command) in [
+      ("shop", `APPEND k1 {}`),
+      ("billing", "READ 1 1"),
+      ("desk", "SENT 1"),
+    ] {
       for client in ["shop", "billing", "desk"] {
         expect (send(client, command) == "ERR denied") == (client != allowed)
       }

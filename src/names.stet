@@ -8,6 +8,9 @@ pub type Name = Text where is_name(it), "must be 1 to 128 letters, digits or -_.
 // The made-up id that producers mark a person's fields with.
 pub type Traveler = Name
 
+// The name that a consumer's token is listed under.
+pub type Consumer = Text
+
 fn is_name(text: Str) -> Bool {
   1 <= text.size <= 128
     and text.bytes.all(c => c is 'a'..='z' | 'A'..='Z' | '0'..='9' | '-' | '_' | '.' | ':')

@@ -1,21 +1,37 @@
 // Parses a line into a command. README.md lists them.
 import json
 import ./events { NewEvent }
-import ./names { Name }
+import ./names { Name, Position }
+import ./reading { PageSize }
 import ./rejection { Rejection }
 
-pub type Command = | append(key: Name, event: NewEvent)
+pub type Command =
+  | append(key: Name, event: NewEvent)
+  | read(from: Position, count: PageSize)
+  | sent(Position)
 
 pub fn parse(line: [u8]) -> Command {
-  (verb, rest) = line.cut(' ')
-  arguments = rest else []
-  match verb.utf8() else fail Rejection.unknown {
-    "APPEND" => {
-      (key, body) = arguments.cut(' ')
-      :append(parse_name(key), parse_event(body else fail Rejection.bad))
-    }
+  if line.strip_prefix("APPEND ") is some(arguments) {
+    (key, body) = arguments.cut(' ')
+    return :append(parse_name(key), parse_event(body else fail Rejection.bad))
+  }
+
+  text = line.utf8() else fail Rejection.unknown
+  match text.words().list()[..] {
+    ["READ", from, count] => :read(parse_position(from), parse_page_size(count))
+    ["SENT", position] => :sent(parse_position(position))
+    [verb, ..] if is_verb(verb) => fail Rejection.bad
     else => fail Rejection.unknown
   }
+}
+
+fn is_verb(word: Str) -> Bool { word is "APPEND" | "READ" | "SENT" }
+
+fn parse_number(word: Str) -> Int { word.parse_digits(10) else fail Rejection.bad }
+fn parse_position(word: Str) -> Position { Position.of(parse_number(word)) else fail Rejection.bad }
+
+fn parse_page_size(word: Str) -> PageSize {
+  PageSize.of(parse_number(word)) else fail Rejection.bad
 }
 
 fn parse_name(word: [u8]) -> Name {

@@ -8,6 +8,12 @@ test "a malformed command is refused" {
     `APPEND k1 {"personal":{"Ann Ash":{"name":"Ann"}}}`,
     `APPEND k1 {"personal":{"t-ann":{"name":"Ann"},"t-ann":{"seat":"4"}}}`,
     `APPEND k1 {"fields":{"seat":4}}`,
+    "READ 1",
+    "READ 0 1",
+    "READ 1 0",
+    "READ 1 1001",
+    "READ -1 1",
+    "SENT 99999999999999999999",
   ] {
     expect parse(line) fails :bad
   }

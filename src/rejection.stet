@@ -3,4 +3,5 @@ pub type Rejection =
   | unknown   // There's no such command.
   | bad       // An argument is missing, malformed or out of range.
   | denied    // The caller hasn't signed in, or their role doesn't allow this.
+  | missing   // What it names doesn't exist.
   | conflict  // The producer has used that key for a different event.

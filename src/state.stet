@@ -1,9 +1,10 @@
 // All that's saved, and the rules that every change to it has to follow.
 import server/saved_state
 import server/store
+import ./deliveries { Deliveries }
 import ./events { EventLog }
 
-pub data State { log: EventLog = events.empty() }
+pub data State { log: EventLog = events.empty(), sent: Deliveries = deliveries.empty() }
 
 pub State is store.Tables
 

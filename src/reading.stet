@@ -1,0 +1,63 @@
+// Makes the pages of events that consumers are sent.
+import json { Json }
+import ./events { Fields }
+import ./names { Consumer, Position, Traveler }
+import ./rejection { Rejection }
+import ./state { State }
+
+// A page ends with the event that takes it past about this many bytes.
+const max_page_bytes = 128 << 10
+
+pub type PageSize = Int where 1 <= it <= 1_000
+
+// `erased` is the number of travelers whose fields have been removed.
+pub data Delivery {
+  position: Position,
+  at: Moment,
+  fields: Fields,
+  personal: Map<Traveler, Fields>,
+  erased: Int,
+}
+
+pub data Page is Json { events: List<Delivery>, next: Position }
+
+// Reads events and records them as sent. Both happen in one change, which is saved before the page
+// goes out, so neither an erasure nor a crash can miss a consumer.
+pub fn deliver(edit state: State, consumer: Consumer, from: Position, count: PageSize) -> Page {
+  if from > state.log.next { fail Rejection.missing }
+
+  var page = Page { events: [], next: from }, bytes = 0
+  while page.next < state.log.next and page.events.size < count and bytes < max_page_bytes {
+    delivery = deliver_event(edit state, consumer, page.next)
+    bytes += delivery.rough_size()
+    page.events.push(delivery)
+    page.next += 1
+  }
+
+  page
+}
+
+fn deliver_event(edit state: State, consumer: Consumer, position: Position) -> Delivery {
+  event = state.log.events.get(position) else panic("the log has no gaps")
+  personal = state.log.personal_at(position)
+  state.sent.record(consumer, position)
+  Delivery {
+    position,
+    at: event.at,
+    erased: event.traveler_count - personal.size,
+    fields: event.fields,
+    personal,
+  }
+}
+
+fn Delivery.rough_size(self) -> Int {
+  var size = size_as_json(@fields)
+  for traveler, fields in @personal { size += traveler.size + `"":{},`.size + size_as_json(fields) }
+  size
+}
+
+fn size_as_json(fields: Fields) -> Int {
+  var size = 0
+  for name, value in fields { size += name.size + value.size + `"":"",`.size }
+  size
+}
