@@ -3,15 +3,18 @@ import json { Json }
 import server/rules
 import server/store
 import ./access { Caller }
+import ./erasure
 import ./events { NewEvent }
-import ./names { Consumer, Name, Position }
+import ./names { Consumer, Name, Position, RequestId, Traveler }
 import ./protocol { Command }
 import ./reading { Page, PageSize }
 import ./rejection { Rejection }
+import ./report
 import ./state { database }
 
 data Appended is Json { position: Position }
 data Recipients is Json { consumers: List<Consumer> }
+data Asked is Json { request: RequestId }
 
 // Returns the JSON of the reply.
 pub fn run(caller: Caller, command: Command) -> Text {
@@ -21,6 +24,8 @@ pub fn run(caller: Caller, command: Command) -> Text {
     :append(key, event) => json.encode(append(caller.name, key, event))
     :read(from, count) => json.encode(read_events(caller.name, from, count))
     :sent(position) => json.encode(recipients(position))
+    :erase(traveler) => json.encode(erase(traveler))
+    :status(id) => json.encode(status(id))
   }
 }
 
@@ -42,4 +47,25 @@ fn recipients(position: Position) -> Recipients {
     if position >= state.log.next { fail Rejection.missing }
     Recipients { consumers: state.sent.recipients(position) }
   })
+}
+
+// Returns once every batch is erased, so that no READ after the reply finds the traveler's fields.
+fn erase(traveler: Traveler) -> Asked {
+  id = database.change(rules.no_caller(), (state, tx) => {
+    tx.allow_when_full()
+    erasure.ask(edit state, traveler, tx.now)
+  })
+
+  while store.read_state(database.state(), state => erasure.is_sweeping(state, id)) {
+    database.change(rules.no_caller(), (state, tx) => {
+      tx.allow_when_full()
+      erasure.sweep(edit state, id, tx.now)
+    })
+  }
+
+  Asked { request: id }
+}
+
+fn status(id: RequestId) -> report.Status {
+  store.read_state(database.state(), state => report.status(state.requests, id))
 }

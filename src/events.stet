@@ -16,10 +16,18 @@ pub data NewEvent is Json { fields: Fields = Map(), personal: Map<Traveler, Fiel
 // The part of an event that's kept for good. `traveler_count` includes those who've been erased.
 pub data Event { at: Moment, fields: Fields, traveler_count: Size }
 
+pub data PersonalIndexes { traveler: store.Index<Traveler> }
+
+pub PersonalIndexes is store.Indexes<(Position, Traveler), Fields> {
+  fn add_keys(edit self, key: (Position, Traveler), _fields: Fields) { @traveler.add(key.1) }
+}
+
+pub type PersonalTable = store.Table<(Position, Traveler), Fields, store.OnDisk, PersonalIndexes>
+
 pub type EventLog {
   pub readonly next: Position = 1,
   pub readonly events: store.Table<Position, Event, store.OnDisk> = store.Table(),
-  pub readonly personal: store.Table<(Position, Traveler), Fields, store.OnDisk> = store.Table(),
+  pub readonly personal: PersonalTable = store.Table(),
   positions_by_key: store.Table<(Text, Name), Position, store.OnDisk> = store.Table(),
 }
 
@@ -70,4 +78,20 @@ pub fn EventLog.personal_at(self, position: Position) -> Map<Traveler, Fields> {
   }
 
   found
+}
+
+// The first `limit` positions in `from..before` that still have fields of this traveler.
+pub fn EventLog.positions_of(
+  self,
+  traveler: Traveler,
+  from: Position,
+  before: Position,
+  limit: Int,
+) -> List<Position> {
+  rows = @personal.all_with_key(it => it.traveler, traveler).from(from).before(before)
+  rows.limit(limit).keys().map(key => key.0)
+}
+
+pub fn EventLog.erase(edit self, position: Position, traveler: Traveler) {
+  @personal.remove((position, traveler))
 }

@@ -7,6 +7,7 @@ import server/listener
 import server/saved_state
 import server/saved_state_disk
 import ./access { Accounts }
+import ./background
 import ./state { database }
 import ./talk
 
@@ -23,6 +24,7 @@ fn serve(address: net.Address, accounts: Accounts) {
     port => Console.line("listening on {address.line_with_port(port)}"),
     connection => talk.handle_connection(edit connection, accounts),
     talk.send_goodbye,
+    background: background.run,
   )
   if not has_listened { tasks.quit(1) }
 }

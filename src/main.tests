@@ -89,6 +89,45 @@ test "an event isn't sent if that can't be recorded" {
   })
 }
 
+// ## Erasing
+
+const bo_without_ann =
+  `{"position":2,"fields":{"train":"IC 7"},"personal":{"t-bo":{"name":"Bo Birch"}},"erased":1}`
+
+test "an erasure keeps every position, and the other traveler's fields" {
+  with_server(() => {
+    append_all([ann_alone, ann_and_bo])
+    expect send("desk", "ERASE t-ann") == `OK {"request":1}`
+    expect send("crm", "READ 1 1")
+      == `OK {"events":[{"position":1,"fields":{"train":"IC 5"},"personal":{},"erased":1}],"next":2}`
+    expect send("crm", "READ 2 1").contains(bo_without_ann)
+    expect send("shop", `APPEND k3 {}`) == `OK {"position":3}`
+  })
+}
+
+test "a producer's retry doesn't bring erased fields back" {
+  with_server(() => {
+    append_all([ann_alone])
+    expect send("desk", "ERASE t-ann") == `OK {"request":1}`
+    expect send("shop", "APPEND k1 {ann_alone}") == `OK {"position":1}`
+    expect send("crm", "READ 1 9").ends_with(`"personal":{},"erased":1}],"next":2}`)
+  })
+}
+
+fn is_complete(request: Int) -> Bool {
+  status = send("desk", "STATUS {request}")
+  expect status.starts_with("OK")
+  status.contains(`"complete":true`)
+}
+
+test "a request for a traveler who isn't in the log is complete at once" {
+  with_server(() => {
+    expect send("desk", "STATUS 1") == "ERR missing"
+    expect send("desk", "ERASE t-nobody") == `OK {"request":1}`
+    expect is_complete(1)
+  })
+}
+
 // ## Connections
 
 test "a line that isn't a command, or is too long, closes the connection" {
@@ -118,6 +157,8 @@ test "each command is for one role" {
       ("shop", `APPEND k1 {}`),
       ("billing", "READ 1 1"),
       ("desk", "SENT 1"),
+      ("desk", "ERASE t-ann"),
+      ("desk", "STATUS 1"),
     ] {
       for client in ["shop", "billing", "desk"] {
         expect (send(client, command) == "ERR denied") == (client != allowed)

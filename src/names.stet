@@ -3,6 +3,8 @@
 // An event's place in the log, counting from 1.
 pub type Position = Int where it >= 1
 
+pub type RequestId = distinct Int
+
 pub type Name = Text where is_name(it), "must be 1 to 128 letters, digits or -_.:"
 
 // The made-up id that producers mark a person's fields with.

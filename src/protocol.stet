@@ -1,7 +1,7 @@
 // Parses a line into a command. README.md lists them.
 import json
 import ./events { NewEvent }
-import ./names { Name, Position }
+import ./names { Name, Position, RequestId, Traveler }
 import ./reading { PageSize }
 import ./rejection { Rejection }
 
@@ -9,6 +9,8 @@ pub type Command =
   | append(key: Name, event: NewEvent)
   | read(from: Position, count: PageSize)
   | sent(Position)
+  | erase(Traveler)
+  | status(RequestId)
 
 pub fn parse(line: [u8]) -> Command {
   if line.strip_prefix("APPEND ") is some(arguments) {
@@ -20,12 +22,14 @@ pub fn parse(line: [u8]) -> Command {
   match text.words().list()[..] {
     ["READ", from, count] => :read(parse_position(from), parse_page_size(count))
     ["SENT", position] => :sent(parse_position(position))
+    ["ERASE", traveler] => :erase(parse_name(traveler))
+    ["STATUS", id] => :status(RequestId(parse_number(id)))
     [verb, ..] if is_verb(verb) => fail Rejection.bad
     else => fail Rejection.unknown
   }
 }
 
-fn is_verb(word: Str) -> Bool { word is "APPEND" | "READ" | "SENT" }
+fn is_verb(word: Str) -> Bool { word is "APPEND" | "READ" | "SENT" | "ERASE" | "STATUS" }
 
 fn parse_number(word: Str) -> Int { word.parse_digits(10) else fail Rejection.bad }
 fn parse_position(word: Str) -> Position { Position.of(parse_number(word)) else fail Rejection.bad }

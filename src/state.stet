@@ -3,8 +3,13 @@ import server/saved_state
 import server/store
 import ./deliveries { Deliveries }
 import ./events { EventLog }
+import ./requests { Requests }
 
-pub data State { log: EventLog = events.empty(), sent: Deliveries = deliveries.empty() }
+pub data State {
+  log: EventLog = events.empty(),
+  sent: Deliveries = deliveries.empty(),
+  requests: Requests = requests.empty(),
+}
 
 pub State is store.Tables
 
@@ -16,5 +21,11 @@ pub State is saved_state.Stored {
     events_are_fixed = after.log.events.all_old_rows(before.log.events, _ => false)
       and after.log.next >= before.log.next
     tx.guard_rule("an event is never changed, moved or removed", events_are_fixed)
+
+    never_rewritten = after.log.personal.all_changes(
+      before.log.personal,
+      (key, _, fields) => fields is none or key.0 >= before.log.next,
+    )
+    tx.guard_rule("an old event's personal fields are never changed or put back", never_rewritten)
   }
 }
