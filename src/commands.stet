@@ -5,7 +5,7 @@ import server/store
 import ./access { Caller }
 import ./erasure
 import ./events { NewEvent }
-import ./names { Consumer, Name, Position, RequestId, Traveler }
+import ./names { Consumer, Name, NoticeId, Position, RequestId, Traveler }
 import ./protocol { Command }
 import ./reading { Page, PageSize }
 import ./rejection { Rejection }
@@ -14,6 +14,7 @@ import ./state { database }
 
 data Appended is Json { position: Position }
 data Recipients is Json { consumers: List<Consumer> }
+data Done is Json {}
 data Asked is Json { request: RequestId }
 
 // Returns the JSON of the reply.
@@ -23,6 +24,8 @@ pub fn run(caller: Caller, command: Command) -> Text {
   match command {
     :append(key, event) => json.encode(append(caller.name, key, event))
     :read(from, count) => json.encode(read_events(caller.name, from, count))
+    :notices(after) => json.encode(list_notices(caller.name, after))
+    :confirm(notice) => json.encode(confirm(caller.name, notice))
     :sent(position) => json.encode(recipients(position))
     :erase(traveler) => json.encode(erase(traveler))
     :status(id) => json.encode(status(id))
@@ -40,6 +43,18 @@ fn read_events(consumer: Consumer, from: Position, count: PageSize) -> Page {
     rules.no_caller(),
     (state, _) => reading.deliver(edit state, consumer, from, count),
   )
+}
+
+fn list_notices(consumer: Consumer, after: NoticeId) -> report.NoticeList {
+  store.read_state(database.state(), state => report.notices_for(state.requests, consumer, after))
+}
+
+fn confirm(consumer: Consumer, notice: NoticeId) -> Done {
+  database.change(rules.no_caller(), (state, tx) => {
+    tx.allow_when_full()
+    state.requests.confirm(consumer, notice, tx.now)
+    Done {}
+  })
 }
 
 fn recipients(position: Position) -> Recipients {

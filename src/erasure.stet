@@ -1,5 +1,6 @@
 // Erases a traveler's fields. Each function here is one change to the store, or part of one.
-import ./names { Position, RequestId, Traveler }
+import ./names { Consumer, Position, RequestId, Traveler }
+import ./notices { Notice }
 import ./requests { Sweep }
 import ./state { State }
 
@@ -26,13 +27,25 @@ pub fn sweep(edit state: State, id: RequestId, now: Moment) {
   request = state.requests.open.get(id) else return
   range = request.sweep else return
   found = state.log.positions_of(request.traveler, range.from, range.before, batch_size + 1)
-  erase(edit state, request.traveler, found.first_items(batch_size))
+  erase(edit state, id, request.traveler, found.first_items(batch_size), now)
 
   rest = found.get(batch_size).map(from => Sweep { ..range, from, resume_at: now + resume_after })
   state.requests.set_sweep(id, rest)
   state.requests.settle(id, now)
 }
 
-fn erase(edit state: State, traveler: Traveler, positions: [Position]) {
-  for position in positions { state.log.erase(position, traveler) }
+// Removes the traveler's fields from these events, and gives each consumer that was sent any of
+// them one notice, which lists just those.
+fn erase(edit state: State, id: RequestId, traveler: Traveler, positions: [Position], now: Moment) {
+  var sent_to = Map<Consumer, List<Position>>()
+  for position in positions {
+    state.log.erase(position, traveler)
+    for consumer in state.sent.recipients(position) {
+      sent_to.get_or_insert(consumer, []).push(position)
+    }
+  }
+
+  for consumer, sent in sent_to {
+    state.requests.notify(id, consumer, Notice { traveler, positions: sent, since: now })
+  }
 }

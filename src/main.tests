@@ -128,6 +128,69 @@ test "a request for a traveler who isn't in the log is complete at once" {
   })
 }
 
+// ## Notices
+
+const no_notices = `OK {"notices":[]}`
+
+fn read_events(consumer: Str, from: Int, count: Int) -> Text {
+  page = send(consumer, "READ {from} {count}")
+  expect page.starts_with("OK")
+  page
+}
+
+test "notices go to just the consumers that were sent the values, and list what each was sent" {
+  with_server(() => {
+    append_all([ann_alone, ann_and_bo, `{"personal":{"t-bo":{"name":"Bo Birch"}}}`])
+    _ = read_events("billing", 1, 3)
+    _ = read_events("crm", 2, 2)
+    _ = read_events("stats", 3, 1)
+    expect send("desk", "ERASE t-ann") == `OK {"request":1}`
+
+    // This comes too late to be sent the values.
+    _ = read_events("stats", 1, 3)
+    expect send("desk", "ERASE t-ann") == `OK {"request":1}`
+
+    expect send("billing", "NOTICES")
+      == `OK {"notices":[{"notice":1,"traveler":"t-ann","positions":[1,2]}]}`
+    expect send("crm", "NOTICES")
+      == `OK {"notices":[{"notice":2,"traveler":"t-ann","positions":[2]}]}`
+    expect send("crm", "NOTICES 2") == no_notices
+    expect send("stats", "NOTICES") == no_notices
+  })
+}
+
+test "a request is complete once each consumer has confirmed its own notice" {
+  with_server(() => {
+    append_all([ann_alone])
+    for consumer in ["billing", "crm"] { _ = read_events(consumer, 1, 1) }
+    expect send("desk", "ERASE t-ann") == `OK {"request":1}`
+
+    for _ in 0..2 { expect send("billing", "CONFIRM 1") == `OK {}` }
+    expect send("billing", "CONFIRM 2") == "ERR missing"
+    expect send("crm", "CONFIRM 1") == "ERR missing"
+    expect send("crm", "CONFIRM 3") == "ERR missing"
+    expect send("desk", "STATUS 1")
+      .ends_with(`"unconfirmed":[{"consumer":"crm"}],"confirmed":["billing"]}`)
+    expect not is_complete(1)
+
+    expect send("crm", "CONFIRM 2") == `OK {}`
+    expect send("crm", "NOTICES") == no_notices
+    expect is_complete(1)
+  })
+}
+
+test "a consumer that reads during an erasure gets a notice exactly if it got the values" {
+  with_server(() => {
+    append_all([ann_alone])
+    commands = [("billing", "READ 1 1"), ("desk", "ERASE t-ann"), ("crm", "READ 1 1")]
+    replies =
+      simulate(only: [], () => tasks.map(commands, ((client, command)) => send(client, command)))
+    expect replies.all(reply => reply.starts_with("OK"))
+    expect replies[0].contains("Ann Ash") == (send("billing", "NOTICES") != no_notices)
+    expect replies[2].contains("Ann Ash") == (send("crm", "NOTICES") != no_notices)
+  })
+}
+
 // ## Connections
 
 test "a line that isn't a command, or is too long, closes the connection" {
@@ -156,6 +219,8 @@ test "each command is for one role" {
     for (allowed, command) in [
       ("shop", `APPEND k1 {}`),
       ("billing", "READ 1 1"),
+      ("billing", "NOTICES"),
+      ("billing", "CONFIRM 1"),
       ("desk", "SENT 1"),
       ("desk", "ERASE t-ann"),
       ("desk", "STATUS 1"),

@@ -4,6 +4,7 @@
 pub type Position = Int where it >= 1
 
 pub type RequestId = distinct Int
+pub type NoticeId = distinct Int
 
 pub type Name = Text where is_name(it), "must be 1 to 128 letters, digits or -_.:"
 

@@ -1,13 +1,15 @@
 // Parses a line into a command. README.md lists them.
 import json
 import ./events { NewEvent }
-import ./names { Name, Position, RequestId, Traveler }
+import ./names { Name, NoticeId, Position, RequestId, Traveler }
 import ./reading { PageSize }
 import ./rejection { Rejection }
 
 pub type Command =
   | append(key: Name, event: NewEvent)
   | read(from: Position, count: PageSize)
+  | notices(after: NoticeId)
+  | confirm(NoticeId)
   | sent(Position)
   | erase(Traveler)
   | status(RequestId)
@@ -21,6 +23,9 @@ pub fn parse(line: [u8]) -> Command {
   text = line.utf8() else fail Rejection.unknown
   match text.words().list()[..] {
     ["READ", from, count] => :read(parse_position(from), parse_page_size(count))
+    ["NOTICES"] => :notices(NoticeId(0))
+    ["NOTICES", after] => :notices(NoticeId(parse_number(after)))
+    ["CONFIRM", id] => :confirm(NoticeId(parse_number(id)))
     ["SENT", position] => :sent(parse_position(position))
     ["ERASE", traveler] => :erase(parse_name(traveler))
     ["STATUS", id] => :status(RequestId(parse_number(id)))
@@ -29,7 +34,9 @@ pub fn parse(line: [u8]) -> Command {
   }
 }
 
-fn is_verb(word: Str) -> Bool { word is "APPEND" | "READ" | "SENT" | "ERASE" | "STATUS" }
+fn is_verb(word: Str) -> Bool {
+  word is "APPEND" | "READ" | "NOTICES" | "CONFIRM" | "SENT" | "ERASE" | "STATUS"
+}
 
 fn parse_number(word: Str) -> Int { word.parse_digits(10) else fail Rejection.bad }
 fn parse_position(word: Str) -> Position { Position.of(parse_number(word)) else fail Rejection.bad }

@@ -1,8 +1,12 @@
-// What operators are told about requests.
+// What's still outstanding, as operators and consumers are told it.
 import json { Json }
-import ./names { RequestId, Traveler }
+import ./names { Consumer, NoticeId, Position, RequestId, Traveler }
 import ./rejection { Rejection }
 import ./requests { Request, Requests }
+
+const page_size = 100
+
+pub data Unconfirmed { consumer: Consumer, since: Moment }
 
 pub data Status is Json {
   request: RequestId,
@@ -11,14 +15,24 @@ pub data Status is Json {
   opened: Moment,
   completed: Moment?,
   erasing: Bool,
+  unconfirmed: List<Unconfirmed>,
+  confirmed: List<Consumer>,
 }
 
 pub fn status(all: Requests, id: RequestId) -> Status {
-  if all.completed.get(id) is some(done) { return describe(id, done.request, done.at) }
-  describe(id, all.open.get(id) else fail Rejection.missing, none)
+  if all.completed.get(id) is some(done) { return describe(all, id, done.request, done.at) }
+  describe(all, id, all.open.get(id) else fail Rejection.missing, none)
 }
 
-fn describe(id: RequestId, request: Request, completed: Moment?) -> Status {
+fn describe(all: Requests, id: RequestId, request: Request, completed: Moment?) -> Status {
+  var unconfirmed = List<Unconfirmed>(), confirmed = List<Consumer>()
+  for consumer in request.notified.sorted() {
+    match all.notices.waiting_since(id, consumer) {
+      some(since) => unconfirmed.push(Unconfirmed { consumer, since })
+      none => confirmed.push(consumer)
+    }
+  }
+
   Status {
     request: id,
     traveler: request.traveler,
@@ -26,5 +40,29 @@ fn describe(id: RequestId, request: Request, completed: Moment?) -> Status {
     opened: request.opened,
     completed,
     erasing: request.sweep is not none,
+    unconfirmed,
+    confirmed,
   }
+}
+
+pub data ListedNotice {
+  notice: NoticeId,
+  traveler: Traveler,
+  positions: List<Position>,
+  since: Moment,
+}
+
+pub data NoticeList is Json { notices: List<ListedNotice> }
+
+pub fn notices_for(all: Requests, consumer: Consumer, after: NoticeId) -> NoticeList {
+  notices = all.notices.queue_of(consumer, after, page_size).map(((key, notice)) => {
+    ListedNotice {
+      notice: key.2,
+      traveler: notice.traveler,
+      positions: notice.positions,
+      since: notice.since,
+    }
+  })
+
+  NoticeList { notices }
 }

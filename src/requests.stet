@@ -3,13 +3,19 @@
 // A traveler has one open request at most, and any further erasure joins it. Otherwise a second
 // request would find nothing left to erase, and be complete while consumers still had the values.
 import server/store
-import ./names { Position, RequestId, Traveler }
+import ./names { Consumer, NoticeId, Position, RequestId, Traveler }
+import ./notices { Notice, Notices }
 
 // The part of the log, `from..before`, that has yet to be searched for the traveler. If nothing has
 // gone on with it by `resume_at`, as after a crash, the server does.
 pub data Sweep { from: Position, before: Position, resume_at: Moment }
 
-pub data Request { traveler: Traveler, opened: Moment, sweep: Sweep? = none }
+pub data Request {
+  traveler: Traveler,
+  opened: Moment,
+  sweep: Sweep? = none,
+  notified: List<Consumer> = [],  // whether or not they've confirmed
+}
 
 pub data Completed { request: Request, at: Moment }
 
@@ -26,6 +32,7 @@ pub type Requests {
   request_count: Int = 0,
   pub readonly open: store.Table<RequestId, Request, store.OnDisk, OpenIndexes> = store.Table(),
   pub readonly completed: store.Table<RequestId, Completed, store.OnDisk> = store.Table(),
+  pub readonly notices: Notices = notices.empty(),
 }
 
 pub Requests is store.Tables
@@ -52,10 +59,19 @@ pub fn Requests.set_sweep(edit self, id: RequestId, sweep: Sweep?) {
   @update(id, request => { request.sweep = sweep })
 }
 
+pub fn Requests.notify(edit self, id: RequestId, consumer: Consumer, notice: Notice) {
+  @update(id, request => { request.notified.push_unique(consumer) })
+  @notices.add(id, consumer, notice)
+}
+
+pub fn Requests.confirm(edit self, consumer: Consumer, notice: NoticeId, now: Moment) {
+  if @notices.confirm(consumer, notice, now) is some(id) { @settle(id, now) }
+}
+
 // Completes the request, unless it's still waiting for something.
 pub fn Requests.settle(edit self, id: RequestId, now: Moment) {
   request = @open.get(id) else panic("only an open request is settled")
-  if request.sweep is not none { return }
+  if request.sweep is not none or @notices.has_any_for(id) { return }
 
   @open.remove(id)
   @completed.insert(id, Completed { request, at: now })

@@ -27,5 +27,11 @@ pub State is saved_state.Stored {
       (key, _, fields) => fields is none or key.0 >= before.log.next,
     )
     tx.guard_rule("an old event's personal fields are never changed or put back", never_rewritten)
+
+    all_confirmed = after.requests.completed.all_changes(
+      before.requests.completed,
+      (id, _, _) => after.requests.notices.waiting.count_under(id) == 0,
+    )
+    tx.guard_rule("a request isn't completed while it has an unconfirmed notice", all_confirmed)
   }
 }

@@ -1,0 +1,59 @@
+// The erasure notices that consumers have yet to confirm, and a record of those that they have.
+import server/store
+import ./names { Consumer, NoticeId, Position, RequestId, Traveler }
+import ./rejection { Rejection }
+
+// Tells a consumer to forget this traveler's fields from these events, which it was sent.
+pub data Notice { traveler: Traveler, positions: List<Position>, since: Moment }
+
+pub type NoticeKey = (RequestId, Consumer, NoticeId)
+
+pub data NoticeIndexes { queue: store.Index<(Consumer, NoticeId)> }
+
+pub NoticeIndexes is store.Indexes<NoticeKey, Notice> {
+  fn add_keys(edit self, key: NoticeKey, _notice: Notice) { @queue.add_unique((key.1, key.2)) }
+}
+
+pub data Confirmation { request: RequestId, at: Moment }
+
+pub type Notices {
+  pub readonly last_id: NoticeId = NoticeId(0),
+  pub readonly waiting: store.Table<NoticeKey, Notice, store.OnDisk, NoticeIndexes> = store.Table(),
+  pub readonly confirmed: store.Table<(Consumer, NoticeId), Confirmation, store.OnDisk> =
+    store.Table(),
+}
+
+pub Notices is store.Tables
+
+pub fn empty() -> Notices { Notices {} }
+
+pub fn Notices.add(edit self, request: RequestId, consumer: Consumer, notice: Notice) {
+  @last_id = NoticeId(Int(@last_id) + 1)
+  @waiting.insert((request, consumer, @last_id), notice)
+}
+
+// Returns the notice's request, or none if the consumer had confirmed it already.
+pub fn Notices.confirm(edit self, consumer: Consumer, id: NoticeId, now: Moment) -> RequestId? {
+  if @confirmed.has((consumer, id)) { return none }
+  ((request, _, _), _) = @waiting.find(it => it.queue, (consumer, id)) else fail Rejection.missing
+  @waiting.remove((request, consumer, id))
+  @confirmed.insert((consumer, id), Confirmation { request, at: now })
+  request
+}
+
+pub fn Notices.has_any_for(self, request: RequestId) -> Bool { @waiting.count_under(request) > 0 }
+
+// A consumer's unconfirmed notices, oldest first.
+pub fn Notices.queue_of(
+  self,
+  consumer: Consumer,
+  after: NoticeId,
+  limit: Int,
+) -> List<(NoticeKey, Notice)> {
+  @waiting.all_by(it => it.queue).under(consumer).after((consumer, after)).limit(limit).to_list()
+}
+
+// When the consumer's oldest unconfirmed notice for this request was queued.
+pub fn Notices.waiting_since(self, request: RequestId, consumer: Consumer) -> Moment? {
+  @waiting.all().under((request, consumer)).limit(1).values().first()?.since
+}
