@@ -1,9 +1,31 @@
 // The work that no client is waiting for.
+import tasks
 import server/jobs
+import server/rules
+import server/store
 import ./erasure
 import ./state { database }
 
-pub fn run() { resume_sweeps() }
+const min_pause = 2s
+
+// A rewrite copies the whole store, so the pause after one is this many times as long as it took.
+const pause_ratio = 4
+
+pub fn run() {
+  _ = tasks.all(() => supervise(resume_sweeps), () => supervise(keep_rewriting))
+}
+
+// The store stops a task whose read of the disk fails. Outside `isolated`, that would end the
+// server.
+fn supervise(job: concurrent fn()) {
+  loop {
+    tasks.isolated(() => job()) catch stop {
+      Log.line("restarting background work: {stop} ({stop.code else "no code"})")
+    }
+
+    if tasks.sleep(min_pause) is not :woke { return }
+  }
+}
 
 fn resume_sweeps() {
   jobs.when_due(
@@ -11,4 +33,33 @@ fn resume_sweeps() {
     state => state.requests.open.times(it => it.sweeps),
     (state, tx, id) => erasure.sweep(edit state, id, tx.now),
   )
+}
+
+fn keep_rewriting() {
+  var pause = min_pause
+  while tasks.sleep(pause) is :woke {
+    began = Clock.monotonic()
+    rewrite_if_needed() catch e {
+      if not tasks.is_canceled() { Log.line("can't rewrite the files yet: {e}") }
+    }
+
+    pause = max(min_pause, (Clock.monotonic() - began) * pause_ratio)
+  }
+}
+
+// Gets erased values out of the store's files, and then lets their requests complete.
+fn rewrite_if_needed() {
+  if not store.read_state(database.state(), state => state.requests.needs_rewrite()) { return }
+
+  // This is read first, since an erasure that's saved during the rewrite needs another.
+  covered = database.state().requests.erasure_count
+  database.erase_removed_data()
+  loop {
+    has_more = database.change(rules.no_caller(), (state, tx) => {
+      tx.allow_when_full()
+      state.requests.mark_rewritten(covered, tx.now)
+    })
+
+    if not has_more { return }
+  }
 }

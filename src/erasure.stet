@@ -45,6 +45,7 @@ fn erase(edit state: State, id: RequestId, traveler: Traveler, positions: [Posit
     }
   }
 
+  if not positions.is_empty() { state.requests.await_rewrite(id) }
   for consumer, sent in sent_to {
     state.requests.notify(id, consumer, Notice { traveler, positions: sent, since: now })
   }

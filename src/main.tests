@@ -1,6 +1,9 @@
 // These tests run the real main on a simulated network, disk and clock.
+import sim
 import tasks
-import server/scenarios { checkpoint, kill, power_loss, set_disk_fault, start, write_bytes }
+import server/scenarios {
+  checkpoint, count_files_containing, kill, power_loss, set_disk_fault, start, wait, write_bytes,
+}
 import ./clients { send, sign_in_line }
 
 with scenarios
@@ -128,6 +131,30 @@ test "a request for a traveler who isn't in the log is complete at once" {
   })
 }
 
+test "a request is complete only once the values are gone from the files" {
+  with_server(() => {
+    append_all([ann_alone, ann_and_bo])
+    expect send("desk", "ERASE t-ann") == `OK {"request":1}`
+    expect count_files_containing("Ann Ash") > 0 and not is_complete(1)
+
+    wait(5s)
+    expect count_files_containing("Ann Ash") == 0 and is_complete(1)
+    expect count_files_containing("Bo Birch") > 0
+  })
+}
+
+test "an erasure that's saved during a rewrite waits for the next one" {
+  with_server(() => {
+    append_all([ann_and_bo])
+    expect send("desk", "ERASE t-ann") == `OK {"request":1}`
+    set_disk_fault(:slow(200ms))
+    wait(1500ms + 250ms * each(0..10))
+    expect send("desk", "ERASE t-bo") == `OK {"request":2}`
+    expect scenarios.becomes_true(1m, () => is_complete(2))
+    expect count_files_containing("Bo Birch") == 0
+  })
+}
+
 // ## Notices
 
 const no_notices = `OK {"notices":[]}`
@@ -165,6 +192,7 @@ test "a request is complete once each consumer has confirmed its own notice" {
     for consumer in ["billing", "crm"] { _ = read_events(consumer, 1, 1) }
     expect send("desk", "ERASE t-ann") == `OK {"request":1}`
 
+    wait(5s)
     for _ in 0..2 { expect send("billing", "CONFIRM 1") == `OK {}` }
     expect send("billing", "CONFIRM 2") == "ERR missing"
     expect send("crm", "CONFIRM 1") == "ERR missing"
@@ -188,6 +216,47 @@ test "a consumer that reads during an erasure gets a notice exactly if it got th
     expect replies.all(reply => reply.starts_with("OK"))
     expect replies[0].contains("Ann Ash") == (send("billing", "NOTICES") != no_notices)
     expect replies[2].contains("Ann Ash") == (send("crm", "NOTICES") != no_notices)
+  })
+}
+
+// ## Failures
+
+// Each run has a different fault inside `simulate`: a crash, a power loss, a full disk or a failed
+// sync.
+test "whatever fails, a consumer that got the values is notified, and an erasure stays done" {
+  with_server(() => {
+    append_all([ann_alone, ann_and_bo])
+    (page, reply) = simulate(() => (send("billing", "READ 1 9"), send("desk", "ERASE t-ann")))
+
+    if not reply.starts_with("OK") { expect send("desk", "ERASE t-ann").starts_with("OK") }
+    later = read_events("crm", 1, 9)
+    expect later.contains(bo_without_ann) and not later.contains("Ann Ash")
+    expect send("crm", "NOTICES") == no_notices
+    if page.contains("Ann Ash") {
+      expect send("billing", "NOTICES").contains(`"positions":[1,2]`) and not is_complete(1)
+    }
+  })
+}
+
+// The store stops a change that can't read a row, and a test counts that as a panic. It has a code,
+// which a panic of our own doesn't.
+fn wait_through_faults(time: Duration) {
+  sim.allow_panics(1)
+  since = checkpoint()
+  simulate(() => wait(time))
+  expect not since.was_logged(`"the work panicked" ("no code")`)
+}
+
+test "whatever fails during a rewrite, it's finished later, and isn't reported before that" {
+  with_server(() => {
+    append_all([ann_alone, ann_and_bo])
+    expect send("desk", "ERASE t-ann") == `OK {"request":1}`
+    wait_through_faults(4s)
+
+    if is_complete(1) { expect count_files_containing("Ann Ash") == 0 }
+    expect scenarios.becomes_true(5m, () => is_complete(1))
+    expect count_files_containing("Ann Ash") == 0
+    expect read_events("crm", 2, 1).contains(bo_without_ann)
   })
 }
 

@@ -15,6 +15,7 @@ pub data Status is Json {
   opened: Moment,
   completed: Moment?,
   erasing: Bool,
+  rewriting: Bool,
   unconfirmed: List<Unconfirmed>,
   confirmed: List<Consumer>,
 }
@@ -40,6 +41,7 @@ fn describe(all: Requests, id: RequestId, request: Request, completed: Moment?) 
     opened: request.opened,
     completed,
     erasing: request.sweep is not none,
+    rewriting: request.unrewritten is not none,
     unconfirmed,
     confirmed,
   }

@@ -6,6 +6,8 @@ import server/store
 import ./names { Consumer, NoticeId, Position, RequestId, Traveler }
 import ./notices { Notice, Notices }
 
+const settled_per_change = 500
+
 // The part of the log, `from..before`, that has yet to be searched for the traveler. If nothing has
 // gone on with it by `resume_at`, as after a crash, the server does.
 pub data Sweep { from: Position, before: Position, resume_at: Moment }
@@ -14,22 +16,29 @@ pub data Request {
   traveler: Traveler,
   opened: Moment,
   sweep: Sweep? = none,
+  unrewritten: Int? = none,       // the number of its last erasure, until the files are rewritten
   notified: List<Consumer> = [],  // whether or not they've confirmed
 }
 
 pub data Completed { request: Request, at: Moment }
 
-pub data OpenIndexes { traveler: store.Index<Traveler>, sweeps: store.Due }
+pub data OpenIndexes {
+  traveler: store.Index<Traveler>,
+  sweeps: store.Due,
+  unrewritten: store.Index<Int>,
+}
 
 pub OpenIndexes is store.Indexes<RequestId, Request> {
   fn add_keys(edit self, _id: RequestId, request: Request) {
     @traveler.add_unique(request.traveler)
     @sweeps.add(request.sweep?.resume_at)
+    if request.unrewritten is some(erasure) { @unrewritten.add(erasure) }
   }
 }
 
 pub type Requests {
   request_count: Int = 0,
+  pub readonly erasure_count: Int = 0,
   pub readonly open: store.Table<RequestId, Request, store.OnDisk, OpenIndexes> = store.Table(),
   pub readonly completed: store.Table<RequestId, Completed, store.OnDisk> = store.Table(),
   pub readonly notices: Notices = notices.empty(),
@@ -68,10 +77,36 @@ pub fn Requests.confirm(edit self, consumer: Consumer, notice: NoticeId, now: Mo
   if @notices.confirm(consumer, notice, now) is some(id) { @settle(id, now) }
 }
 
+// Records that rows were removed for this request. Their values stay in the store's files until
+// those are rewritten.
+pub fn Requests.await_rewrite(edit self, id: RequestId) {
+  @erasure_count += 1
+  erasure = @erasure_count
+  @update(id, request => { request.unrewritten = erasure })
+}
+
+pub fn Requests.needs_rewrite(self) -> Bool {
+  not @open.all_by(it => it.unrewritten).limit(1).keys().is_empty()
+}
+
+// Records that the files no longer hold what the first `erasure_count` erasures removed. It does a
+// batch of requests, and returns whether there may be more.
+pub fn Requests.mark_rewritten(edit self, erasure_count: Int, now: Moment) -> Bool {
+  ids = @open.all_by(it => it.unrewritten).through(erasure_count).limit(settled_per_change).keys()
+  for id in ids {
+    @update(id, request => { request.unrewritten = none })
+    @settle(id, now)
+  }
+
+  ids.size == settled_per_change
+}
+
 // Completes the request, unless it's still waiting for something.
 pub fn Requests.settle(edit self, id: RequestId, now: Moment) {
   request = @open.get(id) else panic("only an open request is settled")
-  if request.sweep is not none or @notices.has_any_for(id) { return }
+  if request.sweep is not none or request.unrewritten is not none or @notices.has_any_for(id) {
+    return
+  }
 
   @open.remove(id)
   @completed.insert(id, Completed { request, at: now })
