@@ -5,7 +5,7 @@ import server/store
 import ./access { Caller }
 import ./erasure
 import ./events { NewEvent }
-import ./names { Consumer, Name, NoticeId, Position, RequestId, Traveler }
+import ./names { Consumer, Dispute, Name, NoticeId, Position, RequestId, Traveler }
 import ./protocol { Command }
 import ./reading { Page, PageSize }
 import ./rejection { Rejection }
@@ -16,6 +16,7 @@ data Appended is Json { position: Position }
 data Recipients is Json { consumers: List<Consumer> }
 data Done is Json {}
 data Asked is Json { request: RequestId }
+data Released is Json { released: Int }
 
 // Returns the JSON of the reply.
 pub fn run(caller: Caller, command: Command) -> Text {
@@ -29,6 +30,9 @@ pub fn run(caller: Caller, command: Command) -> Text {
     :sent(position) => json.encode(recipients(position))
     :erase(traveler) => json.encode(erase(traveler))
     :status(id) => json.encode(status(id))
+    :hold(dispute, positions) => json.encode(hold(dispute, positions))
+    :release(dispute) => json.encode(release(dispute))
+    :holds(after) => json.encode(report.holds_after(database.state().holds, after))
   }
 }
 
@@ -83,4 +87,25 @@ fn erase(traveler: Traveler) -> Asked {
 
 fn status(id: RequestId) -> report.Status {
   store.read_state(database.state(), state => report.status(state.requests, id))
+}
+
+fn hold(dispute: Dispute, positions: [Position]) -> Done {
+  database.change(rules.no_caller(), (state, tx) => {
+    tx.allow_when_full()
+    erasure.hold(edit state, dispute, positions)
+    Done {}
+  })
+}
+
+fn release(dispute: Dispute) -> Released {
+  var released = 0
+  loop {
+    count = database.change(rules.no_caller(), (state, tx) => {
+      tx.allow_when_full()
+      erasure.release(edit state, dispute, tx.now)
+    })
+
+    if count == 0 { return Released { released } }
+    released += count
+  }
 }

@@ -27,5 +27,15 @@ pub fn Deliveries.recipients(self, position: Position) -> List<Consumer> {
   found
 }
 
+// For each consumer that was sent any of these positions, those that it was sent.
+pub fn Deliveries.by_recipient(self, positions: [Position]) -> Map<Consumer, List<Position>> {
+  var found = Map<Consumer, List<Position>>()
+  for position in positions {
+    for consumer in @recipients(position) { found.get_or_insert(consumer, []).push(position) }
+  }
+
+  found
+}
+
 fn bit(position: Position) -> u64 { u64(1) << (position % block_size) }
 fn has_bit(bits: u64, position: Position) -> Bool { (bits & bit(position)) != 0 }

@@ -36,3 +36,30 @@ test "asking again during a sweep extends it to the new events" {
   while is_sweeping(state, id) { sweep(edit state, id, now) }
   expect state.log.personal.size() == 0
 }
+
+test "a sweep gets past more held events than fit in a batch, and a release gets to them all" {
+  var state = State {}
+  for _ in 0..160 { book(edit state, ["t-ann", "t-bo", "t-cy"]) }
+  hold(edit state, "case-1", List<Position>.filled_by(150, i => i + 1))
+
+  travelers: List<Traveler> = ["t-ann", "t-bo"]
+  for traveler in travelers {
+    id = ask(edit state, traveler, now)
+    while is_sweeping(state, id) { sweep(edit state, id, now) }
+  }
+
+  expect travelers_at(state, 150) == "t-ann t-bo t-cy" and travelers_at(state, 151) == "t-cy"
+  for expected in [50, 50, 50, 0] { expect release(edit state, "case-1", now) == expected }
+  for position in 1..=160 { expect travelers_at(state, position) == "t-cy" }
+}
+
+test "an event has 100 disputes at most" {
+  var state = State {}
+  book(edit state, ["t-ann"])
+  for i in 0..100 {
+    hold(edit state, Dispute.of("case-{i}") else panic("it's a name"), [1])
+  }
+
+  hold(edit state, "case-0", [1])
+  expect hold(edit state, "case-100", [1]) fails :many
+}

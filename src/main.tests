@@ -219,6 +219,41 @@ test "a consumer that reads during an erasure gets a notice exactly if it got th
   })
 }
 
+// ## Holds
+
+test "a held event is erased when its last dispute ends, and its later readers are notified too" {
+  with_server(() => {
+    append_all([ann_alone, ann_and_bo])
+    for dispute in ["case-1", "case-2"] { expect send("legal", "HOLD {dispute} 2") == `OK {}` }
+    expect send("desk", "ERASE t-ann") == `OK {"request":1}`
+    expect not read_events("billing", 1, 1).contains("Ann Ash")
+
+    expect send("legal", "RELEASE case-1") == `OK {"released":1}`
+    expect send("legal", "RELEASE case-1") == `OK {"released":0}`
+    expect send("legal", "HOLDS") == `OK {"holds":[{"position":2,"disputes":["case-2"]}]}`
+    expect send("legal", "HOLDS 2") == `OK {"holds":[]}`
+    wait(10s)
+    expect send("desk", "STATUS 1").contains(`"rewriting":false,"held_count":1,"held":[2]`)
+    expect not is_complete(1)
+    expect read_events("crm", 2, 1).contains("Ann Ash")
+
+    expect send("legal", "RELEASE case-2") == `OK {"released":1}`
+    expect read_events("billing", 2, 1).contains(bo_without_ann)
+    expect send("billing", "NOTICES") == no_notices
+    expect send("crm", "CONFIRM 1") == `OK {}`
+    wait(10s)
+    expect is_complete(1) and count_files_containing("Ann Ash") == 0
+  })
+}
+
+test "a hold that names a missing event holds nothing" {
+  with_server(() => {
+    append_all([ann_alone])
+    expect send("legal", "HOLD case-1 1 2") == "ERR missing"
+    expect send("legal", "HOLDS") == `OK {"holds":[]}`
+  })
+}
+
 // ## Failures
 
 // Each run has a different fault inside `simulate`: a crash, a power loss, a full disk or a failed
@@ -293,6 +328,9 @@ test "each command is for one role" {
       ("desk", "SENT 1"),
       ("desk", "ERASE t-ann"),
       ("desk", "STATUS 1"),
+      ("desk", "HOLD case-1 1"),
+      ("desk", "HOLDS"),
+      ("desk", "RELEASE case-1"),
     ] {
       for client in ["shop", "billing", "desk"] {
         expect (send(client, command) == "ERR denied") == (client != allowed)

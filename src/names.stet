@@ -11,6 +11,8 @@ pub type Name = Text where is_name(it), "must be 1 to 128 letters, digits or -_.
 // The made-up id that producers mark a person's fields with.
 pub type Traveler = Name
 
+pub type Dispute = Name
+
 // The name that a consumer's token is listed under.
 pub type Consumer = Text
 

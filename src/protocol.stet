@@ -1,7 +1,7 @@
 // Parses a line into a command. README.md lists them.
 import json
 import ./events { NewEvent }
-import ./names { Name, NoticeId, Position, RequestId, Traveler }
+import ./names { Dispute, Name, NoticeId, Position, RequestId, Traveler }
 import ./reading { PageSize }
 import ./rejection { Rejection }
 
@@ -13,6 +13,9 @@ pub type Command =
   | sent(Position)
   | erase(Traveler)
   | status(RequestId)
+  | hold(Dispute, List<Position>)
+  | release(Dispute)
+  | holds(after: Position?)
 
 pub fn parse(line: [u8]) -> Command {
   if line.strip_prefix("APPEND ") is some(arguments) {
@@ -21,7 +24,8 @@ pub fn parse(line: [u8]) -> Command {
   }
 
   text = line.utf8() else fail Rejection.unknown
-  match text.words().list()[..] {
+  words = text.words().list()
+  match words[..] {
     ["READ", from, count] => :read(parse_position(from), parse_page_size(count))
     ["NOTICES"] => :notices(NoticeId(0))
     ["NOTICES", after] => :notices(NoticeId(parse_number(after)))
@@ -29,13 +33,19 @@ pub fn parse(line: [u8]) -> Command {
     ["SENT", position] => :sent(parse_position(position))
     ["ERASE", traveler] => :erase(parse_name(traveler))
     ["STATUS", id] => :status(RequestId(parse_number(id)))
+    ["HOLD", dispute, _, ..] =>
+      :hold(parse_name(dispute), words[2..].map(word => parse_position(word)))
+    ["RELEASE", dispute] => :release(parse_name(dispute))
+    ["HOLDS"] => :holds(none)
+    ["HOLDS", after] => :holds(Position.of(parse_number(after)))
     [verb, ..] if is_verb(verb) => fail Rejection.bad
     else => fail Rejection.unknown
   }
 }
 
 fn is_verb(word: Str) -> Bool {
-  word is "APPEND" | "READ" | "NOTICES" | "CONFIRM" | "SENT" | "ERASE" | "STATUS"
+  word is "APPEND" | "READ" | "NOTICES" | "CONFIRM" | "SENT" | "ERASE" | "STATUS" | "HOLD"
+    | "RELEASE" | "HOLDS"
 }
 
 fn parse_number(word: Str) -> Int { word.parse_digits(10) else fail Rejection.bad }

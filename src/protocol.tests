@@ -14,6 +14,8 @@ test "a malformed command is refused" {
     "READ 1 1001",
     "READ -1 1",
     "SENT 99999999999999999999",
+    "HOLD case-1",
+    "HOLD case-1 1 x",
   ] {
     expect parse(line) fails :bad
   }

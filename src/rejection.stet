@@ -5,3 +5,4 @@ pub type Rejection =
   | denied    // The caller hasn't signed in, or their role doesn't allow this.
   | missing   // What it names doesn't exist.
   | conflict  // The producer has used that key for a different event.
+  | many      // An event has too many disputes.

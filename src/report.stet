@@ -1,6 +1,7 @@
 // What's still outstanding, as operators and consumers are told it.
 import json { Json }
-import ./names { Consumer, NoticeId, Position, RequestId, Traveler }
+import ./holds { Holds }
+import ./names { Consumer, Dispute, NoticeId, Position, RequestId, Traveler }
 import ./rejection { Rejection }
 import ./requests { Request, Requests }
 
@@ -16,6 +17,8 @@ pub data Status is Json {
   completed: Moment?,
   erasing: Bool,
   rewriting: Bool,
+  held_count: Int,
+  held: List<Position>,  // the first page of them
   unconfirmed: List<Unconfirmed>,
   confirmed: List<Consumer>,
 }
@@ -42,6 +45,8 @@ fn describe(all: Requests, id: RequestId, request: Request, completed: Moment?) 
     completed,
     erasing: request.sweep is not none,
     rewriting: request.unrewritten is not none,
+    held_count: all.put_off.count_under(id),
+    held: all.put_off.all().under(id).limit(page_size).keys().map(key => key.1),
     unconfirmed,
     confirmed,
   }
@@ -67,4 +72,14 @@ pub fn notices_for(all: Requests, consumer: Consumer, after: NoticeId) -> Notice
   })
 
   NoticeList { notices }
+}
+
+pub data ListedHold { position: Position, disputes: List<Dispute> }
+pub data HoldList is Json { holds: List<ListedHold> }
+
+pub fn holds_after(all: Holds, after: Position?) -> HoldList {
+  rows = all.held.all().after(after).limit(page_size).to_list()
+  HoldList {
+    holds: rows.map(((position, hold)) => ListedHold { position, disputes: hold.disputes }),
+  }
 }

@@ -36,11 +36,21 @@ pub OpenIndexes is store.Indexes<RequestId, Request> {
   }
 }
 
+pub data PutOffIndexes { position: store.Index<Position> }
+
+pub PutOffIndexes is store.Indexes<(RequestId, Position), Traveler> {
+  fn add_keys(edit self, key: (RequestId, Position), _traveler: Traveler) { @position.add(key.1) }
+}
+
+// The erasures that are waiting for a hold to end.
+pub type PutOff = store.Table<(RequestId, Position), Traveler, store.OnDisk, PutOffIndexes>
+
 pub type Requests {
   request_count: Int = 0,
   pub readonly erasure_count: Int = 0,
   pub readonly open: store.Table<RequestId, Request, store.OnDisk, OpenIndexes> = store.Table(),
   pub readonly completed: store.Table<RequestId, Completed, store.OnDisk> = store.Table(),
+  pub readonly put_off: PutOff = store.Table(),
   pub readonly notices: Notices = notices.empty(),
 }
 
@@ -66,6 +76,17 @@ fn Requests.update(edit self, id: RequestId, make_edit: fn(edit Request)) {
 
 pub fn Requests.set_sweep(edit self, id: RequestId, sweep: Sweep?) {
   @update(id, request => { request.sweep = sweep })
+}
+
+pub fn Requests.await_release(edit self, id: RequestId, position: Position, traveler: Traveler) {
+  @put_off.put((id, position), traveler)
+}
+
+// Returns the erasures that were waiting for this event, which the caller has to carry out.
+pub fn Requests.take_put_off(edit self, position: Position) -> List<(RequestId, Traveler)> {
+  rows = @put_off.all_with_key(it => it.position, position).to_list()
+  for (key, _) in rows { @put_off.remove(key) }
+  rows.map(((key, traveler)) => (key.0, traveler))
 }
 
 pub fn Requests.notify(edit self, id: RequestId, consumer: Consumer, notice: Notice) {
@@ -104,9 +125,11 @@ pub fn Requests.mark_rewritten(edit self, erasure_count: Int, now: Moment) -> Bo
 // Completes the request, unless it's still waiting for something.
 pub fn Requests.settle(edit self, id: RequestId, now: Moment) {
   request = @open.get(id) else panic("only an open request is settled")
-  if request.sweep is not none or request.unrewritten is not none or @notices.has_any_for(id) {
-    return
-  }
+  is_waiting = request.sweep is not none
+    or request.unrewritten is not none
+    or @put_off.count_under(id) > 0
+    or @notices.has_any_for(id)
+  if is_waiting { return }
 
   @open.remove(id)
   @completed.insert(id, Completed { request, at: now })

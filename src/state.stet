@@ -3,11 +3,13 @@ import server/saved_state
 import server/store
 import ./deliveries { Deliveries }
 import ./events { EventLog }
+import ./holds { Holds }
 import ./requests { Requests }
 
 pub data State {
   log: EventLog = events.empty(),
   sent: Deliveries = deliveries.empty(),
+  holds: Holds = holds.empty(),
   requests: Requests = requests.empty(),
 }
 
@@ -27,6 +29,12 @@ pub State is saved_state.Stored {
       (key, _, fields) => fields is none or key.0 >= before.log.next,
     )
     tx.guard_rule("an old event's personal fields are never changed or put back", never_rewritten)
+
+    holds_respected = after.log.personal.all_changes(
+      before.log.personal,
+      (key, _, fields) => fields is not none or not after.holds.held.has(key.0),
+    )
+    tx.guard_rule("nothing is erased from a held event", holds_respected)
 
     all_confirmed = after.requests.completed.all_changes(
       before.requests.completed,

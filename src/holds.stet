@@ -1,0 +1,45 @@
+// Which events are held, and by which disputes.
+import server/store
+import ./names { Dispute, Position }
+import ./rejection { Rejection }
+
+const max_disputes_per_event = 100
+
+pub data Hold { disputes: List<Dispute> }
+pub data HoldIndexes { dispute: store.Index<Dispute> }
+
+pub HoldIndexes is store.Indexes<Position, Hold> {
+  fn add_keys(edit self, _position: Position, hold: Hold) {
+    for dispute in hold.disputes { @dispute.add(dispute) }
+  }
+}
+
+// An event has a row here only while some dispute holds it.
+pub type Holds {
+  pub readonly held: store.Table<Position, Hold, store.InMemory, HoldIndexes> = store.Table(),
+}
+
+pub Holds is store.Tables
+
+pub fn empty() -> Holds { Holds {} }
+
+pub fn Holds.place(edit self, dispute: Dispute, position: Position) {
+  var hold = @held.get(position) else Hold { disputes: [] }
+  hold.disputes.push_unique(dispute)
+  if hold.disputes.size > max_disputes_per_event { fail Rejection.many }
+  @held.put(position, hold)
+}
+
+// Returns whether the event is now free.
+pub fn Holds.lift(edit self, dispute: Dispute, position: Position) -> Bool {
+  var hold = @held.get(position) else return true
+  hold.disputes.retain(other => other != dispute)
+  is_free = hold.disputes.is_empty()
+  if is_free { @held.remove(position) } else { @held.put(position, hold) }
+  is_free
+}
+
+// The first `limit` events that a dispute holds.
+pub fn Holds.positions_of(self, dispute: Dispute, limit: Int) -> List<Position> {
+  @held.all_with_key(it => it.dispute, dispute).limit(limit).keys()
+}
