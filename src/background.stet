@@ -12,7 +12,11 @@ const min_pause = 2s
 const pause_ratio = 4
 
 pub fn run() {
-  _ = tasks.all(() => supervise(resume_sweeps), () => supervise(keep_rewriting))
+  _ = tasks.all(
+    () => supervise(resume_sweeps),
+    () => supervise(expire_events),
+    () => supervise(keep_rewriting),
+  )
 }
 
 // The store stops a task whose read of the disk fails. Outside `isolated`, that would end the
@@ -32,6 +36,14 @@ fn resume_sweeps() {
     database,
     state => state.requests.open.times(it => it.sweeps),
     (state, tx, id) => erasure.sweep(edit state, id, tx.now),
+  )
+}
+
+fn expire_events() {
+  jobs.when_due(
+    database,
+    state => state.log.expiries.times(it => it.due),
+    (state, tx, position) => { _ = erasure.expire(edit state, position, tx.now) },
   )
 }
 

@@ -1,12 +1,19 @@
 // What the scenes share: the server's settings, and clients that talk to it.
 import server/scenarios { close, write_bytes, write_bytes_until }
 
-pub const settings: [Str] = [
-  "--listen", "127.0.0.1:8090", "--data", "data",
-  "PRODUCERS=shop:the-test-token-of-shop,kiosk:the-test-token-of-kiosk",
-  "CONSUMERS=billing:the-test-token-of-billing,crm:the-test-token-of-crm,stats:the-test-token-of-stats",
-  "OPERATORS=desk:the-test-token-of-desk,legal:the-test-token-of-legal",
-]
+pub fn settings_keeping(keep: Str) -> List<Str> {
+  [
+    "--listen",
+    "127.0.0.1:8090",
+    "--data",
+    "data",
+    "--keep",
+    keep,
+    "PRODUCERS=shop:the-test-token-of-shop,kiosk:the-test-token-of-kiosk",
+    "CONSUMERS=billing:the-test-token-of-billing,crm:the-test-token-of-crm,stats:the-test-token-of-stats",
+    "OPERATORS=desk:the-test-token-of-desk,legal:the-test-token-of-legal",
+  ]
+}
 
 pub fn sign_in_line(client: Str) -> Text { "AUTH the-test-token-of-{client}\n" }
 

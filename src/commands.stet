@@ -18,12 +18,12 @@ data Done is Json {}
 data Asked is Json { request: RequestId }
 data Released is Json { released: Int }
 
-// Returns the JSON of the reply.
-pub fn run(caller: Caller, command: Command) -> Text {
+// Returns the JSON of the reply. `keep` is how long a new event's personal fields are kept.
+pub fn run(caller: Caller, command: Command, keep: Duration) -> Text {
   if not caller.may_run(command) { fail Rejection.denied }
 
   match command {
-    :append(key, event) => json.encode(append(caller.name, key, event))
+    :append(key, event) => json.encode(append(caller.name, key, event, keep))
     :read(from, count) => json.encode(read_events(caller.name, from, count))
     :notices(after) => json.encode(list_notices(caller.name, after))
     :confirm(notice) => json.encode(confirm(caller.name, notice))
@@ -36,17 +36,16 @@ pub fn run(caller: Caller, command: Command) -> Text {
   }
 }
 
-fn append(producer: Str, key: Name, event: NewEvent) -> Appended {
+fn append(producer: Str, key: Name, event: NewEvent, keep: Duration) -> Appended {
   database.change(rules.no_caller(), (state, tx) => {
-    Appended { position: state.log.append(producer, key, event, tx.now) }
+    Appended { position: state.log.append(producer, key, event, tx.now, keep) }
   })
 }
 
 fn read_events(consumer: Consumer, from: Position, count: PageSize) -> Page {
-  database.change(
-    rules.no_caller(),
-    (state, _) => reading.deliver(edit state, consumer, from, count),
-  )
+  database.change(rules.no_caller(), (state, tx) => {
+    reading.deliver(edit state, consumer, from, count, tx.now)
+  })
 }
 
 fn list_notices(consumer: Consumer, after: NoticeId) -> report.NoticeList {

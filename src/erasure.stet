@@ -5,16 +5,15 @@ import ./rejection { Rejection }
 import ./requests { Sweep }
 import ./state { State }
 
-// Other writers wait for a change, so one erases a traveler from this many events at most.
-const batch_size = 100
+// Other writers wait for a change, so long work is cut into batches of about this many erasures.
+pub const batch_size = 100
 
 const resume_after = 5s
 
 // Begins to erase a traveler from every event so far. Call `sweep` until `is_sweeping` is false.
 pub fn ask(edit state: State, traveler: Traveler, now: Moment) -> RequestId {
   id = state.requests.open_for(traveler, now)
-  from = state.requests.open.get(id)?.sweep?.from else 1
-  state.requests.set_sweep(id, Sweep { from, before: state.log.next, resume_at: now })
+  state.requests.begin_sweep(id, state.log.next, now)
   sweep(edit state, id, now)
   id
 }
@@ -33,6 +32,18 @@ pub fn sweep(edit state: State, id: RequestId, now: Moment) {
   rest = found.get(batch_size).map(from => Sweep { ..range, from, resume_at: now + resume_after })
   state.requests.set_sweep(id, rest)
   state.requests.settle(id, now)
+}
+
+// Erases every traveler from an event whose time is up, and returns how many it had.
+pub fn expire(edit state: State, position: Position, now: Moment) -> Size {
+  state.log.clear_expiry(position)
+  travelers = state.log.personal_at(position).keys()
+  for traveler in travelers {
+    id = state.requests.open_for(traveler, now)
+    erase_unless_held(edit state, id, traveler, [position], now)
+  }
+
+  travelers.size
 }
 
 pub fn hold(edit state: State, dispute: Dispute, positions: [Position]) {

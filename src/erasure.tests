@@ -1,16 +1,4 @@
-import ./events { NewEvent }
-
-const now = Moment.epoch()
-
-fn book(edit state: State, travelers: [Traveler]) {
-  personal = Map.of(travelers, traveler => (traveler, Map<Text, Text>.of_pairs([("seat", "4")])))
-  key = names.Name.of("k{state.log.next}") else panic("it's a name")
-  _ = state.log.append("shop", key, NewEvent { personal }, now)
-}
-
-fn travelers_at(state: State, position: Position) -> Text {
-  state.log.personal_at(position).map((traveler, _) => "{traveler}").join(" ")
-}
+import ./bookings { book, name, now, travelers_at }
 
 test "a long history is erased in batches, and what's booked meanwhile is left alone" {
   count = each(99, 100, 101, 201)
@@ -56,10 +44,7 @@ test "a sweep gets past more held events than fit in a batch, and a release gets
 test "an event has 100 disputes at most" {
   var state = State {}
   book(edit state, ["t-ann"])
-  for i in 0..100 {
-    hold(edit state, Dispute.of("case-{i}") else panic("it's a name"), [1])
-  }
-
+  for i in 0..100 { hold(edit state, name("case-{i}"), [1]) }
   hold(edit state, "case-0", [1])
   expect hold(edit state, "case-100", [1]) fails :many
 }

@@ -24,10 +24,20 @@ pub PersonalIndexes is store.Indexes<(Position, Traveler), Fields> {
 
 pub type PersonalTable = store.Table<(Position, Traveler), Fields, store.OnDisk, PersonalIndexes>
 
+pub data ExpiryIndexes { due: store.Due }
+
+pub ExpiryIndexes is store.Indexes<Position, Moment> {
+  fn add_keys(edit self, _position: Position, expires: Moment) { @due.add(expires) }
+}
+
+// When the time is up for each event's personal fields. The row goes once that has been acted on.
+pub type Expiries = store.Table<Position, Moment, store.OnDisk, ExpiryIndexes>
+
 pub type EventLog {
   pub readonly next: Position = 1,
   pub readonly events: store.Table<Position, Event, store.OnDisk> = store.Table(),
   pub readonly personal: PersonalTable = store.Table(),
+  pub readonly expiries: Expiries = store.Table(),
   positions_by_key: store.Table<(Text, Name), Position, store.OnDisk> = store.Table(),
 }
 
@@ -43,6 +53,7 @@ pub fn EventLog.append(
   key: Name,
   event: NewEvent,
   now: Moment,
+  keep: Duration,
 ) -> Position {
   if @positions_by_key.get((producer, key)) is some(earlier) {
     if not @could_be(earlier, event) { fail Rejection.conflict }
@@ -59,6 +70,7 @@ pub fn EventLog.append(
   })
 
   for traveler, fields in event.personal { @personal.insert((position, traveler), fields) }
+  if not event.personal.is_empty() { @expiries.insert(position, now + keep) }
   position
 }
 
@@ -95,3 +107,9 @@ pub fn EventLog.positions_of(
 pub fn EventLog.erase(edit self, position: Position, traveler: Traveler) {
   @personal.remove((position, traveler))
 }
+
+pub fn EventLog.is_overdue(self, position: Position, now: Moment) -> Bool {
+  @expiries.get(position) is some(expires) and expires <= now
+}
+
+pub fn EventLog.clear_expiry(edit self, position: Position) { @expiries.remove(position) }

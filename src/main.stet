@@ -14,15 +14,16 @@ import ./talk
 data Options is cli.Cli {
   listen: net.Address,  // where clients connect
   data: cli.File,       // the folder that holds the log
+  keep: Duration,       // how long personal fields are kept, such as 90d
 }
 
-fn serve(address: net.Address, accounts: Accounts) {
+fn serve(address: net.Address, accounts: Accounts, keep: Duration) {
   has_listened = listener.serve(
     address.host,
     address.port,
     talk.options,
     port => Console.line("listening on {address.line_with_port(port)}"),
-    connection => talk.handle_connection(edit connection, accounts),
+    connection => talk.handle_connection(edit connection, accounts, keep),
     talk.send_goodbye,
     background: background.run,
   )
@@ -32,8 +33,12 @@ fn serve(address: net.Address, accounts: Accounts) {
 fn main() {
   system.private_file_modes()  // so that this machine's other users can't read what it saves
   options = cli.read<Options>("booking-log")
+  if options.keep <= 0s {
+    fail cli.invalid("booking-log", "--keep must be more than 0s")
+  }
+
   accounts = access.accounts_from_env()
   with saved_state.Store = saved_state_disk.open_in(database, options.data.path()) {
-    database.upkeep().run(() => serve(options.listen, accounts))
+    database.upkeep().run(() => serve(options.listen, accounts, options.keep))
   }
 }

@@ -2,13 +2,16 @@
 import sim
 import tasks
 import server/scenarios {
-  checkpoint, count_files_containing, kill, power_loss, set_disk_fault, start, wait, write_bytes,
+  checkpoint, count_files_containing, kill, move_clock, power_loss, set_disk_fault, start, wait,
+  write_bytes,
 }
 import ./clients { send, sign_in_line }
 
 with scenarios
 
-fn with_server(scene: fn()) { scenarios.run(main, settings: clients.settings, scene) }
+fn with_server(scene: fn()) {
+  scenarios.run(main, settings: clients.settings_keeping("90d"), scene)
+}
 
 const ann_alone = `{"fields":{"train":"IC 5"},"personal":{"t-ann":{"name":"Ann Ash"}}}`
 
@@ -251,6 +254,53 @@ test "a hold that names a missing event holds nothing" {
     append_all([ann_alone])
     expect send("legal", "HOLD case-1 1 2") == "ERR missing"
     expect send("legal", "HOLDS") == `OK {"holds":[]}`
+  })
+}
+
+// ## Expiry
+
+test "fields are erased when their time is up, and an erasure that's asked for then waits too" {
+  with_server(() => {
+    append_all([ann_alone])
+    _ = read_events("billing", 1, 1)
+    move_clock(scenarios.day * 89)
+    expect send("shop", `APPEND k2 {"personal":{"t-ann":{"seat":"Window 41"}}}`)
+      == `OK {"position":2}`
+    wait(10s)
+    expect send("billing", "NOTICES") == no_notices
+
+    move_clock(scenarios.day)
+    wait(10s)
+    expect count_files_containing("Ann Ash") == 0 and count_files_containing("Window 41") > 0
+    expect send("billing", "NOTICES").contains(`"traveler":"t-ann","positions":[1]`)
+
+    expect send("desk", "ERASE t-ann") == `OK {"request":1}`
+    wait(10s)
+    expect not is_complete(1)
+    expect send("billing", "CONFIRM 1") == `OK {}`
+    expect is_complete(1)
+  })
+}
+
+test "a hold keeps fields past their time, until it ends" {
+  with_server(() => {
+    append_all([ann_and_bo])
+    expect send("legal", "HOLD case-1 1") == `OK {}`
+    move_clock(scenarios.day * 91)
+    wait(10s)
+    expect read_events("billing", 1, 1).contains(`"erased":0`)
+    expect send("legal", "RELEASE case-1") == `OK {"released":1}`
+    expect read_events("billing", 1, 1).contains(`"personal":{},"erased":2`)
+  })
+}
+
+test "a time limit that's far in the future doesn't wrap around" {
+  scenarios.run(main, settings: clients.settings_keeping("9999999d"), () => {
+    append_all([ann_alone])
+    kill()
+    start([])
+    wait(10s)
+    expect read_events("billing", 1, 1).contains("Ann Ash")
   })
 }
 

@@ -1,5 +1,6 @@
 // Makes the pages of events that consumers are sent.
 import json { Json }
+import ./erasure
 import ./events { Fields }
 import ./names { Consumer, Position, Traveler }
 import ./rejection { Rejection }
@@ -23,11 +24,24 @@ pub data Page is Json { events: List<Delivery>, next: Position }
 
 // Reads events and records them as sent. Both happen in one change, which is saved before the page
 // goes out, so neither an erasure nor a crash can miss a consumer.
-pub fn deliver(edit state: State, consumer: Consumer, from: Position, count: PageSize) -> Page {
+pub fn deliver(
+  edit state: State,
+  consumer: Consumer,
+  from: Position,
+  count: PageSize,
+  now: Moment,
+) -> Page {
   if from > state.log.next { fail Rejection.missing }
 
-  var page = Page { events: [], next: from }, bytes = 0
-  while page.next < state.log.next and page.events.size < count and bytes < max_page_bytes {
+  var page = Page { events: [], next: from }, bytes = 0, expired = 0
+  while page.next < state.log.next and page.events.size < count {
+    if bytes >= max_page_bytes or expired >= erasure.batch_size { break }
+
+    // The background work can be behind, as it is after a restart.
+    if state.log.is_overdue(page.next, now) {
+      expired += erasure.expire(edit state, page.next, now)
+    }
+
     delivery = deliver_event(edit state, consumer, page.next)
     bytes += delivery.rough_size()
     page.events.push(delivery)

@@ -14,6 +14,7 @@ pub data Status is Json {
   traveler: Traveler,
   complete: Bool,
   opened: Moment,
+  asked: Moment?,
   completed: Moment?,
   erasing: Bool,
   rewriting: Bool,
@@ -42,6 +43,7 @@ fn describe(all: Requests, id: RequestId, request: Request, completed: Moment?) 
     traveler: request.traveler,
     complete: completed is not none,
     opened: request.opened,
+    asked: request.asked,
     completed,
     erasing: request.sweep is not none,
     rewriting: request.unrewritten is not none,

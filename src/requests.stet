@@ -15,6 +15,7 @@ pub data Sweep { from: Position, before: Position, resume_at: Moment }
 pub data Request {
   traveler: Traveler,
   opened: Moment,
+  asked: Moment? = none,  // when an operator first asked, unless only the time limit did
   sweep: Sweep? = none,
   unrewritten: Int? = none,       // the number of its last erasure, until the files are rewritten
   notified: List<Consumer> = [],  // whether or not they've confirmed
@@ -72,6 +73,14 @@ fn Requests.update(edit self, id: RequestId, make_edit: fn(edit Request)) {
   if not @open.update(id, request => make_edit(edit request)) {
     panic("a request stays open while it has work left")
   }
+}
+
+// Starts a sweep of the log up to `before`, or extends the one that's under way.
+pub fn Requests.begin_sweep(edit self, id: RequestId, before: Position, now: Moment) {
+  @update(id, request => {
+    request.asked = request.asked else now
+    request.sweep = Sweep { from: request.sweep?.from else 1, before, resume_at: now }
+  })
 }
 
 pub fn Requests.set_sweep(edit self, id: RequestId, sweep: Sweep?) {

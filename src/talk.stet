@@ -17,13 +17,13 @@ pub const options: listener.Options = listener.Options {
   memory_per_connection: 1 << 20,
 }
 
-pub fn handle_connection(edit connection: listener.Connection, accounts: Accounts) {
+pub fn handle_connection(edit connection: listener.Connection, accounts: Accounts, keep: Duration) {
   caller = sign_in(edit connection, accounts) else return connection.send("ERR denied\n")
   connection.send("OK \{}\n")
   loop {
     connection.mark_idle()
     line = connection.read_line(max_line_size)
-    reply = ("OK {commands.run(caller, protocol.parse(line))}") catch e {
+    reply = ("OK {commands.run(caller, protocol.parse(line), keep)}") catch e {
       match e {
         // The client may be speaking another protocol, so its later lines mustn't run as commands.
         Rejection(:unknown) => return connection.send("ERR unknown\n")

@@ -1,0 +1,18 @@
+// Helpers for the tests that work on a State directly, with no server.
+import ./events { NewEvent }
+import ./names { Name, Position, Traveler }
+import ./state { State }
+
+pub const now = Moment.epoch()
+pub const keep = 1h
+
+pub fn name(text: Str) -> Name { Name.of(text) else panic("it's a name") }
+
+pub fn book(edit state: State, travelers: [Traveler], seat: Str = "4") {
+  personal = Map.of(travelers, traveler => (traveler, Map<Text, Text>.of_pairs([("seat", seat)])))
+  _ = state.log.append("shop", name("k{state.log.next}"), NewEvent { personal }, now, keep)
+}
+
+pub fn travelers_at(state: State, position: Position) -> Text {
+  state.log.personal_at(position).map((traveler, _) => "{traveler}").join(" ")
+}

@@ -1,0 +1,26 @@
+import ./bookings { book, keep, now }
+
+test "fields that are overdue aren't delivered, even if the background work hasn't got to them" {
+  var state = State {}
+  for _ in 0..2 { book(edit state, ["t-ann"]) }
+  erasure.hold(edit state, "case-1", [2])
+
+  in_time = deliver(edit state, "billing", 1, 9, now + keep - 1ms)
+  expect in_time.events.map(event => event.personal.size) == [1, 1]
+  late = deliver(edit state, "crm", 1, 9, now + keep)
+  expect late.events.map(event => event.personal.size) == [0, 1]
+  expect state.requests.notices.waiting.all().keys().map(key => key.1) == ["billing"]
+}
+
+test "a page ends early if it's large, and the rest isn't recorded as sent" {
+  var state = State {}
+  for _ in 0..4 { book(edit state, ["t-ann"], seat: "x".repeat(60_000)) }
+  expect deliver(edit state, "crm", 1, 9, now).next == 4
+  expect state.sent.recipients(3) == ["crm"] and state.sent.recipients(4).is_empty()
+}
+
+test "a page ends early if it has much to erase" {
+  var state = State {}
+  for _ in 0..60 { book(edit state, ["t-ann", "t-bo"]) }
+  expect deliver(edit state, "crm", 1, 1_000, now + keep).next == 51
+}
