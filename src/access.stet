@@ -47,6 +47,7 @@ pub fn Caller.may_run(self, command: Command) -> Bool {
   match command {
     :append(_, _) => @role is :producer
     :read(_, _) | :notices(_) | :confirm(_) => @role is :consumer
-    :sent(_) | :erase(_) | :status(_) | :hold(_, _) | :release(_) | :holds(_) => @role is :operator
+    :sent(_) | :erase(_) | :status(_) | :report(_) | :hold(_, _) | :release(_) | :holds(_) =>
+      @role is :operator
   }
 }

@@ -30,6 +30,7 @@ pub fn run(caller: Caller, command: Command, keep: Duration) -> Text {
     :sent(position) => json.encode(recipients(position))
     :erase(traveler) => json.encode(erase(traveler))
     :status(id) => json.encode(status(id))
+    :report(after) => json.encode(outstanding(after))
     :hold(dispute, positions) => json.encode(hold(dispute, positions))
     :release(dispute) => json.encode(release(dispute))
     :holds(after) => json.encode(report.holds_after(database.state().holds, after))
@@ -86,6 +87,10 @@ fn erase(traveler: Traveler) -> Asked {
 
 fn status(id: RequestId) -> report.Status {
   store.read_state(database.state(), state => report.status(state.requests, id))
+}
+
+fn outstanding(after: RequestId) -> report.Report {
+  store.read_state(database.state(), state => report.outstanding(state.requests, after))
 }
 
 fn hold(dispute: Dispute, positions: [Position]) -> Done {

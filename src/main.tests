@@ -304,6 +304,25 @@ test "a time limit that's far in the future doesn't wrap around" {
   })
 }
 
+// ## The report
+
+test "the report lists the open requests, and what each is waiting for" {
+  with_server(() => {
+    append_all([ann_alone, ann_and_bo])
+    expect send("desk", "REPORT") == `OK {"open":0,"requests":[]}`
+    for consumer in ["billing", "crm"] { _ = read_events(consumer, 1, 2) }
+    expect send("legal", "HOLD case-1 2") == `OK {}`
+    expect send("desk", "ERASE t-nobody") == `OK {"request":1}`
+    expect send("desk", "ERASE t-ann") == `OK {"request":2}`
+    expect send("billing", "CONFIRM 1") == `OK {}`
+    wait(10s)
+    expect send("desk", "REPORT")
+      == `OK {"open":1,"requests":[{"request":2,"traveler":"t-ann","complete":false,`
+        + `"erasing":false,"rewriting":false,"held_count":1,"held":[2],`
+        + `"unconfirmed":[{"consumer":"crm"}],"confirmed":["billing"]}]}`
+  })
+}
+
 // ## Failures
 
 // Each run has a different fault inside `simulate`: a crash, a power loss, a full disk or a failed
@@ -378,6 +397,7 @@ test "each command is for one role" {
       ("desk", "SENT 1"),
       ("desk", "ERASE t-ann"),
       ("desk", "STATUS 1"),
+      ("desk", "REPORT"),
       ("desk", "HOLD case-1 1"),
       ("desk", "HOLDS"),
       ("desk", "RELEASE case-1"),

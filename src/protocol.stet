@@ -13,6 +13,7 @@ pub type Command =
   | sent(Position)
   | erase(Traveler)
   | status(RequestId)
+  | report(after: RequestId)
   | hold(Dispute, List<Position>)
   | release(Dispute)
   | holds(after: Position?)
@@ -33,6 +34,8 @@ pub fn parse(line: [u8]) -> Command {
     ["SENT", position] => :sent(parse_position(position))
     ["ERASE", traveler] => :erase(parse_name(traveler))
     ["STATUS", id] => :status(RequestId(parse_number(id)))
+    ["REPORT"] => :report(RequestId(0))
+    ["REPORT", after] => :report(RequestId(parse_number(after)))
     ["HOLD", dispute, _, ..] =>
       :hold(parse_name(dispute), words[2..].map(word => parse_position(word)))
     ["RELEASE", dispute] => :release(parse_name(dispute))
@@ -44,8 +47,8 @@ pub fn parse(line: [u8]) -> Command {
 }
 
 fn is_verb(word: Str) -> Bool {
-  word is "APPEND" | "READ" | "NOTICES" | "CONFIRM" | "SENT" | "ERASE" | "STATUS" | "HOLD"
-    | "RELEASE" | "HOLDS"
+  word is "APPEND" | "READ" | "NOTICES" | "CONFIRM" | "SENT" | "ERASE" | "STATUS" | "REPORT"
+    | "HOLD" | "RELEASE" | "HOLDS"
 }
 
 fn parse_number(word: Str) -> Int { word.parse_digits(10) else fail Rejection.bad }

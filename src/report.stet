@@ -29,6 +29,17 @@ pub fn status(all: Requests, id: RequestId) -> Status {
   describe(all, id, all.open.get(id) else fail Rejection.missing, none)
 }
 
+pub data Report is Json { open: Int, requests: List<Status> }
+
+// The requests that aren't complete, oldest first.
+pub fn outstanding(all: Requests, after: RequestId) -> Report {
+  rows = all.open.all().after(after).limit(page_size).to_list()
+  Report {
+    open: all.open.size(),
+    requests: rows.map(((id, request)) => describe(all, id, request, none)),
+  }
+}
+
 fn describe(all: Requests, id: RequestId, request: Request, completed: Moment?) -> Status {
   var unconfirmed = List<Unconfirmed>(), confirmed = List<Consumer>()
   for consumer in request.notified.sorted() {
