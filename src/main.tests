@@ -5,7 +5,7 @@ import server/scenarios {
   checkpoint, count_files_containing, kill, move_clock, power_loss, set_disk_fault, start, wait,
   write_bytes,
 }
-import ./clients { send, sign_in_line }
+import ./clients { exchange, send, sign_in_line }
 
 with scenarios
 
@@ -219,6 +219,32 @@ test "a consumer that reads during an erasure gets a notice exactly if it got th
     expect replies.all(reply => reply.starts_with("OK"))
     expect replies[0].contains("Ann Ash") == (send("billing", "NOTICES") != no_notices)
     expect replies[2].contains("Ann Ash") == (send("crm", "NOTICES") != no_notices)
+  })
+}
+
+test "a consumer is reminded of a new notice, at sign-in, and each minute until it confirms" {
+  with_server(() => {
+    reminder = `REMIND {"oldest":1,"newest":1}` + "\n"
+    append_all([ann_and_bo])
+    _ = read_events("crm", 1, 1)
+    for consumer in ["crm", "stats"] {
+      expect exchange("{consumer} waits", sign_in_line(consumer)) == "OK \{}\n"
+    }
+
+    expect send("desk", "ERASE t-ann") == `OK {"request":1}`
+    expect exchange("crm waits", "") == reminder
+    expect exchange("crm again", sign_in_line("crm")) == "OK \{}\n{reminder}"
+    wait(55s)
+    expect exchange("crm waits", "") == ""
+    wait(5s)
+    expect exchange("crm waits", "") == reminder
+
+    expect send("desk", "ERASE t-bo") == `OK {"request":2}`
+    expect exchange("crm waits", "") == `REMIND {"oldest":1,"newest":2}` + "\n"
+    expect exchange("crm waits", "CONFIRM 2\nCONFIRM 1\n") == "OK \{}\nOK \{}\n"
+    wait(2m)
+    expect exchange("crm waits", "") == ""
+    expect exchange("stats waits", "NOTICES\n") == "{no_notices}\n"
   })
 }
 

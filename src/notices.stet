@@ -1,4 +1,5 @@
 // The erasure notices that consumers have yet to confirm, and a record of those that they have.
+import json { Json }
 import server/store
 import ./names { Consumer, NoticeId, Position, RequestId, Traveler }
 import ./rejection { Rejection }
@@ -51,6 +52,15 @@ pub fn Notices.queue_of(
   limit: Int,
 ) -> List<(NoticeKey, Notice)> {
   @waiting.all_by(it => it.queue).under(consumer).after((consumer, after)).limit(limit).to_list()
+}
+
+pub data Backlog is Json { oldest: NoticeId, newest: NoticeId }
+
+// The ends of a consumer's queue, unless it's empty.
+pub fn Notices.backlog_of(self, consumer: Consumer) -> Backlog? {
+  oldest = try @waiting.all_by(it => it.queue).under(consumer).limit(1).keys().first()
+  newest = try @waiting.all_by(it => it.queue).under(consumer).reversed().limit(1).keys().first()
+  Backlog { oldest: oldest.2, newest: newest.2 }
 }
 
 // When the consumer's oldest unconfirmed notice for this request was queued.

@@ -6,6 +6,7 @@ import ./access { Accounts, Caller }
 import ./commands
 import ./protocol
 import ./rejection { Rejection }
+import ./reminders { Chaser }
 
 const max_sign_in_size = 1 << 10
 const max_line_size = 64 << 10
@@ -20,7 +21,9 @@ pub const options: listener.Options = listener.Options {
 pub fn handle_connection(edit connection: listener.Connection, accounts: Accounts, keep: Duration) {
   caller = sign_in(edit connection, accounts) else return connection.send("ERR denied\n")
   connection.send("OK \{}\n")
+  var chaser = Chaser(caller.name)
   loop {
+    if caller.role is :consumer { chaser.remind_until_input(edit connection) }
     connection.mark_idle()
     line = connection.read_line(max_line_size)
     reply = ("OK {commands.run(caller, protocol.parse(line), keep)}") catch e {
