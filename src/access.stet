@@ -46,7 +46,7 @@ pub fn Accounts.sign_in(self, socket: net.Conn, token: Str) -> Caller? {
 pub fn Caller.may_run(self, command: Command) -> Bool {
   match command {
     :append(_, _) => @role is :producer
-    :read(_, _) | :notices(_) | :confirm(_) => @role is :consumer
+    :read(_, _, _) | :notices(_) | :confirm(_) => @role is :consumer
     :sent(_) | :erase(_) | :status(_) | :report(_) | :hold(_, _) | :release(_) | :holds(_) =>
       @role is :operator
   }

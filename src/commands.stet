@@ -24,7 +24,7 @@ pub fn run(caller: Caller, command: Command, keep: Duration) -> Text {
 
   match command {
     :append(key, event) => json.encode(append(caller.name, key, event, keep))
-    :read(from, count) => json.encode(read_events(caller.name, from, count))
+    :read(from, count, _) => json.encode(read_events(caller.name, from, count))
     :notices(after) => json.encode(list_notices(caller.name, after))
     :confirm(notice) => json.encode(confirm(caller.name, notice))
     :sent(position) => json.encode(recipients(position))

@@ -2,8 +2,8 @@
 import sim
 import tasks
 import server/scenarios {
-  checkpoint, count_files_containing, kill, move_clock, power_loss, set_disk_fault, start, wait,
-  write_bytes,
+  checkpoint, count_files_containing, kill, move_clock, power_loss, send_sigterm, set_disk_fault,
+  start, wait, write_bytes,
 }
 import ./clients { exchange, send, sign_in_line }
 
@@ -92,6 +92,30 @@ test "an event isn't sent if that can't be recorded" {
     expect send("billing", "READ 1 1") == "ERR down"
     set_disk_fault(:ok)
     expect send("desk", "SENT 1") == `OK {"consumers":[]}`
+  })
+}
+
+test "a READ can wait for an event, until its time is up or the next command comes" {
+  with_server(() => {
+    empty = `OK {"events":[],"next":1}`
+    expect exchange("tail", "{sign_in_line("crm")}READ 1 9 3\n") == "OK \{}\n"
+    wait(3s)
+    expect exchange("tail", "READ 1 9 30\n") == "{empty}\n"
+    expect exchange("tail", "NOTICES\n") == "{empty}\n{no_notices}\n"
+
+    expect exchange("tail", "READ 1 9 30\n") == ""
+    append_all([ann_alone])
+    expect exchange("tail", "").contains("Ann Ash")
+  })
+}
+
+test "a shutdown doesn't wait for consumers that are waiting" {
+  with_server(() => {
+    _ = exchange("tail", "{sign_in_line("crm")}READ 1 9 30\n")
+    _ = exchange("idle", sign_in_line("stats"))
+    since = checkpoint()
+    send_sigterm()
+    expect since.exit_codes() == [0] and checkpoint().at - since.at < 1000
   })
 }
 

@@ -5,9 +5,11 @@ import ./names { Dispute, Name, NoticeId, Position, RequestId, Traveler }
 import ./reading { PageSize }
 import ./rejection { Rejection }
 
+const max_wait_seconds = 30
+
 pub type Command =
   | append(key: Name, event: NewEvent)
-  | read(from: Position, count: PageSize)
+  | read(from: Position, count: PageSize, wait: Duration)
   | notices(after: NoticeId)
   | confirm(NoticeId)
   | sent(Position)
@@ -27,7 +29,9 @@ pub fn parse(line: [u8]) -> Command {
   text = line.utf8() else fail Rejection.unknown
   words = text.words().list()
   match words[..] {
-    ["READ", from, count] => :read(parse_position(from), parse_page_size(count))
+    ["READ", from, count] => :read(parse_position(from), parse_page_size(count), 0s)
+    ["READ", from, count, seconds] =>
+      :read(parse_position(from), parse_page_size(count), parse_wait(seconds))
     ["NOTICES"] => :notices(NoticeId(0))
     ["NOTICES", after] => :notices(NoticeId(parse_number(after)))
     ["CONFIRM", id] => :confirm(NoticeId(parse_number(id)))
@@ -56,6 +60,12 @@ fn parse_position(word: Str) -> Position { Position.of(parse_number(word)) else 
 
 fn parse_page_size(word: Str) -> PageSize {
   PageSize.of(parse_number(word)) else fail Rejection.bad
+}
+
+fn parse_wait(word: Str) -> Duration {
+  seconds = parse_number(word)
+  if seconds > max_wait_seconds { fail Rejection.bad }
+  Duration.from_seconds(seconds)
 }
 
 fn parse_name(word: [u8]) -> Name {

@@ -12,6 +12,7 @@ test "a malformed command is refused" {
     "READ 0 1",
     "READ 1 0",
     "READ 1 1001",
+    "READ 1 1 31",
     "READ -1 1",
     "SENT 99999999999999999999",
     "HOLD case-1",

@@ -4,9 +4,11 @@ import net
 import server/listener
 import ./access { Accounts, Caller }
 import ./commands
+import ./names { Position }
 import ./protocol
 import ./rejection { Rejection }
 import ./reminders { Chaser }
+import ./state { database }
 
 const max_sign_in_size = 1 << 10
 const max_line_size = 64 << 10
@@ -26,11 +28,12 @@ pub fn handle_connection(edit connection: listener.Connection, accounts: Account
     if caller.role is :consumer { chaser.remind_until_input(edit connection) }
     connection.mark_idle()
     line = connection.read_line(max_line_size)
-    reply = ("OK {commands.run(caller, protocol.parse(line), keep)}") catch e {
+    reply = respond(edit connection, caller, line, keep) catch e {
       match e {
         // The client may be speaking another protocol, so its later lines mustn't run as commands.
         Rejection(:unknown) => return connection.send("ERR unknown\n")
         Rejection(reason) => "ERR {reason.name}"
+        listener.EndReason(reason) => fail reason
         error.Error(failure) => {
           Log.line("can't use the store: {failure}")
           "ERR down"
@@ -38,8 +41,28 @@ pub fn handle_connection(edit connection: listener.Connection, accounts: Account
       }
     }
 
+    // A page that was held back behind pipelined commands could go out long after an erasure.
     connection.send("{reply}\n")
+    connection.flush()
   }
+}
+
+fn respond(
+  edit connection: listener.Connection,
+  caller: Caller,
+  line: [u8],
+  keep: Duration,
+) -> Text {
+  command = protocol.parse(line)
+  if command is :read(from, _, wait) and wait > 0s { wait_for_event(edit connection, from, wait) }
+  "OK {commands.run(caller, command, keep)}"
+}
+
+// If this position is the next to be written, waits until it is, or the client sends something.
+fn wait_for_event(edit connection: listener.Connection, position: Position, timeout: Duration) {
+  news = database.watch(state => state.log.next != position)
+  connection.mark_idle()
+  _ = connection.wait_for_input_or(news.key, timeout, () => news.is_due())
 }
 
 fn sign_in(edit connection: listener.Connection, accounts: Accounts) -> Caller? {
