@@ -1,4 +1,5 @@
 // Helpers for the tests that work on a State directly, with no server.
+import server/saved_state
 import ./events { NewEvent }
 import ./names { Name, Position, Traveler }
 import ./state { State }
@@ -8,11 +9,18 @@ pub const keep = 1h
 
 pub fn name(text: Str) -> Name { Name.of(text) else panic("it's a name") }
 
-pub fn book(edit state: State, travelers: [Traveler], seat: Str = "4") {
+pub fn book(edit state: State, travelers: [Traveler], seat: Str = "4", at: Moment = now) {
   personal = Map.of(travelers, traveler => (traveler, Map<Text, Text>.of_pairs([("seat", seat)])))
-  _ = state.log.append("shop", name("k{state.log.next}"), NewEvent { personal }, now, keep)
+  _ = state.log.append("shop", name("k{state.log.next}"), NewEvent { personal }, at, keep)
 }
 
 pub fn travelers_at(state: State, position: Position) -> Text {
   state.log.personal_at(position).map((traveler, _) => "{traveler}").join(" ")
+}
+
+// The name of the rule that would refuse this change.
+pub fn broken_rule(before: State, after: State) -> Text? {
+  var tx = saved_state.fake_tx("", now)
+  saved_state.run_rules(before, after, edit tx)
+  tx.broken_rule.map(rule => "{rule.text()}")
 }
