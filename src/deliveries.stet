@@ -11,7 +11,18 @@ pub Deliveries is store.Tables
 
 pub fn empty() -> Deliveries { Deliveries {} }
 
+pub spec fn Deliveries.was_sent(self, consumer: Consumer, position: Position) -> Bool {
+  @blocks.row((position / block_size, consumer)) is some(bits) and has_bit(bits, position)
+}
+
 pub fn Deliveries.record(edit self, consumer: Consumer, position: Position) {
+  // It records this delivery and no other, and forgets none.
+  claim every who: Consumer {
+    every at: Position {
+      @was_sent(who, at) == ((old self).was_sent(who, at) or (who == consumer and at == position))
+    }
+  }
+
   key = (position / block_size, consumer)
   bits = @blocks.get(key) else 0
   if not has_bit(bits, position) { @blocks.put(key, bits | bit(position)) }
@@ -19,22 +30,58 @@ pub fn Deliveries.record(edit self, consumer: Consumer, position: Position) {
 
 // The consumers that were sent this position, in the order of their names.
 pub fn Deliveries.recipients(self, position: Position) -> List<Consumer> {
-  var found = List<Consumer>()
-  for ((_, consumer), bits) in @blocks.all().under(position / block_size).to_list() {
-    if has_bit(bits, position) { found.push(consumer) }
+  claim every who: Consumer { result.has(who) == @was_sent(who, position) }
+
+  rows = @blocks.all().under(position / block_size).to_list()
+  prove every row in rows {
+    row.0.0 == position / block_size and @blocks.row(row.0) == row.1
+  }
+
+  prove every row in rows { has_bit(row.1, position) == @was_sent(row.0.1, position) }
+  prove every who: Consumer {
+    if @was_sent(who, position) { rows.map(row => row.0).has((position / block_size, who)) }
+  }
+
+  rows.filter(row => has_bit(row.1, position)).map(row => row.0.1)
+}
+
+// For each consumer that was sent any of these positions, those that it was sent.
+pub fn Deliveries.by_recipient(self, positions: [Position]) -> Map<Consumer, List<Position>> {
+  claim every who: Consumer {
+    every at: Position {
+      lists(result, who, at) == (positions.has(at) and @was_sent(who, at))
+    }
+  }
+
+  claim every _, sent in result { not sent.is_empty() }
+
+  var found = Map<Consumer, List<Position>>()
+  for done, position in positions {
+    invariant every who: Consumer {
+      every at: Position {
+        lists(found, who, at) == (positions[..done].has(at) and @was_sent(who, at))
+      }
+    }
+
+    spec earlier = found
+    consumers = @recipients(position)
+    for added, consumer in consumers {
+      invariant every who: Consumer {
+        every at: Position {
+          lists(found, who, at)
+            == (lists(earlier, who, at) or (at == position and consumers[..added].has(who)))
+        }
+      }
+
+      found.get_or_insert(consumer, []).push(position)
+    }
   }
 
   found
 }
 
-// For each consumer that was sent any of these positions, those that it was sent.
-pub fn Deliveries.by_recipient(self, positions: [Position]) -> Map<Consumer, List<Position>> {
-  var found = Map<Consumer, List<Position>>()
-  for position in positions {
-    for consumer in @recipients(position) { found.get_or_insert(consumer, []).push(position) }
-  }
-
-  found
+spec fn lists(sent: Map<Consumer, List<Position>>, who: Consumer, at: Position) -> Bool {
+  sent.get(who) is some(positions) and positions.has(at)
 }
 
 fn bit(position: Position) -> u64 { u64(1) << (position % block_size) }

@@ -1,6 +1,6 @@
 // Erases a traveler's fields. Each function here is one change to the store, or part of one.
 import ./names { Consumer, Dispute, Position, RequestId, Traveler }
-import ./notices { Notice }
+import ./notices { Duty }
 import ./rejection { Rejection }
 import ./requests { Sweep }
 import ./state { State }
@@ -36,9 +36,13 @@ pub fn sweep(edit state: State, id: RequestId, now: Moment) {
 
 // Erases every traveler from an event whose time is up, and returns how many it had.
 pub fn expire(edit state: State, position: Position, now: Moment) -> Size {
+  claim only_erases_unheld(old state, state)
+
   state.log.clear_expiry(position)
   travelers = state.log.personal_at(position).keys()
   for traveler in travelers {
+    invariant only_erases_unheld(old state, state)
+
     id = state.requests.open_for(traveler, now)
     erase_unless_held(edit state, id, traveler, [position], now)
   }
@@ -56,6 +60,8 @@ pub fn hold(edit state: State, dispute: Dispute, positions: [Position]) {
 // Ends a batch of a dispute's holds, and carries out the erasures that were waiting for them.
 // Returns how many it ended, so call it until that's 0.
 pub fn release(edit state: State, dispute: Dispute, now: Moment) -> Int {
+  claim only_erases_unheld(old state, state)
+
   var released = 0, erasure_count = 0, due = Map<(RequestId, Traveler), List<Position>>()
   for position in state.holds.positions_of(dispute, batch_size) {
     if erasure_count >= batch_size { break }
@@ -68,8 +74,9 @@ pub fn release(edit state: State, dispute: Dispute, now: Moment) -> Int {
   }
 
   for (id, traveler), positions in due {
+    invariant only_erases_unheld(old state, state)
+
     erase_unless_held(edit state, id, traveler, positions, now)
-    state.requests.settle(id, now)
   }
 
   released
@@ -84,8 +91,33 @@ fn erase_unless_held(
   positions: [Position],
   now: Moment,
 ) {
+  // It removes exactly this traveler's fields in those of the events that aren't held.
+  claim every key: (Position, Traveler) {
+    if key.1 == traveler and positions.has(key.0) and state.holds.held.row(key.0) is none {
+      state.log.personal.row(key) is none
+    } else {
+      identical(state.log.personal.row(key), (old state).log.personal.row(key))
+    }
+  }
+
+  // A consumer is asked to forget exactly the removed fields that it was sent.
+  claim every duty: Duty {
+    is_new = duty.request == id
+      and duty.traveler == traveler
+      and positions.has(duty.position)
+      and state.holds.held.row(duty.position) is none
+      and state.sent.was_sent(duty.consumer, duty.position)
+    state.requests.notices.asks(duty) == ((old state).requests.notices.asks(duty) or is_new)
+  }
+
   var erased = List<Position>()
-  for position in positions {
+  for done, position in positions {
+    invariant every at: Position {
+      erased.has(at) == (positions[..done].has(at) and state.holds.held.row(at) is none)
+    }
+
+    invariant identical(state.requests.notices, (old state).requests.notices)
+
     if state.holds.held.has(position) {
       state.requests.await_release(id, position, traveler)
     } else {
@@ -94,9 +126,14 @@ fn erase_unless_held(
     }
   }
 
-  if erased.is_empty() { return }
-  state.requests.await_rewrite(id)
-  for consumer, sent in state.sent.by_recipient(erased) {
-    state.requests.notify(id, consumer, Notice { traveler, positions: sent, since: now })
+  if not erased.is_empty() { state.requests.await_rewrite(id) }
+  state.requests.notify_all(id, traveler, state.sent.by_recipient(erased), now)
+}
+
+// All personal fields are as they were, except for some that are gone from events with no hold.
+pub spec fn only_erases_unheld(before: State, after: State) -> Bool {
+  every key: (Position, Traveler) {
+    identical(after.log.personal.row(key), before.log.personal.row(key))
+      or (after.log.personal.row(key) is none and after.holds.held.row(key.0) is none)
   }
 }

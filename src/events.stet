@@ -55,6 +55,12 @@ pub fn EventLog.append(
   now: Moment,
   keep: Duration,
 ) -> Position {
+  // It only adds personal fields, and only to the new event.
+  claim every other: (Position, Traveler) {
+    identical(@personal.row(other), (old @personal).row(other))
+      or (other.0 == old @next and @personal.row(other) is not none)
+  }
+
   if @positions_by_key.get((producer, key)) is some(earlier) {
     if not @could_be(earlier, event) { fail Rejection.conflict }
     return earlier
@@ -84,12 +90,19 @@ fn EventLog.could_be(self, position: Position, event: NewEvent) -> Bool {
 
 // The personal fields of an event that haven't been erased.
 pub fn EventLog.personal_at(self, position: Position) -> Map<Traveler, Fields> {
-  var found = Map<Traveler, Fields>()
-  for ((_, traveler), fields) in @personal.all().under(position).to_list() {
-    found[traveler] = fields
+  claim every traveler: Traveler {
+    identical(result.get(traveler), @personal.row((position, traveler)))
   }
 
-  found
+  rows = @personal.all().under(position).to_list()
+  prove every row in rows { identical(@personal.row((position, row.0.1)), some(row.1)) }
+  prove every traveler: Traveler {
+    if @personal.row((position, traveler)) is not none {
+      rows.map(row => row.0).has((position, traveler))
+    }
+  }
+
+  Map.of(rows, row => (row.0.1, row.1))
 }
 
 // The first `limit` positions in `from..before` that still have fields of this traveler.

@@ -28,7 +28,29 @@ pub Notices is store.Tables
 
 pub fn empty() -> Notices { Notices {} }
 
+// One thing that a consumer has to forget for a request.
+pub data Duty { request: RequestId, consumer: Consumer, traveler: Traveler, position: Position }
+
+// Whether some unconfirmed notice asks for this.
+pub spec fn Notices.asks(self, duty: Duty) -> Bool {
+  any id: NoticeId { @asks_in(id, duty) }
+}
+
+spec fn Notices.asks_in(self, id: NoticeId, duty: Duty) -> Bool {
+  @waiting.row((duty.request, duty.consumer, id)) is some(notice)
+    and notice.traveler == duty.traveler
+    and notice.positions.has(duty.position)
+}
+
 pub fn Notices.add(edit self, request: RequestId, consumer: Consumer, notice: Notice) {
+  claim every duty: Duty {
+    is_new = duty.request == request
+      and duty.consumer == consumer
+      and duty.traveler == notice.traveler
+      and notice.positions.has(duty.position)
+    @asks(duty) == ((old self).asks(duty) or is_new)
+  }
+
   @last_id = NoticeId(Int(@last_id) + 1)
   @waiting.insert((request, consumer, @last_id), notice)
 }

@@ -31,10 +31,25 @@ pub fn deliver(
   count: PageSize,
   now: Moment,
 ) -> Page {
+  // Every event in the page is recorded as sent.
+  claim if succeeds {
+    every event in result.events { state.sent.was_sent(consumer, event.position) }
+  }
+
+  // The page has no personal fields that had been erased.
+  claim if succeeds {
+    every event in result.events { has_only_stored(event, old state) }
+  }
+
+  claim erasure.only_erases_unheld(old state, state)
+
   if from > state.log.next { fail Rejection.missing }
 
   var page = Page { events: [], next: from }, bytes = 0, expired = 0
   while page.next < state.log.next and page.events.size < count {
+    invariant erasure.only_erases_unheld(old state, state)
+    invariant every event in page.events { has_only_stored(event, old state) }
+
     if bytes >= max_page_bytes or expired >= erasure.batch_size { break }
 
     // The background work can be behind, as it is after a restart.
@@ -49,6 +64,14 @@ pub fn deliver(
   }
 
   page
+}
+
+spec fn has_only_stored(event: Delivery, state: State) -> Bool {
+  every traveler: Traveler {
+    if event.personal.has(traveler) {
+      state.log.personal.row((event.position, traveler)) is not none
+    }
+  }
 }
 
 fn deliver_event(edit state: State, consumer: Consumer, position: Position) -> Delivery {

@@ -4,7 +4,7 @@
 // request would find nothing left to erase, and be complete while consumers still had the values.
 import server/store
 import ./names { Consumer, NoticeId, Position, RequestId, Traveler }
-import ./notices { Notice, Notices }
+import ./notices { Duty, Notice, Notices }
 
 const settled_per_change = 500
 
@@ -98,7 +98,41 @@ pub fn Requests.take_put_off(edit self, position: Position) -> List<(RequestId, 
   rows.map(((key, traveler)) => (key.0, traveler))
 }
 
-pub fn Requests.notify(edit self, id: RequestId, consumer: Consumer, notice: Notice) {
+// Gives each consumer a notice for the positions that it was sent.
+pub fn Requests.notify_all(
+  edit self,
+  id: RequestId,
+  traveler: Traveler,
+  sent: Map<Consumer, List<Position>>,
+  now: Moment,
+) {
+  claim every duty: Duty {
+    @notices.asks(duty) == ((old @notices).asks(duty) or is_among(duty, id, traveler, sent))
+  }
+
+  for consumer, positions in sent {
+    invariant every duty: Duty {
+      is_added = is_among(duty, id, traveler, sent) and not _rest.has(duty.consumer)
+      @notices.asks(duty) == ((old @notices).asks(duty) or is_added)
+    }
+
+    @notify(id, consumer, Notice { traveler, positions, since: now })
+  }
+}
+
+spec fn is_among(
+  duty: Duty,
+  id: RequestId,
+  traveler: Traveler,
+  sent: Map<Consumer, List<Position>>,
+) -> Bool {
+  duty.request == id
+    and duty.traveler == traveler
+    and sent.get(duty.consumer) is some(positions)
+    and positions.has(duty.position)
+}
+
+fn Requests.notify(edit self, id: RequestId, consumer: Consumer, notice: Notice) {
   @update(id, request => { request.notified.push_unique(consumer) })
   @notices.add(id, consumer, notice)
 }
@@ -133,6 +167,18 @@ pub fn Requests.mark_rewritten(edit self, erasure_count: Int, now: Moment) -> Bo
 
 // Completes the request, unless it's still waiting for something.
 pub fn Requests.settle(edit self, id: RequestId, now: Moment) {
+  claim (@open.row(id) is none)
+    == ((old @open).row(id) is some(was)
+      and was.sweep is none
+      and was.unrewritten is none
+      and @put_off.count_in(:under(id)) == 0
+      and @notices.waiting.count_in(:under(id)) == 0)
+
+  // No consumer is left with something to forget for a request that's been closed.
+  claim if @open.row(id) is none {
+    every duty: Duty { duty.request != id or not @notices.asks(duty) }
+  }
+
   request = @open.get(id) else panic("only an open request is settled")
   is_waiting = request.sweep is not none
     or request.unrewritten is not none

@@ -22,24 +22,48 @@ pub State is saved_state.Stored {
   fn rules(before: State, after: State, edit tx: saved_state.Tx) {
     events_are_fixed = after.log.events.all_old_rows(before.log.events, _ => false)
       and after.log.next >= before.log.next
-    tx.guard_rule("an event is never changed, moved or removed", events_are_fixed)
+    kept_events_are_fixed =
+      tx.keeps_rule("an event is never changed, moved or removed", events_are_fixed)
+    proved require kept_events_are_fixed
 
     never_rewritten = after.log.personal.all_changes(
       before.log.personal,
       (key, _, fields) => fields is none or key.0 >= before.log.next,
     )
-    tx.guard_rule("an old event's personal fields are never changed or put back", never_rewritten)
+    kept_never_rewritten =
+      tx.keeps_rule("an old event's personal fields are never changed or put back", never_rewritten)
+    proved require kept_never_rewritten
 
     holds_respected = after.log.personal.all_changes(
       before.log.personal,
       (key, _, fields) => fields is not none or not after.holds.held.has(key.0),
     )
-    tx.guard_rule("nothing is erased from a held event", holds_respected)
+    kept_holds_respected = tx.keeps_rule("nothing is erased from a held event", holds_respected)
+    proved require kept_holds_respected
 
     all_confirmed = after.requests.completed.all_changes(
       before.requests.completed,
       (id, _, _) => after.requests.notices.waiting.count_under(id) == 0,
     )
-    tx.guard_rule("a request isn't completed while it has an unconfirmed notice", all_confirmed)
+    kept_all_confirmed =
+      tx.keeps_rule("a request isn't completed while it has an unconfirmed notice", all_confirmed)
+    proved require kept_all_confirmed
+
+    notices_are_awaited = after.requests.notices.waiting.all_changes(
+      before.requests.notices.waiting,
+      (key, _, notice) => notice is none or after.requests.open.has(key.0),
+    )
+    kept_notices_are_awaited =
+      tx.keeps_rule("a new notice belongs to an open request", notices_are_awaited)
+    proved require kept_notices_are_awaited
+
+    only_confirmed_go = after.requests.notices.waiting.all_changes(
+      before.requests.notices.waiting,
+      (key, old_notice, _) => old_notice is none
+        or after.requests.notices.confirmed.has((key.1, key.2)),
+    )
+    kept_only_confirmed_go =
+      tx.keeps_rule("a notice stays as it is until its consumer confirms it", only_confirmed_go)
+    proved require kept_only_confirmed_go
   }
 }

@@ -1,0 +1,32 @@
+import ./bookings { book, broken_rule }
+import ./erasure
+import ./state { State }
+
+// Edits a log whose first event is held, and whose second has had Ann erased.
+fn rule_broken_by(make_edit: fn(edit EventLog)) -> Text? {
+  var before = State {}
+  for _ in 0..2 { book(edit before, ["t-ann", "t-bo"]) }
+  erasure.hold(edit before, "case-1", [1])
+  before.log.erase(2, "t-ann")
+
+  var after = copy before
+  make_edit(edit after.log)
+  broken_rule(before, after)
+}
+
+test "the store refuses to remove an event, or to use its position again" {
+  rule = "an event is never changed, moved or removed"
+  expect rule_broken_by(log => log.events.remove(2)) == rule
+  expect rule_broken_by(log => { log.next = 2 }) == rule
+}
+
+test "the store refuses to change personal fields, or put them back" {
+  traveler: Traveler = each("t-ann", "t-bo")
+  expect rule_broken_by(log => log.personal.put((2, traveler), Map()))
+    == "an old event's personal fields are never changed or put back"
+}
+
+test "the store refuses to erase from a held event" {
+  expect rule_broken_by(log => log.erase(1, "t-bo")) == "nothing is erased from a held event"
+  expect rule_broken_by(log => log.erase(2, "t-bo")) is none
+}

@@ -1,0 +1,37 @@
+import ./bookings { broken_rule, name, now }
+import ./state { State }
+
+test "the store refuses to complete a request that has an unconfirmed notice" {
+  var before = State {}
+  id = before.requests.open_for("t-ann", now)
+  before.requests.notify(id, "crm", Notice { traveler: "t-ann", positions: [1], since: now })
+
+  var after = copy before
+  after.requests.completed.insert(id, Completed {
+    request: Request { traveler: "t-ann", opened: now },
+    at: now,
+  })
+
+  expect broken_rule(before, after)
+    == "a request isn't completed while it has an unconfirmed notice"
+}
+
+test "the store refuses a notice for a request that isn't open" {
+  before = State {}
+  var after = copy before
+  after.requests.notices.add(RequestId(1), "crm", Notice {
+    traveler: "t-ann",
+    positions: [1],
+    since: now,
+  })
+
+  expect broken_rule(before, after) == "a new notice belongs to an open request"
+}
+
+test "a rewrite completes the requests that it covered, a batch at a time" {
+  var all = empty()
+  for i in 0..502 { all.await_rewrite(all.open_for(name("t-{i}"), now)) }
+  expect all.mark_rewritten(501, now)
+  expect not all.mark_rewritten(501, now)
+  expect all.open.all().keys() == [RequestId(502)] and all.needs_rewrite()
+}
