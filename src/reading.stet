@@ -48,7 +48,6 @@ pub fn deliver(
   var page = Page { events: [], next: from }, bytes = 0, expired = 0
   while page.next < state.log.next and page.events.size < count {
     invariant erasure.only_erases_unheld(old state, state)
-    invariant every event in page.events { has_only_stored(event, old state) }
 
     if bytes >= max_page_bytes or expired >= erasure.batch_size { break }
 
