@@ -246,6 +246,19 @@ test "a consumer that reads during an erasure gets a notice exactly if it got th
   })
 }
 
+test "when consumers confirm at once, the last of them completes the request" {
+  with_server(() => {
+    append_all([ann_alone])
+    consumers = ["billing", "crm"]
+    for consumer in consumers { _ = read_events(consumer, 1, 1) }
+    expect send("desk", "ERASE t-ann") == `OK {"request":1}`
+    wait(5s)
+    replies =
+      simulate(only: [], () => tasks.map_index(2, i => send(consumers[i], "CONFIRM {i + 1}")))
+    expect replies == [`OK {}`, `OK {}`] and is_complete(1)
+  })
+}
+
 test "a consumer is reminded of a new notice, at sign-in, and each minute until it confirms" {
   with_server(() => {
     reminder = `REMIND {"oldest":1,"newest":1}` + "\n"
@@ -411,6 +424,42 @@ test "whatever fails during a rewrite, it's finished later, and isn't reported b
     expect scenarios.becomes_true(5m, () => is_complete(1))
     expect count_files_containing("Ann Ash") == 0
     expect read_events("crm", 2, 1).contains(bo_without_ann)
+  })
+}
+
+test "whatever fails while fields expire, they're erased and their reader is notified once" {
+  with_server(() => {
+    append_all([ann_alone])
+    _ = read_events("billing", 1, 1)
+    move_clock(scenarios.day * 90)
+    wait_through_faults(2500ms)
+
+    wait(1m, jumps: 10)
+    expect send("billing", "NOTICES")
+      == `OK {"notices":[{"notice":1,"traveler":"t-ann","positions":[1]}]}`
+    expect not read_events("crm", 1, 1).contains("Ann Ash")
+  })
+}
+
+test "an erasure that a crash cuts off between batches goes on by itself" {
+  with_server(() => {
+    appends = List.filled_by(201, i => "APPEND k{i} {ann_alone}\n").join("")
+    expect write_bytes("bulk", sign_in_line("shop") + appends, 1m).bytes().ends_with("201}\n")
+    set_disk_fault(:slow(1s))
+    _ = tasks.all(
+      () => send("desk", "ERASE t-ann"),
+      () => {
+        wait(1500ms)
+        kill()
+      },
+    )
+    set_disk_fault(:ok)
+    start([])
+    expect send("desk", "STATUS 1").contains(`"erasing":true`)
+
+    wait(15s)
+    expect is_complete(1) and count_files_containing("Ann Ash") == 0
+    expect not read_events("crm", 201, 1).contains("Ann Ash")
   })
 }
 
