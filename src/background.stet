@@ -7,6 +7,7 @@ import ./erasure
 import ./state { database }
 
 const min_pause = 2s
+const pause_after_failure = 30s
 
 // A rewrite copies the whole store, so the pause after one is this many times as long as it took.
 const pause_ratio = 4
@@ -50,28 +51,29 @@ fn expire_events() {
 fn keep_rewriting() {
   var pause = min_pause
   while tasks.sleep(pause) is :woke {
-    began = Clock.monotonic()
-    rewrite_if_needed() catch e {
+    pause = max(min_pause, rewrite_if_needed() * pause_ratio) catch e {
       if not tasks.is_canceled() { Log.line("can't rewrite the files yet: {e}") }
+      pause_after_failure
     }
-
-    pause = max(min_pause, (Clock.monotonic() - began) * pause_ratio)
   }
 }
 
-// Gets erased values out of the store's files, and then lets their requests complete.
-fn rewrite_if_needed() {
-  if not store.read_state(database.state(), state => state.requests.needs_rewrite()) { return }
+// Gets erased values out of the store's files, and then lets their requests complete. Returns how
+// long the files took.
+fn rewrite_if_needed() -> Duration {
+  if not store.read_state(database.state(), state => state.requests.needs_rewrite()) { return 0s }
 
   // This is read first, since an erasure that's saved during the rewrite needs another.
   covered = database.state().requests.erasure_count
+  began = Clock.monotonic()
   database.erase_removed_data()
+  took = Clock.monotonic() - began
   loop {
     has_more = database.change(rules.no_caller(), (state, tx) => {
       tx.allow_when_full()
       state.requests.mark_rewritten(covered, tx.now)
     })
 
-    if not has_more { return }
+    if not has_more { return took }
   }
 }

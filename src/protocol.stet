@@ -5,6 +5,7 @@ import ./names { Dispute, Name, NoticeId, Position, RequestId, Traveler }
 import ./reading { PageSize }
 import ./rejection { Rejection }
 
+const max_positions_per_hold = 1_000
 const max_wait_seconds = 30
 
 pub type Command =
@@ -40,8 +41,7 @@ pub fn parse(line: [u8]) -> Command {
     ["STATUS", id] => :status(RequestId(parse_number(id)))
     ["REPORT"] => :report(RequestId(0))
     ["REPORT", after] => :report(RequestId(parse_number(after)))
-    ["HOLD", dispute, _, ..] =>
-      :hold(parse_name(dispute), words[2..].map(word => parse_position(word)))
+    ["HOLD", dispute, _, ..] => :hold(parse_name(dispute), parse_positions(words[2..]))
     ["RELEASE", dispute] => :release(parse_name(dispute))
     ["HOLDS"] => :holds(none)
     ["HOLDS", after] => :holds(Position.of(parse_number(after)))
@@ -60,6 +60,11 @@ fn parse_position(word: Str) -> Position { Position.of(parse_number(word)) else 
 
 fn parse_page_size(word: Str) -> PageSize {
   PageSize.of(parse_number(word)) else fail Rejection.bad
+}
+
+fn parse_positions(words: [Str]) -> List<Position> {
+  if words.size > max_positions_per_hold { fail Rejection.bad }
+  words.map(word => parse_position(word))
 }
 
 fn parse_wait(word: Str) -> Duration {

@@ -32,6 +32,11 @@ test "an event has 500 travelers at most" {
   expect parse(group_booking(501)) fails :bad
 }
 
+test "one HOLD names 1,000 positions at most" {
+  expect parse("HOLD case-1{" 7".repeat(1_000)}") is :hold(_, positions) and positions.size == 1_000
+  expect parse("HOLD case-1{" 7".repeat(1_001)}") fails :bad
+}
+
 test "no line makes the parser panic" (line: List<u8>) {
   _ = parse(line) catch _ { return }
 }
