@@ -1,0 +1,130 @@
+// Takes the built server through an erasure, with real sockets and files, the largest events and
+// pages, and consumers that read all the while.
+import exec
+import io
+import json
+import net
+import settings
+import tasks
+import server/listener
+
+const producers = 10
+const events_each = 500
+
+// The store compresses its files. These repeat nothing, so they can still be found there.
+const ann = "Qzvx Wjkyf"
+const bo = "Xbhu Zgmpw"
+
+// Signs in, and runs `work` on the connection.
+fn as_client<E>(port: net.Port, name: Str, work: fn(edit listener.Connection) fails E) {
+  socket = net.connect("127.0.0.1", port) catch e { panic("can't connect: {e}") }
+  var connection = listener.wrap_outgoing(socket.id(), 1m)
+  _ = call(edit connection, "AUTH the-test-token-of-{name}")
+  work(edit connection)
+}
+
+// Returns the JSON of the reply, which has to be OK.
+fn call(edit connection: listener.Connection, command: Str) -> Text {
+  connection.send("{command}\n") catch e { panic("can't send: {e}") }
+  loop {
+    line = connection.read_line(4 << 20).utf8_lossy() catch e { panic("no reply: {e}") }
+    if line.strip_prefix("OK ") is some(reply) { return reply }
+    if not line.starts_with("REMIND") { panic("{command.first_bytes(40)} got {line}") }
+  }
+}
+
+// "room" is the large, empty file in which the store reserves space.
+fn files_contain(text: Str) -> Bool {
+  files = io.walk("data", _ => true).filter(entry => entry.stat.kind is :file)
+  files.any(file => not file.name.contains("room") and io.read(file.path).contains(text))
+}
+
+fn fill(port: net.Port) {
+  pair = `{"personal":{"t-ann":{"name":"ANN"},"t-bo":{"name":"BO"}}}`
+    .replace("ANN", ann)
+    .replace("BO", bo)
+  _ = tasks.map_index(producers, producer => as_client(port, "shop", shop => {
+    for i in 0..events_each { _ = call(edit shop, "APPEND k{producer}-{i} {pair}") }
+  }))
+
+  group = List.filled_by(500, i => "\"g{i}\":\{\"name\":\"{"x".repeat(110)}\"}").join(",")
+  largest = "APPEND group \{\"personal\":\{{group}}}".pad_end(64 << 10)
+  as_client(port, "shop", shop => { _ = call(edit shop, largest) })
+}
+
+fn read_log(edit consumer: listener.Connection) -> Text {
+  var next = 1, pages = ""
+  while next <= producers * events_each + 1 {
+    page = call(edit consumer, "READ {next} 1000")
+    next = json.parse(page).at("next").int()
+    pages.add(page)
+  }
+
+  pages
+}
+
+fn erase_and_await_rewrite(edit desk: listener.Connection) {
+  _ = call(edit desk, "ERASE t-ann")
+  for _ in 0..600 {
+    if call(edit desk, "STATUS 1").contains(`"rewriting":false`) { return }
+    _ = tasks.sleep(100ms)
+  }
+
+  panic("the files weren't rewritten")
+}
+
+fn confirm_all(edit consumer: listener.Connection) {
+  var positions = 0
+  listing = json.parse(call(edit consumer, "NOTICES"))
+  for notice in listing.at("notices").items() {
+    for _ in notice.at("positions").items() { positions += 1 }
+    _ = call(edit consumer, "CONFIRM {notice.at("notice").int()}")
+  }
+
+  if positions != producers * events_each { panic("the notices list {positions} positions") }
+}
+
+fn main() {
+  program = Env.get("PROGRAM") else panic("PROGRAM isn't set")
+  port = settings.port("PORT") else panic("PORT isn't set")
+  command =
+    exec.any_program(program, ["--listen", "127.0.0.1:{port}", "--data", "data", "--keep", "90d"])
+  tokens: List<exec.EnvVar> = [
+    exec.EnvVar { name: "PRODUCERS", value: "shop:the-test-token-of-shop" },
+    exec.EnvVar { name: "CONSUMERS", value: "crm:the-test-token-of-crm" },
+    exec.EnvVar { name: "OPERATORS", value: "desk:the-test-token-of-desk" },
+  ]
+  :started(server) = exec.start(command, exec.Start {
+    output: :pipe,
+    error: :inherit,
+    settings: tokens,
+  }) else panic("the server didn't start")
+
+  if Exec.stream(server, :output)?.next() is none { panic("the server didn't start") }
+
+  fill(port)
+  as_client(port, "crm", crm => {
+    if read_log(edit crm).count(ann) != producers * events_each { panic("events are missing") }
+  })
+
+  _ = tasks.all(
+    () => as_client(port, "desk", desk => erase_and_await_rewrite(edit desk)),
+    () => as_client(port, "crm", crm => {
+      for _ in 0..30 { _ = read_log(edit crm) }
+    }),
+  )
+  if files_contain(ann) { panic("the erased name is still in a file") }
+  if not files_contain(bo) { panic("the name that was kept can't be found in a file") }
+
+  as_client(port, "crm", crm => {
+    log = read_log(edit crm)
+    if log.contains(ann) or log.count(bo) != producers * events_each { panic("wrong fields") }
+    confirm_all(edit crm)
+  })
+
+  as_client(port, "desk", desk => {
+    if call(edit desk, "REPORT") != `{"open":0,"requests":[]}` { panic("the request is open") }
+  })
+
+  if exec.stop(server, :term, 10s) is not :exited(0) { panic("the server didn't stop cleanly") }
+}
