@@ -1,5 +1,5 @@
 // Erases a traveler's fields. Each function here is one change to the store, or part of one.
-import ./names { Consumer, Dispute, Position, RequestId, Traveler }
+import ./names { Dispute, Position, RequestId, Traveler }
 import ./notices { Duty }
 import ./rejection { Rejection }
 import ./requests { Sweep }

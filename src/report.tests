@@ -13,7 +13,7 @@ test "requests, notices and holds come 100 at a time, and a page goes on from th
     erasure.hold(edit state, "case-1", [position])
   }
 
-  for (after, expected) in [(0, 100), (100, 1), (101, 0)] {
+  for (after, expected) in [(0, 100), (100, 1), (101, 0), (Int.max_value(), 0)] {
     page = outstanding(state.requests, RequestId(after))
     expect page.open == 101 and page.requests.size == expected
     expect notices_for(state.requests, "crm", NoticeId(after)).notices.size == expected
