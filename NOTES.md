@@ -14,3 +14,18 @@
 5. My request is complete only when each of those consumers has confirmed its own notice, and my details are gone from the server's files.
 6. Nothing is erased from an event while a dispute holds it, and what was put off is erased when its last hold ends.
 7. My details aren't delivered after their time is up, unless a dispute holds them.
+
+## Other rules
+- A "later delivery" is a READ that the server runs after the erasure. A page from just before it may still be on its way, and its consumer gets a notice. So a consumer with several connections has to finish its earlier READs before it confirms.
+- A position counts as sent just before its page goes out. If the connection or the server fails then, the consumer may get a notice for values that never arrived.
+- A consumer is its name. A new token under the same name has the same notices.
+- A traveler has one open request at most. Another ERASE, or an expiry, joins it, and it's complete only when all of that is. An expiry that finds none open starts one, which has no `asked` time.
+- ERASE doesn't cover events that are appended after it, so a traveler can book again.
+- An event's time limit is fixed when it's appended. Changing `--keep` only affects new events.
+- A hold covers every traveler in its event, and doesn't bring back what's been erased. Releasing a dispute that holds nothing succeeds, with a count of 0.
+- A notice lists 100 positions at most, so one request may give a consumer several. Confirming twice is harmless.
+- A page ends early at about 128 KiB, or if it had many overdue fields to erase, so only an empty one means the end of the log. A READ from beyond the next position is `missing`, and any further input ends a READ's wait.
+- Keys are each producer's own and are kept for good, as are shared fields, so neither may hold personal details. A retry is only compared with what hasn't been erased.
+- The files are rewritten within a few seconds of an erasure, or on a large log, after four times as long as the last rewrite took.
+- A READ that can't be recorded, as when the disk is full, is refused.
+- A producer or an operator that's silent for a minute is disconnected. A consumer isn't, so that it can listen for reminders.
