@@ -19,8 +19,8 @@ pub fn travelers_at(state: State, position: Position) -> Text {
 }
 
 // The name of the rule that would refuse this change.
-pub fn broken_rule(before: State, after: State) -> Text? {
-  var tx = saved_state.fake_tx("", now)
+pub fn broken_rule(before: State, after: State, at: Moment = now) -> Text? {
+  var tx = saved_state.fake_tx("", at)
   saved_state.run_rules(before, after, edit tx)
   tx.broken_rule.map(rule => "{rule.text()}")
 }

@@ -15,6 +15,12 @@ pub spec fn Deliveries.was_sent(self, consumer: Consumer, position: Position) ->
   @blocks.row((position / block_size, consumer)) is some(bits) and has_bit(bits, position)
 }
 
+pub spec fn Deliveries.remembers(self, earlier: Deliveries) -> Bool {
+  every who: Consumer {
+    every at: Position { @was_sent(who, at) or not earlier.was_sent(who, at) }
+  }
+}
+
 pub fn Deliveries.record(edit self, consumer: Consumer, position: Position) {
   // It records this delivery and no other, and forgets none.
   claim every who: Consumer {
@@ -26,6 +32,14 @@ pub fn Deliveries.record(edit self, consumer: Consumer, position: Position) {
   key = (position / block_size, consumer)
   bits = @blocks.get(key) else 0
   if not has_bit(bits, position) { @blocks.put(key, bits | bit(position)) }
+}
+
+// Whether every delivery that was on record earlier in this change still is.
+pub fn Deliveries.has_all_of(self, earlier: Deliveries) -> Bool {
+  @blocks.all_changes(
+    earlier.blocks,
+    (_, old_bits, bits) => ((old_bits else 0) & ~(bits else 0)) == 0,
+  )
 }
 
 // The consumers that were sent this position, in the order of their names.

@@ -34,10 +34,11 @@ pub fn sweep(edit state: State, id: RequestId, now: Moment) {
   state.requests.settle(id, now)
 }
 
-// Erases every traveler from an event whose time is up, and returns how many it had.
+// Erases every traveler from an event if its time is up, and returns how many it had.
 pub fn expire(edit state: State, position: Position, now: Moment) -> Size {
   claim only_erases_unheld(old state, state)
 
+  if not state.log.is_overdue(position, now) { return 0 }
   state.log.clear_expiry(position)
   travelers = state.log.personal_at(position).keys()
   for traveler in travelers {

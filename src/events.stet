@@ -88,6 +88,17 @@ fn EventLog.could_be(self, position: Position, event: NewEvent) -> Bool {
     and @personal_at(position).all((traveler, fields) => event.personal.get(traveler) == fields)
 }
 
+// Whether there's an event at each position in `from..before`.
+pub fn EventLog.has_all(self, from: Position, before: Position) -> Bool {
+  claim result == every position in from..before { @events.row(position) is not none }
+
+  for position in from..before {
+    if not @events.has(position) { return false }
+  }
+
+  true
+}
+
 // The personal fields of an event that haven't been erased.
 pub fn EventLog.personal_at(self, position: Position) -> Map<Traveler, Fields> {
   claim every traveler: Traveler {

@@ -1,9 +1,9 @@
-import ./bookings { book, broken_rule }
+import ./bookings { book, broken_rule, keep, now }
 import ./erasure
 import ./state { State }
 
 // Edits a log whose first event is held, and whose second has had Ann erased.
-fn rule_broken_by(make_edit: fn(edit EventLog)) -> Text? {
+fn rule_broken_by(make_edit: fn(edit EventLog), at: Moment = now) -> Text? {
   var before = State {}
   for _ in 0..2 { book(edit before, ["t-ann", "t-bo"]) }
   erasure.hold(edit before, "case-1", [1])
@@ -11,13 +11,31 @@ fn rule_broken_by(make_edit: fn(edit EventLog)) -> Text? {
 
   var after = copy before
   make_edit(edit after.log)
-  broken_rule(before, after)
+  broken_rule(before, after, at)
 }
 
 test "the store refuses to remove an event, or to use its position again" {
   rule = "an event is never changed, moved or removed"
   expect rule_broken_by(log => log.events.remove(2)) == rule
   expect rule_broken_by(log => { log.next = 2 }) == rule
+}
+
+test "the store refuses to skip a position" {
+  rule = "no position is skipped"
+  event = Event { at: now, fields: Map(), traveler_count: 0 }
+  expect rule_broken_by(log => { log.next = 4 }) == rule
+  expect rule_broken_by(log => log.events.insert(3, event)) == rule
+  expect rule_broken_by(log => {
+    log.events.insert(each(3, 4), event)
+    log.next = 5
+  }) == rule
+}
+
+test "the store refuses to move a time limit, or to drop it early" {
+  rule = "an event's time limit stays as it is until it's up"
+  expect rule_broken_by(log => log.expiries.put(2, now + keep * 2), at: now + keep) == rule
+  expect rule_broken_by(log => log.clear_expiry(2), at: now + keep - 1ms) == rule
+  expect rule_broken_by(log => log.clear_expiry(1), at: now + keep) is none
 }
 
 test "the store refuses to change personal fields, or put them back" {

@@ -48,14 +48,16 @@ pub fn deliver(
   var page = Page { events: [], next: from }, bytes = 0, expired = 0
   while page.next < state.log.next and page.events.size < count {
     invariant erasure.only_erases_unheld(old state, state)
+    invariant every at: Position {
+      limit = (old state).log.expiries.row(at)
+      has_passed = from <= at < page.next and limit is some(expires) and expires <= now
+      state.log.expiries.row(at) == if has_passed { none } else { limit }
+    }
 
     if bytes >= max_page_bytes or expired >= erasure.batch_size { break }
 
     // The background work can be behind, as it is after a restart.
-    if state.log.is_overdue(page.next, now) {
-      expired += erasure.expire(edit state, page.next, now)
-    }
-
+    expired += erasure.expire(edit state, page.next, now)
     delivery = deliver_event(edit state, consumer, page.next)
     bytes += delivery.rough_size()
     page.events.push(delivery)

@@ -26,6 +26,14 @@ pub State is saved_state.Stored {
       tx.keeps_rule("an event is never changed, moved or removed", events_are_fixed)
     proved require kept_events_are_fixed
 
+    has_no_gap = after.log.has_all(before.log.next, after.log.next)
+      and after.log.events.all_changes(
+        before.log.events,
+        (position, _, _) => before.log.next <= position < after.log.next,
+      )
+    kept_has_no_gap = tx.keeps_rule("no position is skipped", has_no_gap)
+    proved require kept_has_no_gap
+
     never_rewritten = after.log.personal.all_changes(
       before.log.personal,
       (key, _, fields) => fields is none or key.0 >= before.log.next,
@@ -40,6 +48,21 @@ pub State is saved_state.Stored {
     )
     kept_holds_respected = tx.keeps_rule("nothing is erased from a held event", holds_respected)
     proved require kept_holds_respected
+
+    now = tx.now
+    limits_are_fixed = after.log.expiries.all_changes(
+      before.log.expiries,
+      (position, old_limit, limit) => match old_limit {
+        some(expires) => limit is none and expires <= now
+        none => position >= before.log.next
+      },
+    )
+    kept_limits_are_fixed =
+      tx.keeps_rule("an event's time limit stays as it is until it's up", limits_are_fixed)
+    proved require kept_limits_are_fixed
+
+    tx.guard_rule("a record of what was sent is never lost", after.sent.has_all_of(before.sent))
+    proved require tx.skips_proof or after.sent.remembers(before.sent)
 
     all_confirmed = after.requests.completed.all_changes(
       before.requests.completed,

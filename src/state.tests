@@ -39,7 +39,7 @@ fn Pair.take_step(edit self, step: Step) {
     }
     :pass_time => @now += keep / 4
     :expire => {
-      if @state.log.is_overdue(position, now) { _ = erasure.expire(edit @state, position, now) }
+      _ = erasure.expire(edit @state, position, now)
       @plain.erase_where(detail => detail.position == position and detail.expires <= now)
     }
   }
@@ -95,7 +95,7 @@ test "deliveries, notices and the report agree with the model, and no step break
   for _ in 0..80 {
     before = copy pair.state
     pair.take_step(sim.one_of(Step.all))
-    expect broken_rule(before, pair.state) is none
+    expect broken_rule(before, pair.state, pair.now) is none
     pair.compare()
   }
 }
