@@ -36,13 +36,16 @@ pub fn sweep(edit state: State, id: RequestId, now: Moment) {
 
 // Erases every traveler from an event if its time is up, and returns how many it had.
 pub fn expire(edit state: State, position: Position, now: Moment) -> Size {
-  claim only_erases_unheld(old state, state)
+  claim has_expired(old state, state, position, position + 1, now)
 
   if not state.log.is_overdue(position, now) { return 0 }
   state.log.clear_expiry(position)
   travelers = state.log.personal_at(position).keys()
-  for traveler in travelers {
-    invariant only_erases_unheld(old state, state)
+  for done, traveler in travelers {
+    invariant every key: (Position, Traveler) {
+      is_done = key.0 == position and travelers[..done].has(key.1)
+      has_erased_if(is_done, old state, state, key)
+    }
 
     id = state.requests.open_for(traveler, now)
     erase_unless_held(edit state, id, traveler, [position], now)
@@ -94,11 +97,7 @@ fn erase_unless_held(
 ) {
   // It removes exactly this traveler's fields in those of the events that aren't held.
   claim every key: (Position, Traveler) {
-    if key.1 == traveler and positions.has(key.0) and state.holds.held.row(key.0) is none {
-      state.log.personal.row(key) is none
-    } else {
-      identical(state.log.personal.row(key), (old state).log.personal.row(key))
-    }
+    has_erased_if(key.1 == traveler and positions.has(key.0), old state, state, key)
   }
 
   // A consumer is asked to forget exactly the removed fields that it was sent.
@@ -129,6 +128,31 @@ fn erase_unless_held(
 
   if not erased.is_empty() { state.requests.await_rewrite(id) }
   state.requests.notify_all(id, traveler, state.sent.by_recipient(erased), now)
+}
+
+// These fields are gone if they were due and their event isn't held, and otherwise as they were.
+spec fn has_erased_if(
+  is_due: Bool,
+  before: State,
+  after: State,
+  key: (Position, Traveler),
+) -> Bool {
+  if is_due and after.holds.held.row(key.0) is none {
+    after.log.personal.row(key) is none
+  } else {
+    identical(after.log.personal.row(key), before.log.personal.row(key))
+  }
+}
+
+// The overdue events in `from..end` have lost their time limits, and their personal fields unless
+// they're held. No other event has lost either.
+pub spec fn has_expired(before: State, after: State, from: Int, end: Int, now: Moment) -> Bool {
+  every at: Position {
+    limit = before.log.expiries.row(at)
+    is_due = from <= at < end and limit is some(expires) and expires <= now
+    after.log.expiries.row(at) == (if is_due { none } else { limit })
+      and every traveler: Traveler { has_erased_if(is_due, before, after, (at, traveler)) }
+  }
 }
 
 // All personal fields are as they were, except for some that are gone from events with no hold.

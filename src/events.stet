@@ -58,7 +58,14 @@ pub fn EventLog.append(
   // It only adds personal fields, and only to the new event.
   claim every other: (Position, Traveler) {
     identical(@personal.row(other), (old @personal).row(other))
-      or (other.0 == old @next and @personal.row(other) is not none)
+      or (other.0 == old @next and event.personal.has(other.1) and @personal.row(other) is not none)
+  }
+
+  // A new key is never refused. Its event is stored as it was sent, with its time limit.
+  claim if (old @positions_by_key).row((producer, key)) is none {
+    succeeds and result == old @next and @next == result + 1 and @stores(result, event, now, keep)
+  } else {
+    identical(self, old self)
   }
 
   if @positions_by_key.get((producer, key)) is some(earlier) {
@@ -78,6 +85,16 @@ pub fn EventLog.append(
   for traveler, fields in event.personal { @personal.insert((position, traveler), fields) }
   if not event.personal.is_empty() { @expiries.insert(position, now + keep) }
   position
+}
+
+spec fn EventLog.stores(self, at: Position, event: NewEvent, now: Moment, keep: Duration) -> Bool {
+  @events.row(at) is some(stored)
+    and stored.at == now
+    and identical(stored.fields, event.fields)
+    and stored.traveler_count == event.personal.size
+    and every traveler, fields in event.personal {
+      identical(@personal.row((at, traveler)), some(fields)) and @expiries.row(at) == now + keep
+    }
 }
 
 // Whether `event` agrees with all that's left of the one at this position.

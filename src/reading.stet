@@ -1,7 +1,7 @@
 // Makes the pages of events that consumers are sent.
 import json { Json }
 import ./erasure
-import ./events { Fields }
+import ./events { EventLog, Fields }
 import ./names { Consumer, Position, Traveler }
 import ./rejection { Rejection }
 import ./state { State }
@@ -31,28 +31,35 @@ pub fn deliver(
   count: PageSize,
   now: Moment,
 ) -> Page {
-  // Every event in the page is recorded as sent.
+  claim fails == (from > state.log.next)
+
+  // It skips no position, and it's only empty at the end of the log.
   claim if succeeds {
-    every event in result.events { state.sent.was_sent(consumer, event.position) }
+    result.next == from + result.events.size
+      and result.next <= min(from + count, state.log.next)
+      and result.events.is_empty() == (from == state.log.next)
+      and every i, event in result.events { event.position == from + i }
   }
 
-  // The page has no personal fields that had been erased.
+  // Each event has exactly the fields that are left once the overdue ones are erased.
   claim if succeeds {
-    every event in result.events { has_only_stored(event, old state) }
+    erasure.has_expired(old state, state, from, result.next, now)
+      and every event in result.events { is_as_stored(event, state.log) }
   }
 
-  claim erasure.only_erases_unheld(old state, state)
+  // Exactly the page is recorded as sent, and only to this consumer.
+  claim if succeeds { has_recorded(old state, state, consumer, from, result.next) }
 
   if from > state.log.next { fail Rejection.missing }
 
   var page = Page { events: [], next: from }, bytes = 0, expired = 0
   while page.next < state.log.next and page.events.size < count {
-    invariant erasure.only_erases_unheld(old state, state)
-    invariant every at: Position {
-      limit = (old state).log.expiries.row(at)
-      has_passed = from <= at < page.next and limit is some(expires) and expires <= now
-      state.log.expiries.row(at) == if has_passed { none } else { limit }
-    }
+    invariant page.next == from + page.events.size
+    invariant if page.events.is_empty() { bytes == 0 and expired == 0 }
+    invariant every i, event in page.events { event.position == from + i }
+    invariant every event in page.events { is_as_stored(event, state.log) }
+    invariant erasure.has_expired(old state, state, from, page.next, now)
+    invariant has_recorded(old state, state, consumer, from, page.next)
 
     if bytes >= max_page_bytes or expired >= erasure.batch_size { break }
 
@@ -67,10 +74,21 @@ pub fn deliver(
   page
 }
 
-spec fn has_only_stored(event: Delivery, state: State) -> Bool {
-  every traveler: Traveler {
-    if event.personal.has(traveler) {
-      state.log.personal.row((event.position, traveler)) is not none
+spec fn is_as_stored(event: Delivery, log: EventLog) -> Bool {
+  log.events.row(event.position) is some(stored)
+    and event.at == stored.at
+    and identical(event.fields, stored.fields)
+    and event.erased == stored.traveler_count - event.personal.size
+    and every traveler: Traveler {
+      identical(event.personal.get(traveler), log.personal.row((event.position, traveler)))
+    }
+}
+
+spec fn has_recorded(before: State, after: State, consumer: Consumer, from: Int, end: Int) -> Bool {
+  every who: Consumer {
+    every at: Position {
+      after.sent.was_sent(who, at)
+        == (before.sent.was_sent(who, at) or (who == consumer and from <= at < end))
     }
   }
 }
