@@ -1,6 +1,7 @@
 // Erases a traveler's fields. Each function here is one change to the store, or part of one.
 import ./names { Dispute, Position, RequestId, Traveler }
 import ./notices { Duty }
+import ./promises { Key, is_erased, is_stored }
 import ./rejection { Rejection }
 import ./requests { Sweep }
 import ./state { State }
@@ -12,6 +13,11 @@ const resume_after = 5s
 
 // Begins to erase a traveler from every event so far. Call `sweep` until `is_sweeping` is false.
 pub fn ask(edit state: State, traveler: Traveler, now: Moment) -> RequestId {
+  claim promises.are_kept(old state, state)
+  claim every key: Key {
+    if is_erased(old state, state, key) { key.1 == traveler }
+  }
+
   id = state.requests.open_for(traveler, now)
   state.requests.begin_sweep(id, state.log.next, now)
   sweep(edit state, id, now)
@@ -24,31 +30,51 @@ pub fn is_sweeping(state: State, id: RequestId) -> Bool {
 
 // Erases the next batch of a request's events, if it has any left.
 pub fn sweep(edit state: State, id: RequestId, now: Moment) {
+  claim promises.are_kept(old state, state)
+
+  // It leaves other travelers alone, and what this one has booked since the request.
+  claim every key: Key {
+    if is_erased(old state, state, key) { (old state).requests.will_sweep(id, key) }
+  }
+
   request = state.requests.open.get(id) else return
   range = request.sweep else return
   found = state.log.positions_of(request.traveler, range.from, range.before, batch_size + 1)
   erase_unless_held(edit state, id, request.traveler, found.first_items(batch_size), now)
+  prove if promises.is_valid(old state) {
+    every at in found { promises.may_erase(old state, id, (at, request.traveler)) }
+  }
+
+  prove promises.are_kept(old state, state)
 
   rest = found.get(batch_size).map(from => Sweep { ..range, from, resume_at: now + resume_after })
   state.requests.set_sweep(id, rest)
+  prove promises.are_kept(old state, state)
   state.requests.settle(id, now)
 }
 
 // Erases every traveler from an event if its time is up, and returns how many it had.
 pub fn expire(edit state: State, position: Position, now: Moment) -> Size {
   claim has_expired(old state, state, position, position + 1, now)
+  claim promises.are_kept(old state, state) and promises.only_erases(old state, state)
 
   if not state.log.is_overdue(position, now) { return 0 }
   state.log.clear_expiry(position)
   travelers = state.log.personal_at(position).keys()
   for done, traveler in travelers {
-    invariant every key: (Position, Traveler) {
+    invariant every key: Key {
       is_done = key.0 == position and travelers[..done].has(key.1)
       has_erased_if(is_done, old state, state, key)
     }
 
+    invariant promises.are_kept(old state, state) and promises.only_erases(old state, state)
+
+    spec earlier = state
     id = state.requests.open_for(traveler, now)
+    proof promises.add_up(old state, earlier, state)
+    spec opened = state
     erase_unless_held(edit state, id, traveler, [position], now)
+    proof promises.add_up(old state, opened, state)
   }
 
   travelers.size
@@ -64,23 +90,46 @@ pub fn hold(edit state: State, dispute: Dispute, positions: [Position]) {
 // Ends a batch of a dispute's holds, and carries out the erasures that were waiting for them.
 // Returns how many it ended, so call it until that's 0.
 pub fn release(edit state: State, dispute: Dispute, now: Moment) -> Int {
-  claim only_erases_unheld(old state, state)
+  claim promises.are_kept(old state, state)
+
+  // It only erases what had been put off.
+  claim every key: Key {
+    identical(state.log.personal.row(key), (old state).log.personal.row(key))
+      or (has_erased_if(true, old state, state, key) and (old state).requests.has_put_off(key))
+  }
 
   var released = 0, erasure_count = 0, due = Map<(RequestId, Traveler), List<Position>>()
   for position in state.holds.positions_of(dispute, batch_size) {
+    invariant promises.are_kept(old state, state)
+    invariant were_put_off(due, old state)
+    invariant every entry: (RequestId, Position) {
+      if state.requests.put_off.row(entry) is some(traveler) {
+        (old state).requests.put_off.row(entry) == traveler
+      }
+    }
+
     if erasure_count >= batch_size { break }
     released += 1
     if not state.holds.lift(dispute, position) { continue }
     for waiting in state.requests.take_put_off(position) {
+      invariant were_put_off(due, old state)
+
       due.get_or_insert(waiting, []).push(position)
       erasure_count += 1
     }
   }
 
   for (id, traveler), positions in due {
-    invariant only_erases_unheld(old state, state)
+    invariant state.requests.only_waits_longer((old state).requests)
+    invariant promises.are_kept(old state, state) and promises.only_erases(old state, state)
 
+    prove every at in positions {
+      if promises.is_valid(old state) { promises.may_erase(state, id, (at, traveler)) }
+    }
+
+    spec earlier = state
     erase_unless_held(edit state, id, traveler, positions, now)
+    proof promises.add_up(old state, earlier, state)
   }
 
   released
@@ -96,28 +145,51 @@ fn erase_unless_held(
   now: Moment,
 ) {
   // It removes exactly this traveler's fields in those of the events that aren't held.
-  claim every key: (Position, Traveler) {
+  claim every key: Key {
     has_erased_if(key.1 == traveler and positions.has(key.0), old state, state, key)
   }
 
   // A consumer is asked to forget exactly the removed fields that it was sent.
   claim every duty: Duty {
     is_new = duty.request == id
-      and duty.traveler == traveler
-      and positions.has(duty.position)
-      and state.holds.held.row(duty.position) is none
+      and is_erased(old state, state, (duty.position, duty.traveler))
       and state.sent.was_sent(duty.consumer, duty.position)
     state.requests.notices.asks(duty) == ((old state).requests.notices.asks(duty) or is_new)
+  }
+
+  // The held ones are put off.
+  claim every entry: (RequestId, Position) {
+    is_new = entry.0 == id and positions.has(entry.1) and is_stored(state, (entry.1, traveler))
+    state.requests.put_off.row(entry)
+      == if is_new { some(traveler) } else { (old state).requests.put_off.row(entry) }
+  }
+
+  claim every key: Key {
+    if is_erased(old state, state, key) and promises.may_erase(old state, id, key) {
+      promises.chases(old state, state, id, key)
+    }
+  }
+
+  claim state.requests.only_waits_longer((old state).requests)
+  claim if every at in positions { promises.may_erase(old state, id, (at, traveler)) } {
+    promises.are_kept(old state, state)
   }
 
   var erased = List<Position>()
   for done, position in positions {
     invariant every at: Position {
-      erased.has(at) == (positions[..done].has(at) and state.holds.held.row(at) is none)
+      erased.has(at) == is_erased(old state, state, (at, traveler))
+    }
+
+    invariant every key: Key {
+      has_erased_if(key.1 == traveler and positions[..done].has(key.0), old state, state, key)
     }
 
     invariant identical(state.requests.notices, (old state).requests.notices)
+    invariant identical(state.requests.open, (old state).requests.open)
+    invariant state.requests.erasure_count == (old state).requests.erasure_count
 
+    if not state.log.personal.has((position, traveler)) { continue }
     if state.holds.held.has(position) {
       state.requests.await_release(id, position, traveler)
     } else {
@@ -127,16 +199,17 @@ fn erase_unless_held(
   }
 
   if not erased.is_empty() { state.requests.await_rewrite(id) }
+  prove state.requests.only_waits_longer((old state).requests)
+  prove every key: Key {
+    if is_erased(old state, state, key) { erased.has(key.0) and not erased.is_empty() }
+  }
+
   state.requests.notify_all(id, traveler, state.sent.by_recipient(erased), now)
+  prove state.requests.only_waits_longer((old state).requests)
 }
 
 // These fields are gone if they were due and their event isn't held, and otherwise as they were.
-spec fn has_erased_if(
-  is_due: Bool,
-  before: State,
-  after: State,
-  key: (Position, Traveler),
-) -> Bool {
+spec fn has_erased_if(is_due: Bool, before: State, after: State, key: Key) -> Bool {
   if is_due and after.holds.held.row(key.0) is none {
     after.log.personal.row(key) is none
   } else {
@@ -155,10 +228,8 @@ pub spec fn has_expired(before: State, after: State, from: Int, end: Int, now: M
   }
 }
 
-// All personal fields are as they were, except for some that are gone from events with no hold.
-pub spec fn only_erases_unheld(before: State, after: State) -> Bool {
-  every key: (Position, Traveler) {
-    identical(after.log.personal.row(key), before.log.personal.row(key))
-      or (after.log.personal.row(key) is none and after.holds.held.row(key.0) is none)
+spec fn were_put_off(due: Map<(RequestId, Traveler), List<Position>>, state: State) -> Bool {
+  every (id, traveler), positions in due {
+    every at in positions { state.requests.put_off.row((id, at)) == traveler }
   }
 }

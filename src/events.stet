@@ -141,8 +141,12 @@ pub fn EventLog.positions_of(
   before: Position,
   limit: Int,
 ) -> List<Position> {
+  claim every position in result { from <= position < before }
+
   rows = @personal.all_with_key(it => it.traveler, traveler).from(from).before(before)
-  rows.limit(limit).keys().map(key => key.0)
+  positions = rows.limit(limit).keys().map(key => key.0)
+  if not positions.all(at => from <= at < before) { panic("a walk stays in its range") }
+  positions
 }
 
 pub fn EventLog.erase(edit self, position: Position, traveler: Traveler) {

@@ -3,6 +3,7 @@ import json { Json }
 import ./erasure
 import ./events { EventLog, Fields }
 import ./names { Consumer, Position, Traveler }
+import ./promises
 import ./rejection { Rejection }
 import ./state { State }
 
@@ -50,6 +51,8 @@ pub fn deliver(
   // Exactly the page is recorded as sent, and only to this consumer.
   claim if succeeds { has_recorded(old state, state, consumer, from, result.next) }
 
+  claim promises.are_kept(old state, state)
+
   if from > state.log.next { fail Rejection.missing }
 
   var page = Page { events: [], next: from }, bytes = 0, expired = 0
@@ -60,11 +63,15 @@ pub fn deliver(
     invariant every event in page.events { is_as_stored(event, state.log) }
     invariant erasure.has_expired(old state, state, from, page.next, now)
     invariant has_recorded(old state, state, consumer, from, page.next)
+    invariant promises.are_kept(old state, state) and promises.only_erases(old state, state)
 
     if bytes >= max_page_bytes or expired >= erasure.batch_size { break }
 
     // The background work can be behind, as it is after a restart.
+    spec earlier = state
     expired += erasure.expire(edit state, page.next, now)
+    proof promises.add_up(old state, earlier, state)
+
     delivery = deliver_event(edit state, consumer, page.next)
     bytes += delivery.rough_size()
     page.events.push(delivery)

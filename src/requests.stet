@@ -59,9 +59,41 @@ pub Requests is store.Tables
 
 pub fn empty() -> Requests { Requests {} }
 
+pub spec fn Requests.will_sweep(self, id: RequestId, key: (Position, Traveler)) -> Bool {
+  @open.row(id) is some(request)
+    and request.traveler == key.1
+    and request.sweep is some(sweep)
+    and sweep.from <= key.0 < sweep.before
+}
+
+pub spec fn Requests.has_put_off(self, key: (Position, Traveler)) -> Bool {
+  any id: RequestId { @put_off.row((id, key.0)) == key.1 }
+}
+
+// No request has been closed and no sweep has changed, though some may wait for a later rewrite.
+pub spec fn Requests.only_waits_longer(self, earlier: Requests) -> Bool {
+  @erasure_count >= earlier.erasure_count and every id: RequestId { @goes_on(earlier, id) }
+}
+
+spec fn Requests.goes_on(self, earlier: Requests, id: RequestId) -> Bool {
+  was = earlier.open.row(id) else return @open.row(id)?.sweep is none
+  @open.row(id) is some(request)
+    and request.traveler == was.traveler
+    and identical(request.asked, was.asked)
+    and identical(request.sweep, was.sweep)
+    and (identical(request.unrewritten, was.unrewritten)
+      or (request.unrewritten is some(erasure) and erasure > earlier.erasure_count))
+}
+
 // Returns the traveler's open request, which is a new one if they had none.
 pub fn Requests.open_for(edit self, traveler: Traveler, now: Moment) -> RequestId {
-  if @open.find(it => it.traveler, traveler) is some((existing, _)) { return existing }
+  claim @open.row(result) is some(found) and found.traveler == traveler
+  claim @only_waits_longer(old self)
+
+  if @open.find(it => it.traveler, traveler) is some((existing, request)) {
+    if request.traveler != traveler { panic("the index only finds this traveler's request") }
+    return existing
+  }
 
   @request_count += 1
   id = RequestId(@request_count)
@@ -93,7 +125,14 @@ pub fn Requests.await_release(edit self, id: RequestId, position: Position, trav
 
 // Returns the erasures that were waiting for this event, which the caller has to carry out.
 pub fn Requests.take_put_off(edit self, position: Position) -> List<(RequestId, Traveler)> {
+  claim every (id, traveler) in result { (old @put_off).row((id, position)) == traveler }
+  claim every key: (RequestId, Position) {
+    is_taken = key.1 == position and result.any(taken => taken.0 == key.0)
+    @put_off.row(key) == if is_taken { none } else { (old @put_off).row(key) }
+  }
+
   rows = @put_off.all_with_key(it => it.position, position).to_list()
+  if rows.any(row => row.0.1 != position) { panic("the index only finds this event's rows") }
   for (key, _) in rows { @put_off.remove(key) }
   rows.map(((key, traveler)) => (key.0, traveler))
 }
@@ -110,7 +149,10 @@ pub fn Requests.notify_all(
     @notices.asks(duty) == ((old @notices).asks(duty) or is_among(duty, id, traveler, sent))
   }
 
+  claim @only_waits_longer(old self)
+
   for consumer, positions in sent {
+    invariant @only_waits_longer(old self)
     invariant every duty: Duty {
       is_added = is_among(duty, id, traveler, sent) and not _rest.has(duty.consumer)
       @notices.asks(duty) == ((old @notices).asks(duty) or is_added)
@@ -144,6 +186,11 @@ pub fn Requests.confirm(edit self, consumer: Consumer, notice: NoticeId, now: Mo
 // Records that rows were removed for this request. Their values stay in the store's files until
 // those are rewritten.
 pub fn Requests.await_rewrite(edit self, id: RequestId) {
+  claim @only_waits_longer(old self)
+  claim @open.row(id) is some(request)
+    and request.unrewritten is some(last)
+    and last > old @erasure_count
+
   @erasure_count += 1
   erasure = @erasure_count
   @update(id, request => { request.unrewritten = erasure })
@@ -173,6 +220,14 @@ pub fn Requests.settle(edit self, id: RequestId, now: Moment) {
       and was.unrewritten is none
       and @put_off.count_in(:under(id)) == 0
       and @notices.waiting.count_in(:under(id)) == 0)
+
+  claim every other: RequestId {
+    identical(@open.row(other), (old @open).row(other)) or (other == id and @open.row(id) is none)
+  }
+
+  claim if @open.row(id) is none {
+    every at: Position { @put_off.row((id, at)) is none }
+  }
 
   // No consumer is left with something to forget for a request that's been closed.
   claim if @open.row(id) is none {

@@ -4,6 +4,7 @@ import server/store
 import ./deliveries { Deliveries }
 import ./events { EventLog }
 import ./holds { Holds }
+import ./promises
 import ./requests { Requests }
 
 pub data State {
@@ -88,5 +89,7 @@ pub State is saved_state.Stored {
     kept_only_confirmed_go =
       tx.keeps_rule("a notice stays as it is until its consumer confirms it", only_confirmed_go)
     proved require kept_only_confirmed_go
+
+    proved require tx.skips_proof or promises.are_kept(before, after)
   }
 }

@@ -1,0 +1,131 @@
+// What travelers and consumers are promised of every change. `State.rules` has each of these
+// proved, and none of them runs.
+import ./names { Consumer, Position, RequestId, Traveler }
+import ./notices { Duty }
+import ./state { State }
+
+// One traveler's fields in one event.
+pub type Key = (Position, Traveler)
+
+pub spec fn is_stored(state: State, key: Key) -> Bool { state.log.personal.row(key) is not none }
+
+pub spec fn is_erased(before: State, after: State, key: Key) -> Bool {
+  is_stored(before, key) and not is_stored(after, key)
+}
+
+// ## What's true between changes
+
+pub spec fn is_valid(state: State) -> Bool {
+  has_no_stray_fields(state) and has_grounds_to_sweep(state) and has_grounds_to_put_off(state)
+}
+
+pub proof fn new_state_is_valid() { claim is_valid(State {}) }
+
+spec fn has_no_stray_fields(state: State) -> Bool {
+  every key: Key {
+    if is_stored(state, key) { key.0 < state.log.next }
+  }
+}
+
+spec fn has_grounds_to_sweep(state: State) -> Bool {
+  every id: RequestId {
+    if state.requests.open.row(id) is some(request) and request.sweep is some(sweep) {
+      request.asked is not none and sweep.before <= state.log.next
+    }
+  }
+}
+
+spec fn has_grounds_to_put_off(state: State) -> Bool {
+  every id: RequestId {
+    every at: Position {
+      if state.requests.put_off.row((id, at)) is some(traveler) {
+        may_erase(state, id, (at, traveler))
+      }
+    }
+  }
+}
+
+// The request is open and is this traveler's, and an operator has asked or the event's time is up.
+pub spec fn may_erase(state: State, id: RequestId, key: Key) -> Bool {
+  state.requests.open.row(id) is some(request)
+    and request.traveler == key.1
+    and key.0 < state.log.next
+    and (request.asked is not none or state.log.expiries.row(key.0) is none)
+}
+
+// ## What's true of each change
+
+// Fields are only erased for a request that may erase them. It then waits for the files to be
+// rewritten, and for each consumer that was sent them.
+pub spec fn chases_every_copy(before: State, after: State) -> Bool {
+  every key: Key {
+    if is_erased(before, after, key) {
+      any id: RequestId { chases(before, after, id, key) }
+    }
+  }
+}
+
+pub spec fn chases(before: State, after: State, id: RequestId, key: Key) -> Bool {
+  may_erase(after, id, key)
+    and after.requests.open.row(id)?.unrewritten is some(erasure)
+    and erasure > before.requests.erasure_count
+    and every consumer: Consumer {
+      if before.sent.was_sent(consumer, key.0) {
+        after.requests.notices.asks(Duty {
+          request: id,
+          consumer,
+          traveler: key.1,
+          position: key.0,
+        })
+      }
+    }
+}
+
+// A consumer is only told to forget fields that it was sent, and that this change erased.
+pub spec fn tells_no_one_else(before: State, after: State) -> Bool {
+  every duty: Duty {
+    if after.requests.notices.asks(duty) and not before.requests.notices.asks(duty) {
+      is_erased(before, after, (duty.position, duty.traveler))
+        and before.sent.was_sent(duty.consumer, duty.position)
+    }
+  }
+}
+
+pub spec fn are_kept(before: State, after: State) -> Bool {
+  if is_valid(before) {
+    is_valid(after)
+      and after.requests.erasure_count >= before.requests.erasure_count
+      and chases_every_copy(before, after)
+      and tells_no_one_else(before, after)
+  }
+}
+
+// ## For the proofs of changes that erase in a loop
+
+// Nothing is appended, confirmed or completed.
+pub spec fn only_erases(before: State, after: State) -> Bool {
+  after.log.next == before.log.next
+    and (every key: Key { is_stored(before, key) or not is_stored(after, key) })
+    and (every at: Position {
+      before.log.expiries.row(at) is not none or after.log.expiries.row(at) is none
+    })
+    and (every duty: Duty {
+      after.requests.notices.asks(duty) or not before.requests.notices.asks(duty)
+    })
+    and after.requests.only_waits_longer(before.requests)
+}
+
+pub proof fn add_up(first: State, middle: State, last: State) {
+  require only_erases(first, middle), only_erases(middle, last)
+  require are_kept(first, middle)
+  require if is_valid(first) { are_kept(middle, last) }
+  require every key: Key {
+    every consumer: Consumer {
+      if is_erased(middle, last, key) {
+        middle.sent.was_sent(consumer, key.0) == first.sent.was_sent(consumer, key.0)
+      }
+    }
+  }
+
+  claim only_erases(first, last) and are_kept(first, last)
+}
