@@ -1,4 +1,5 @@
 // Erases a traveler's fields. Each function here is one change to the store, or part of one.
+import ./events
 import ./names { Dispute, Position, RequestId, Traveler }
 import ./notices { Duty }
 import ./promises { Key, is_erased, is_stored }
@@ -18,6 +19,11 @@ pub fn ask(edit state: State, traveler: Traveler, now: Moment) -> RequestId {
     if is_erased(old state, state, key) { key.1 == traveler }
   }
 
+  // The request is this traveler's, and covers every event so far.
+  claim state.requests.covers(result, traveler, state.log.next)
+
+  claim if events.index_has_missed_nothing() { promises.passes_nothing_over(old state, state) }
+
   id = state.requests.open_for(traveler, now)
   state.requests.begin_sweep(id, state.log.next, now)
   sweep(edit state, id, now)
@@ -35,6 +41,12 @@ pub fn sweep(edit state: State, id: RequestId, now: Moment) {
   // It leaves other travelers alone, and what this one has booked since the request.
   claim every key: Key {
     if is_erased(old state, state, key) { (old state).requests.will_sweep(id, key) }
+  }
+
+  claim if events.index_has_missed_nothing() { promises.passes_nothing_over(old state, state) }
+
+  claim if (old state).requests.open.row(id) is some(was) {
+    state.requests.covers(id, was.traveler, was.asked_before)
   }
 
   request = state.requests.open.get(id) else return
@@ -87,10 +99,15 @@ pub fn hold(edit state: State, dispute: Dispute, positions: [Position]) {
   }
 }
 
+// The events that a release has freed, for each request that was waiting for them.
+type Due = Map<(RequestId, Traveler), List<Position>>
+
 // Ends a batch of a dispute's holds, and carries out the erasures that were waiting for them.
 // Returns how many it ended, so call it until that's 0.
 pub fn release(edit state: State, dispute: Dispute, now: Moment) -> Int {
-  claim promises.are_kept(old state, state)
+  claim promises.are_kept(old state, state) and promises.only_erases(old state, state)
+
+  claim if promises.is_valid(old state) { promises.keeps_what_is_put_off(old state, state) }
 
   // It only erases what had been put off.
   claim every key: Key {
@@ -98,21 +115,30 @@ pub fn release(edit state: State, dispute: Dispute, now: Moment) -> Int {
       or (has_erased_if(true, old state, state, key) and (old state).requests.has_put_off(key))
   }
 
-  var released = 0, erasure_count = 0, due = Map<(RequestId, Traveler), List<Position>>()
+  var released = 0, erasure_count = 0, due: Due = Map()
   for position in state.holds.positions_of(dispute, batch_size) {
     invariant promises.are_kept(old state, state)
     invariant were_put_off(due, old state)
     invariant every entry: (RequestId, Position) {
-      if state.requests.put_off.row(entry) is some(traveler) {
-        (old state).requests.put_off.row(entry) == traveler
-      }
+      was = (old state).requests.put_off.row(entry)
+      state.requests.put_off.row(entry) == was
+        or (state.requests.put_off.row(entry) is none
+          and was is some(traveler)
+          and lists(due, entry.0, (entry.1, traveler)))
     }
 
     if erasure_count >= batch_size { break }
     released += 1
     if not state.holds.lift(dispute, position) { continue }
-    for waiting in state.requests.take_put_off(position) {
-      invariant were_put_off(due, old state)
+    spec listed = due
+    taken = state.requests.take_put_off(position)
+    for done, waiting in taken {
+      invariant every id: RequestId {
+        every key: Key {
+          lists(due, id, key)
+            == (lists(listed, id, key) or (key.0 == position and taken[..done].has((id, key.1))))
+        }
+      }
 
       due.get_or_insert(waiting, []).push(position)
       erasure_count += 1
@@ -120,6 +146,15 @@ pub fn release(edit state: State, dispute: Dispute, now: Moment) -> Int {
   }
 
   for (id, traveler), positions in due {
+    invariant every entry: (RequestId, Position) {
+      if promises.is_valid(old state)
+          and (old state).requests.put_off.row(entry) is some(who)
+          and is_stored(state, (entry.1, who)) {
+        state.requests.put_off.row(entry) == who
+          or (_rest.has((entry.0, who)) and lists(due, entry.0, (entry.1, who)))
+      }
+    }
+
     invariant state.requests.only_waits_longer((old state).requests)
     invariant promises.are_kept(old state, state) and promises.only_erases(old state, state)
 
@@ -228,8 +263,14 @@ pub spec fn has_expired(before: State, after: State, from: Int, end: Int, now: M
   }
 }
 
-spec fn were_put_off(due: Map<(RequestId, Traveler), List<Position>>, state: State) -> Bool {
-  every (id, traveler), positions in due {
-    every at in positions { state.requests.put_off.row((id, at)) == traveler }
+spec fn lists(due: Due, id: RequestId, key: Key) -> Bool {
+  due.get((id, key.1)) is some(positions) and positions.has(key.0)
+}
+
+spec fn were_put_off(due: Due, state: State) -> Bool {
+  every id: RequestId {
+    every key: Key {
+      if lists(due, id, key) { state.requests.put_off.row((id, key.0)) == key.1 }
+    }
   }
 }

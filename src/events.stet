@@ -141,12 +141,35 @@ pub fn EventLog.positions_of(
   before: Position,
   limit: Int,
 ) -> List<Position> {
+  claim result.size <= max(limit, 0)
   claim every position in result { from <= position < before }
 
   rows = @personal.all_with_key(it => it.traveler, traveler).from(from).before(before)
   positions = rows.limit(limit).keys().map(key => key.0)
   if not positions.all(at => from <= at < before) { panic("a walk stays in its range") }
   positions
+}
+
+// Each call of `positions_of` so far found its positions in order, and missed none. A proof doesn't
+// know what an index on disk holds, so the claims that depend on that have this as a condition.
+pub spec fn index_has_missed_nothing() -> Bool {
+  every EventLog.positions_of(log, traveler, from, before, limit) returned found {
+    log.has_no_others(traveler, from, before, limit, found)
+  }
+}
+
+pub spec fn EventLog.has_no_others(
+  self,
+  traveler: Traveler,
+  from: Position,
+  before: Position,
+  limit: Int,
+  found: [Position],
+) -> Bool {
+  end = if found.size < limit { before } else { found.last() else from }
+  every at: Position {
+    if from <= at < end and @personal.row((at, traveler)) is not none { found.has(at) }
+  }
 }
 
 pub fn EventLog.erase(edit self, position: Position, traveler: Traveler) {

@@ -1,3 +1,4 @@
+import sim
 import ./bookings { book, broken_rule, keep, now }
 import ./erasure
 import ./state { State }
@@ -47,4 +48,23 @@ test "the store refuses to change personal fields, or put them back" {
 test "the store refuses to erase from a held event" {
   expect rule_broken_by(log => log.erase(1, "t-bo")) == "nothing is erased from a held event"
   expect rule_broken_by(log => log.erase(2, "t-bo")) is none
+}
+
+// The proof that a complete request leaves nothing behind has this as its condition.
+test "the index finds a traveler's events in order, and misses none" (_seed: u64) {
+  travelers: List<Traveler> = ["t-an", "t-ann", "t-ann2"]
+  var state = State {}
+  for position in 1..=20 {
+    book(edit state, travelers.filter(_ => Sim.below(3) > 0))
+    state.log.erase(1 + Sim.below(position), sim.one_of(travelers))
+
+    traveler = sim.one_of(travelers)
+    from: Position = 1 + Sim.below(position)
+    before: Position = from + Sim.below(12)
+    limit = 1 + Sim.below(6)
+    stored =
+      state.log.personal.all().keys().filter(key => key.1 == traveler and from <= key.0 < before)
+    expect state.log.positions_of(traveler, from, before, limit)
+      == stored.first_items(limit).map(key => key.0)
+  }
 }

@@ -3,6 +3,7 @@
 import ./names { Consumer, Position, RequestId, Traveler }
 import ./notices { Duty }
 import ./state { State }
+import ./requests
 
 // One traveler's fields in one event.
 pub type Key = (Position, Traveler)
@@ -19,7 +20,7 @@ pub spec fn is_valid(state: State) -> Bool {
   has_no_stray_fields(state) and has_grounds_to_sweep(state) and has_grounds_to_put_off(state)
 }
 
-pub proof fn new_state_is_valid() { claim is_valid(State {}) }
+pub proof fn new_state_is_valid() { claim is_valid(State {}) and leaves_nothing_behind(State {}) }
 
 spec fn has_no_stray_fields(state: State) -> Bool {
   every key: Key {
@@ -29,8 +30,11 @@ spec fn has_no_stray_fields(state: State) -> Bool {
 
 spec fn has_grounds_to_sweep(state: State) -> Bool {
   every id: RequestId {
-    if state.requests.open.row(id) is some(request) and request.sweep is some(sweep) {
-      request.asked is not none and sweep.before <= state.log.next
+    if state.requests.open.row(id) is some(request) {
+      request.swept_before() <= state.log.next
+        and if request.sweep is some(sweep) {
+          request.asked is not none and request.asked_before <= sweep.before <= state.log.next
+        }
     }
   }
 }
@@ -98,6 +102,69 @@ pub spec fn are_kept(before: State, after: State) -> Bool {
       and chases_every_copy(before, after)
       and tells_no_one_else(before, after)
   }
+}
+
+// A request is never dropped, given to another traveler or cut back to fewer events.
+pub spec fn keeps_every_request(before: State, after: State) -> Bool {
+  every id: RequestId {
+    if before.requests.open.row(id) is some(request) {
+      after.requests.covers(id, request.traveler, request.asked_before)
+    }
+  }
+}
+
+// What was put off stays with its request until it's erased. So by `is_valid`, that stays open.
+pub spec fn keeps_what_is_put_off(before: State, after: State) -> Bool {
+  every entry: (RequestId, Position) {
+    if before.requests.put_off.row(entry) is some(traveler)
+        and is_stored(after, (entry.1, traveler)) {
+      after.requests.put_off.row(entry) == traveler
+    }
+  }
+}
+
+// ## A complete request leaves nothing behind
+
+// A complete request's traveler has no fields in the events from before it was asked for. An open
+// request has put off any that are left in the part that it has swept.
+pub spec fn leaves_nothing_behind(state: State) -> Bool {
+  every id: RequestId {
+    has_put_off_the_rest(state, id) and has_left_nothing(state, id)
+  }
+}
+
+spec fn has_left_nothing(state: State, id: RequestId) -> Bool {
+  request = state.requests.completed.row(id)?.request else return true
+  request.asked_before <= state.log.next and every at: Position {
+    if at < request.asked_before { not is_stored(state, (at, request.traveler)) }
+  }
+}
+
+pub spec fn has_put_off_the_rest(state: State, id: RequestId) -> Bool {
+  request = state.requests.open.row(id) else return true
+  every at: Position {
+    if at < request.swept_before() and is_stored(state, (at, request.traveler)) {
+      state.requests.put_off.row((id, at)) is not none
+    }
+  }
+}
+
+pub spec fn passes_nothing_over(before: State, after: State) -> Bool {
+  if is_valid(before) and leaves_nothing_behind(before) { leaves_nothing_behind(after) }
+}
+
+// No request is further through the log than it was.
+pub spec fn sweeps_no_further(before: State, after: State) -> Bool {
+  every id: RequestId {
+    was = before.requests.open.row(id)
+    is_no_further(was, after.requests.open.row(id))
+      and (before.requests.completed.row(id) is not none
+        or is_no_further(was, after.requests.completed.row(id)?.request))
+  }
+}
+
+spec fn is_no_further(was: requests.Request?, request: requests.Request?) -> Bool {
+  (request?.swept_before() else 1) <= (was?.swept_before() else 1)
 }
 
 // ## For the proofs of changes that erase in a loop

@@ -19,7 +19,11 @@ pub data Request {
   sweep: Sweep? = none,
   unrewritten: Int? = none,       // the number of its last erasure, until the files are rewritten
   notified: List<Consumer> = [],  // whether or not they've confirmed
+  asked_before: Position = 1,     // where the log ended when an operator last asked
 }
+
+// The events before this position have been searched for the traveler.
+pub spec fn Request.swept_before(self) -> Position { @sweep?.from else @asked_before }
 
 pub data Completed { request: Request, at: Moment }
 
@@ -59,6 +63,12 @@ pub Requests is store.Tables
 
 pub fn empty() -> Requests { Requests {} }
 
+// Whether this request, open or complete, was asked for the traveler's events before `end`.
+pub spec fn Requests.covers(self, id: RequestId, traveler: Traveler, end: Position) -> Bool {
+  found = @open.row(id) else @completed.row(id)?.request
+  found is some(request) and request.traveler == traveler and request.asked_before >= end
+}
+
 pub spec fn Requests.will_sweep(self, id: RequestId, key: (Position, Traveler)) -> Bool {
   @open.row(id) is some(request)
     and request.traveler == key.1
@@ -76,10 +86,12 @@ pub spec fn Requests.only_waits_longer(self, earlier: Requests) -> Bool {
 }
 
 spec fn Requests.goes_on(self, earlier: Requests, id: RequestId) -> Bool {
-  was = earlier.open.row(id) else return @open.row(id)?.sweep is none
+  was = earlier.open.row(id)
+    else return @open.row(id)?.sweep is none and (@open.row(id)?.asked_before else 1) == 1
   @open.row(id) is some(request)
     and request.traveler == was.traveler
     and identical(request.asked, was.asked)
+    and request.asked_before == was.asked_before
     and identical(request.sweep, was.sweep)
     and (identical(request.unrewritten, was.unrewritten)
       or (request.unrewritten is some(erasure) and erasure > earlier.erasure_count))
@@ -111,6 +123,7 @@ fn Requests.update(edit self, id: RequestId, make_edit: fn(edit Request)) {
 pub fn Requests.begin_sweep(edit self, id: RequestId, before: Position, now: Moment) {
   @update(id, request => {
     request.asked = request.asked else now
+    request.asked_before = before
     request.sweep = Sweep { from: request.sweep?.from else 1, before, resume_at: now }
   })
 }
@@ -203,13 +216,31 @@ pub fn Requests.needs_rewrite(self) -> Bool {
 // Records that the files no longer hold what the first `erasure_count` erasures removed. It does a
 // batch of requests, and returns whether there may be more.
 pub fn Requests.mark_rewritten(edit self, erasure_count: Int, now: Moment) -> Bool {
+  claim every id: RequestId { @is_same_or_settled(old self, id) }
+
   ids = @open.all_by(it => it.unrewritten).through(erasure_count).limit(settled_per_change).keys()
   for id in ids {
+    invariant every other: RequestId { @is_same_or_settled(old self, other) }
+
     @update(id, request => { request.unrewritten = none })
     @settle(id, now)
   }
 
   ids.size == settled_per_change
+}
+
+spec fn Requests.is_same_or_settled(self, earlier: Requests, id: RequestId) -> Bool {
+  was = earlier.open.row(id)
+    else return @open.row(id) is none and identical(@completed.row(id), earlier.completed.row(id))
+  rewritten = Request { ..was, unrewritten: none }
+  if @open.row(id) is some(request) {
+    (identical(request, was) or identical(request, rewritten))
+      and identical(@completed.row(id), earlier.completed.row(id))
+  } else {
+    identical(@completed.row(id)?.request, some(rewritten))
+      and was.sweep is none
+      and every at: Position { @put_off.row((id, at)) is none }
+  }
 }
 
 // Completes the request, unless it's still waiting for something.
@@ -223,6 +254,13 @@ pub fn Requests.settle(edit self, id: RequestId, now: Moment) {
 
   claim every other: RequestId {
     identical(@open.row(other), (old @open).row(other)) or (other == id and @open.row(id) is none)
+  }
+
+  claim if @open.row(id) is none { identical(@completed.row(id)?.request, (old @open).row(id)) }
+
+  claim every other: RequestId {
+    identical(@completed.row(other), (old @completed).row(other))
+      or (other == id and @open.row(id) is none and (old @completed).row(id) is none)
   }
 
   claim if @open.row(id) is none {

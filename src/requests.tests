@@ -1,4 +1,4 @@
-import ./bookings { broken_rule, name, now }
+import ./bookings { book, broken_rule, name, now }
 import ./state { State }
 
 test "the store refuses to complete a request that has an unconfirmed notice" {
@@ -14,6 +14,21 @@ test "the store refuses to complete a request that has an unconfirmed notice" {
 
   expect broken_rule(before, after)
     == "a request isn't completed while it has an unconfirmed notice"
+}
+
+test "the store refuses to complete a request whose sweep has missed an event" {
+  var before = State {}
+  book(edit before, ["t-bo"])
+  book(edit before, ["t-ann"])
+  id = before.requests.open_for("t-ann", now)
+  asked_before: Position = each(2, 3)
+  before.requests.begin_sweep(id, asked_before, now)
+
+  var after = copy before
+  after.requests.set_sweep(id, none)
+  after.requests.settle(id, now)
+  rule: Text = "a request isn't completed while its events have the traveler's fields"
+  expect broken_rule(before, after) == if asked_before == 3 { some(rule) } else { none }
 }
 
 test "the store refuses a notice for a request that isn't open" {

@@ -90,6 +90,27 @@ pub State is saved_state.Stored {
       tx.keeps_rule("a notice stays as it is until its consumer confirms it", only_confirmed_go)
     proved require kept_only_confirmed_go
 
-    proved require tx.skips_proof or promises.are_kept(before, after)
+    none_are_left = after.requests.completed.all_new_values(
+      before.requests.completed,
+      done => (done.request.traveler, done.request.asked_before),
+      ((traveler, end)) => after.log.positions_of(traveler, 1, end, 1).is_empty(),
+    )
+    tx.guard_rule(
+      "a request isn't completed while its events have the traveler's fields",
+      none_are_left,
+    )
+
+    if not tx.skips_proof {
+      proved require promises.are_kept(before, after)
+      proved require if promises.is_valid(before) {
+        promises.keeps_every_request(before, after)
+          and promises.keeps_what_is_put_off(before, after)
+      }
+
+      // `erasure.ask` and `erasure.sweep` do go further, and have their own claims.
+      proved require if promises.sweeps_no_further(before, after) {
+        promises.passes_nothing_over(before, after)
+      }
+    }
   }
 }
