@@ -93,7 +93,20 @@ pub fn expire(edit state: State, position: Position, now: Moment) -> Size {
 }
 
 pub fn hold(edit state: State, dispute: Dispute, positions: [Position]) {
-  for position in positions {
+  claim state.holds.differs_only_in((old state).holds, dispute)
+  claim if succeeds {
+    every at: Position {
+      state.holds.has(dispute, at) == ((old state).holds.has(dispute, at) or positions.has(at))
+    }
+  }
+
+  for done, position in positions {
+    invariant state.holds.differs_only_in((old state).holds, dispute)
+    invariant every at: Position {
+      state.holds.has(dispute, at)
+        == ((old state).holds.has(dispute, at) or positions[..done].has(at))
+    }
+
     if position >= state.log.next { fail Rejection.missing }
     state.holds.place(dispute, position)
   }
@@ -109,6 +122,10 @@ pub fn release(edit state: State, dispute: Dispute, now: Moment) -> Int {
 
   claim if promises.is_valid(old state) { promises.keeps_what_is_put_off(old state, state) }
 
+  claim state.holds.differs_only_in((old state).holds, dispute)
+
+  claim if promises.limits_all_fields(old state) { promises.limits_all_fields(state) }
+
   // It only erases what had been put off.
   claim every key: Key {
     identical(state.log.personal.row(key), (old state).log.personal.row(key))
@@ -116,8 +133,14 @@ pub fn release(edit state: State, dispute: Dispute, now: Moment) -> Int {
   }
 
   var released = 0, erasure_count = 0, due: Due = Map()
-  for position in state.holds.positions_of(dispute, batch_size) {
+  batch = state.holds.positions_of(dispute, batch_size)
+  for position in batch {
+    invariant every at: Position {
+      batch.has(at) or identical(state.holds.held.row(at), (old state).holds.held.row(at))
+    }
+
     invariant promises.are_kept(old state, state)
+    invariant state.holds.differs_only_in((old state).holds, dispute)
     invariant were_put_off(due, old state)
     invariant every entry: (RequestId, Position) {
       was = (old state).requests.put_off.row(entry)
@@ -167,7 +190,26 @@ pub fn release(edit state: State, dispute: Dispute, now: Moment) -> Int {
     proof promises.add_up(old state, earlier, state)
   }
 
+  for done, position in batch {
+    invariant every key: Key {
+      if batch[..done].has(key.0) { not promises.overstays(state, key) }
+    }
+
+    if has_overstayed(state, position) { panic("the index finds all that was put off") }
+  }
+
   released
+}
+
+// Whether the event has personal fields, though its time is up and nothing holds it.
+fn has_overstayed(state: State, position: Position) -> Bool {
+  claim every traveler: Traveler {
+    result or not promises.overstays(state, (position, traveler))
+  }
+
+  not state.holds.held.has(position)
+    and not state.log.expiries.has(position)
+    and state.log.personal.count_under(position) > 0
 }
 
 // Removes the traveler's fields from these events, or for a held one, puts that off. Each consumer

@@ -1,4 +1,4 @@
-import ./bookings { book, name, now, travelers_at }
+import ./bookings { book, broken_rule, keep, name, now, travelers_at }
 
 test "a long history is erased in batches, and what's booked meanwhile is left alone" {
   count = each(99, 100, 101, 201)
@@ -39,6 +39,21 @@ test "a sweep gets past more held events than fit in a batch, and a release gets
   expect travelers_at(state, 150) == "t-ann t-bo t-cy" and travelers_at(state, 151) == "t-cy"
   for expected in [50, 50, 50, 0] { expect release(edit state, "case-1", now) == expected }
   for position in 1..=160 { expect travelers_at(state, position) == "t-cy" }
+}
+
+test "the store refuses to end an event's last hold and keep what was put off" {
+  var before = State {}
+  book(edit before, ["t-ann"])
+  hold(edit before, "case-1", [1])
+  if each(true, false) {
+    _ = ask(edit before, "t-ann", now)
+  } else {
+    _ = expire(edit before, 1, now + keep)
+  }
+
+  var after = copy before
+  _ = after.holds.lift("case-1", 1)
+  expect broken_rule(before, after) == "what was put off is erased when its last hold ends"
 }
 
 test "an event has 100 disputes at most" {

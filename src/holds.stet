@@ -23,6 +23,19 @@ pub Holds is store.Tables
 
 pub fn empty() -> Holds { Holds {} }
 
+pub spec fn Holds.has(self, dispute: Dispute, position: Position) -> Bool {
+  @held.row(position) is some(hold) and hold.disputes.has(dispute)
+}
+
+// The other disputes hold just what they did.
+pub spec fn Holds.differs_only_in(self, earlier: Holds, dispute: Dispute) -> Bool {
+  every other: Dispute {
+    every at: Position {
+      other == dispute or @has(other, at) == earlier.has(other, at)
+    }
+  }
+}
+
 pub fn Holds.place(edit self, dispute: Dispute, position: Position) {
   var hold = @held.get(position) else Hold { disputes: [] }
   hold.disputes.push_unique(dispute)
@@ -32,6 +45,8 @@ pub fn Holds.place(edit self, dispute: Dispute, position: Position) {
 
 // Returns whether the event is now free.
 pub fn Holds.lift(edit self, dispute: Dispute, position: Position) -> Bool {
+  claim @differs_only_in(old self, dispute) and not @has(dispute, position)
+
   var hold = @held.get(position) else return true
   hold.disputes.retain(other => other != dispute)
   is_free = hold.disputes.is_empty()

@@ -20,7 +20,9 @@ pub spec fn is_valid(state: State) -> Bool {
   has_no_stray_fields(state) and has_grounds_to_sweep(state) and has_grounds_to_put_off(state)
 }
 
-pub proof fn new_state_is_valid() { claim is_valid(State {}) and leaves_nothing_behind(State {}) }
+pub proof fn new_state_is_valid() {
+  claim is_valid(State {}) and limits_all_fields(State {}) and leaves_nothing_behind(State {})
+}
 
 spec fn has_no_stray_fields(state: State) -> Bool {
   every key: Key {
@@ -121,6 +123,19 @@ pub spec fn keeps_what_is_put_off(before: State, after: State) -> Bool {
       after.requests.put_off.row(entry) == traveler
     }
   }
+}
+
+// ## Fields don't outlast their time
+
+// Stored fields have a time limit, unless it ran out while their event was held, as it still is.
+pub spec fn limits_all_fields(state: State) -> Bool {
+  every key: Key { not overstays(state, key) }
+}
+
+pub spec fn overstays(state: State, key: Key) -> Bool {
+  is_stored(state, key)
+    and state.log.expiries.row(key.0) is none
+    and state.holds.held.row(key.0) is none
 }
 
 // ## A complete request leaves nothing behind

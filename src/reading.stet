@@ -48,6 +48,11 @@ pub fn deliver(
       and every event in result.events { is_as_stored(event, state.log) }
   }
 
+  // Nobody's fields are sent after their time is up, unless a dispute holds them.
+  claim if succeeds and promises.limits_all_fields(old state) {
+    every event in result.events { is_in_time(event, old state, now) }
+  }
+
   // Exactly the page is recorded as sent, and only to this consumer.
   claim if succeeds { has_recorded(old state, state, consumer, from, result.next) }
 
@@ -89,6 +94,14 @@ spec fn is_as_stored(event: Delivery, log: EventLog) -> Bool {
     and every traveler: Traveler {
       identical(event.personal.get(traveler), log.personal.row((event.position, traveler)))
     }
+}
+
+spec fn is_in_time(event: Delivery, state: State, now: Moment) -> Bool {
+  every traveler: Traveler {
+    if event.personal.has(traveler) and state.holds.held.row(event.position) is none {
+      state.log.expiries.row(event.position) is some(expires) and now < expires
+    }
+  }
 }
 
 spec fn has_recorded(before: State, after: State, consumer: Consumer, from: Int, end: Int) -> Bool {

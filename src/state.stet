@@ -100,7 +100,15 @@ pub State is saved_state.Stored {
       none_are_left,
     )
 
+    none_still_wait = after.holds.held.all_changes(before.holds.held, (position, _, hold) => {
+      hold is not none or after.requests.put_off.count_by(it => it.position, position) == 0
+    })
+
+    tx.guard_rule("what was put off is erased when its last hold ends", none_still_wait)
+
     if not tx.skips_proof {
+      proved require if promises.limits_all_fields(before) { promises.limits_all_fields(after) }
+
       proved require promises.are_kept(before, after)
       proved require if promises.is_valid(before) {
         promises.keeps_every_request(before, after)
