@@ -2,8 +2,10 @@
 import tasks
 import server/jobs
 import server/rules
+import server/saved_state
 import server/store
 import ./erasure
+import ./requests { Requests }
 import ./state { database }
 
 const min_pause = 2s
@@ -61,6 +63,10 @@ fn keep_rewriting() {
 // Gets erased values out of the store's files, and then lets their requests complete. Returns how
 // long the files took.
 fn rewrite_if_needed() -> Duration {
+  claim before Requests.mark_rewritten(_, _, _) {
+    saved_state.Database.erase_removed_data returned _
+  }
+
   if not store.read_state(database.state(), state => state.requests.needs_rewrite()) { return 0s }
 
   // This is read first, since an erasure that's saved during the rewrite needs another.

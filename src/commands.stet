@@ -10,6 +10,7 @@ import ./protocol { Command }
 import ./reading { Page, PageSize }
 import ./rejection { Rejection }
 import ./report
+import ./requests { Requests }
 import ./state { database }
 
 data Appended is Json { position: Position }
@@ -20,6 +21,26 @@ data Released is Json { released: Int }
 
 // Returns the JSON of the reply. `keep` is how long a new event's personal fields are kept.
 pub fn run(caller: Caller, command: Command, keep: Duration) -> Text {
+  // A page is only made for a consumer, and is recorded under its own name. So is a confirmation.
+  claim before reading.deliver(_, name, _, _, _) {
+    caller.role is :consumer and name == caller.name
+  }
+
+  claim before Requests.confirm(_, name, notice, _) {
+    caller.role is :consumer
+      and name == caller.name
+      and command is :confirm(named)
+      and notice == named
+  }
+
+  claim before erasure.ask(_, traveler, _) {
+    caller.role is :operator and command is :erase(named) and traveler == named
+  }
+
+  claim before erasure.release(_, dispute, _) {
+    caller.role is :operator and command is :release(named) and dispute == named
+  }
+
   if not caller.may_run(command) { fail Rejection.denied }
 
   match command {

@@ -8,8 +8,25 @@ import server/saved_state
 import server/saved_state_disk
 import ./access { Accounts }
 import ./background
+import ./commands
+import ./deliveries { Deliveries }
+import ./erasure
+import ./holds { Holds }
+import ./notices { Notices }
+import ./reading
+import ./requests { Requests }
 import ./state { database }
 import ./talk
+
+// The store's rules take each of these steps at its word. So it's only taken through a function
+// whose claims say when it may be.
+claim never uses Deliveries.record except [reading.deliver]
+claim never uses Holds.lift except [erasure.release]
+claim never uses Notices.confirm except [Requests.confirm]
+claim never uses Requests.confirm except [commands.run]
+claim never uses Requests.begin_sweep except [erasure.ask]
+claim never uses Requests.set_sweep except [erasure.sweep]
+claim never uses Requests.mark_rewritten except [background.rewrite_if_needed]
 
 data Options is cli.Cli {
   listen: net.Address,  // where clients connect

@@ -57,6 +57,10 @@ pub fn Notices.add(edit self, request: RequestId, consumer: Consumer, notice: No
 
 // Returns the notice's request, or none if the consumer had confirmed it already.
 pub fn Notices.confirm(edit self, consumer: Consumer, id: NoticeId, now: Moment) -> RequestId? {
+  claim every other: (Consumer, NoticeId) {
+    other == (consumer, id) or identical(@confirmed.row(other), (old @confirmed).row(other))
+  }
+
   if @confirmed.has((consumer, id)) { return none }
   ((request, _, _), _) = @waiting.find(it => it.queue, (consumer, id)) else fail Rejection.missing
   @waiting.remove((request, consumer, id))
