@@ -7,70 +7,108 @@ pub type Case = fare | fraud
 
 // One person's fields in one event, and all that has happened to them.
 pub data Detail {
-  position: Int,
   person: Person,
-  expires: Moment,
-  is_due: Bool = false,
+  seat: Text,
+  is_asked: Bool = false,  // An ERASE has begun, so they may go once they aren't held.
+  is_due: Bool = false,    // That has ended or their time is up, so they have to.
   is_erased: Bool = false,
   is_in_files: Bool = true,
   known_to: Set<Reader> = Set(),  // those who were sent it, and haven't confirmed its erasure
 }
 
-pub data Model { size: Int = 0, details: List<Detail> = [], holds: Set<(Case, Int)> = Set() }
-
-pub fn Model.append(edit self, people: [Person], expires: Moment) {
-  @size += 1
-  for person in people { @details.push(Detail { position: @size, person, expires }) }
+pub data Booking {
+  position: Int,
+  at: Moment,
+  expires: Moment,
+  train: Text,
+  details: List<Detail>,
+  holds: Set<Case> = Set(),
+  sent_to: Set<Reader> = Set(),
 }
 
-// Returns whose fields the reader is sent.
-pub fn Model.deliver(edit self, reader: Reader, position: Int) -> List<Person> {
-  var people = List<Person>()
+// Returns the details that the reader is sent.
+pub fn Booking.deliver(edit self, reader: Reader, now: Moment) -> List<Detail> {
+  @expire(now)
+  @sent_to.add(reader)
   for edit detail in @details {
-    if detail.position == position and not detail.is_erased {
-      detail.known_to.add(reader)
-      people.push(detail.person)
-    }
+    if not detail.is_erased { detail.known_to.add(reader) }
   }
 
-  people
+  @details.filter(detail => not detail.is_erased)
 }
 
-pub fn Model.erase_where(edit self, is_due: fn(Detail) -> Bool) {
+pub fn Booking.expire(edit self, now: Moment) {
+  is_up = @expires <= now
+  @make_due(_ => is_up)
+}
+
+pub fn Booking.release(edit self, case: Case) {
+  @holds.swap_remove(case)
+  @make_due(_ => false)
+}
+
+fn Booking.make_due(edit self, is_due: fn(Detail) -> Bool) {
   for edit detail in @details {
     if is_due(detail) { detail.is_due = true }
-    position = detail.position
-    if detail.is_due and not @holds.any(hold => hold.1 == position) { detail.is_erased = true }
+    if detail.is_due and @holds.is_empty() { detail.is_erased = true }
   }
 }
 
-pub fn Model.release(edit self, case: Case) {
-  @holds.retain(hold => hold.0 != case)
-  @erase_where(_ => false)
+pub data Model { bookings: List<Booking> = [] }
+
+pub fn Model.begin_erasing(edit self, person: Person) {
+  for edit booking in @bookings {
+    for edit detail in booking.details {
+      if detail.person == person { detail.is_asked = true }
+    }
+  }
+}
+
+// The rules don't say how much each batch of an ERASE does, so the model is told.
+pub fn Model.follow_erasing(edit self, is_gone: fn(Int, Person) -> Bool) {
+  for edit booking in @bookings {
+    for edit detail in booking.details {
+      if detail.is_asked and booking.holds.is_empty() and is_gone(booking.position, detail.person) {
+        detail.is_erased = true
+      }
+    }
+  }
+}
+
+pub fn Model.end_erasing(edit self, person: Person) {
+  for edit booking in @bookings {
+    booking.make_due(detail => detail.person == person and detail.is_asked)
+  }
 }
 
 pub fn Model.confirm(edit self, reader: Reader, traveler: Str, position: Int) {
-  for edit detail in @details {
-    if detail.person.name == traveler and detail.position == position {
-      detail.known_to.swap_remove(reader)
-    }
+  for edit detail in @bookings[position - 1].details {
+    if detail.person.name == traveler { detail.known_to.swap_remove(reader) }
   }
 }
 
 pub fn Model.rewrite(edit self) {
-  for edit detail in @details { detail.is_in_files = not detail.is_erased }
+  for edit booking in @bookings {
+    for edit detail in booking.details { detail.is_in_files = not detail.is_erased }
+  }
 }
 
-// What the reader has to be told to forget, in order, each as in "ann@1".
-pub fn Model.to_forget(self, reader: Reader) -> List<Text> {
-  owed = @details.filter(detail => detail.is_erased and detail.known_to.has(reader))
-  owed.map(detail => "{detail.person.name}@{detail.position}").sorted()
+pub fn Model.positions_where(self, person: Person, matches: fn(Detail) -> Bool) -> List<Int> {
+  var positions = List<Int>()
+  for booking in @bookings {
+    if booking.details.any(detail => detail.person == person and matches(detail)) {
+      positions.push(booking.position)
+    }
+  }
+
+  positions
 }
 
-pub fn Model.is_outstanding(self, person: Person) -> Bool {
-  @details.any(detail => {
-    detail.person == person
-      and detail.is_due
-      and (detail.is_in_files or not detail.known_to.is_empty())
-  })
+// Where the reader has to be told to forget this person.
+pub fn Model.to_forget(self, reader: Reader, person: Person) -> List<Int> {
+  @positions_where(person, detail => detail.is_erased and detail.known_to.has(reader))
+}
+
+pub fn Detail.is_outstanding(self) -> Bool {
+  (@is_asked or @is_due) and (@is_in_files or not @known_to.is_empty())
 }

@@ -1,101 +1,232 @@
-// Takes random steps on a State and on the plain model, and compares them after each.
+// Takes random steps on a State and on the plain model, and compares them after each. A step is one
+// change, so it does just one batch of an ERASE or a RELEASE, and any other may come before the
+// next.
 import sim
-import ./bookings { book, broken_rule, keep, name }
+import ./bookings { broken_rule, keep, name }
 import ./erasure
-import ./model { Case, Model, Person, Reader }
-import ./names { NoticeId, Position, RequestId }
+import ./events { Fields, NewEvent }
+import ./model { Booking, Case, Detail, Model, Person, Reader }
+import ./names { NoticeId, Position, RequestId, Traveler }
 import ./reading
 import ./report
 
-type Step = append | deliver | ask | confirm | hold | release | rewrite | pass_time | expire
+type Step = append | deliver | ask | sweep | confirm | hold | release | rewrite | pass_time | expire
 
-type Pair { state: State = State {}, plain: Model = Model {}, now: Moment = bookings.now }
-
-fn Pair.take_step(edit self, step: Step) {
-  now = @now
-  position: Position = 1 + Sim.below(@plain.size)
-  match step {
-    :append => @append()
-    :deliver => @deliver(sim.one_of(Reader.all), position, 1 + Sim.below(3))
-    :confirm => @confirm(sim.one_of(Reader.all))
-    :ask => {
-      person = sim.one_of(Person.all)
-      _ = erasure.ask(edit @state, name(person.name), now)
-      @plain.erase_where(detail => detail.person == person)
-    }
-    :hold => {
-      case = sim.one_of(Case.all)
-      erasure.hold(edit @state, name(case.name), [position])
-      @plain.holds.add((case, position))
-    }
-    :release => {
-      case = sim.one_of(Case.all)
-      _ = erasure.release(edit @state, name(case.name), now)
-      @plain.release(case)
-    }
-    :rewrite => {
-      _ = @state.requests.mark_rewritten(@state.requests.erasure_count, now)
-      @plain.rewrite()
-    }
-    :pass_time => @now += keep / 4
-    :expire => {
-      _ = erasure.expire(edit @state, position, now)
-      @plain.erase_where(detail => detail.position == position and detail.expires <= now)
-    }
-  }
+type Pair {
+  state: State = State {},
+  plain: Model = Model {},
+  now: Moment = bookings.now,
+  erasing: Map<Person, RequestId> = Map(),  // the ERASEs that are between batches
 }
 
-fn Pair.append(edit self) {
-  people = Person.all.filter(_ => Sim.below(3) > 0)
-  book(edit @state, people.map(person => name(person.name)), at: @now)
-  @plain.append(people, @now + keep)
+// `span` is the most events that a read or a hold may name.
+fn Pair.take_step(edit self, step: Step, span: Int) {
+  before = copy @state
+  position: Position = 1 + Sim.below(@plain.bookings.size)
+  match step {
+    :append => @append(Person.all.filter(_ => Sim.below(3) > 0))
+    :deliver => @deliver(sim.one_of(Reader.all), position, 1 + Sim.below(span))
+    :ask => @ask(sim.one_of(Person.all))
+    :sweep => @sweep(sim.one_of(Person.all))
+    :confirm => @confirm(sim.one_of(Reader.all))
+    :hold => @hold(sim.one_of(Case.all), position, 1 + Sim.below(span))
+    :release => @release(sim.one_of(Case.all))
+    :rewrite => @rewrite()
+    :pass_time => @now += keep / 4
+    :expire => {
+      _ = erasure.expire(edit @state, position, @now)
+      @plain.bookings[position - 1].expire(@now)
+    }
+  }
+
+  expect broken_rule(before, @state, @now) is none
+  @compare()
+}
+
+fn one_field(field: Str, value: Str) -> Fields { Map<Text, Text>.of_pairs([(field, value)]) }
+
+fn personal_fields(details: [Detail]) -> Map<Traveler, Fields> {
+  Map.of(details, detail => (name(detail.person.name), one_field("seat", detail.seat)))
+}
+
+fn Pair.append(edit self, people: [Person]) {
+  position = @plain.bookings.size + 1
+  details = people.map(person => Detail { person, seat: "{person.name}'s in {position}" })
+  booking = Booking { position, at: @now, expires: @now + keep, train: "IC {position}", details }
+  event = NewEvent { fields: one_field("train", booking.train), personal: personal_fields(details) }
+  expect @state.log.append("shop", name("k{position}"), event, @now, keep) == position
+  @plain.bookings.push(booking)
 }
 
 fn Pair.deliver(edit self, reader: Reader, from: Position, count: reading.PageSize) {
-  now = @now
-  page = reading.deliver(edit @state, reader.name, from, count, now)
-  expect page.next == min(from + count, @plain.size + 1) and page.events.size == page.next - from
+  page = reading.deliver(edit @state, reader.name, from, count, @now)
+  var overdue = 0
   for i, event in page.events {
-    expect event.position == from + i
-    @plain.erase_where(detail => detail.position == from + i and detail.expires <= now)
-    expect event.personal.keys()
-      == @plain.deliver(reader, from + i).map(person => name(person.name))
+    edit booking = @plain.bookings[from + i - 1]
+    if booking.expires <= @now {
+      overdue += booking.details.count(detail => not detail.is_erased)
+    }
+
+    sent = booking.deliver(reader, @now)
+    expect event == reading.Delivery {
+      position: booking.position,
+      at: booking.at,
+      fields: one_field("train", booking.train),
+      personal: personal_fields(sent),
+      erased: booking.details.size - sent.size,
+    }
+  }
+
+  end = min(from + count, @plain.bookings.size + 1)
+  expect page.next == from + page.events.size
+  expect page.next == end or (page.next < end and overdue >= 100)
+}
+
+fn Pair.ask(edit self, person: Person) {
+  @erasing[person] = erasure.ask(edit @state, name(person.name), @now)
+  @plain.begin_erasing(person)
+  @follow_batch()
+}
+
+fn Pair.sweep(edit self, person: Person) {
+  id = @erasing.get(person) else return
+  erasure.sweep(edit @state, id, @now)
+  @follow_batch()
+}
+
+fn Pair.follow_batch(edit self) {
+  @plain.follow_erasing((at, person) => not @state.log.personal.has((at, name(person.name))))
+  for person, id in copy @erasing {
+    if erasure.is_sweeping(@state, id) { continue }
+    @erasing.swap_remove(person)
+    @plain.end_erasing(person)
   }
 }
 
+fn Pair.hold(edit self, case: Case, from: Position, count: Int) {
+  positions = List<Position>.filled_by(min(count, @plain.bookings.size + 1 - from), i => from + i)
+  erasure.hold(edit @state, name(case.name), positions)
+  for position in positions { @plain.bookings[position - 1].holds.add(case) }
+}
+
+fn Pair.release(edit self, case: Case) {
+  dispute = name(case.name)
+  released = erasure.release(edit @state, dispute, @now)
+  var ended = 0
+  for edit booking in @plain.bookings {
+    is_held = @state.holds.held.get(booking.position) is some(hold) and hold.disputes.has(dispute)
+    if booking.holds.has(case) and not is_held {
+      booking.release(case)
+      ended += 1
+    }
+  }
+
+  expect released == ended and (released > 0 or not @holds_any(case))
+  @follow_batch()
+}
+
+fn Pair.holds_any(self, case: Case) -> Bool {
+  @plain.bookings.any(booking => booking.holds.has(case))
+}
+
+fn Pair.rewrite(edit self) {
+  _ = @state.requests.mark_rewritten(@state.requests.erasure_count, @now)
+  @plain.rewrite()
+}
+
 fn Pair.notices(self, reader: Reader) -> List<report.ListedNotice> {
-  report.notices_for(@state.requests, reader.name, NoticeId(0)).notices
+  var listed = List<report.ListedNotice>()
+  loop {
+    page = report.notices_for(@state.requests, reader.name, listed.last()?.notice else NoticeId(0))
+    if page.notices.is_empty() { return listed }
+    listed.append(page.notices)
+  }
 }
 
 fn Pair.confirm(edit self, reader: Reader) {
   waiting = @notices(reader)
-  if waiting.is_empty() { return }
-  notice = sim.one_of(waiting)
+  if not waiting.is_empty() { @confirm_notice(reader, sim.one_of(waiting)) }
+}
+
+fn Pair.confirm_notice(edit self, reader: Reader, notice: report.ListedNotice) {
   @state.requests.confirm(reader.name, notice.notice, @now)
   for position in notice.positions { @plain.confirm(reader, notice.traveler, position) }
 }
 
 fn Pair.compare(self) {
+  for booking in @plain.bookings {
+    at: Position = booking.position
+    for detail in booking.details {
+      expect @state.log.personal.has((at, name(detail.person.name))) == not detail.is_erased
+    }
+
+    recipients = @state.sent.recipients(at)
+    expect Reader.all.all(reader => recipients.has(reader.name) == booking.sent_to.has(reader))
+    disputes = @state.holds.held.get(at)?.disputes else []
+    expect Case.all.all(case => disputes.has(name(case.name)) == booking.holds.has(case))
+  }
+
+  for person in Person.all { @compare_request(person) }
+}
+
+fn Pair.compare_request(self, person: Person) {
+  var unconfirmed = List<Text>()
   for reader in Reader.all {
-    told = @notices(reader).flat_map(notice => notice.positions.map(at => "{notice.traveler}@{at}"))
-    expect told.sorted() == @plain.to_forget(reader)
+    told = @notices(reader).filter(notice => notice.traveler == person.name)
+    expect told.flat_map(notice => notice.positions).sorted() == @plain.to_forget(reader, person)
+    if not told.is_empty() { unconfirmed.push(reader.name) }
   }
 
   open = report.outstanding(@state.requests, RequestId(0)).requests
-  for person in Person.all {
-    expect open.any(status => status.traveler == person.name) == @plain.is_outstanding(person)
-  }
+    .filter(status => status.traveler == person.name)
+  expect open.size == min(@plain.positions_where(person, detail => detail.is_outstanding()).size, 1)
+  status = open.first() else return
+  held = @plain.positions_where(person, detail => detail.is_due and not detail.is_erased)
+  in_files = @plain.positions_where(person, detail => detail.is_erased and detail.is_in_files)
+  expect not status.complete and status.erasing == @erasing.has(person)
+  expect status.rewriting == not in_files.is_empty()
+  expect status.unconfirmed.map(waiting => waiting.consumer) == unconfirmed
+  expect status.erasing or (status.held_count == held.size and status.held == held.first_items(100))
 }
 
-test "deliveries, notices and the report agree with the model, and no step breaks a rule" (
-  _seed: u64,
-) {
-  var pair = Pair {}
-  pair.append()
-  for _ in 0..80 {
-    before = copy pair.state
-    pair.take_step(sim.one_of(Step.all))
-    expect broken_rule(before, pair.state, pair.now) is none
-    pair.compare()
+// Lets all the work end, after which no request may be left open.
+fn Pair.finish(edit self) {
+  for _ in 0..10 {
+    for person in Person.all { @sweep(person) }
+    for case in Case.all.filter(case => @holds_any(case)) { @release(case) }
   }
+
+  @compare()
+  for reader in Reader.all {
+    for notice in @notices(reader) { @confirm_notice(reader, notice) }
+  }
+
+  @rewrite()
+  expect report.outstanding(@state.requests, RequestId(0)).open == 0
+}
+
+test "a short, busy history agrees with the model, and no step breaks a rule" (_seed: u64) {
+  var pair = Pair {}
+  pair.append(Person.all.filter(_ => Sim.below(3) > 0))
+  for _ in 0..90 { pair.take_step(sim.one_of(Step.all), span: 3) }
+  pair.finish()
+}
+
+test "a long history agrees with the model, whatever comes between the batches" (_seed: u64) {
+  set_time_limit(120s)
+  var pair = Pair {}
+  for i in 0..260 + Sim.below(70) {
+    pair.append(Person.all.filter(_ => i % 5 > 0 or Sim.below(2) == 0))
+  }
+
+  for reader in Reader.all { pair.deliver(reader, 1 + Sim.below(70), 130) }
+  pair.hold(:fare, 1 + Sim.below(140), 110 + Sim.below(110))
+  pair.now += keep / 4 * Sim.below(4)
+
+  // The random steps begin partway through both an ERASE and a RELEASE.
+  pair.ask(:ann)
+  pair.release(:fare)
+  expect pair.erasing.has(:ann) and pair.holds_any(:fare)
+  for _ in 0..30 { pair.take_step(sim.one_of(Step.all), span: 220) }
+  pair.finish()
 }
