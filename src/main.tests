@@ -1,4 +1,5 @@
 // These tests run the real main on a simulated network, disk and clock.
+import json
 import sim
 import tasks
 import server/scenarios {
@@ -23,6 +24,11 @@ fn append_all(events: [Str]) {
   for i, event in events {
     expect send("shop", "APPEND k{i + 1} {event}").starts_with("OK")
   }
+}
+
+fn append_copies(count: Size, event: Str) {
+  appends = List.filled_by(count, i => "APPEND k{i} {event}\n").join("")
+  expect write_bytes("bulk", sign_in_line("shop") + appends, 1m).bytes().ends_with("{count}}\n")
 }
 
 // ## Appending
@@ -320,6 +326,79 @@ test "a hold that names a missing event holds nothing" {
   })
 }
 
+// ## Long erasures
+
+fn body_of(reply: Str) -> json.Doc {
+  expect reply.starts_with("OK ")
+  json.parse(reply.trim_prefix("OK "))
+}
+
+// The positions at which this consumer is sent Ann's fields now.
+fn read_ann(consumer: Str) -> List<Int> {
+  var positions = List<Int>()
+  page = body_of(send(consumer, "READ 1 1000"))
+  for event in page.at("events").items() {
+    if event.at("erased").int() == 0 { positions.push(event.at("position").int()) }
+  }
+
+  positions
+}
+
+// Returns the positions that the notices listed.
+fn confirm_all(consumer: Str) -> List<Int> {
+  var positions = List<Int>()
+  listing = body_of(send(consumer, "NOTICES"))
+  for notice in listing.at("notices").items() {
+    for position in notice.at("positions").items() { positions.push(position.int()) }
+    expect send(consumer, "CONFIRM {notice.at("notice").int()}") == `OK {}`
+  }
+
+  positions
+}
+
+test "others can read, hold and confirm between the batches of an ERASE or a RELEASE" {
+  with_server(() => {
+    all = List.filled_by(450, i => i + 1)
+    append_copies(all.size, ann_and_bo)
+    expect read_ann("billing") == all
+    (command, reply) =
+      each(("ERASE t-ann", `OK {"request":1}`), ("RELEASE case-1", `OK {"released":450}`))
+    if command.starts_with("RELEASE") {
+      expect send("legal", "HOLD case-1 {all.map(at => "{at}").join(" ")}") == `OK {}`
+      expect send("desk", "ERASE t-ann") == `OK {"request":1}`
+    }
+
+    set_disk_fault(:slow(500ms))
+    (_, seen, confirmed, _) = tasks.all(
+      () => {
+        expect send("desk", command) == reply
+        expect read_ann("stats") == [450]
+      },
+      () => {
+        wait(700ms)
+        read_ann("crm")
+      },
+      () => {
+        wait(700ms)
+        confirm_all("billing")
+      },
+      () => {
+        wait(700ms)
+        expect send("legal", "HOLD case-2 1 450") == `OK {}`
+      },
+    )
+    set_disk_fault(:ok)
+    expect 1 < seen.size < 450 and 0 < confirmed.size < 449
+
+    expect send("legal", "RELEASE case-2") == `OK {"released":2}`
+    wait(1m)
+    expect (confirmed + confirm_all("billing")).sorted() == all
+    expect confirm_all("crm").sorted() == seen
+    expect not is_complete(1)
+    expect confirm_all("stats") == [450] and is_complete(1)
+  })
+}
+
 // ## Expiry
 
 test "fields are erased when their time is up, and an erasure that's asked for then waits too" {
@@ -443,8 +522,7 @@ test "whatever fails while fields expire, they're erased and their reader is not
 
 test "an erasure that a crash cuts off between batches goes on by itself" {
   with_server(() => {
-    appends = List.filled_by(201, i => "APPEND k{i} {ann_alone}\n").join("")
-    expect write_bytes("bulk", sign_in_line("shop") + appends, 1m).bytes().ends_with("201}\n")
+    append_copies(201, ann_alone)
     set_disk_fault(:slow(1s))
     _ = tasks.all(
       () => send("desk", "ERASE t-ann"),
