@@ -3,10 +3,10 @@ import json
 import sim
 import tasks
 import server/scenarios {
-  checkpoint, count_files_containing, kill, move_clock, power_loss, send_sigterm, set_disk_fault,
-  start, wait, write_bytes,
+  checkpoint, kill, move_clock, power_loss, send_sigterm, set_disk_fault, start, wait, write_bytes,
 }
 import ./clients { exchange, send, sign_in_line }
+import ./traces { is_in_files, tagged }
 
 with scenarios
 
@@ -23,6 +23,12 @@ const ann_and_bo =
 fn append_all(events: [Str]) {
   for i, event in events {
     expect send("shop", "APPEND k{i + 1} {event}").starts_with("OK")
+  }
+}
+
+fn append_tagging(value: Str, events: [Str]) {
+  for i, event in events {
+    expect send("shop", "APPEND k{i + 1} {tagged(event, value)}").starts_with("OK")
   }
 }
 
@@ -166,25 +172,36 @@ test "a request for a traveler who isn't in the log is complete at once" {
 
 test "a request is complete only once the values are gone from the files" {
   with_server(() => {
-    append_all([ann_alone, ann_and_bo])
+    append_tagging("Ann Ash", [ann_alone, tagged(ann_and_bo, "Bo Birch")])
     expect send("desk", "ERASE t-ann") == `OK {"request":1}`
-    expect count_files_containing("Ann Ash") > 0 and not is_complete(1)
+    expect is_in_files("Ann Ash") and not is_complete(1)
 
     wait(5s)
-    expect count_files_containing("Ann Ash") == 0 and is_complete(1)
-    expect count_files_containing("Bo Birch") > 0
+    expect not is_in_files("Ann Ash") and is_complete(1)
+    expect is_in_files("Bo Birch")
+  })
+}
+
+test "the search of the rewritten files finds every value that's left, however alike they are" {
+  with_server(() => {
+    names = List.filled_by(each(2, 270), i => "Passenger number {i} of the group")
+    rows = List.filled_by(names.size, i => tagged("\"t-{i}\":\{\"name\":\"{names[i]}\"}", names[i]))
+    append_all(["\{\"personal\":\{{rows.join(",")}}}"])
+    expect send("desk", "ERASE t-0") == `OK {"request":1}`
+    wait(5s)
+    expect is_complete(1) and names.filter(name => not is_in_files(name)) == names[..1]
   })
 }
 
 test "an erasure that's saved during a rewrite waits for the next one" {
   with_server(() => {
-    append_all([ann_and_bo])
+    append_all([tagged(ann_and_bo, "Bo Birch")])
     expect send("desk", "ERASE t-ann") == `OK {"request":1}`
     set_disk_fault(:slow(200ms))
     wait(1500ms + 250ms * each(0..10))
     expect send("desk", "ERASE t-bo") == `OK {"request":2}`
     expect scenarios.becomes_true(1m, () => is_complete(2))
-    expect count_files_containing("Bo Birch") == 0
+    expect not is_in_files("Bo Birch")
   })
 }
 
@@ -295,7 +312,7 @@ test "a consumer is reminded of a new notice, at sign-in, and each minute until 
 
 test "a held event is erased when its last dispute ends, and its later readers are notified too" {
   with_server(() => {
-    append_all([ann_alone, ann_and_bo])
+    append_tagging("Ann Ash", [ann_alone, ann_and_bo])
     for dispute in ["case-1", "case-2"] { expect send("legal", "HOLD {dispute} 2") == `OK {}` }
     expect send("desk", "ERASE t-ann") == `OK {"request":1}`
     expect not read_events("billing", 1, 1).contains("Ann Ash")
@@ -314,7 +331,7 @@ test "a held event is erased when its last dispute ends, and its later readers a
     expect send("billing", "NOTICES") == no_notices
     expect send("crm", "CONFIRM 1") == `OK {}`
     wait(10s)
-    expect is_complete(1) and count_files_containing("Ann Ash") == 0
+    expect is_complete(1) and not is_in_files("Ann Ash")
   })
 }
 
@@ -403,17 +420,19 @@ test "others can read, hold and confirm between the batches of an ERASE or a REL
 
 test "fields are erased when their time is up, and an erasure that's asked for then waits too" {
   with_server(() => {
-    append_all([ann_alone])
+    append_tagging("Ann Ash", [ann_alone])
     _ = read_events("billing", 1, 1)
     move_clock(scenarios.day * 89)
-    expect send("shop", `APPEND k2 {"personal":{"t-ann":{"seat":"Window 41"}}}`)
-      == `OK {"position":2}`
+    expect send(
+      "shop",
+      tagged(`APPEND k2 {"personal":{"t-ann":{"seat":"Window 41"}}}`, "Window 41"),
+    ) == `OK {"position":2}`
     wait(10s)
     expect send("billing", "NOTICES") == no_notices
 
     move_clock(scenarios.day)
     wait(10s)
-    expect count_files_containing("Ann Ash") == 0 and count_files_containing("Window 41") > 0
+    expect not is_in_files("Ann Ash") and is_in_files("Window 41")
     expect send("billing", "NOTICES").contains(`"traveler":"t-ann","positions":[1]`)
 
     expect send("desk", "ERASE t-ann") == `OK {"request":1}`
@@ -495,13 +514,13 @@ fn wait_through_faults(time: Duration) {
 
 test "whatever fails during a rewrite, it's finished later, and isn't reported before that" {
   with_server(() => {
-    append_all([ann_alone, ann_and_bo])
+    append_tagging("Ann Ash", [ann_alone, ann_and_bo])
     expect send("desk", "ERASE t-ann") == `OK {"request":1}`
     wait_through_faults(4s)
 
-    if is_complete(1) { expect count_files_containing("Ann Ash") == 0 }
+    if is_complete(1) { expect not is_in_files("Ann Ash") }
     expect scenarios.becomes_true(5m, () => is_complete(1))
-    expect count_files_containing("Ann Ash") == 0
+    expect not is_in_files("Ann Ash")
     expect read_events("crm", 2, 1).contains(bo_without_ann)
   })
 }
@@ -522,7 +541,7 @@ test "whatever fails while fields expire, they're erased and their reader is not
 
 test "an erasure that a crash cuts off between batches goes on by itself" {
   with_server(() => {
-    append_copies(201, ann_alone)
+    append_copies(201, tagged(ann_alone, "Ann Ash"))
     set_disk_fault(:slow(1s))
     _ = tasks.all(
       () => send("desk", "ERASE t-ann"),
@@ -536,7 +555,7 @@ test "an erasure that a crash cuts off between batches goes on by itself" {
     expect send("desk", "STATUS 1").contains(`"erasing":true`)
 
     wait(15s)
-    expect is_complete(1) and count_files_containing("Ann Ash") == 0
+    expect is_complete(1) and not is_in_files("Ann Ash")
     expect not read_events("crm", 201, 1).contains("Ann Ash")
   })
 }

@@ -1,19 +1,23 @@
 // Takes the built server through an erasure, with real sockets and files, the largest events and
 // pages, and consumers that read all the while.
+import codec
 import exec
 import io
 import json
 import net
 import settings
+import sha256
 import tasks
 import server/listener
 
 const producers = 10
 const events_each = 500
 
-// The store compresses its files. These repeat nothing, so they can still be found there.
-const ann = "Qzvx Wjkyf"
-const bo = "Xbhu Zgmpw"
+const event_count = producers * events_each
+const piece_size = 10
+
+const ann = "Ann Ash"
+const bo = "Bo Birch"
 
 // Signs in, and runs `work` on the connection.
 fn as_client<E>(port: net.Port, name: Str, work: fn(edit listener.Connection) fails E) {
@@ -33,18 +37,40 @@ fn call(edit connection: listener.Connection, command: Str) -> Text {
   }
 }
 
-// "room" is the large, empty file in which the store reserves space.
-fn files_contain(text: Str) -> Bool {
-  files = io.walk("data", _ => true).filter(entry => entry.stat.kind is :file)
-  files.any(file => not file.name.contains("room") and io.read(file.path).contains(text))
+// The store compresses its files, so a plain search misses most values that are still there. Each
+// name is therefore stored with a random tag of its own, and any piece of that gives it away.
+fn tag_of(name: Str, event: Int) -> Text {
+  codec.base64(sha256.sha256("{name} {event}")).first_bytes(4 * piece_size)
+}
+
+// The number of events whose tag for this name is in the files.
+fn count_in_files(name: Str) -> Int {
+  var events_by_piece = Map<List<u8>, Int>(), found = Set<Int>()
+  for event in 0..event_count {
+    tag = tag_of(name, event)
+    for piece in tag.bytes.chunks(piece_size) { events_by_piece[piece] = event }
+  }
+
+  // "room" is the large, empty file in which the store reserves space.
+  for file in io.walk("data", _ => true) {
+    if file.stat.kind is not :file or file.name.contains("room") { continue }
+    contents = io.read(file.path)
+    for end in piece_size..=contents.size {
+      if events_by_piece.get(contents[end - piece_size..end]) is some(event) { found.add(event) }
+    }
+  }
+
+  found.size
 }
 
 fn fill(port: net.Port) {
-  pair = `{"personal":{"t-ann":{"name":"ANN"},"t-bo":{"name":"BO"}}}`
-    .replace("ANN", ann)
-    .replace("BO", bo)
   _ = tasks.map_index(producers, producer => as_client(port, "shop", shop => {
-    for i in 0..events_each { _ = call(edit shop, "APPEND k{producer}-{i} {pair}") }
+    for event in producer * events_each..(producer + 1) * events_each {
+      pair = `{"personal":{"t-ann":{"name":"<ann>"},"t-bo":{"name":"<bo>"}}}`
+        .replace("<ann>", "{ann} {tag_of(ann, event)}")
+        .replace("<bo>", "{bo} {tag_of(bo, event)}")
+      _ = call(edit shop, "APPEND k{event} {pair}")
+    }
   }))
 
   group = List.filled_by(500, i => "\"g{i}\":\{\"name\":\"{"x".repeat(110)}\"}").join(",")
@@ -54,7 +80,7 @@ fn fill(port: net.Port) {
 
 fn read_log(edit consumer: listener.Connection) -> Text {
   var next = 1, pages = ""
-  while next <= producers * events_each + 1 {
+  while next <= event_count + 1 {
     page = call(edit consumer, "READ {next} 1000")
     next = json.parse(page).at("next").int()
     pages.add(page)
@@ -81,7 +107,7 @@ fn confirm_all(edit consumer: listener.Connection) {
     _ = call(edit consumer, "CONFIRM {notice.at("notice").int()}")
   }
 
-  if positions != producers * events_each { panic("the notices list {positions} positions") }
+  if positions != event_count { panic("the notices list {positions} positions") }
 }
 
 fn main() {
@@ -104,7 +130,7 @@ fn main() {
 
   fill(port)
   as_client(port, "crm", crm => {
-    if read_log(edit crm).count(ann) != producers * events_each { panic("events are missing") }
+    if read_log(edit crm).count(ann) != event_count { panic("events are missing") }
   })
 
   _ = tasks.all(
@@ -113,12 +139,12 @@ fn main() {
       for _ in 0..30 { _ = read_log(edit crm) }
     }),
   )
-  if files_contain(ann) { panic("the erased name is still in a file") }
-  if not files_contain(bo) { panic("the name that was kept can't be found in a file") }
+  if count_in_files(ann) > 0 { panic("the erased name is still in a file") }
+  if count_in_files(bo) != event_count { panic("a name that was kept can't be found in a file") }
 
   as_client(port, "crm", crm => {
     log = read_log(edit crm)
-    if log.contains(ann) or log.count(bo) != producers * events_each { panic("wrong fields") }
+    if log.contains(ann) or log.count(bo) != event_count { panic("wrong fields") }
     confirm_all(edit crm)
   })
 
