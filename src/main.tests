@@ -491,7 +491,9 @@ test "the report lists the open requests, and what each is waiting for" {
 test "whatever fails, a consumer that got the values is notified, and an erasure stays done" {
   with_server(() => {
     append_all([ann_alone, ann_and_bo])
+    since = checkpoint()
     (page, reply) = simulate(() => (send("billing", "READ 1 9"), send("desk", "ERASE t-ann")))
+    expect since.places_reached("Ann Ash").is_empty()
 
     if not reply.starts_with("OK") { expect send("desk", "ERASE t-ann").starts_with("OK") }
     later = read_events("crm", 1, 9)
@@ -510,6 +512,7 @@ fn wait_through_faults(time: Duration) {
   since = checkpoint()
   simulate(() => wait(time))
   expect not since.was_logged(`"the work panicked" ("no code")`)
+  expect since.places_reached("Ann Ash").is_empty()
 }
 
 test "whatever fails during a rewrite, it's finished later, and isn't reported before that" {

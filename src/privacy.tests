@@ -1,0 +1,138 @@
+// Scenes that look for a personal value where it mustn't be, and for any reply that depends on one.
+import server/scenarios { checkpoint, kill, move_clock, set_disk_fault, start, wait }
+import ./clients { exchange, send, settings_keeping }
+import ./main
+
+with scenarios
+
+const name = "Ann Ash"
+
+fn booking_for(traveler: Str, value: Str) -> Text {
+  "\{\"personal\":\{\"{traveler}\":\{\"{value}\":\"{value}\"},\"t-bo\":\{\"name\":\"Bo Birch\"}}}"
+}
+
+// Runs the scene for two names, each on a new disk, and expects it to see the same in both. The
+// second is long enough to fill a page, if its size were still counted.
+fn expect_same_for_any_name(scene: fn(Str) -> List<Text>) {
+  scenarios.run(main.main, autostart: false, settings: settings_keeping("90d"), () => {
+    var seen = List<List<Text>>()
+    values: List<Text> = [name, "Zed Yew ".repeat(3_000)]
+    for world, value in values {
+      start(["--listen", "127.0.0.1:8090", "--data", "world-{world}", "--keep", "90d"])
+      seen.push(scene(value))
+    }
+
+    expect seen[0] == seen[1]
+  })
+}
+
+fn ask_everything() -> List<Text> {
+  ["REPORT", "STATUS 1", "STATUS 2", "HOLDS", "SENT 1"].map(command => send("desk", command))
+}
+
+test "nothing that an operator is told depends on a personal value, and nor does a notice" {
+  expect_same_for_any_name(value => {
+    for i in 1..=2 {
+      expect send("shop", "APPEND k{i} {booking_for("t-ann", value)}").starts_with("OK")
+    }
+
+    expect send("crm", "READ 1 9").contains(value)
+    var seen = ask_everything()
+    for command in ["HOLD case-1 1", "READ 1 9", "ERASE t-ann", "RELEASE case-1"] {
+      seen.push(send("desk", command))
+      wait(5s)
+      seen += ask_everything() + [send("crm", "NOTICES")]
+    }
+
+    for notice in 1..=2 { expect send("crm", "CONFIRM {notice}") == `OK {}` }
+    seen + ask_everything()
+  })
+}
+
+test "no later reply depends on a value that was erased, even to a producer that guesses it" {
+  has_expired = each(false, true)
+  expect_same_for_any_name(value => {
+    for i in 1..=5 {
+      expect send("shop", "APPEND k{i} {booking_for("t-ann", value)}").starts_with("OK")
+    }
+
+    expect send("crm", "READ 1 1").contains(value)
+    if has_expired {
+      move_clock(scenarios.day * 90)
+      wait(3s)
+    } else {
+      expect send("desk", "ERASE t-ann").starts_with("OK")
+    }
+
+    var seen = List<Text>()
+    for _ in 0..2 {
+      for guess in [name, "Cy Elm"] {
+        seen.push(send("shop", "APPEND k1 {booking_for("t-ann", guess)}"))
+      }
+
+      seen += [send("billing", "READ 1 9"), send("crm", "READ 1 9"), send("crm", "NOTICES")]
+      wait(5s)
+      seen += ask_everything()
+      start([])
+    }
+
+    expect seen.all(reply => not reply.is_empty() and not reply.contains(value))
+    seen
+  })
+}
+
+test "a personal value isn't logged or quoted when its command is refused" {
+  scenarios.run(main.main, settings: settings_keeping("90d"), () => {
+    since = checkpoint()
+    event = booking_for("t-ann", name)
+    expect send("shop", "APPEND k1 {event}") == `OK {"position":1}`
+    for (client, command, reply) in [
+      ("shop", "APPEND k1 {booking_for("t-cy", name)}", "ERR conflict"),
+      ("shop", "APPEND k2 {booking_for(name, name)}", "ERR bad"),
+      ("shop", "APPEND k2 {event.replace("personal", name)}", "ERR bad"),
+      ("shop", "APPEND k2 {event.trim_suffix("}")}", "ERR bad"),
+      ("shop", "APPEND k2 {event}{" ".repeat(65_536)}", "ERR long"),
+      ("shop", "APEND k2 {event}", "ERR unknown"),
+      ("desk", "APPEND k2 {event}", "ERR denied"),
+    ] {
+      expect send(client, command) == reply
+    }
+
+    expect exchange("stranger", "APPEND k2 {event}\n") == "ERR denied\n"
+    wait(10s)
+    expect since.places_reached(name).is_empty()
+  })
+}
+
+test "a personal value isn't logged at any point in its life, even if the disk fails there" {
+  steps = [
+    ("shop", "APPEND k1 {booking_for("t-ann", name)}"),
+    ("crm", "READ 1 9"),
+    ("legal", "HOLD case-1 1"),
+    ("desk", "ERASE t-ann"),
+    ("legal", "RELEASE case-1"),
+    ("crm", "CONFIRM 1"),
+  ]
+  failing = each(0..steps.size)
+  scenarios.run(main.main, settings: settings_keeping("90d"), () => {
+    since = checkpoint()
+    for i, (client, command) in steps {
+      if i == failing {
+        set_disk_fault(each(:full, :error))
+        expect send(client, command) == "ERR down"
+        wait(5s)
+        set_disk_fault(:ok)
+        kill()
+        start([])
+      }
+
+      expect send(client, command).starts_with("OK")
+    }
+
+    move_clock(scenarios.day * 90)
+    wait(1m)
+    expect send("crm", "NOTICES").contains("t-bo")
+    expect since.places_reached("can't use the store") == [:log]
+    expect since.places_reached(name).is_empty() and since.places_reached("Bo Birch").is_empty()
+  })
+}
