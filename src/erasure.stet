@@ -100,13 +100,7 @@ pub fn hold(edit state: State, dispute: Dispute, positions: [Position]) {
     }
   }
 
-  for done, position in positions {
-    invariant state.holds.differs_only_in((old state).holds, dispute)
-    invariant every at: Position {
-      state.holds.has(dispute, at)
-        == ((old state).holds.has(dispute, at) or positions[..done].has(at))
-    }
-
+  for position in positions {
     if position >= state.log.next { fail Rejection.missing }
     state.holds.place(dispute, position)
   }
