@@ -15,6 +15,8 @@ const resume_after = 5s
 // Begins to erase a traveler from every event so far. Call `sweep` until `is_sweeping` is false.
 pub fn ask(edit state: State, traveler: Traveler, now: Moment) -> RequestId {
   claim promises.are_kept(old state, state)
+
+  // It leaves other travelers alone.
   claim every key: Key {
     if is_erased(old state, state, key) { key.1 == traveler }
   }
@@ -69,6 +71,7 @@ pub fn sweep(edit state: State, id: RequestId, now: Moment) {
 pub fn expire(edit state: State, position: Position, now: Moment) -> Size {
   claim has_expired(old state, state, position, position + 1, now)
   claim promises.are_kept(old state, state) and promises.only_erases(old state, state)
+  claim state.requests.still_waits((old state).requests)
 
   if not state.log.is_overdue(position, now) { return 0 }
   state.log.clear_expiry(position)
@@ -80,6 +83,7 @@ pub fn expire(edit state: State, position: Position, now: Moment) -> Size {
     }
 
     invariant promises.are_kept(old state, state) and promises.only_erases(old state, state)
+    invariant state.requests.still_waits((old state).requests)
 
     spec earlier = state
     id = state.requests.open_for(traveler, now)
@@ -106,19 +110,13 @@ pub fn hold(edit state: State, dispute: Dispute, positions: [Position]) {
   }
 }
 
-// The events that a release has freed, for each request that was waiting for them.
-type Due = Map<(RequestId, Traveler), List<Position>>
-
 // Ends a batch of a dispute's holds, and carries out the erasures that were waiting for them.
 // Returns how many it ended, so call it until that's 0.
 pub fn release(edit state: State, dispute: Dispute, now: Moment) -> Int {
   claim promises.are_kept(old state, state) and promises.only_erases(old state, state)
-
   claim if promises.is_valid(old state) { promises.keeps_what_is_put_off(old state, state) }
-
-  claim state.holds.differs_only_in((old state).holds, dispute)
-
   claim if promises.limits_all_fields(old state) { promises.limits_all_fields(state) }
+  claim state.holds.differs_only_in((old state).holds, dispute)
 
   // It only erases what had been put off.
   claim every key: Key {
@@ -126,23 +124,35 @@ pub fn release(edit state: State, dispute: Dispute, now: Moment) -> Int {
       or (has_erased_if(true, old state, state, key) and (old state).requests.has_put_off(key))
   }
 
-  var released = 0, erasure_count = 0, due: Due = Map()
   batch = state.holds.positions_of(dispute, batch_size)
-  for position in batch {
-    invariant every at: Position {
-      batch.has(at) or identical(state.holds.held.row(at), (old state).holds.held.row(at))
+  (released, due) = end_holds(edit state, dispute, batch)
+  spec freed = state
+  erase_due(edit state, due, now)
+  proof promises.add_up(old state, freed, state)
+
+  for done, position in batch {
+    invariant every key: Key {
+      if batch[..done].has(key.0) { not promises.overstays(state, key) }
     }
 
-    invariant promises.are_kept(old state, state)
-    invariant state.holds.differs_only_in((old state).holds, dispute)
-    invariant were_put_off(due, old state)
-    invariant every entry: (RequestId, Position) {
-      was = (old state).requests.put_off.row(entry)
-      state.requests.put_off.row(entry) == was
-        or (state.requests.put_off.row(entry) is none
-          and was is some(traveler)
-          and lists(due, entry.0, (entry.1, traveler)))
-    }
+    if has_overstayed(state, position) { panic("the index finds all that was put off") }
+  }
+
+  released
+}
+
+// The events that a release has freed, for each request that was waiting for them.
+type Due = Map<(RequestId, Traveler), List<Position>>
+
+// Ends these holds until a batch of erasures is due. Returns how many it ended, and those erasures.
+fn end_holds(edit state: State, dispute: Dispute, positions: [Position]) -> (Int, Due) {
+  claim has_only_lifted(old state, state, dispute, positions)
+  claim has_taken(old state, state, result.1)
+
+  var released = 0, erasure_count = 0, due: Due = Map()
+  for position in positions {
+    invariant has_only_lifted(old state, state, dispute, positions)
+    invariant has_taken(old state, state, due)
 
     if erasure_count >= batch_size { break }
     released += 1
@@ -162,37 +172,39 @@ pub fn release(edit state: State, dispute: Dispute, now: Moment) -> Int {
     }
   }
 
+  (released, due)
+}
+
+fn erase_due(edit state: State, due: Due, now: Moment) {
+  claim promises.only_erases(old state, state)
+  claim if may_erase_all(old state, due) { promises.are_kept(old state, state) }
+  claim has_erased_only(old state, state, due)
+  claim every id: RequestId {
+    every key: Key {
+      has_put_off_if(lists(due, id, key), old state, state, id, key)
+    }
+  }
+
   for (id, traveler), positions in due {
-    invariant every entry: (RequestId, Position) {
-      if promises.is_valid(old state)
-          and (old state).requests.put_off.row(entry) is some(who)
-          and is_stored(state, (entry.1, who)) {
-        state.requests.put_off.row(entry) == who
-          or (_rest.has((entry.0, who)) and lists(due, entry.0, (entry.1, who)))
+    invariant promises.only_erases(old state, state)
+    invariant if may_erase_all(old state, due) { promises.are_kept(old state, state) }
+    invariant has_erased_only(old state, state, due)
+    invariant every request: RequestId {
+      every key: Key {
+        is_done = lists(due, request, key) and not _rest.has((request, key.1))
+        has_put_off_if(is_done, old state, state, request, key)
       }
     }
 
-    invariant state.requests.only_waits_longer((old state).requests)
-    invariant promises.are_kept(old state, state) and promises.only_erases(old state, state)
-
     prove every at in positions {
-      if promises.is_valid(old state) { promises.may_erase(state, id, (at, traveler)) }
+      lists(due, id, (at, traveler))
+        and if may_erase_all(old state, due) { promises.may_erase(state, id, (at, traveler)) }
     }
 
     spec earlier = state
     erase_unless_held(edit state, id, traveler, positions, now)
     proof promises.add_up(old state, earlier, state)
   }
-
-  for done, position in batch {
-    invariant every key: Key {
-      if batch[..done].has(key.0) { not promises.overstays(state, key) }
-    }
-
-    if has_overstayed(state, position) { panic("the index finds all that was put off") }
-  }
-
-  released
 }
 
 // Whether the event has personal fields, though its time is up and nothing holds it.
@@ -242,6 +254,7 @@ fn erase_unless_held(
   }
 
   claim state.requests.only_waits_longer((old state).requests)
+  claim state.requests.still_waits((old state).requests)
   claim if every at in positions { promises.may_erase(old state, id, (at, traveler)) } {
     promises.are_kept(old state, state)
   }
@@ -303,10 +316,48 @@ spec fn lists(due: Due, id: RequestId, key: Key) -> Bool {
   due.get((id, key.1)) is some(positions) and positions.has(key.0)
 }
 
-spec fn were_put_off(due: Due, state: State) -> Bool {
+spec fn has_only_lifted(
+  before: State,
+  after: State,
+  dispute: Dispute,
+  positions: [Position],
+) -> Bool {
+  after.holds.differs_only_in(before.holds, dispute) and every at: Position {
+    positions.has(at) or identical(after.holds.held.row(at), before.holds.held.row(at))
+  }
+}
+
+// All that's due had been put off, and whatever is no longer put off is due.
+spec fn has_taken(before: State, after: State, due: Due) -> Bool {
+  every id: RequestId {
+    every at: Position {
+      was = before.requests.put_off.row((id, at))
+      is_due = was is some(traveler) and lists(due, id, (at, traveler))
+      (after.requests.put_off.row((id, at)) == was
+          or (after.requests.put_off.row((id, at)) is none and is_due))
+        and every who: Traveler { was == who or not lists(due, id, (at, who)) }
+    }
+  }
+}
+
+spec fn may_erase_all(state: State, due: Due) -> Bool {
   every id: RequestId {
     every key: Key {
-      if lists(due, id, key) { state.requests.put_off.row((id, key.0)) == key.1 }
+      promises.may_erase(state, id, key) or not lists(due, id, key)
     }
+  }
+}
+
+spec fn has_erased_only(before: State, after: State, due: Due) -> Bool {
+  every key: Key {
+    has_erased_if(false, before, after, key)
+      or (has_erased_if(true, before, after, key) and any id: RequestId { lists(due, id, key) })
+  }
+}
+
+// The request waits for these fields if it did before, or if they were due and are still stored.
+spec fn has_put_off_if(is_due: Bool, before: State, after: State, id: RequestId, key: Key) -> Bool {
+  if before.requests.put_off.row((id, key.0)) is not none or (is_due and is_stored(after, key)) {
+    after.requests.put_off.row((id, key.0)) is not none
   }
 }

@@ -158,7 +158,8 @@ pub spec fn index_has_missed_nothing() -> Bool {
   }
 }
 
-pub spec fn EventLog.has_no_others(
+// A full list is only complete as far as its last position.
+spec fn EventLog.has_no_others(
   self,
   traveler: Traveler,
   from: Position,
@@ -177,6 +178,8 @@ pub fn EventLog.erase(edit self, position: Position, traveler: Traveler) {
 }
 
 pub fn EventLog.is_overdue(self, position: Position, now: Moment) -> Bool {
+  claim result == (@expiries.row(position) is some(limit) and limit <= now)
+
   @expiries.get(position) is some(expires) and expires <= now
 }
 

@@ -2,8 +2,8 @@
 // proved, and none of them runs.
 import ./names { Consumer, Position, RequestId, Traveler }
 import ./notices { Duty }
+import ./requests { Request }
 import ./state { State }
-import ./requests
 
 // One traveler's fields in one event.
 pub type Key = (Position, Traveler)
@@ -30,6 +30,7 @@ spec fn has_no_stray_fields(state: State) -> Bool {
   }
 }
 
+// Only an operator's request has a sweep, and none goes past the end of the log.
 spec fn has_grounds_to_sweep(state: State) -> Bool {
   every id: RequestId {
     if state.requests.open.row(id) is some(request) {
@@ -155,7 +156,7 @@ spec fn has_left_nothing(state: State, id: RequestId) -> Bool {
   }
 }
 
-pub spec fn has_put_off_the_rest(state: State, id: RequestId) -> Bool {
+spec fn has_put_off_the_rest(state: State, id: RequestId) -> Bool {
   request = state.requests.open.row(id) else return true
   every at: Position {
     if at < request.swept_before() and is_stored(state, (at, request.traveler)) {
@@ -178,7 +179,7 @@ pub spec fn sweeps_no_further(before: State, after: State) -> Bool {
   }
 }
 
-spec fn is_no_further(was: requests.Request?, request: requests.Request?) -> Bool {
+spec fn is_no_further(was: Request?, request: Request?) -> Bool {
   (request?.swept_before() else 1) <= (was?.swept_before() else 1)
 }
 
@@ -197,10 +198,9 @@ pub spec fn only_erases(before: State, after: State) -> Bool {
     and after.requests.only_waits_longer(before.requests)
 }
 
+// Two such steps that each keep the promises also keep them as one change.
 pub proof fn add_up(first: State, middle: State, last: State) {
   require only_erases(first, middle), only_erases(middle, last)
-  require are_kept(first, middle)
-  require if is_valid(first) { are_kept(middle, last) }
   require every key: Key {
     every consumer: Consumer {
       if is_erased(middle, last, key) {
@@ -209,5 +209,6 @@ pub proof fn add_up(first: State, middle: State, last: State) {
     }
   }
 
-  claim only_erases(first, last) and are_kept(first, last)
+  claim only_erases(first, last)
+  claim if are_kept(first, middle) and are_kept(middle, last) { are_kept(first, last) }
 }

@@ -56,7 +56,8 @@ pub fn deliver(
   // Exactly the page is recorded as sent, and only to this consumer.
   claim if succeeds { has_recorded(old state, state, consumer, from, result.next) }
 
-  claim promises.are_kept(old state, state)
+  claim promises.are_kept(old state, state) and promises.only_erases(old state, state)
+  claim state.requests.still_waits((old state).requests)
 
   if from > state.log.next { fail Rejection.missing }
 
@@ -69,6 +70,7 @@ pub fn deliver(
     invariant erasure.has_expired(old state, state, from, page.next, now)
     invariant has_recorded(old state, state, consumer, from, page.next)
     invariant promises.are_kept(old state, state) and promises.only_erases(old state, state)
+    invariant state.requests.still_waits((old state).requests)
 
     if bytes >= max_page_bytes or expired >= erasure.batch_size { break }
 

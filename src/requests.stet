@@ -4,7 +4,7 @@
 // request would find nothing left to erase, and be complete while consumers still had the values.
 import server/store
 import ./names { Consumer, NoticeId, Position, RequestId, Traveler }
-import ./notices { Duty, Notice, Notices }
+import ./notices { Duty, Notice, NoticeKey, Notices }
 
 const settled_per_change = 500
 
@@ -97,6 +97,18 @@ spec fn Requests.goes_on(self, earlier: Requests, id: RequestId) -> Bool {
       or (request.unrewritten is some(erasure) and erasure > earlier.erasure_count))
 }
 
+// Every notice and everything that was put off is still there, and a new notice's request is open.
+pub spec fn Requests.still_waits(self, earlier: Requests) -> Bool {
+  has_notices = every key: NoticeKey {
+    identical(@notices.waiting.row(key), earlier.notices.waiting.row(key))
+      or (earlier.notices.waiting.row(key) is none and @open.row(key.0) is not none)
+  }
+
+  has_notices and every key: (RequestId, Position) {
+    @put_off.row(key) is not none or earlier.put_off.row(key) is none
+  }
+}
+
 // Returns the traveler's open request, which is a new one if they had none.
 pub fn Requests.open_for(edit self, traveler: Traveler, now: Moment) -> RequestId {
   claim @open.row(result) is some(found) and found.traveler == traveler
@@ -162,10 +174,10 @@ pub fn Requests.notify_all(
     @notices.asks(duty) == ((old @notices).asks(duty) or is_among(duty, id, traveler, sent))
   }
 
-  claim @only_waits_longer(old self)
+  claim @only_waits_longer(old self) and @still_waits(old self)
 
   for consumer, positions in sent {
-    invariant @only_waits_longer(old self)
+    invariant @only_waits_longer(old self) and @still_waits(old self)
     invariant every duty: Duty {
       is_added = is_among(duty, id, traveler, sent) and not _rest.has(duty.consumer)
       @notices.asks(duty) == ((old @notices).asks(duty) or is_added)
@@ -252,17 +264,18 @@ pub fn Requests.settle(edit self, id: RequestId, now: Moment) {
       and @put_off.count_in(:under(id)) == 0
       and @notices.waiting.count_in(:under(id)) == 0)
 
-  claim every other: RequestId {
-    identical(@open.row(other), (old @open).row(other)) or (other == id and @open.row(id) is none)
-  }
-
+  // It may move this request from `open` to `completed`, and changes no other.
   claim if @open.row(id) is none { identical(@completed.row(id)?.request, (old @open).row(id)) }
-
   claim every other: RequestId {
-    identical(@completed.row(other), (old @completed).row(other))
-      or (other == id and @open.row(id) is none and (old @completed).row(id) is none)
+    if other == id and @open.row(id) is none {
+      (old @completed).row(id) is none
+    } else {
+      identical(@open.row(other), (old @open).row(other))
+        and identical(@completed.row(other), (old @completed).row(other))
+    }
   }
 
+  // Nothing is left waiting for a hold to end.
   claim if @open.row(id) is none {
     every at: Position { @put_off.row((id, at)) is none }
   }
