@@ -25,6 +25,11 @@ pub data Status is Json {
 }
 
 pub fn status(all: Requests, id: RequestId) -> Status {
+  claim fails == (all.completed.row(id) is none and all.open.row(id) is none)
+  claim if succeeds {
+    result.request == id and result.complete == (all.completed.row(id) is not none)
+  }
+
   if all.completed.get(id) is some(done) { return describe(all, id, done.request, done.at) }
   describe(all, id, all.open.get(id) else fail Rejection.missing, none)
 }

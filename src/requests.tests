@@ -31,6 +31,16 @@ test "the store refuses to complete a request whose sweep has missed an event" {
   expect broken_rule(before, after) == if asked_before == 3 { some(rule) } else { none }
 }
 
+test "the store refuses to remove a completed request" {
+  var before = State {}
+  id = before.requests.open_for("t-ann", now)
+  before.requests.settle(id, now)
+
+  var after = copy before
+  after.requests.completed.remove(id)
+  expect broken_rule(before, after) == "a completed request is never changed or removed"
+}
+
 test "the store refuses a notice for a request that isn't open" {
   before = State {}
   var after = copy before

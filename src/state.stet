@@ -65,6 +65,11 @@ pub State is saved_state.Stored {
     tx.guard_rule("a record of what was sent is never lost", after.sent.has_all_of(before.sent))
     proved require tx.skips_proof or after.sent.remembers(before.sent)
 
+    records_are_fixed = after.requests.completed.all_old_rows(before.requests.completed, _ => false)
+    kept_records_are_fixed =
+      tx.keeps_rule("a completed request is never changed or removed", records_are_fixed)
+    proved require kept_records_are_fixed
+
     all_confirmed = after.requests.completed.all_changes(
       before.requests.completed,
       (id, _, _) => after.requests.notices.waiting.count_under(id) == 0,
