@@ -14,6 +14,7 @@
 5. My request is complete only when each of those consumers has confirmed its own notice, and my details are gone from the server's files.
 6. Nothing is erased from an event while a dispute holds it, and what was put off is erased when its last hold ends.
 7. My details aren't delivered after their time is up, unless a dispute holds them.
+8. My details are never in the server's log lines or in a reply to an operator, and once they're erased, no reply depends on them.
 
 ## Other rules
 - A "later delivery" is a READ that the server runs after the erasure. A page from just before it may still be on its way, and its consumer gets a notice. So a consumer with several connections has to finish its earlier READs before it confirms.

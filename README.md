@@ -55,18 +55,36 @@ The errors are `bad` (arguments), `denied`, `missing`, `conflict` (the key belon
 
 ## What's proved
 
-These take the library's store on trust. The first four hold for every change that the server makes, and are also checked before each is saved.
-- A stored event's position and shared fields never change.
+Of every change that the server makes:
+- A stored event's position and shared fields never change, and no position is skipped.
 - Personal fields in an earlier event are never altered, and never put back once erased.
-- Nothing is erased from a held event.
-- A request is never completed while it has an unconfirmed notice, and a notice stays until its own consumer's confirmation is recorded.
-- The step that erases a traveler from a list of events removes exactly that traveler's fields in those that aren't held. It adds notices for exactly the consumers that are on record as sent each one.
-- The page that's built for a READ has no fields of a traveler who was erased from its events before that READ, and each of its events is recorded as sent. Recording one delivery adds no other, and loses none.
+- Fields are only erased under an open request for their traveler, where an operator asked for that request or the event's time is up. Nothing is erased from a held event.
+- Each consumer that's on record as sent the erased fields gets a notice under that request, and no other does. A record of what was sent is never lost.
+- A notice stays until its own consumer's confirmation is recorded.
+- A request is never dropped, and never completed while it has an unconfirmed notice, or has put off fields that are still stored.
+
+Of each command, from its parsed arguments to the values in its reply:
+- **Once STATUS calls an ERASE's request complete, the traveler has no fields in any event from before that ERASE.** This supposes that the lookup of a traveler's events misses none, since a proof can't see into an index on disk. That lookup is only tested.
+- ERASE leaves other travelers alone, and what this one books afterward. An expiry leaves other events alone. RELEASE only erases what was put off.
+- HOLD holds each event that it names, and neither it nor RELEASE changes another dispute's holds.
+- APPEND with a new key stores the event as it was sent, at the next position.
+- A READ's page starts where it was asked to, skips no position, and is only empty at the end of the log. It has exactly the stored shared and personal fields, and none that are overdue unless they're held. Exactly its positions are recorded as sent.
+- Only a consumer can read or confirm, and only under its own name. Only an operator can erase or release.
+
+The proofs take the library's store on trust, and are about changes that finish: a full disk or a failed check can still refuse one. Most follow a store from when it was empty, so they don't vouch for what an earlier build saved.
+
+## What's checked as it runs
+
+A change that fails a check isn't saved. Besides repeating the simpler rules above, the server checks these, which aren't proved:
+- A traveler has one open request at most. So another request can't erase their fields and take over the wait for consumers.
+- When an event's last hold ends, nothing that was put off still waits, and no fields whose expiry was put off are left. The proof about overdue fields relies on that.
+- When a request is completed, the index has none of its traveler's fields in the events that it covered.
 
 ## What's only tested
 
-- That a request finds all of a traveler's events, that a release finds all that was put off, and that fields expire on time.
-- That nothing outside a page is recorded as sent, and that NOTICES and REPORT list the right things. Random histories are compared with a plain model.
-- That erased values have left the files before a request is complete.
+- That the work gets done: an ERASE and a RELEASE end, fields expire without being read, and a request with nothing to wait for is completed.
+- That NOTICES, REPORT, HOLDS and the rest of STATUS list the right things. Random histories, some with hundreds of events and steps between the batches, are compared with a plain model.
+- That erased values have left the files before a request is complete. It's proved that a rewrite is only recorded after one succeeded, but not that it began after the erasure.
+- That personal values stay out of the server's log lines, that operators' replies and notices don't depend on them, and that no reply depends on an erased one. Timing isn't compared.
 - Crashes, power failures, a bad disk and clients that race, all in simulation.
-- Parsing, sign-in, roles, reminders and the JSON of the replies.
+- Parsing, sign-in, the other commands' roles, reminders and the JSON of the replies.
