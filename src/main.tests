@@ -507,25 +507,33 @@ test "whatever fails, a consumer that got the values is notified, and an erasure
 
 // The store stops a change that can't read a row, and a test counts that as a panic. It has a code,
 // which a panic of our own doesn't.
-fn wait_through_faults(time: Duration) {
-  sim.allow_panics(1)
+fn survive(faults: fn()) {
   since = checkpoint()
-  simulate(() => wait(time))
+  faults()
   expect not since.was_logged(`"the work panicked" ("no code")`)
   expect since.places_reached("Ann Ash").is_empty()
 }
 
-test "whatever fails during a rewrite, it's finished later, and isn't reported before that" {
+// A test only has time for so many faults, so two tests share them out.
+fn rewrite_despite(faults: fn()) {
   with_server(() => {
     append_tagging("Ann Ash", [ann_alone, ann_and_bo])
     expect send("desk", "ERASE t-ann") == `OK {"request":1}`
-    wait_through_faults(4s)
+    survive(faults)
 
-    if is_complete(1) { expect not is_in_files("Ann Ash") }
-    expect scenarios.becomes_true(5m, () => is_complete(1))
+    expect is_complete(1) or scenarios.becomes_true(5m, () => is_complete(1))
     expect not is_in_files("Ann Ash")
     expect read_events("crm", 2, 1).contains(bo_without_ann)
   })
+}
+
+test "if the disk fails during a rewrite, it's finished later, and isn't reported before that" {
+  sim.allow_panics(1)
+  rewrite_despite(() => simulate(only: [:error], () => wait(4s)))
+}
+
+test "whatever else fails during a rewrite, it's finished later, and isn't reported before that" {
+  rewrite_despite(() => simulate(except: [:error], () => wait(4s)))
 }
 
 test "whatever fails while fields expire, they're erased and their reader is notified once" {
@@ -533,7 +541,8 @@ test "whatever fails while fields expire, they're erased and their reader is not
     append_all([ann_alone])
     _ = read_events("billing", 1, 1)
     move_clock(scenarios.day * 90)
-    wait_through_faults(2500ms)
+    sim.allow_panics(1)
+    survive(() => simulate(() => wait(2500ms)))
 
     wait(1m, jumps: 10)
     expect send("billing", "NOTICES")

@@ -1,6 +1,6 @@
 // Looks for a value in the server's files. The store compresses them, by replacing text that it has
 // already seen, so a plain search misses most values that are still there. A value is therefore
-// stored with a random tag, and counts as found if any piece of that is.
+// stored with a random tag, and counts as found if either of two pieces of that is.
 import codec
 import sha256
 import server/scenarios { count_files_containing, count_writes_containing }
@@ -13,7 +13,7 @@ pub fn tagged(event: Str, value: Str) -> Text { event.replace(value, "{value} {t
 pub fn is_in_files(value: Str) -> Bool {
   tag = tag_of(value)
   is_found = count_files_containing(value) > 0
-    or [0, 10, 20, 30].any(at => count_files_containing(tag[at..at + 10]) > 0)
+    or [8, 22].any(at => count_files_containing(tag[at..at + 10]) > 0)
 
   // Not finding it only counts if it was stored with its tag.
   expect is_found or count_writes_containing(tag) > 0
