@@ -551,6 +551,27 @@ test "whatever fails while fields expire, they're erased and their reader is not
   })
 }
 
+fn erase_after(faults: fn(Str)) {
+  with_server(() => {
+    append_all([`{}`])
+    faults("APPEND k2 {tagged(ann_and_bo, "Ann Ash").replace("Birch", "Birch ".repeat(1_500))}")
+
+    expect send("desk", "ERASE t-ann") == `OK {"request":1}`
+    expect scenarios.becomes_true(1m, () => is_complete(1))
+    expect not traces.has_trace("Ann Ash")
+  })
+}
+
+test "a request isn't complete while the files have half of an APPEND that a crash cut off" {
+  erase_after(append => {
+    _ = simulate(
+      replay: "cut_short(file_write, 1), crash(Disk.truncate_and_reopen, 1)",
+      () => send("shop", append),
+    )
+    expect is_in_files("Ann Ash") and send("desk", "SENT 2") == "ERR missing"
+  })
+}
+
 test "an erasure that a crash cuts off between batches goes on by itself" {
   with_server(() => {
     append_copies(201, tagged(ann_alone, "Ann Ash"))

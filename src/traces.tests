@@ -10,12 +10,17 @@ fn tag_of(value: Str) -> Text { codec.base64(sha256.sha256(value)).first_bytes(4
 // Adds the value's tag wherever the event has that value.
 pub fn tagged(event: Str, value: Str) -> Text { event.replace(value, "{value} {tag_of(value)}") }
 
-pub fn is_in_files(value: Str) -> Bool {
+pub fn has_trace(value: Str) -> Bool {
   tag = tag_of(value)
-  is_found = count_files_containing(value) > 0
+  count_files_containing(value) > 0
     or [8, 22].any(at => count_files_containing(tag[at..at + 10]) > 0)
+}
+
+// Use this for a value that's known to have been written.
+pub fn is_in_files(value: Str) -> Bool {
+  is_found = has_trace(value)
 
   // Not finding it only counts if it was stored with its tag.
-  expect is_found or count_writes_containing(tag) > 0
+  expect is_found or count_writes_containing(tag_of(value)) > 0
   is_found
 }
