@@ -24,6 +24,11 @@ pub fn ask(edit state: State, traveler: Traveler, now: Moment) -> RequestId {
   // The request is this traveler's, and covers every event so far.
   claim state.requests.covers(result, traveler, state.log.next)
 
+  // No earlier rewrite will do for it, even if it finds no rows. The files may also hold what was
+  // written of an APPEND that failed.
+  claim state.requests.open.row(result)?.unrewritten is some(erasure)
+    and erasure > (old state).requests.erasure_count
+
   claim if events.index_has_missed_nothing() { promises.passes_nothing_over(old state, state) }
 
   id = state.requests.open_for(traveler, now)

@@ -572,6 +572,10 @@ test "a request isn't complete while the files have half of an APPEND that a cra
   })
 }
 
+test "whatever fails in an APPEND, a complete request leaves none of its values in the files" {
+  erase_after(append => { _ = simulate(() => send("shop", append)) })
+}
+
 test "an erasure that a crash cuts off between batches goes on by itself" {
   with_server(() => {
     append_copies(201, tagged(ann_alone, "Ann Ash"))
