@@ -28,5 +28,6 @@
 - A page ends early at about 128 KiB, or if it had many overdue fields to erase, so only an empty one means the end of the log. A READ from beyond the next position is `missing`, and any further input ends a READ's wait.
 - Keys are each producer's own and are kept for good, as are shared fields, so neither may hold personal details. A retry is only compared with what hasn't been erased.
 - The files are rewritten within a few seconds of an erasure, or on a large log, after four times as long as the last rewrite took.
+- Every ERASE waits for a rewrite, even if it finds nothing, since the files may hold part of an APPEND that failed.
 - A READ that can't be recorded, as when the disk is full, is refused.
 - A producer or an operator that's silent for a minute is disconnected. A consumer isn't, so that it can listen for reminders.

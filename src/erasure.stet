@@ -32,6 +32,7 @@ pub fn ask(edit state: State, traveler: Traveler, now: Moment) -> RequestId {
   claim if events.index_has_missed_nothing() { promises.passes_nothing_over(old state, state) }
 
   id = state.requests.open_for(traveler, now)
+  state.requests.await_rewrite(id)
   state.requests.begin_sweep(id, state.log.next, now)
   sweep(edit state, id, now)
   id

@@ -162,10 +162,12 @@ fn is_complete(request: Int) -> Bool {
   status.contains(`"complete":true`)
 }
 
-test "a request for a traveler who isn't in the log is complete at once" {
+test "a request for a traveler who isn't in the log only waits for a rewrite" {
   with_server(() => {
     expect send("desk", "STATUS 1") == "ERR missing"
     expect send("desk", "ERASE t-nobody") == `OK {"request":1}`
+    expect not is_complete(1)
+    wait(5s)
     expect is_complete(1)
   })
 }

@@ -54,9 +54,10 @@ fn Booking.make_due(edit self, is_due: fn(Detail) -> Bool) {
   }
 }
 
-pub data Model { bookings: List<Booking> = [] }
+pub data Model { bookings: List<Booking> = [], asked_since_rewrite: Set<Person> = Set() }
 
 pub fn Model.begin_erasing(edit self, person: Person) {
+  @asked_since_rewrite.add(person)
   for edit booking in @bookings {
     for edit detail in booking.details {
       if detail.person == person { detail.is_asked = true }
@@ -88,6 +89,7 @@ pub fn Model.confirm(edit self, reader: Reader, traveler: Str, position: Int) {
 }
 
 pub fn Model.rewrite(edit self) {
+  @asked_since_rewrite = Set()
   for edit booking in @bookings {
     for edit detail in booking.details { detail.is_in_files = not detail.is_erased }
   }

@@ -179,12 +179,14 @@ fn Pair.compare_request(self, person: Person) {
 
   open = report.outstanding(@state.requests, RequestId(0)).requests
     .filter(status => status.traveler == person.name)
-  expect open.size == min(@plain.positions_where(person, detail => detail.is_outstanding()).size, 1)
+  is_newly_asked = @plain.asked_since_rewrite.has(person)
+  outstanding = @plain.positions_where(person, detail => detail.is_outstanding())
+  expect open.size == if is_newly_asked or not outstanding.is_empty() { 1 } else { 0 }
   status = open.first() else return
   held = @plain.positions_where(person, detail => detail.is_due and not detail.is_erased)
   in_files = @plain.positions_where(person, detail => detail.is_erased and detail.is_in_files)
   expect not status.complete and status.erasing == @erasing.has(person)
-  expect status.rewriting == not in_files.is_empty()
+  expect status.rewriting == (is_newly_asked or not in_files.is_empty())
   expect status.unconfirmed.map(waiting => waiting.consumer) == unconfirmed
   expect status.erasing or (status.held_count == held.size and status.held == held.first_items(100))
 }
