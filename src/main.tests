@@ -599,6 +599,31 @@ test "an erasure that a crash cuts off between batches goes on by itself" {
   })
 }
 
+// Stops an ERASE of this many events between two of its batches.
+fn erase_despite(count: Size, cut_off: concurrent fn()) {
+  with_server(() => {
+    append_copies(count, ann_alone)
+    set_disk_fault(:slow(1s))
+    _ = tasks.all(
+      () => send("desk", "ERASE t-ann"),
+      () => {
+        wait(1500ms)
+        cut_off()
+      },
+    )
+    set_disk_fault(:ok)
+    if not scenarios.program_is_running() { start([]) }
+
+    wait(15s)
+    expect is_complete(1)
+    expect not read_events("crm", count, 1).contains("Ann Ash")
+  })
+}
+
+test "a long erasure that a crash cuts off is finished within seconds" {
+  erase_despite(1_000, () => kill())
+}
+
 // ## Connections
 
 test "a line that isn't a command, or is too long, closes the connection" {
