@@ -604,13 +604,14 @@ fn erase_despite(count: Size, cut_off: concurrent fn()) {
   with_server(() => {
     append_copies(count, ann_alone)
     set_disk_fault(:slow(1s))
-    _ = tasks.all(
+    (reply, _) = tasks.all(
       () => send("desk", "ERASE t-ann"),
       () => {
         wait(1500ms)
         cut_off()
       },
     )
+    expect not reply.starts_with("OK")
     set_disk_fault(:ok)
     if not scenarios.program_is_running() { start([]) }
 
@@ -622,6 +623,15 @@ fn erase_despite(count: Size, cut_off: concurrent fn()) {
 
 test "a long erasure that a crash cuts off is finished within seconds" {
   erase_despite(1_000, () => kill())
+}
+
+test "whatever cuts an erasure off, the time that it then takes is only that of its work" {
+  how: Str = each("power", "shutdown", "disk")
+  erase_despite(each(650, 900), () => match how {
+    "power" => power_loss()
+    "shutdown" => send_sigterm()
+    else => set_disk_fault(:full)
+  })
 }
 
 // ## Connections
