@@ -22,6 +22,7 @@
 - A consumer is its name. A new token under the same name has the same notices.
 - A traveler has one open request at most. Another ERASE, or an expiry, joins it, and it's complete only when all of that is. An expiry that finds none open starts one, which has no `asked` time.
 - ERASE doesn't cover events that are appended after it, so a traveler can book again.
+- An ERASE that's cut off goes on by itself after five seconds. A RELEASE doesn't, so its remaining holds stay until it's sent again.
 - An event's time limit is fixed when it's appended. Changing `--keep` only affects new events.
 - A hold covers every traveler in its event, and doesn't bring back what's been erased. Releasing a dispute that holds nothing succeeds, with a count of 0.
 - A notice lists 100 positions at most, so one request may give a consumer several. Confirming twice is harmless.

@@ -38,7 +38,7 @@ fn resume_sweeps() {
   jobs.when_due(
     database,
     state => state.requests.open.times(it => it.sweeps),
-    (state, tx, id) => erasure.sweep(edit state, id, tx.now),
+    (state, tx, id) => erasure.sweep(edit state, id, tx.now, resume_after: 1ms),
   )
 }
 

@@ -10,8 +10,6 @@ import ./state { State }
 // Other writers wait for a change, so long work is cut into batches of about this many erasures.
 pub const batch_size = 100
 
-const resume_after = 5s
-
 // Begins to erase a traveler from every event so far. Call `sweep` until `is_sweeping` is false.
 pub fn ask(edit state: State, traveler: Traveler, now: Moment) -> RequestId {
   claim promises.are_kept(old state, state)
@@ -42,8 +40,9 @@ pub fn is_sweeping(state: State, id: RequestId) -> Bool {
   state.requests.open.get(id)?.sweep is not none
 }
 
-// Erases the next batch of a request's events, if it has any left.
-pub fn sweep(edit state: State, id: RequestId, now: Moment) {
+// Erases the next batch of a request's events, if it has any left. Unless it's called again within
+// `resume_after`, the background work goes on with them.
+pub fn sweep(edit state: State, id: RequestId, now: Moment, resume_after: Duration = 5s) {
   claim promises.are_kept(old state, state)
 
   // It leaves other travelers alone, and what this one has booked since the request.
