@@ -121,6 +121,14 @@ test "a READ can wait for an event, until its time is up or the next command com
   })
 }
 
+test "a READ goes on waiting when a traveler is erased" {
+  with_server(() => {
+    expect exchange("tail", "{sign_in_line("crm")}READ 1 9 30\n") == "OK \{}\n"
+    expect send("desk", "ERASE t-ann") == `OK {"request":1}`
+    expect exchange("tail", "") == ""
+  })
+}
+
 test "a shutdown doesn't wait for consumers that are waiting" {
   with_server(() => {
     _ = exchange("tail", "{sign_in_line("crm")}READ 1 9 30\n")
