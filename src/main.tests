@@ -129,6 +129,31 @@ test "a READ goes on waiting when a traveler is erased" {
   })
 }
 
+test "no change but a new event makes a READ's wait any shorter or longer" {
+  with_server(() => {
+    append_all([ann_and_bo])
+    expect exchange("tail", "{sign_in_line("crm")}READ 2 9 30\n") == "OK \{}\n"
+    began = Clock.monotonic()
+    for (client, command) in [
+      ("shop", "APPEND k1 {ann_and_bo}"),
+      ("billing", "READ 1 1"),
+      ("legal", "HOLD case-1 1"),
+      ("desk", "ERASE t-ann"),
+      ("legal", "RELEASE case-1"),
+      ("billing", "CONFIRM 1"),
+    ] {
+      expect send(client, command).starts_with("OK")
+      wait(2s)
+    }
+
+    move_clock(scenarios.day * 90)
+    wait(began + 27s - Clock.monotonic())
+    expect exchange("tail", "") == ""
+    wait(2s)
+    expect exchange("tail", "") == `OK {"events":[],"next":2}` + "\n"
+  })
+}
+
 test "a shutdown doesn't wait for consumers that are waiting" {
   with_server(() => {
     _ = exchange("tail", "{sign_in_line("crm")}READ 1 9 30\n")
