@@ -60,9 +60,16 @@ fn respond(
 
 // If this position is the next to be written, waits until it is, or the client sends something.
 fn wait_for_event(edit connection: listener.Connection, position: Position, timeout: Duration) {
-  news = database.watch(state => state.log.next != position)
-  connection.mark_idle()
-  _ = connection.wait_for_input_or(news.key, timeout, () => news.is_due())
+  deadline = Clock.monotonic() + timeout
+
+  // A watch is also due when some other counter in the State changes, as in an erasure.
+  while database.state().log.next == position and Clock.monotonic() < deadline {
+    news = database.watch(state => state.log.next != position)
+    connection.mark_idle()
+    time_left = max(deadline - Clock.monotonic(), 1ms)
+    outcome = connection.wait_for_input_or(news.key, time_left, () => news.is_due())
+    if outcome is not :condition_met { return }
+  }
 }
 
 fn sign_in(edit connection: listener.Connection, accounts: Accounts) -> Caller? {
