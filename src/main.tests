@@ -712,6 +712,13 @@ test "each command is for one role" {
   })
 }
 
+test "a READ that isn't allowed is refused without waiting for an event" {
+  with_server(() => {
+    expect exchange("tail", "{sign_in_line(each("shop", "desk"))}READ 1 9 30\n")
+      == "OK \{}\nERR denied\n"
+  })
+}
+
 test "the server doesn't start if a token has two roles" {
   with_server(() => {
     kill()
