@@ -2,6 +2,7 @@
 import error
 import net
 import server/listener
+import server/saved_state
 import ./access { Accounts, Caller }
 import ./commands
 import ./names { Position }
@@ -53,6 +54,10 @@ fn respond(
   line: [u8],
   keep: Duration,
 ) -> Text {
+  // The store is only reached through a command, which checks the role, or by a consumer's wait.
+  claim never uses saved_state.Store except [commands.run, wait_for_event]
+  claim before wait_for_event(_, _, _) { caller.role is :consumer }
+
   command = protocol.parse(line)
   if command is :read(from, _, wait) and wait > 0s { wait_for_event(edit connection, from, wait) }
   "OK {commands.run(caller, command, keep)}"
