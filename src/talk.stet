@@ -59,7 +59,10 @@ fn respond(
   claim before wait_for_event(_, _, _) { caller.role is :consumer }
 
   command = protocol.parse(line)
-  if command is :read(from, _, wait) and wait > 0s { wait_for_event(edit connection, from, wait) }
+  if command is :read(from, _, wait) and wait > 0s and caller.may_run(command) {
+    wait_for_event(edit connection, from, wait)
+  }
+
   "OK {commands.run(caller, command, keep)}"
 }
 
