@@ -1,4 +1,5 @@
 // What the scenes share: the server's settings, and clients that talk to it.
+import net
 import server/scenarios { close, write_bytes, write_bytes_until }
 
 pub fn settings_keeping(keep: Str) -> List<Str> {
@@ -53,4 +54,14 @@ fn replies_in(received: [u8]) -> List<Text> {
 // Writes on a connection that stays open, and returns all that arrives within a second.
 pub fn exchange(connection: Str, text: Str) -> Text {
   write_bytes(connection, text, 1s).bytes().utf8_lossy()
+}
+
+// Writes on a new connection and closes its sending side, as a shell's pipe does.
+pub fn pipe(text: Str) -> List<Text> {
+  socket = net.connect("127.0.0.1", 8090) catch e { panic("can't connect: {e}") }
+  expect Net.write(socket, text) is :sent
+  Net.shutdown(socket)
+  var received = List<u8>()
+  while Net.read(socket, edit received, 1 << 16) is :ok(_) {}
+  replies_in(received)
 }

@@ -679,6 +679,13 @@ test "a line that isn't a command, or is too long, closes the connection" {
   })
 }
 
+test "a READ that would wait is answered if its client has closed its sending side" {
+  with_server(() => {
+    expect clients.pipe("{sign_in_line("crm")}READ 1 9 30\n")
+      == [`OK {}`, `OK {"events":[],"next":1}`]
+  })
+}
+
 test "nothing runs without a valid token" {
   with_server(() => {
     for first_line in ["AUTH the-test-token-of-nobody", "AUTH ", "AUTH", `APPEND k1 {}`] {
