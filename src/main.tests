@@ -697,21 +697,34 @@ test "nothing runs without a valid token" {
   })
 }
 
+// Each is paired with a client that may send it.
+const every_command: List<(Text, Text)> = [
+  ("shop", `APPEND k1 {}`),
+  ("billing", "READ 1 1"),
+  ("billing", "READ 2 1 1"),
+  ("billing", "NOTICES"),
+  ("billing", "CONFIRM 1"),
+  ("desk", "SENT 1"),
+  ("desk", "ERASE t-ann"),
+  ("desk", "STATUS 1"),
+  ("desk", "REPORT"),
+  ("desk", "HOLD case-1 1"),
+  ("desk", "HOLDS"),
+  ("desk", "RELEASE case-1"),
+]
+
+test "each command gets its one reply, even if the client has closed its sending side" {
+  with_server(() => {
+    for (client, command) in every_command {
+      expect clients.pipe("{sign_in_line(client)}{command}\n") is [`OK {}`, reply]
+        and reply.starts_with(if command == "CONFIRM 1" { "ERR missing" } else { "OK" })
+    }
+  })
+}
+
 test "each command is for one role" {
   with_server(() => {
-    for (allowed, command) in [
-      ("shop", `APPEND k1 {}`),
-      ("billing", "READ 1 1"),
-      ("billing", "NOTICES"),
-      ("billing", "CONFIRM 1"),
-      ("desk", "SENT 1"),
-      ("desk", "ERASE t-ann"),
-      ("desk", "STATUS 1"),
-      ("desk", "REPORT"),
-      ("desk", "HOLD case-1 1"),
-      ("desk", "HOLDS"),
-      ("desk", "RELEASE case-1"),
-    ] {
+    for (allowed, command) in every_command {
       for client in ["shop", "billing", "desk"] {
         expect (send(client, command) == "ERR denied") == (client != allowed)
       }
