@@ -26,7 +26,7 @@
 - An event's time limit is fixed when it's appended. Changing `--keep` only affects new events.
 - A hold covers every traveler in its event, and doesn't bring back what's been erased. Releasing a dispute that holds nothing succeeds, with a count of 0.
 - A notice lists 100 positions at most, so one request may give a consumer several. Confirming twice is harmless.
-- A page ends early at about 128 KiB, or if it had many overdue fields to erase, so only an empty one means the end of the log. A READ from beyond the next position is `missing`, and any further input ends a READ's wait.
+- A page ends early at about 128 KiB, or if it had many overdue fields to erase, so only an empty one means the end of the log. A READ from beyond the next position is `missing`, and any further input ends a READ's wait, as does the end of the input.
 - Keys are each producer's own and are kept for good, as are shared fields, so neither may hold personal details. A retry is only compared with what hasn't been erased.
 - The files are rewritten within a few seconds of an erasure, or on a large log, after four times as long as the last rewrite took.
 - Every ERASE waits for a rewrite, even if it finds nothing, since the files may hold part of an APPEND that failed.

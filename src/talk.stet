@@ -75,7 +75,10 @@ fn wait_for_event(edit connection: listener.Connection, position: Position, time
     news = database.watch(state => state.log.next != position)
     connection.mark_idle()
     time_left = max(deadline - Clock.monotonic(), 1ms)
-    outcome = connection.wait_for_input_or(news.key, time_left, () => news.is_due())
+    outcome = connection.wait_for_input_or(news.key, time_left, () => news.is_due()) catch :closed {
+      return  // The client may only have closed its sending side, and still want its reply.
+    }
+
     if outcome is not :condition_met { return }
   }
 }
