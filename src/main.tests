@@ -1,4 +1,5 @@
 // These tests run the real main on a simulated network, disk and clock.
+import fake_net
 import json
 import sim
 import tasks
@@ -736,6 +737,21 @@ test "a READ that isn't allowed is refused without waiting for an event" {
   with_server(() => {
     expect exchange("tail", "{sign_in_line(each("shop", "desk"))}READ 1 9 30\n")
       == "OK \{}\nERR denied\n"
+  })
+}
+
+// Wrong tries are only limited for short tokens, and from a public address.
+fn with_short_tokens(scene: fn()) {
+  with_server(() => {
+    start(["PRODUCERS=shop:shop-1", "CONSUMERS=crm:crm-1", "OPERATORS=desk:desk-1"])
+    fake_net.at("1.2.3.4")
+    scene()
+  })
+}
+
+test "an operator who keeps signing in isn't locked out" {
+  with_short_tokens(() => {
+    for _ in 0..20 { expect clients.pipe("AUTH desk-1\n") == [`OK {}`] }
   })
 }
 
