@@ -743,7 +743,10 @@ test "a READ that isn't allowed is refused without waiting for an event" {
 // Wrong tries are only limited for short tokens, and from a public address.
 fn with_short_tokens(scene: fn()) {
   with_server(() => {
-    start(["PRODUCERS=shop:shop-1", "CONSUMERS=crm:crm-1", "OPERATORS=desk:desk-1"])
+    start([
+      "PRODUCERS=shop:shop-1", "CONSUMERS=crm:crm-1",
+      "OPERATORS=desk:desk-1,legal:the-test-token-of-legal",
+    ])
     fake_net.at("1.2.3.4")
     scene()
   })
@@ -752,6 +755,19 @@ fn with_short_tokens(scene: fn()) {
 test "an operator who keeps signing in isn't locked out" {
   with_short_tokens(() => {
     for _ in 0..20 { expect clients.pipe("AUTH desk-1\n") == [`OK {}`] }
+  })
+}
+
+test "an address has 30 wrong tries, and no role's right token uses one up" {
+  with_short_tokens(() => {
+    right = "AUTH {each("shop", "crm", "desk")}-1\n"
+    for guess in 0..30 {
+      expect clients.pipe(right) == [`OK {}`]
+      expect clients.pipe("AUTH guess-{guess}\n") == ["ERR denied"]
+    }
+
+    expect clients.pipe(right) == ["ERR denied"]
+    expect clients.pipe(sign_in_line("legal")) == [`OK {}`]
   })
 }
 
