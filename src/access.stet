@@ -1,8 +1,10 @@
 // Who may connect, and what each of them may do.
 import net
 import settings
+import server/auth
 import server/auth_throttle
 import server/config
+import server/credentials
 import ./protocol { Command }
 
 pub type Role = producer | consumer | operator
@@ -27,7 +29,14 @@ pub fn accounts_from_env() -> Accounts {
   Accounts { producers, consumers, operators }
 }
 
+// All the roles share one attempt, so that a right token never counts as a wrong guess.
 pub fn Accounts.sign_in(self, socket: net.Conn, token: Str) -> Caller? {
+  source = auth_throttle.from_conn(socket).unless_long_token_text(token)
+  outcome = auth_throttle.attempt(source, () => @owner_of(token))
+  if outcome is :valid(caller) { caller } else { none }
+}
+
+fn Accounts.owner_of(self, token: Str) -> Caller? {
   for role in Role.all {
     tokens = match role {
       :producer => @producers
@@ -35,8 +44,8 @@ pub fn Accounts.sign_in(self, socket: net.Conn, token: Str) -> Caller? {
       :operator => @operators
     }
 
-    if auth_throttle.verify_token_text(socket, token, tokens) is :valid(name) {
-      return Caller { name, role }
+    if auth.by_token(credentials.any_from_text(token), tokens) is :known(owner) {
+      return Caller { name: owner.caller_id, role }
     }
   }
 
