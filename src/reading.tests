@@ -1,3 +1,4 @@
+import json
 import ./bookings { book, keep, now }
 
 test "fields that are overdue aren't delivered, even if the background work hasn't got to them" {
@@ -17,6 +18,12 @@ test "a page ends early if it's large, and the rest isn't recorded as sent" {
   for _ in 0..4 { book(edit state, ["t-ann"], seat: "x".repeat(60_000)) }
   expect deliver(edit state, "crm", 1, 9, now).next == 4
   expect state.sent.recipients(3) == ["crm"] and state.sent.recipients(4).is_empty()
+}
+
+test "a page ends early if it's large because of its escapes" {
+  var state = State {}
+  for _ in 0..9 { book(edit state, ["t-ann"], seat: `"`.repeat(30_000)) }
+  expect json.encode(deliver(edit state, "crm", 1, 9, now)).size < (128 + 64) << 10
 }
 
 test "a page ends early if it has much to erase" {
