@@ -13,7 +13,7 @@ const max_page_bytes = 128 << 10
 pub type PageSize = Int where 1 <= it <= 1_000
 
 // `erased` is the number of travelers whose fields have been removed.
-pub data Delivery {
+pub data Delivery is Json {
   position: Position,
   at: Moment,
   fields: Fields,

@@ -26,6 +26,15 @@ test "a page ends early if it's large because of its escapes" {
   expect json.encode(deliver(edit state, "crm", 1, 9, now)).size < (128 + 64) << 10
 }
 
+test "whatever its values, a page ends with the event that takes it past 128 KiB" (text: Text) {
+  seat = text.first_bytes(20).repeat(50).pad_end(200)
+  var state = State {}
+  for _ in 0..500 { book(edit state, ["t-ann"], seat) }
+  page = deliver(edit state, "crm", 1, 1_000, now).events
+  expect json.encode(page).size >= 128 << 10
+  expect page[..page.size - 1].sum(event => json.encode(event).size) < 128 << 10
+}
+
 test "a page ends early if it has much to erase" {
   var state = State {}
   for _ in 0..60 { book(edit state, ["t-ann", "t-bo"]) }
