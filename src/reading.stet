@@ -80,7 +80,7 @@ pub fn deliver(
     proof promises.add_up(old state, earlier, state)
 
     delivery = deliver_event(edit state, consumer, page.next)
-    bytes += delivery.rough_size()
+    bytes += json.encode(delivery).size
     page.events.push(delivery)
     page.next += 1
   }
@@ -126,16 +126,4 @@ fn deliver_event(edit state: State, consumer: Consumer, position: Position) -> D
     fields: event.fields,
     personal,
   }
-}
-
-fn Delivery.rough_size(self) -> Int {
-  var size = size_as_json(@fields)
-  for traveler, fields in @personal { size += traveler.size + `"":{},`.size + size_as_json(fields) }
-  size
-}
-
-fn size_as_json(fields: Fields) -> Int {
-  var size = 0
-  for name, value in fields { size += name.size + value.size + `"":"",`.size }
-  size
 }
