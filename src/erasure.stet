@@ -50,6 +50,13 @@ pub fn sweep(edit state: State, id: RequestId, now: Moment, resume_after: Durati
     if is_erased(old state, state, key) { (old state).requests.will_sweep(id, key) }
   }
 
+  // Nor does it give a later batch any more to erase.
+  claim every other: RequestId {
+    every key: Key {
+      if state.requests.will_sweep(other, key) { (old state).requests.will_sweep(other, key) }
+    }
+  }
+
   claim if events.index_has_missed_nothing() { promises.passes_nothing_over(old state, state) }
 
   claim if (old state).requests.open.row(id) is some(was) {
