@@ -69,7 +69,7 @@ Of each command, from its parsed arguments to the values in its reply:
 - HOLD holds each event that it names, and neither it nor RELEASE changes another dispute's holds.
 - APPEND with a new key stores the event as it was sent, at the next position.
 - A READ's page starts where it was asked to, skips no position, and is only empty at the end of the log. It has exactly the stored shared and personal fields, and none that are overdue unless they're held. Exactly its positions are recorded as sent.
-- Only a consumer can read or confirm, and only under its own name. Only an operator can erase or release.
+- Only a consumer can read or confirm, and only under its own name. Only an operator can erase, hold or release.
 
 The proofs take the library's store on trust, and are about changes that finish: a full disk or a failed check can still refuse one. Most follow a store from when it was empty, so they don't vouch for what an earlier build saved.
 

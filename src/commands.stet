@@ -5,6 +5,7 @@ import server/store
 import ./access { Caller }
 import ./erasure
 import ./events { NewEvent }
+import ./holds { Holds }
 import ./names { Consumer, Dispute, Name, NoticeId, Position, RequestId, Traveler }
 import ./protocol { Command }
 import ./reading { Page, PageSize }
@@ -35,6 +36,10 @@ pub fn run(caller: Caller, command: Command, keep: Duration) -> Text {
 
   claim before erasure.ask(_, traveler, _) {
     caller.role is :operator and command is :erase(named) and traveler == named
+  }
+
+  claim before Holds.place(_, dispute, _) {
+    caller.role is :operator and command is :hold(named, _) and dispute == named
   }
 
   claim before erasure.release(_, dispute, _) {

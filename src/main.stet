@@ -28,6 +28,12 @@ claim never uses Requests.begin_sweep except [erasure.ask]
 claim never uses Requests.set_sweep except [erasure.sweep]
 claim never uses Requests.mark_rewritten except [background.rewrite_if_needed]
 
+// Nothing gets around the check of the caller's role.
+claim never uses reading.deliver except [commands.run]
+claim never uses erasure.ask except [commands.run]
+claim never uses erasure.release except [commands.run]
+claim never uses Holds.place except [commands.run]
+
 data Options is cli.Cli {
   listen: net.Address,  // where clients connect
   data: cli.File,       // the folder that holds the log
