@@ -63,16 +63,14 @@ fn keep_rewriting() {
 // Gets erased values out of the store's files, and then lets their requests complete. Returns how
 // long the files took.
 fn rewrite_if_needed() -> Duration {
-  claim before Requests.mark_rewritten(_, _, _) {
-    saved_state.Database.erase_removed_data returned _
+  claim before Requests.mark_rewritten(_, credited, _) {
+    any rewrite_files() returned count { count == credited }
   }
 
   if not store.read_state(database.state(), state => state.requests.needs_rewrite()) { return 0s }
 
-  // This is read first, since an erasure that's saved during the rewrite needs another.
-  covered = database.state().requests.erasure_count
   began = Clock.monotonic()
-  database.erase_removed_data()
+  covered = rewrite_files()
   took = Clock.monotonic() - began
   loop {
     has_more = database.change(rules.no_caller(), (state, tx) => {
@@ -83,3 +81,19 @@ fn rewrite_if_needed() -> Duration {
     if not has_more { return took }
   }
 }
+
+// Returns the number of erasures that were saved before it began. Later ones need the next.
+fn rewrite_files() -> Int {
+  claim if succeeds {
+    (any saved_erasure_count() returned count { count == result })
+      and after saved_erasure_count() returned _ {
+        saved_state.Database.erase_removed_data returned _
+      }
+  }
+
+  covered = saved_erasure_count()
+  database.erase_removed_data()
+  covered
+}
+
+fn saved_erasure_count() -> Int { database.state().requests.erasure_count }

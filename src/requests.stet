@@ -228,28 +228,36 @@ pub fn Requests.needs_rewrite(self) -> Bool {
 // Records that the files no longer hold what the first `erasure_count` erasures removed. It does a
 // batch of requests, and returns whether there may be more.
 pub fn Requests.mark_rewritten(edit self, erasure_count: Int, now: Moment) -> Bool {
-  claim every id: RequestId { @is_same_or_settled(old self, id) }
+  claim every id: RequestId { @is_same_or_settled(old self, id, erasure_count) }
 
   ids = @open.all_by(it => it.unrewritten).through(erasure_count).limit(settled_per_change).keys()
   for id in ids {
-    invariant every other: RequestId { @is_same_or_settled(old self, other) }
+    invariant every other: RequestId { @is_same_or_settled(old self, other, erasure_count) }
 
-    @update(id, request => { request.unrewritten = none })
+    @update(id, request => {
+      is_covered = request.unrewritten is some(erasure) and erasure <= erasure_count
+      if not is_covered { panic("a walk stays in its range") }
+      request.unrewritten = none
+    })
+
     @settle(id, now)
   }
 
   ids.size == settled_per_change
 }
 
-spec fn Requests.is_same_or_settled(self, earlier: Requests, id: RequestId) -> Bool {
+// A request only stops waiting for a rewrite if its last erasure is among the first `covered`.
+spec fn Requests.is_same_or_settled(self, earlier: Requests, id: RequestId, covered: Int) -> Bool {
   was = earlier.open.row(id)
     else return @open.row(id) is none and identical(@completed.row(id), earlier.completed.row(id))
   rewritten = Request { ..was, unrewritten: none }
+  is_covered = was.unrewritten is some(erasure) and erasure <= covered
   if @open.row(id) is some(request) {
-    (identical(request, was) or identical(request, rewritten))
+    (identical(request, was) or (is_covered and identical(request, rewritten)))
       and identical(@completed.row(id), earlier.completed.row(id))
   } else {
-    identical(@completed.row(id)?.request, some(rewritten))
+    is_covered
+      and identical(@completed.row(id)?.request, some(rewritten))
       and was.sweep is none
       and every at: Position { @put_off.row((id, at)) is none }
   }
