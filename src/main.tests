@@ -479,6 +479,16 @@ test "fields are erased when their time is up, and an erasure that's asked for t
   })
 }
 
+test "a READ has no overdue fields, even before the background work has noticed them" {
+  with_server(() => {
+    append_all([ann_alone])
+    move_clock(scenarios.day * 90 - 1m)
+    expect read_events("billing", 1, 1).contains("Ann Ash")
+    move_clock(1m)
+    expect not read_events("crm", 1, 1).contains("Ann Ash")
+  })
+}
+
 test "a hold keeps fields past their time, until it ends" {
   with_server(() => {
     append_all([ann_and_bo])
