@@ -87,4 +87,4 @@ A change that fails a check isn't saved. Besides repeating the simpler rules abo
 - That erased values have left the files before a request is complete. It's proved that each ERASE and each erasure asks for a new rewrite, and that a rewrite is only recorded if it succeeded, for what was saved before it began. What it removes is only tested, and so is that no other change ends a request's wait for one.
 - That personal values stay out of the server's log lines, that operators' replies and notices don't depend on them, and that no reply depends on an erased one. Timing isn't compared.
 - Crashes, power failures, a bad disk and clients that race, all in simulation.
-- Parsing, sign-in, the other commands' roles, reminders and the JSON of the replies.
+- Parsing, sign-in, the other commands' roles, a READ's wait, the size of a page, reminders and the JSON of the replies.

@@ -208,8 +208,8 @@ pub fn Requests.confirm(edit self, consumer: Consumer, notice: NoticeId, now: Mo
   if @notices.confirm(consumer, notice, now) is some(id) { @settle(id, now) }
 }
 
-// Records that rows were removed for this request. Their values stay in the store's files until
-// those are rewritten.
+// Counts an erasure for this request. The values may stay in the store's files until those are
+// rewritten.
 pub fn Requests.await_rewrite(edit self, id: RequestId) {
   claim @only_waits_longer(old self)
   claim @open.row(id) is some(request)
