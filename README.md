@@ -79,6 +79,7 @@ A change that fails a check isn't saved. Besides repeating the simpler rules abo
 - A traveler has one open request at most. So another request can't erase their fields and take over the wait for consumers.
 - When an event's last hold ends, nothing that was put off still waits, and no fields whose expiry was put off are left. The proof about overdue fields relies on that.
 - When a request is completed, the index has none of its traveler's fields in the events that it covered.
+- A rewrite is only recorded for a request whose last erasure it covered.
 
 ## What's only tested
 
