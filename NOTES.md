@@ -1,27 +1,28 @@
 # Notes
 
 ## Open questions
-- **Must only the affected segments be rewritten?** The log is kept in the library's store, whose files are its segments, and the store can only rewrite them all. So erasures share a rewrite, and it takes longer as the log grows.
-- **May a page that's already on its way arrive after the erasure?** It may, since a "later delivery" is taken to be a READ that the server runs after the erasure. The page's consumer gets a notice. But if it confirms on one connection while it has unread pages on another, it gets the values after the request is complete, so it has to finish its earlier READs first. To enforce that, consumers would have to acknowledge pages, or have one connection each.
-- **Should consumers still get a held event's personal fields once their erasure is due?** They do, since a dispute needs its evidence. Whoever reads them meanwhile gets a notice too when the hold ends.
-- **May an operator excuse a consumer that's gone for good?** No. The request stays open until someone signs in under that consumer's name and confirms.
-- **Is a made-up traveler id personal?** It's taken not to be. It leaves the events with the fields, but stays in the request, as the record that the erasure was done.
-- **Must a reused key be noticed after an erasure?** A retry is only compared with what hasn't been erased. So a different event under that key, if it only differs in the erased travelers, gets the old position and isn't stored. Noticing that needs a hash of the erased values, against which guesses could be tried.
-- **How many consumers can there be?** There's no limit, but an event's expiry makes all of its notices in one change. For 500 travelers, that holds up other writes for 0.4 s with 100 consumers, and 2.6 s with 400. If it doesn't fit in memory, as with long ids, 100 consumers and a limit of 128 MB, the event doesn't expire, and only the server's log says so. Hundreds of consumers would need it done in batches.
+None.
 
 ## Rules that must always hold
 1. An event keeps its position and its shared fields for good, and no position is skipped or used twice.
 2. Erasing one traveler never changes another traveler's fields.
 3. Once my details are erased, they're in no later delivery.
-4. Every consumer that was sent my erased details gets a notice, and no other consumer does.
+4. When my details are erased, exactly the consumers that were ever sent any of them get a notice, however grants have changed since.
 5. My request is complete only when each of those consumers has confirmed its own notice, and my details are gone from the server's files.
 6. Nothing is erased from an event while a dispute holds it, and what was put off is erased when its last hold ends.
 7. My details aren't delivered after their time is up, unless a dispute holds them.
-8. My details are never in the server's log lines or in a reply to an operator, and once they're erased, no reply depends on them.
+8. My details are never in the server's log lines or in a reply to an operator, and once they're erased, no reply depends on them. A field's value is a personal detail, but its name isn't.
+9. A consumer is never sent a personal value outside its grant, and nothing that it's sent depends on such a value.
+10. TRACE names exactly who was sent which of my stored fields, and never shows a value.
 
 ## Other rules
-- A position counts as sent just before its page goes out. If the connection or the server fails then, the consumer may get a notice for values that never arrived.
-- A consumer is its name. A new token under the same name has the same notices.
+- A position and its fields count as sent just before their page goes out. If the connection or the server fails then, the consumer may be in a TRACE, and get a notice, for values that never arrived.
+- What was recorded as sent before there were grants counts as sent with all its fields.
+- A page that's already on its way may arrive after an erasure or a GRANT, since a "later delivery" is a page that's made later. Its consumer gets a notice, but can confirm that on one connection while the page is unread on another.
+- Consumers still get a held event's granted fields once their erasure is due, since a dispute needs its evidence. Whoever is sent them meanwhile gets a notice too when the hold ends.
+- No operator can excuse a consumer, even one that's gone for good. The request stays open until someone signs in under that consumer's name and confirms.
+- A made-up traveler id isn't personal. It leaves the events with the fields, but stays in the request, as the record that the erasure was done.
+- A consumer is its name. A new token under the same name has the same notices and the same grant.
 - A traveler has one open request at most. Another ERASE, or an expiry, joins it, and it's complete only when all of that is. An expiry that finds none open starts one, which has no `asked` time.
 - ERASE doesn't cover events that are appended after it, so a traveler can book again.
 - An ERASE that's cut off goes on by itself after five seconds. A RELEASE doesn't, so its remaining holds stay until it's sent again.
@@ -30,6 +31,9 @@
 - A notice lists 100 positions at most, so one request may give a consumer several. Confirming twice is harmless.
 - A page ends early at about 128 KiB, or if it had many overdue fields to erase, so only an empty one means the end of the log. A READ from beyond the next position is `missing`, and any further input ends a READ's wait, as does the end of the input.
 - Keys are each producer's own and are kept for good, as are shared fields, so neither may hold personal details.
+- A retry is only compared with what hasn't been erased. So a different event under a used key, if it only differs in the erased travelers, gets the old position and isn't stored.
+- There's no limit on consumers, but an event's expiry makes all of its notices in one change. For 500 travelers, that holds up other writes for 0.4 s with 100 consumers, and 2.6 s with 400. If it doesn't fit in memory, as with long ids, 100 consumers and a limit of 128 MB, the event doesn't expire, and only the server's log says so.
+- Erasures share one rewrite of all the files, which takes longer as the log grows.
 - The files are rewritten within a few seconds of an erasure, or on a large log, after four times as long as the last rewrite took.
 - Every ERASE waits for a rewrite, even if it finds nothing, since the files may hold part of an APPEND that failed.
 - A READ that can't be recorded, as when the disk is full, is refused.

@@ -51,6 +51,10 @@ NOTICES, REPORT and HOLDS list 100 at a time. For more, pass the last number tha
 
 A consumer with unconfirmed notices is also sent `REMIND {"oldest":1,"newest":3}` between replies: when it signs in, when it has a new notice, and each minute until it has confirmed them all.
 
+**A consumer must finish its earlier READs, on all its connections, before it confirms a notice.** A page that was already on its way may still have the erased values.
+
+**A producer must never reuse a key** for a different event. After an erasure the server can't always tell that from a retry, and then it answers `OK` and stores nothing.
+
 The errors are `bad` (arguments), `denied`, `missing`, `conflict` (the key belongs to a different event), `many` (over 100 disputes on one event), `long`, `unknown` and `down`. A bad token, `long` and `unknown` close the connection. After `down` or no reply, the command may have been done wholly or partly, so send it again.
 
 ## What's proved
