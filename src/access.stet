@@ -5,6 +5,7 @@ import server/auth
 import server/auth_throttle
 import server/config
 import server/credentials
+import ./names { Consumer }
 import ./protocol { Command }
 
 pub type Role = producer | consumer | operator
@@ -28,6 +29,8 @@ pub fn accounts_from_env() -> Accounts {
 
   Accounts { producers, consumers, operators }
 }
+
+pub fn Accounts.consumer_names(self) -> List<Consumer> { @consumers.names() }
 
 // All the roles share one attempt, so that a right token never counts as a wrong guess.
 pub fn Accounts.sign_in(self, socket: net.Conn, token: Str) -> Caller? {
@@ -58,5 +61,6 @@ pub fn Caller.may_run(self, command: Command) -> Bool {
     :read(_, _, _) | :notices(_) | :confirm(_) => @role is :consumer
     :sent(_) | :erase(_) | :status(_) | :report(_) | :hold(_, _) | :release(_) | :holds(_) =>
       @role is :operator
+    :grant(_, _) | :grants => @role is :operator
   }
 }

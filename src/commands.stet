@@ -2,9 +2,10 @@
 import json { Json }
 import server/rules
 import server/store
-import ./access { Caller }
+import ./access { Accounts, Caller }
 import ./erasure
 import ./events { NewEvent }
+import ./grants { Grant, Grants }
 import ./holds { Holds }
 import ./names { Consumer, Dispute, Name, NoticeId, Position, RequestId, Traveler }
 import ./protocol { Command }
@@ -21,7 +22,7 @@ data Asked is Json { request: RequestId }
 data Released is Json { released: Int }
 
 // Returns the JSON of the reply. `keep` is how long a new event's personal fields are kept.
-pub fn run(caller: Caller, command: Command, keep: Duration) -> Text {
+pub fn run(caller: Caller, command: Command, accounts: Accounts, keep: Duration) -> Text {
   // A page is only made for a consumer, and is recorded under its own name. So is a confirmation.
   claim before reading.deliver(_, name, _, _, _) {
     caller.role is :consumer and name == caller.name
@@ -46,6 +47,13 @@ pub fn run(caller: Caller, command: Command, keep: Duration) -> Text {
     caller.role is :operator and command is :release(named) and dispute == named
   }
 
+  claim before Grants.set(_, consumer, granted) {
+    caller.role is :operator
+      and command is :grant(named, given)
+      and consumer == named
+      and identical(granted, given)
+  }
+
   if not caller.may_run(command) { fail Rejection.denied }
 
   match command {
@@ -60,6 +68,8 @@ pub fn run(caller: Caller, command: Command, keep: Duration) -> Text {
     :hold(dispute, positions) => json.encode(hold(dispute, positions))
     :release(dispute) => json.encode(release(dispute))
     :holds(after) => json.encode(report.holds_after(database.state().holds, after))
+    :grant(consumer, grant) => json.encode(set_grant(consumer, grant))
+    :grants => json.encode(database.state().grants.list(accounts.consumer_names()))
   }
 }
 
@@ -138,4 +148,12 @@ fn release(dispute: Dispute) -> Released {
     if count == 0 { return Released { released } }
     released += count
   }
+}
+
+fn set_grant(consumer: Consumer, grant: Grant) -> Done {
+  database.change(rules.no_caller(), (state, tx) => {
+    tx.allow_when_full()
+    state.grants.set(consumer, grant)
+    Done {}
+  })
 }

@@ -11,6 +11,7 @@ import ./background
 import ./commands
 import ./deliveries { Deliveries }
 import ./erasure
+import ./grants { Grants }
 import ./holds { Holds }
 import ./notices { Notices }
 import ./reading
@@ -33,6 +34,7 @@ claim never uses reading.deliver except [commands.run]
 claim never uses erasure.ask except [commands.run]
 claim never uses erasure.release except [commands.run]
 claim never uses Holds.place except [commands.run]
+claim never uses Grants.set except [commands.run]
 
 data Options is cli.Cli {
   listen: net.Address,  // where clients connect

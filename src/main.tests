@@ -722,6 +722,8 @@ const every_command: List<(Text, Text)> = [
   ("desk", "HOLD case-1 1"),
   ("desk", "HOLDS"),
   ("desk", "RELEASE case-1"),
+  ("desk", `GRANT {"consumer":"crm","fields":[]}`),
+  ("desk", "GRANTS"),
 ]
 
 test "each command gets its one reply, even if the client has closed its sending side" {

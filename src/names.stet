@@ -16,6 +16,8 @@ pub type Dispute = Name
 // The name that a consumer's token is listed under.
 pub type Consumer = Text
 
+pub type FieldName = Text
+
 fn is_name(text: Str) -> Bool {
   1 <= text.size <= 128
     and text.bytes.all(c => c is 'a'..='z' | 'A'..='Z' | '0'..='9' | '-' | '_' | '.' | ':')

@@ -27,7 +27,9 @@ fn expect_same_for_any_name(scene: fn(Str) -> List<Text>) {
 }
 
 fn ask_everything() -> List<Text> {
-  ["REPORT", "STATUS 1", "STATUS 2", "HOLDS", "SENT 1"].map(command => send("desk", command))
+  ["REPORT", "STATUS 1", "STATUS 2", "HOLDS", "SENT 1", "GRANTS"].map(
+    command => send("desk", command)
+  )
 }
 
 test "nothing that an operator is told depends on a personal value, and nor does a notice" {

@@ -1,7 +1,8 @@
 // Parses a line into a command. README.md lists them.
 import json
 import ./events { NewEvent }
-import ./names { Dispute, Name, NoticeId, Position, RequestId, Traveler }
+import ./grants { Grant }
+import ./names { Consumer, Dispute, Name, NoticeId, Position, RequestId, Traveler }
 import ./reading { PageSize }
 import ./rejection { Rejection }
 
@@ -20,12 +21,16 @@ pub type Command =
   | hold(Dispute, List<Position>)
   | release(Dispute)
   | holds(after: Position?)
+  | grant(Consumer, Grant)
+  | grants
 
 pub fn parse(line: [u8]) -> Command {
   if line.strip_prefix("APPEND ") is some(arguments) {
     (key, body) = arguments.cut(' ')
     return :append(parse_name(key), parse_event(body else fail Rejection.bad))
   }
+
+  if line.strip_prefix("GRANT ") is some(body) { return parse_grant(body) }
 
   text = line.utf8() else fail Rejection.unknown
   words = text.words().list()
@@ -45,6 +50,7 @@ pub fn parse(line: [u8]) -> Command {
     ["RELEASE", dispute] => :release(parse_name(dispute))
     ["HOLDS"] => :holds(none)
     ["HOLDS", after] => :holds(Position.of(parse_number(after)))
+    ["GRANTS"] => :grants
     [verb, ..] if is_verb(verb) => fail Rejection.bad
     else => fail Rejection.unknown
   }
@@ -52,7 +58,7 @@ pub fn parse(line: [u8]) -> Command {
 
 fn is_verb(word: Str) -> Bool {
   word is "APPEND" | "READ" | "NOTICES" | "CONFIRM" | "SENT" | "ERASE" | "STATUS" | "REPORT"
-    | "HOLD" | "RELEASE" | "HOLDS"
+    | "HOLD" | "RELEASE" | "HOLDS" | "GRANT" | "GRANTS"
 }
 
 fn parse_number(word: Str) -> Int { word.parse_digits(10) else fail Rejection.bad }
@@ -80,4 +86,17 @@ fn parse_name(word: [u8]) -> Name {
 // It's strict, so that a misspelled "personal" is refused and not dropped.
 fn parse_event(body: [u8]) -> NewEvent {
   json.decode_strict<NewEvent>(body) catch _ { fail Rejection.bad }
+}
+
+fn parse_grant(body: [u8]) -> Command {
+  entry = json.decode_strict<grants.Entry>(body) catch _ { fail Rejection.bad }
+  if entry.consumer.is_empty() { fail Rejection.bad }
+  match entry.fields {
+    :all(_) => :grant(entry.consumer, :all)
+    :only(listed) => {
+      fields = Set.of(listed)
+      if fields.size > grants.max_fields { fail Rejection.bad }
+      :grant(entry.consumer, :only(fields))
+    }
+  }
 }

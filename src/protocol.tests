@@ -17,6 +17,19 @@ test "a malformed command is refused" {
     "SENT 99999999999999999999",
     "HOLD case-1",
     "HOLD case-1 1 x",
+    "GRANT",
+    `GRANT ["crm",[]]`,
+    `GRANT {"fields":[]}`,
+    `GRANT {"consumer":"","fields":[]}`,
+    `GRANT {"consumer":1,"fields":[]}`,
+    `GRANT {"consumer":"crm","fields":null}`,
+    `GRANT {"consumer":"crm","fields":""}`,
+    `GRANT {"consumer":"crm","fields":[null]}`,
+    `GRANT {"consumer":"crm","fields":{"all":"*"}}`,
+    `GRANT {"consumer":"crm","fields":[],"fields":"*"}`,
+    `GRANT {"consumer":"crm","fields":"*","except":["card"]}`,
+    `GRANT {"consumer":"crm","fields":[]} {}`,
+    "GRANTS crm",
   ] {
     expect parse(line) fails :bad
   }
@@ -35,6 +48,13 @@ test "an event has 500 travelers at most" {
 test "one HOLD names 1,000 positions at most" {
   expect parse("HOLD case-1{" 7".repeat(1_000)}") is :hold(_, positions) and positions.size == 1_000
   expect parse("HOLD case-1{" 7".repeat(1_001)}") fails :bad
+}
+
+test "a GRANT names 100 different fields at most" {
+  line = `GRANT {"consumer":"crm","fields":<list>}`
+  repeated = line.replace("<list>", json.encode(List.filled_by(300, i => "f{i % 100}")))
+  expect parse(repeated) is :grant("crm", :only(fields)) and fields.size == 100
+  expect parse(repeated.replace("]", `,"F0"]`)) fails :bad
 }
 
 test "no line makes the parser panic" (line: List<u8>) {

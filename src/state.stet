@@ -3,6 +3,7 @@ import server/saved_state
 import server/store
 import ./deliveries { Deliveries }
 import ./events { EventLog }
+import ./grants { Grants }
 import ./holds { Holds }
 import ./promises
 import ./requests { Requests }
@@ -12,6 +13,7 @@ pub data State {
   sent: Deliveries = deliveries.empty(),
   holds: Holds = holds.empty(),
   requests: Requests = requests.empty(),
+  grants: Grants = grants.empty(),
 }
 
 pub State is store.Tables

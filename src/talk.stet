@@ -29,7 +29,7 @@ pub fn handle_connection(edit connection: listener.Connection, accounts: Account
     if caller.role is :consumer { chaser.remind_until_input(edit connection) }
     connection.mark_idle()
     line = connection.read_line(max_line_size)
-    reply = respond(edit connection, caller, line, keep) catch e {
+    reply = respond(edit connection, caller, line, accounts, keep) catch e {
       match e {
         // The client may be speaking another protocol, so its later lines mustn't run as commands.
         Rejection(:unknown) => return connection.send("ERR unknown\n")
@@ -52,6 +52,7 @@ fn respond(
   edit connection: listener.Connection,
   caller: Caller,
   line: [u8],
+  accounts: Accounts,
   keep: Duration,
 ) -> Text {
   // The store is only reached through a command, which checks the role, or by a consumer's wait.
@@ -63,7 +64,7 @@ fn respond(
     wait_for_event(edit connection, from, wait)
   }
 
-  "OK {commands.run(caller, command, keep)}"
+  "OK {commands.run(caller, command, accounts, keep)}"
 }
 
 // If this position is the next to be written, waits until it is, or the client sends something.
