@@ -1,27 +1,65 @@
-// Which positions each consumer was sent. A row has a bit for each position in a block of 64, and
-// is keyed by the block first, since an erasure asks who was sent one position.
+// Which positions each consumer was sent, and with which personal fields. A row has a bit for each
+// position in a block of 64, and is keyed by the block first, since an erasure asks who was sent
+// one position.
+//
+// Travelers needn't be recorded. A grant treats all of an event's travelers alike, and any that's
+// still stored was there each time that the event was sent.
 import server/store
-import ./names { Consumer, Position }
+import ./events { Fields }
+import ./names { Consumer, FieldName, Position }
 
 const block_size = 64
 
-pub type Deliveries { blocks: store.Table<(Int, Consumer), u64, store.OnDisk> = store.Table() }
+// The positions that were sent under a list of fields, and those at which each field was sent.
+data Limited { positions: u64 = 0, fields: Map<FieldName, u64> = Map() }
+
+// `blocks` has the positions that were sent with all their fields. A position can be in both.
+pub type Deliveries {
+  blocks: store.Table<(Int, Consumer), u64, store.OnDisk> = store.Table(),
+  limited: store.Table<(Int, Consumer), Limited, store.OnDisk> = store.Table(),
+}
 
 pub Deliveries is store.Tables
 
 pub fn empty() -> Deliveries { Deliveries {} }
 
 pub spec fn Deliveries.was_sent(self, consumer: Consumer, position: Position) -> Bool {
+  @was_sent_whole(consumer, position)
+    or (@limited.row((position / block_size, consumer)) is some(sent)
+      and has_bit(sent.positions, position))
+}
+
+spec fn Deliveries.was_sent_whole(self, consumer: Consumer, position: Position) -> Bool {
   @blocks.row((position / block_size, consumer)) is some(bits) and has_bit(bits, position)
+}
+
+// Whether the consumer was sent this field of each traveler who has it at this position.
+pub spec fn Deliveries.was_sent_field(self, who: Consumer, at: Position, name: FieldName) -> Bool {
+  @was_sent_whole(who, at)
+    or (@limited.row((at / block_size, who)) is some(sent) and sent.has_field(at, name))
+}
+
+pub spec fn Deliveries.was_sent_any(self, who: Consumer, at: Position, fields: Fields) -> Bool {
+  any name: FieldName { fields.has(name) and @was_sent_field(who, at, name) }
 }
 
 pub spec fn Deliveries.remembers(self, earlier: Deliveries) -> Bool {
   every who: Consumer {
-    every at: Position { @was_sent(who, at) or not earlier.was_sent(who, at) }
+    every at: Position {
+      (@was_sent(who, at) or not earlier.was_sent(who, at)) and every name: FieldName {
+        @was_sent_field(who, at, name) or not earlier.was_sent_field(who, at, name)
+      }
+    }
   }
 }
 
-pub fn Deliveries.record(edit self, consumer: Consumer, position: Position) {
+// Records that a position was sent with all its fields, or else with `only` these.
+pub fn Deliveries.record(
+  edit self,
+  consumer: Consumer,
+  position: Position,
+  only: Set<FieldName>? = none,
+) {
   // It records this delivery and no other, and forgets none.
   claim every who: Consumer {
     every at: Position {
@@ -29,74 +67,114 @@ pub fn Deliveries.record(edit self, consumer: Consumer, position: Position) {
     }
   }
 
+  claim every who: Consumer {
+    every at: Position {
+      every name: FieldName {
+        is_new = who == consumer and at == position and (only?.has(name) else true)
+        @was_sent_field(who, at, name) == ((old self).was_sent_field(who, at, name) or is_new)
+      }
+    }
+  }
+
   key = (position / block_size, consumer)
-  bits = @blocks.get(key) else 0
-  if not has_bit(bits, position) { @blocks.put(key, bits | bit(position)) }
+  if only is some(fields) {
+    var sent = @limited.get(key) else Limited {}
+    if has_bit(sent.positions, position) and fields.all(name => sent.has_field(position, name)) {
+      return
+    }
+
+    sent.positions |= bit(position)
+    for name in fields { sent.fields.get_or_insert(name, 0) |= bit(position) }
+    @limited.put(key, sent)
+  } else {
+    bits = @blocks.get(key) else 0
+    if not has_bit(bits, position) { @blocks.put(key, bits | bit(position)) }
+  }
 }
 
 // Whether every delivery that was on record earlier in this change still is.
 pub fn Deliveries.has_all_of(self, earlier: Deliveries) -> Bool {
-  @blocks.all_changes(
-    earlier.blocks,
-    (_, old_bits, bits) => ((old_bits else 0) & ~(bits else 0)) == 0,
-  )
+  @blocks.all_changes(earlier.blocks, (_, old_bits, bits) => has_bits(bits, old_bits))
+    and @limited.all_changes(earlier.limited, (_, old_row, row) => {
+      was = old_row else return true
+      row is some(sent)
+        and has_bits(sent.positions, was.positions)
+        and was.fields.all((name, bits) => has_bits(sent.fields.get(name), bits))
+    })
 }
 
 // The consumers that were sent this position, in the order of their names.
 pub fn Deliveries.recipients(self, position: Position) -> List<Consumer> {
   claim every who: Consumer { result.has(who) == @was_sent(who, position) }
 
+  @recipients_where(position, sent => has_bit(sent.positions, position))
+}
+
+// Those of them that were sent any of these fields.
+pub fn Deliveries.recipients_of(self, position: Position, fields: Fields) -> List<Consumer> {
+  claim every who: Consumer { result.has(who) == @was_sent_any(who, position, fields) }
+
+  if fields.is_empty() { return [] }
+  @recipients_where(position, sent => {
+    sent.fields.any((name, bits) => has_bit(bits, position) and fields.has(name))
+  })
+}
+
+// The consumers that were sent this position whole, or whose limited deliveries match.
+fn Deliveries.recipients_where(
+  self,
+  position: Position,
+  matches: fn(Limited) -> Bool,
+) -> List<Consumer> {
+  var found = @whole_recipients(position)
+  for consumer, sent in @limited_near(position) {
+    if matches(sent) { found.push(consumer) }
+  }
+
+  found.sort()
+  found.dedup()
+  found
+}
+
+fn Deliveries.whole_recipients(self, position: Position) -> List<Consumer> {
+  claim every who: Consumer { result.has(who) == @was_sent_whole(who, position) }
+
   rows = @blocks.all().under(position / block_size).to_list()
   prove every row in rows {
     row.0.0 == position / block_size and @blocks.row(row.0) == row.1
   }
 
-  prove every row in rows { has_bit(row.1, position) == @was_sent(row.0.1, position) }
+  prove every row in rows {
+    has_bit(row.1, position) == @was_sent_whole(row.0.1, position)
+  }
+
   prove every who: Consumer {
-    if @was_sent(who, position) { rows.map(row => row.0).has((position / block_size, who)) }
+    if @was_sent_whole(who, position) { rows.map(row => row.0).has((position / block_size, who)) }
   }
 
   rows.filter(row => has_bit(row.1, position)).map(row => row.0.1)
 }
 
-// For each consumer that was sent any of these positions, those that it was sent.
-pub fn Deliveries.by_recipient(self, positions: [Position]) -> Map<Consumer, List<Position>> {
+// Each consumer's limited deliveries in this position's block.
+fn Deliveries.limited_near(self, position: Position) -> Map<Consumer, Limited> {
   claim every who: Consumer {
-    every at: Position {
-      lists(result, who, at) == (positions.has(at) and @was_sent(who, at))
-    }
+    identical(result.get(who), @limited.row((position / block_size, who)))
   }
 
-  claim every _, sent in result { not sent.is_empty() }
-
-  var found = Map<Consumer, List<Position>>()
-  for done, position in positions {
-    invariant every who: Consumer {
-      every at: Position {
-        lists(found, who, at) == (positions[..done].has(at) and @was_sent(who, at))
-      }
-    }
-
-    spec earlier = found
-    consumers = @recipients(position)
-    for added, consumer in consumers {
-      invariant every who: Consumer {
-        every at: Position {
-          lists(found, who, at)
-            == (lists(earlier, who, at) or (at == position and consumers[..added].has(who)))
-        }
-      }
-
-      found.get_or_insert(consumer, []).push(position)
-    }
+  block = position / block_size
+  rows = @limited.all().under(block).to_list()
+  prove every row in rows { identical(@limited.row((block, row.0.1)), some(row.1)) }
+  prove every who: Consumer {
+    if @limited.row((block, who)) is not none { rows.map(row => row.0).has((block, who)) }
   }
 
-  found
+  Map.of(rows, row => (row.0.1, row.1))
 }
 
-spec fn lists(sent: Map<Consumer, List<Position>>, who: Consumer, at: Position) -> Bool {
-  sent.get(who) is some(positions) and positions.has(at)
+fn Limited.has_field(self, position: Position, name: FieldName) -> Bool {
+  @fields.get(name) is some(bits) and has_bit(bits, position)
 }
 
 fn bit(position: Position) -> u64 { u64(1) << (position % block_size) }
 fn has_bit(bits: u64, position: Position) -> Bool { (bits & bit(position)) != 0 }
+fn has_bits(bits: u64?, wanted: u64?) -> Bool { ((wanted else 0) & ~(bits else 0)) == 0 }

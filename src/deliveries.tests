@@ -26,3 +26,52 @@ test "the store refuses to forget a delivery" {
   after.sent.blocks.remove((0, "crm"))
   expect broken_rule(before, after) == rule
 }
+
+fn fields_named(listed: [FieldName]) -> Fields { Map.of(listed, name => (name, name)) }
+
+test "a field isn't confused with another, or with the same one at another position" {
+  sent: Position = each(1, 63, 64, 65, 127, 128)
+  var deliveries = empty()
+  deliveries.record("crm", sent, Set<FieldName>.of(["mail"]))
+  deliveries.record("crm", sent + 1, Set<FieldName>.of(["name"]))
+  for position in 1..200 {
+    expect deliveries.recipients(position).is_empty() == not (sent <= position <= sent + 1)
+    expect deliveries.recipients_of(position, fields_named(["card", "mail", "Name"])).join(" ")
+      == if position == sent { "crm" } else { "" }
+  }
+}
+
+test "sending a position again adds to its fields, and lists its consumer once" {
+  var deliveries = empty()
+  for consumer in ["seats", "crm", "billing"] { deliveries.record(consumer, 1, Set()) }
+  deliveries.record("billing", 1, Set<FieldName>.of(["card"]))
+  deliveries.record("billing", 1, Set<FieldName>.of(["name"]))
+  deliveries.record("crm", 1)
+  deliveries.record("crm", 1, Set<FieldName>.of(["name"]))
+
+  expect deliveries.recipients(1) == ["billing", "crm", "seats"]
+  expect deliveries.recipients_of(1, fields_named([each("card", "name")])) == ["billing", "crm"]
+  expect deliveries.recipients_of(1, fields_named(["mail"])) == ["crm"]
+  expect deliveries.recipients_of(1, Map()).is_empty()
+}
+
+test "the store refuses to forget a limited delivery, or any of its fields" {
+  var before = State {}
+  for position in 1..=2 {
+    before.sent.record("crm", position, Set<FieldName>.of(["mail"]))
+  }
+
+  var after = copy before
+  after.sent.record("crm", 1, Set<FieldName>.of(["name"]))
+  expect broken_rule(before, after) is none
+
+  lost: Str = each("position", "bit", "field", "row")
+  expect after.sent.limited.update((0, "crm"), sent => {
+    if lost == "position" { sent.positions = bit(2) }
+    if lost == "bit" { sent.fields["mail"] = bit(2) }
+    if lost == "field" { sent.fields.swap_remove("mail") }
+  })
+
+  if lost == "row" { after.sent.limited.remove((0, "crm")) }
+  expect broken_rule(before, after) == "a record of what was sent is never lost"
+}

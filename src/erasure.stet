@@ -1,6 +1,6 @@
 // Erases a traveler's fields. Each function here is one change to the store, or part of one.
 import ./events
-import ./names { Dispute, Position, RequestId, Traveler }
+import ./names { Consumer, Dispute, Position, RequestId, Traveler }
 import ./notices { Duty }
 import ./promises { Key, is_erased, is_stored }
 import ./rejection { Rejection }
@@ -248,7 +248,7 @@ fn erase_unless_held(
   claim every duty: Duty {
     is_new = duty.request == id
       and is_erased(old state, state, (duty.position, duty.traveler))
-      and state.sent.was_sent(duty.consumer, duty.position)
+      and promises.was_sent(old state, duty.consumer, (duty.position, duty.traveler))
     state.requests.notices.asks(duty) == ((old state).requests.notices.asks(duty) or is_new)
   }
 
@@ -271,10 +271,17 @@ fn erase_unless_held(
     promises.are_kept(old state, state)
   }
 
-  var erased = List<Position>()
+  var erased = List<Position>(), to_forget: ToForget = Map()
   for done, position in positions {
     invariant every at: Position {
       erased.has(at) == is_erased(old state, state, (at, traveler))
+    }
+
+    invariant every who: Consumer {
+      every at: Position {
+        asks(to_forget, who, at)
+          == (erased.has(at) and promises.was_sent(old state, who, (at, traveler)))
+      }
     }
 
     invariant every key: Key {
@@ -285,12 +292,13 @@ fn erase_unless_held(
     invariant identical(state.requests.open, (old state).requests.open)
     invariant state.requests.erasure_count == (old state).requests.erasure_count
 
-    if not state.log.personal.has((position, traveler)) { continue }
+    fields = state.log.personal.get((position, traveler)) else continue
     if state.holds.held.has(position) {
       state.requests.await_release(id, position, traveler)
     } else {
       state.log.erase(position, traveler)
       erased.push(position)
+      ask_each(edit to_forget, state.sent.recipients_of(position, fields), position)
     }
   }
 
@@ -300,8 +308,38 @@ fn erase_unless_held(
     if is_erased(old state, state, key) { erased.has(key.0) and not erased.is_empty() }
   }
 
-  state.requests.notify_all(id, traveler, state.sent.by_recipient(erased), now)
+  state.requests.notify_all(id, traveler, to_forget, now)
   prove state.requests.only_waits_longer((old state).requests)
+}
+
+// The positions that each consumer's notice will list.
+type ToForget = Map<Consumer, List<Position>>
+
+fn ask_each(edit to_forget: ToForget, consumers: [Consumer], position: Position) {
+  claim every who: Consumer {
+    every at: Position {
+      asks(to_forget, who, at)
+        == (asks(old to_forget, who, at) or (at == position and consumers.has(who)))
+    }
+  }
+
+  // It makes no empty notice.
+  claim every who, positions in to_forget { not positions.is_empty() or (old to_forget).has(who) }
+
+  for done, consumer in consumers {
+    invariant every who: Consumer {
+      every at: Position {
+        asks(to_forget, who, at)
+          == (asks(old to_forget, who, at) or (at == position and consumers[..done].has(who)))
+      }
+    }
+
+    to_forget.get_or_insert(consumer, []).push(position)
+  }
+}
+
+spec fn asks(to_forget: ToForget, who: Consumer, at: Position) -> Bool {
+  to_forget.get(who) is some(positions) and positions.has(at)
 }
 
 // These fields are gone if they were due and their event isn't held, and otherwise as they were.

@@ -56,6 +56,19 @@ test "the store refuses to end an event's last hold and keep what was put off" {
   expect broken_rule(before, after) == "what was put off is erased when its last hold ends"
 }
 
+test "a notice lists just the positions at which one of the traveler's fields was sent" {
+  var state = State {}
+  for _ in 0..3 { book(edit state, ["t-ann"]) }
+  state.sent.record("crm", 1)
+  state.sent.record("crm", 2, Set<Text>.of(["mail"]))
+  state.sent.record("crm", 3, Set<Text>.of(["seat"]))
+  state.sent.record("stats", 3, Set())
+
+  _ = ask(edit state, "t-ann", now)
+  expect state.requests.notices.waiting.all().to_list() is [((_, "crm", _), notice)]
+    and notice.positions == [1, 3]
+}
+
 test "an event has 100 disputes at most" {
   var state = State {}
   book(edit state, ["t-ann"])

@@ -14,6 +14,11 @@ pub spec fn is_erased(before: State, after: State, key: Key) -> Bool {
   is_stored(before, key) and not is_stored(after, key)
 }
 
+// Whether the consumer was ever sent at least one of these stored fields.
+pub spec fn was_sent(state: State, consumer: Consumer, key: Key) -> Bool {
+  state.log.personal.row(key) is some(fields) and state.sent.was_sent_any(consumer, key.0, fields)
+}
+
 // ## What's true between changes
 
 pub spec fn is_valid(state: State) -> Bool {
@@ -77,7 +82,7 @@ pub spec fn chases(before: State, after: State, id: RequestId, key: Key) -> Bool
     and after.requests.open.row(id)?.unrewritten is some(erasure)
     and erasure > before.requests.erasure_count
     and every consumer: Consumer {
-      if before.sent.was_sent(consumer, key.0) {
+      if was_sent(before, consumer, key) {
         after.requests.notices.asks(Duty {
           request: id,
           consumer,
@@ -93,7 +98,7 @@ pub spec fn tells_no_one_else(before: State, after: State) -> Bool {
   every duty: Duty {
     if after.requests.notices.asks(duty) and not before.requests.notices.asks(duty) {
       is_erased(before, after, (duty.position, duty.traveler))
-        and before.sent.was_sent(duty.consumer, duty.position)
+        and was_sent(before, duty.consumer, (duty.position, duty.traveler))
     }
   }
 }
@@ -204,7 +209,7 @@ pub proof fn add_up(first: State, middle: State, last: State) {
   require every key: Key {
     every consumer: Consumer {
       if is_erased(middle, last, key) {
-        middle.sent.was_sent(consumer, key.0) == first.sent.was_sent(consumer, key.0)
+        was_sent(middle, consumer, key) == was_sent(first, consumer, key)
       }
     }
   }
