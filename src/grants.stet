@@ -1,11 +1,38 @@
 // Which personal fields each consumer may be sent.
 import json { Json }
 import server/store
-import ./names { Consumer, FieldName }
+import ./events { Fields }
+import ./names { Consumer, FieldName, Traveler }
 
 pub const max_fields = 100
 
 pub type Grant = all | only(Set<FieldName>)
+
+pub spec fn Grant.allows(self, name: FieldName) -> Bool {
+  match self {
+    :all => true
+    :only(granted) => granted.has(name)
+  }
+}
+
+// Keeps the granted fields, and the travelers who have any.
+pub fn Grant.filter(self, take personal: Map<Traveler, Fields>) -> Map<Traveler, Fields> {
+  claim every traveler: Traveler { @shows((old personal).get(traveler), result.get(traveler)) }
+
+  if self is :only(granted) {
+    for _, edit fields in personal { fields.retain((name, _) => granted.has(name)) }
+  }
+
+  personal.retain((_, fields) => not fields.is_empty())
+  personal
+}
+
+// Exactly the granted ones of a traveler's fields are shown. With none, nor is the traveler.
+pub spec fn Grant.shows(self, stored: Fields?, shown: Fields?) -> Bool {
+  not (shown is some(fields) and fields.is_empty()) and every name: FieldName {
+    shown?.get(name) == if @allows(name) { stored?.get(name) } else { none }
+  }
+}
 
 // A consumer's name can be longer than a table's key. So a row is keyed by the start of a name, and
 // has the list of each consumer whose name starts that way.

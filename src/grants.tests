@@ -1,7 +1,8 @@
 // Scenes in which consumers are only granted some of the personal fields.
 import json
-import server/scenarios { power_loss, start }
-import ./clients { send }
+import tasks
+import server/scenarios { kill, power_loss, start, wait }
+import ./clients { exchange, send, sign_in_line }
 import ./main
 
 with scenarios
@@ -92,5 +93,157 @@ test "a name can be any text, however long, and names are sorted by their bytes"
       (first, `["*"]`),
       (third, "[]"),
     ])
+  })
+}
+
+// ## Pages and notices
+
+const ann_and_bo = `{"fields":{"train":"IC 5"},"personal":{"t-1":{"name":"Ann","mail":"a@x","card":"4111"},"t-2":{"name":"Bo"}}}`
+
+fn append(position: Int, event: Str) {
+  expect send("shop", "APPEND k{position} {event}") == "OK \{\"position\":{position}}"
+}
+
+// Reads the log's last event.
+fn expect_read(consumer: Str, position: Int, personal: Str, erased: Int = 0) {
+  expect send(consumer, "READ {position} 10")
+    .ends_with("\"personal\":{personal},\"erased\":{erased}}],\"next\":{position + 1}}")
+}
+
+// Every unconfirmed notice, as its consumer, its traveler and its positions.
+fn all_notices() -> List<Text> {
+  ["audit", "billing", "crm", "seats"].flat_map(consumer => {
+    listing = json.parse(send(consumer, "NOTICES").trim_prefix("OK "))
+    listing.at("notices")
+      .items()
+      .map(notice => "{consumer} {notice.at("traveler").text()} {notice.at("positions").json()}")
+  })
+}
+
+fn is_complete(request: Int) -> Bool {
+  json.parse(send("desk", "STATUS {request}").trim_prefix("OK ")).at("complete").bool()
+}
+
+// All but audit read the first event.
+fn share_first_event() {
+  grant_as_needed()
+  append(1, ann_and_bo)
+  expect_read("billing", 1, `{"t-1":{"name":"Ann","card":"4111"},"t-2":{"name":"Bo"}}`)
+  expect_read("crm", 1, `{"t-1":{"mail":"a@x"}}`)
+  expect send("seats", "READ 1 10")
+    == `OK {"events":[{"position":1,"fields":{"train":"IC 5"},"personal":{},"erased":0}],"next":2}`
+}
+
+test "a page has only the granted fields, and SENT lists everyone who got its position" {
+  with_server(() => {
+    share_first_event()
+    expect send("desk", "SENT 1") == `OK {"consumers":["billing","crm","seats"]}`
+  })
+}
+
+test "a wider grant brings no notice for fields that were never sent" {
+  with_server(() => {
+    share_first_event()
+    grant("crm", `"*"`)
+    expect send("desk", "ERASE t-2") == `OK {"request":1}`
+    expect all_notices() == ["billing t-2 [1]"]
+
+    expect send("billing", "CONFIRM 1") == `OK {}`
+    wait(5s)
+    expect is_complete(1)
+    expect_read("seats", 1, `{}`, erased: 1)
+  })
+}
+
+test "a narrower grant excuses no notice, even after a crash" {
+  with_server(() => {
+    share_first_event()
+    grant("crm", `["name"]`)
+    expect_read("crm", 1, `{"t-1":{"name":"Ann"},"t-2":{"name":"Bo"}}`)
+    grant("crm", "[]")
+    kill()
+    start([])
+    expect_read("crm", 1, `{}`)
+
+    expect all_notices().is_empty()
+    expect send("desk", "ERASE t-1") == `OK {"request":1}`
+    grant("billing", "[]")
+    expect all_notices() == ["billing t-1 [1]", "crm t-1 [1]"]
+    expect send("billing", "CONFIRM 1") == `OK {}`
+    wait(5s)
+    expect not is_complete(1)
+    expect send("crm", "CONFIRM 2") == `OK {}` and is_complete(1)
+  })
+}
+
+test "a held event goes by the grants, and a traveler with no fields is sent to nobody" {
+  with_server(() => {
+    share_first_event()
+    append(2, `{"personal":{"t-3":{"mail":"c@x"},"t-4":{}}}`)
+    expect send("desk", "HOLD d-1 2") == `OK {}`
+    expect send("desk", "ERASE t-3") == `OK {"request":1}`
+    expect_read("billing", 2, `{}`)
+    expect_read("audit", 2, `{"t-3":{"mail":"c@x"}}`)
+
+    expect send("desk", "RELEASE d-1") == `OK {"released":1}`
+    expect all_notices() == ["audit t-3 [2]"]
+    expect send("desk", "ERASE t-4") == `OK {"request":2}`
+    expect all_notices() == ["audit t-3 [2]"]
+  })
+}
+
+test "a READ that's waiting goes by the grant in force when its page is made" {
+  with_server(() => {
+    grant_as_needed()
+    expect exchange("tail", "{sign_in_line("billing")}READ 1 1 30\n") == "OK \{}\n"
+    grant("billing", `["name"]`)
+    expect exchange("tail", "") == ""
+    append(1, `{"personal":{"t-5":{"name":"Di","Name":"DI","card":"5500"}}}`)
+    expect exchange("tail", "").contains(`"personal":{"t-5":{"name":"Di"}},`)
+  })
+}
+
+test "an expiry gives each consumer a notice for just the travelers that it was sent" {
+  with_server(keep: "3s", () => {
+    grant("seats", "[]")
+    grant("crm", `["mail"]`)
+    append(1, ann_and_bo)
+    pages = tasks.map(["billing", "crm", "seats"], consumer => send(consumer, "READ 1 1"))
+    expect pages.all(page => page.contains(`"erased":0`))
+    wait(10s)
+    expect all_notices() == ["billing t-1 [1]", "billing t-2 [1]", "crm t-1 [1]"]
+  })
+}
+
+test "when a GRANT, a READ and an ERASE race, there's a notice exactly if a value was sent" {
+  with_server(() => {
+    (first, second) = each(("[]", `["name"]`), (`"*"`, `["mail"]`))
+    grant("crm", first)
+    append(1, ann_and_bo)
+    commands: List<(Text, Text)> = [
+      ("crm", "READ 1 1"),
+      ("desk", "GRANT {entry("crm", second)}"),
+      ("legal", "ERASE t-2"),
+    ]
+    replies =
+      simulate(only: [], () => tasks.map(commands, ((client, command)) => send(client, command)))
+    expect replies.all(reply => reply.starts_with("OK"))
+    expect all_notices().join(" ") == if replies[0].contains("Bo") { "crm t-2 [1]" } else { "" }
+  })
+}
+
+test "whatever fails, a GRANT that was answered stays in force, and what was sent is on record" {
+  with_server(() => {
+    append(1, ann_and_bo)
+    (reply, page) = simulate(() => {
+      (send("desk", "GRANT {entry("crm", `["mail"]`)}"), send("crm", "READ 1 1"))
+    })
+
+    expect send("desk", "ERASE t-1") == `OK {"request":1}`
+    if page.contains("a@x") { expect all_notices() == ["crm t-1 [1]"] }
+    if reply == `OK {}` {
+      expect not page.contains("Ann")
+      expect_read("crm", 1, `{}`, erased: 1)
+    }
   })
 }

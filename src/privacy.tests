@@ -83,6 +83,27 @@ test "no later reply depends on a value that was erased, even to a producer that
   })
 }
 
+test "nothing that a consumer is sent depends on a value outside its grant" {
+  granted: Str = each("[]", `["name"]`)
+  expect_same_for_any_name(value => {
+    expect send("desk", "GRANT \{\"consumer\":\"crm\",\"fields\":{granted}}") == `OK {}`
+    event = `{"personal":{"t-ann":{"card":"<value>"},"t-bo":{"card":"<value>","name":"Bo"}}}`
+    for i in 1..=5 {
+      expect send("shop", "APPEND k{i} {event.replace("<value>", value)}").starts_with("OK")
+    }
+
+    expect send("billing", "READ 1 1").contains(value)
+    var seen: List<Text> = [send("crm", "READ 1 9")]
+    for command in ["HOLD case-1 1", "ERASE t-ann", "ERASE t-bo", "RELEASE case-1"] {
+      expect send("desk", command).starts_with("OK")
+      seen += [send("crm", "READ 1 9"), send("crm", "NOTICES")]
+    }
+
+    expect seen.all(reply => reply.starts_with("OK"))
+    seen
+  })
+}
+
 test "a personal value isn't logged or quoted when its command is refused" {
   scenarios.run(main.main, settings: settings_keeping("90d"), () => {
     since = checkpoint()

@@ -2,7 +2,8 @@
 import json { Json }
 import ./erasure
 import ./events { EventLog, Fields }
-import ./names { Consumer, Position, Traveler }
+import ./grants { Grant }
+import ./names { Consumer, FieldName, Position, Traveler }
 import ./promises
 import ./rejection { Rejection }
 import ./state { State }
@@ -42,10 +43,11 @@ pub fn deliver(
       and every i, event in result.events { event.position == from + i }
   }
 
-  // Each event has exactly the fields that are left once the overdue ones are erased.
+  // Each event has exactly the granted fields that are left once the overdue ones are erased.
   claim if succeeds {
-    erasure.has_expired(old state, state, from, result.next, now)
-      and every event in result.events { is_as_stored(event, state.log) }
+    erasure.has_expired(old state, state, from, result.next, now) and every event in result.events {
+      is_as_granted(event, state.log, state.grants.get(consumer))
+    }
   }
 
   // Nobody's fields are sent after their time is up, unless a dispute holds them.
@@ -56,17 +58,27 @@ pub fn deliver(
   // Exactly the page is recorded as sent, and only to this consumer.
   claim if succeeds { has_recorded(old state, state, consumer, from, result.next) }
 
+  // Whatever the grant, no traveler goes out unless erasing them would give this consumer a notice.
+  claim if succeeds {
+    every event in result.events {
+      every traveler, _ in event.personal {
+        promises.was_sent(state, consumer, (event.position, traveler))
+      }
+    }
+  }
+
   claim promises.are_kept(old state, state) and promises.only_erases(old state, state)
   claim state.requests.still_waits((old state).requests)
 
   if from > state.log.next { fail Rejection.missing }
 
+  grant = state.grants.get(consumer)
   var page = Page { events: [], next: from }, bytes = 0, expired = 0
   while page.next < state.log.next and page.events.size < count {
     invariant page.next == from + page.events.size
     invariant if page.events.is_empty() { bytes == 0 and expired == 0 }
     invariant every i, event in page.events { event.position == from + i }
-    invariant every event in page.events { is_as_stored(event, state.log) }
+    invariant every event in page.events { is_as_granted(event, state.log, grant) }
     invariant erasure.has_expired(old state, state, from, page.next, now)
     invariant has_recorded(old state, state, consumer, from, page.next)
     invariant promises.are_kept(old state, state) and promises.only_erases(old state, state)
@@ -79,7 +91,9 @@ pub fn deliver(
     expired += erasure.expire(edit state, page.next, now)
     proof promises.add_up(old state, earlier, state)
 
-    delivery = deliver_event(edit state, consumer, page.next)
+    delivery = deliver_event(edit state, consumer, grant, page.next)
+
+    // Only what's sent is measured, or a page's end would give away the size of a hidden value.
     bytes += json.encode(delivery).size
     page.events.push(delivery)
     page.next += 1
@@ -88,13 +102,13 @@ pub fn deliver(
   page
 }
 
-spec fn is_as_stored(event: Delivery, log: EventLog) -> Bool {
+spec fn is_as_granted(event: Delivery, log: EventLog, grant: Grant) -> Bool {
   log.events.row(event.position) is some(stored)
     and event.at == stored.at
     and identical(event.fields, stored.fields)
-    and event.erased == stored.traveler_count - event.personal.size
+    and event.erased == stored.traveler_count - log.personal.count_in(:under(event.position))
     and every traveler: Traveler {
-      identical(event.personal.get(traveler), log.personal.row((event.position, traveler)))
+      grant.shows(log.personal.row((event.position, traveler)), event.personal.get(traveler))
     }
 }
 
@@ -109,21 +123,56 @@ spec fn is_in_time(event: Delivery, state: State, now: Moment) -> Bool {
 spec fn has_recorded(before: State, after: State, consumer: Consumer, from: Int, end: Int) -> Bool {
   every who: Consumer {
     every at: Position {
-      after.sent.was_sent(who, at)
-        == (before.sent.was_sent(who, at) or (who == consumer and from <= at < end))
+      is_sent = who == consumer and from <= at < end
+      after.sent.was_sent(who, at) == (before.sent.was_sent(who, at) or is_sent)
+        and every name: FieldName {
+          is_granted = is_sent and before.grants.get(consumer).allows(name)
+          has_recorded_if(is_granted, before, after, who, at, name)
+        }
     }
   }
 }
 
-fn deliver_event(edit state: State, consumer: Consumer, position: Position) -> Delivery {
-  event = state.log.events.get(position) else panic("the log has no gaps")
-  personal = state.log.personal_at(position)
-  state.sent.record(consumer, position)
-  Delivery {
-    position,
-    at: event.at,
-    erased: event.traveler_count - personal.size,
-    fields: event.fields,
-    personal,
+// A granted field is recorded if any traveler there has it. No other is, and none is forgotten.
+spec fn has_recorded_if(
+  is_granted: Bool,
+  before: State,
+  after: State,
+  who: Consumer,
+  at: Position,
+  name: FieldName,
+) -> Bool {
+  was_recorded = before.sent.was_sent_field(who, at, name)
+  if after.sent.was_sent_field(who, at, name) { return was_recorded or is_granted }
+  not was_recorded and every traveler: Traveler {
+    not (is_granted and after.log.personal.row((at, traveler)) is some(fields) and fields.has(name))
   }
+}
+
+fn deliver_event(
+  edit state: State,
+  consumer: Consumer,
+  grant: Grant,
+  position: Position,
+) -> Delivery {
+  event = state.log.events.get(position) else panic("the log has no gaps")
+  stored = state.log.personal_at(position)
+  erased = event.traveler_count - stored.size
+  personal = grant.filter(stored)
+  match grant {
+    :all => state.sent.record(consumer, position)
+    :only(_) => state.sent.record(consumer, position, only: names_in(personal))
+  }
+
+  Delivery { position, at: event.at, erased, fields: event.fields, personal }
+}
+
+fn names_in(personal: Map<Traveler, Fields>) -> Set<FieldName> {
+  claim every name: FieldName {
+    result.has(name) == any _, fields in personal { fields.has(name) }
+  }
+
+  var found = Set<FieldName>()
+  for _, fields in personal { found.extend(fields.keys()) }
+  found
 }
