@@ -61,6 +61,6 @@ pub fn Caller.may_run(self, command: Command) -> Bool {
     :read(_, _, _) | :notices(_) | :confirm(_) => @role is :consumer
     :sent(_) | :erase(_) | :status(_) | :report(_) | :hold(_, _) | :release(_) | :holds(_) =>
       @role is :operator
-    :grant(_, _) | :grants => @role is :operator
+    :grant(_, _) | :grants | :trace(_, _) => @role is :operator
   }
 }

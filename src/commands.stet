@@ -14,6 +14,7 @@ import ./rejection { Rejection }
 import ./report
 import ./requests { Requests }
 import ./state { database }
+import ./tracing
 
 data Appended is Json { position: Position }
 data Recipients is Json { consumers: List<Consumer> }
@@ -70,6 +71,7 @@ pub fn run(caller: Caller, command: Command, accounts: Accounts, keep: Duration)
     :holds(after) => json.encode(report.holds_after(database.state().holds, after))
     :grant(consumer, grant) => json.encode(set_grant(consumer, grant))
     :grants => json.encode(database.state().grants.list(accounts.consumer_names()))
+    :trace(traveler, after) => json.encode(trace_traveler(traveler, after))
   }
 }
 
@@ -156,4 +158,8 @@ fn set_grant(consumer: Consumer, grant: Grant) -> Done {
     state.grants.set(consumer, grant)
     Done {}
   })
+}
+
+fn trace_traveler(traveler: Traveler, after: Position?) -> tracing.Trace {
+  store.read_state(database.state(), state => tracing.list(state, traveler, after))
 }

@@ -120,6 +120,23 @@ pub fn Deliveries.recipients_of(self, position: Position, fields: Fields) -> Lis
   })
 }
 
+// Those of these fields that the consumer was sent at this position.
+pub fn Deliveries.fields_sent(
+  self,
+  who: Consumer,
+  at: Position,
+  fields: [FieldName],
+) -> List<FieldName> {
+  claim every name: FieldName {
+    result.has(name) == (fields.has(name) and @was_sent_field(who, at, name))
+  }
+
+  key = (at / block_size, who)
+  is_whole = @blocks.get(key) is some(bits) and has_bit(bits, at)
+  sent = @limited.get(key) else Limited {}
+  fields.filter(name => is_whole or sent.has_field(at, name))
+}
+
 // The consumers that were sent this position whole, or whose limited deliveries match.
 fn Deliveries.recipients_where(
   self,

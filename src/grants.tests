@@ -184,6 +184,11 @@ test "a held event goes by the grants, and a traveler with no fields is sent to 
     expect send("desk", "ERASE t-3") == `OK {"request":1}`
     expect_read("billing", 2, `{}`)
     expect_read("audit", 2, `{"t-3":{"mail":"c@x"}}`)
+    expect send("desk", "TRACE t-3")
+      == `OK {"events":[{"position":2,"fields":["mail"],"held":true,`
+        + `"sent":[{"consumer":"audit","fields":["mail"]}]}]}`
+    expect send("desk", "TRACE t-4")
+      == `OK {"events":[{"position":2,"fields":[],"held":true,"sent":[]}]}`
 
     expect send("desk", "RELEASE d-1") == `OK {"released":1}`
     expect all_notices() == ["audit t-3 [2]"]
@@ -245,5 +250,33 @@ test "whatever fails, a GRANT that was answered stays in force, and what was sen
       expect not page.contains("Ann")
       expect_read("crm", 1, `{}`, erased: 1)
     }
+  })
+}
+
+// ## TRACE
+
+test "TRACE names the fields that each consumer was ever sent, until they're erased" {
+  with_server(() => {
+    no_events = `OK {"events":[]}`
+    traced = `OK {"events":[{"position":1,"fields":["card","mail","name"],"held":false,"sent":[`
+      + `{"consumer":"billing","fields":["card","name"]},{"consumer":"crm","fields":["mail"]}]}]}`
+    share_first_event()
+    for command in ["TRACE t-1", "TRACE t-1 0"] { expect send("desk", command) == traced }
+    for command in ["TRACE t-1 1", "TRACE nobody"] { expect send("desk", command) == no_events }
+
+    grant("crm", `"*"`)
+    expect send("desk", "ERASE t-2") == `OK {"request":1}`
+    expect send("desk", "TRACE t-2") == no_events and send("desk", "TRACE t-1") == traced
+
+    grant("crm", `["name"]`)
+    expect_read("crm", 1, `{"t-1":{"name":"Ann"}}`, erased: 1)
+    grant("crm", "[]")
+    kill()
+    start([])
+    expect_read("crm", 1, `{}`, erased: 1)
+    expect send("desk", "TRACE t-1") == traced.replace(`["mail"]`, `["mail","name"]`)
+
+    expect send("desk", "ERASE t-1") == `OK {"request":2}`
+    expect send("desk", "TRACE t-1") == no_events
   })
 }

@@ -724,6 +724,7 @@ const every_command: List<(Text, Text)> = [
   ("desk", "RELEASE case-1"),
   ("desk", `GRANT {"consumer":"crm","fields":[]}`),
   ("desk", "GRANTS"),
+  ("desk", "TRACE t-ann"),
 ]
 
 test "each command gets its one reply, even if the client has closed its sending side" {

@@ -74,12 +74,26 @@ test "no later reply depends on a value that was erased, even to a producer that
 
       seen += [send("billing", "READ 1 9"), send("crm", "READ 1 9"), send("crm", "NOTICES")]
       wait(5s)
-      seen += ask_everything()
+      seen += ask_everything() + [send("desk", "TRACE t-ann"), send("desk", "TRACE t-bo")]
       start([])
     }
 
     expect seen.all(reply => not reply.is_empty() and not reply.contains(value))
     seen
+  })
+}
+
+// TRACE shows the names of fields, so here the value isn't used as one.
+test "a TRACE doesn't depend on a personal value" {
+  expect_same_for_any_name(value => {
+    expect send("desk", `GRANT {"consumer":"crm","fields":["name"]}`) == `OK {}`
+    event = `{"personal":{"t-ann":{"card":"<value>","name":"<value>"}}}`.replace("<value>", value)
+    for i in 1..=5 { expect send("shop", "APPEND k{i} {event}").starts_with("OK") }
+    for consumer in ["billing", "crm"] { expect send(consumer, "READ 1 1").contains(value) }
+
+    reply = send("desk", "TRACE t-ann")
+    expect reply.count("position") == 5
+    [reply]
   })
 }
 
@@ -130,6 +144,8 @@ test "a personal value isn't logged or quoted when its command is refused" {
 test "a personal value isn't logged at any point in its life, even if the disk fails there" {
   steps = [
     ("shop", "APPEND k1 {booking_for("t-ann", name)}"),
+    ("desk", `GRANT {"consumer":"billing","fields":["name"]}`),
+    ("billing", "READ 1 9"),
     ("crm", "READ 1 9"),
     ("legal", "HOLD case-1 1"),
     ("desk", "ERASE t-ann"),

@@ -23,6 +23,7 @@ pub type Command =
   | holds(after: Position?)
   | grant(Consumer, Grant)
   | grants
+  | trace(traveler: Traveler, after: Position?)
 
 pub fn parse(line: [u8]) -> Command {
   if line.strip_prefix("APPEND ") is some(arguments) {
@@ -51,6 +52,8 @@ pub fn parse(line: [u8]) -> Command {
     ["HOLDS"] => :holds(none)
     ["HOLDS", after] => :holds(Position.of(parse_number(after)))
     ["GRANTS"] => :grants
+    ["TRACE", traveler] => :trace(parse_name(traveler), none)
+    ["TRACE", traveler, after] => :trace(parse_name(traveler), Position.of(parse_number(after)))
     [verb, ..] if is_verb(verb) => fail Rejection.bad
     else => fail Rejection.unknown
   }
@@ -58,7 +61,7 @@ pub fn parse(line: [u8]) -> Command {
 
 fn is_verb(word: Str) -> Bool {
   word is "APPEND" | "READ" | "NOTICES" | "CONFIRM" | "SENT" | "ERASE" | "STATUS" | "REPORT"
-    | "HOLD" | "RELEASE" | "HOLDS" | "GRANT" | "GRANTS"
+    | "HOLD" | "RELEASE" | "HOLDS" | "GRANT" | "GRANTS" | "TRACE"
 }
 
 fn parse_number(word: Str) -> Int { word.parse_digits(10) else fail Rejection.bad }

@@ -30,6 +30,10 @@ test "a malformed command is refused" {
     `GRANT {"consumer":"crm","fields":"*","except":["card"]}`,
     `GRANT {"consumer":"crm","fields":[]} {}`,
     "GRANTS crm",
+    "TRACE",
+    "TRACE t/1",
+    "TRACE t-1 -1",
+    "TRACE t-1 1 1",
   ] {
     expect parse(line) fails :bad
   }

@@ -9,7 +9,7 @@ import ./rejection { Rejection }
 import ./state { State }
 
 // A page ends with the event that takes it past about this many bytes.
-const max_page_bytes = 128 << 10
+pub const max_page_bytes = 128 << 10
 
 pub type PageSize = Int where 1 <= it <= 1_000
 

@@ -5,7 +5,7 @@ import ./names { Consumer, Dispute, NoticeId, Position, RequestId, Traveler }
 import ./rejection { Rejection }
 import ./requests { Request, Requests }
 
-const page_size = 100
+pub const page_size = 100
 
 pub data Unconfirmed { consumer: Consumer, since: Moment }
 
