@@ -4,16 +4,18 @@
 pub type Person = ann | bo
 pub type Reader = billing | crm
 pub type Case = fare | fraud
+pub type Field = card | mail | seat
 
 // One person's fields in one event, and all that has happened to them.
 pub data Detail {
   person: Person,
-  seat: Text,
+  values: Map<Field, Text>,
+  sent: Set<(Reader, Field)> = Set(),
   is_asked: Bool = false,  // An ERASE has begun, so they may go once they aren't held.
   is_due: Bool = false,    // That has ended or their time is up, so they have to.
   is_erased: Bool = false,
   is_in_files: Bool = true,
-  known_to: Set<Reader> = Set(),  // those who were sent it, and haven't confirmed its erasure
+  known_to: Set<Reader> = Set(),  // those who were sent any, and haven't confirmed its erasure
 }
 
 pub data Booking {
@@ -26,15 +28,20 @@ pub data Booking {
   sent_to: Set<Reader> = Set(),
 }
 
-// Returns the details that the reader is sent.
-pub fn Booking.deliver(edit self, reader: Reader, now: Moment) -> List<Detail> {
+// Returns the details that the reader is sent, each with just the values that it may see.
+pub fn Booking.deliver(edit self, reader: Reader, granted: [Field], now: Moment) -> List<Detail> {
   @expire(now)
   @sent_to.add(reader)
+  var shown = List<Detail>()
   for edit detail in @details {
-    if not detail.is_erased { detail.known_to.add(reader) }
+    values = detail.values.filter((field, _) => granted.has(field))
+    if detail.is_erased or values.is_empty() { continue }
+    detail.known_to.add(reader)
+    for field, _ in values { detail.sent.add((reader, field)) }
+    shown.push(Detail { person: detail.person, values })
   }
 
-  @details.filter(detail => not detail.is_erased)
+  shown
 }
 
 pub fn Booking.expire(edit self, now: Moment) {
@@ -54,7 +61,11 @@ fn Booking.make_due(edit self, is_due: fn(Detail) -> Bool) {
   }
 }
 
-pub data Model { bookings: List<Booking> = [], asked_since_rewrite: Set<Person> = Set() }
+pub data Model {
+  bookings: List<Booking> = [],
+  asked_since_rewrite: Set<Person> = Set(),
+  grants: Map<Reader, List<Field>> = Map.of(Reader.all, reader => (reader, copy Field.all[..])),
+}
 
 pub fn Model.begin_erasing(edit self, person: Person) {
   @asked_since_rewrite.add(person)

@@ -5,12 +5,24 @@ import sim
 import ./bookings { broken_rule, keep, name }
 import ./erasure
 import ./events { Fields, NewEvent }
-import ./model { Booking, Case, Detail, Model, Person, Reader }
+import ./model { Booking, Case, Detail, Field, Model, Person, Reader }
 import ./names { NoticeId, Position, RequestId, Traveler }
 import ./reading
 import ./report
+import ./tracing
 
-type Step = append | deliver | ask | sweep | confirm | hold | release | rewrite | pass_time | expire
+type Step =
+  | append
+  | deliver
+  | ask
+  | sweep
+  | confirm
+  | hold
+  | release
+  | rewrite
+  | pass_time
+  | expire
+  | grant
 
 type Pair {
   state: State = State {},
@@ -32,6 +44,7 @@ fn Pair.take_step(edit self, step: Step, span: Int) {
     :hold => @hold(sim.one_of(Case.all), position, 1 + Sim.below(span))
     :release => @release(sim.one_of(Case.all))
     :rewrite => @rewrite()
+    :grant => @grant(sim.one_of(Reader.all))
     :pass_time => @now += keep / 4
     :expire => {
       _ = erasure.expire(edit @state, position, @now)
@@ -46,12 +59,33 @@ fn Pair.take_step(edit self, step: Step, span: Int) {
 fn one_field(field: Str, value: Str) -> Fields { Map<Text, Text>.of_pairs([(field, value)]) }
 
 fn personal_fields(details: [Detail]) -> Map<Traveler, Fields> {
-  Map.of(details, detail => (name(detail.person.name), one_field("seat", detail.seat)))
+  Map.of(details, detail => {
+    fields: Fields = Map.of_pairs(detail.values.map((field, value) => ("{field.name}", value)))
+    (name(detail.person.name), fields)
+  })
+}
+
+// Any of the fields, or none, and not in the order of their names.
+fn some_fields() -> List<Field> { Field.all.filter(_ => Sim.below(2) == 0).reversed() }
+
+fn Pair.grant(edit self, reader: Reader) {
+  if Sim.below(4) == 0 {
+    @state.grants.set(reader.name, :all)
+    @plain.grants[reader] = Field.all[..]
+  } else {
+    fields = some_fields()
+    @state.grants.set(reader.name, :only(Set.of(fields.map(field => "{field.name}"))))
+    @plain.grants[reader] = fields
+  }
 }
 
 fn Pair.append(edit self, people: [Person]) {
   position = @plain.bookings.size + 1
-  details = people.map(person => Detail { person, seat: "{person.name}'s in {position}" })
+  details = people.map(person => {
+    values = Map.of(some_fields(), field => (field, "{person.name}'s {field.name} in {position}"))
+    Detail { person, values }
+  })
+
   booking = Booking { position, at: @now, expires: @now + keep, train: "IC {position}", details }
   event = NewEvent { fields: one_field("train", booking.train), personal: personal_fields(details) }
   expect @state.log.append("shop", name("k{position}"), event, @now, keep) == position
@@ -67,13 +101,13 @@ fn Pair.deliver(edit self, reader: Reader, from: Position, count: reading.PageSi
       overdue += booking.details.count(detail => not detail.is_erased)
     }
 
-    sent = booking.deliver(reader, @now)
+    sent = booking.deliver(reader, @plain.grants[reader], @now)
     expect event == reading.Delivery {
       position: booking.position,
       at: booking.at,
       fields: one_field("train", booking.train),
       personal: personal_fields(sent),
-      erased: booking.details.size - sent.size,
+      erased: booking.details.count(detail => detail.is_erased),
     }
   }
 
@@ -166,7 +200,44 @@ fn Pair.compare(self) {
     expect Case.all.all(case => disputes.has(name(case.name)) == booking.holds.has(case))
   }
 
-  for person in Person.all { @compare_request(person) }
+  for person in Person.all {
+    @compare_request(person)
+    @compare_trace(person)
+  }
+}
+
+fn Pair.compare_trace(self, person: Person) {
+  var expected = List<tracing.TracedEvent>()
+  for booking in @plain.bookings {
+    detail = booking.details.first_where(each => each.person == person) else continue
+    if not detail.is_erased { expected.push(traced(booking, detail)) }
+  }
+
+  var after: Position? = none
+  for page in expected.chunks(100) {
+    expect tracing.list(@state, name(person.name), after).events == page
+    after = page.last()?.position
+  }
+
+  expect tracing.list(@state, name(person.name), after).events.is_empty()
+}
+
+fn traced(booking: Booking, detail: Detail) -> tracing.TracedEvent {
+  sent = Reader.all.map(reader => tracing.Recipient {
+    consumer: reader.name,
+    fields: field_names(field => detail.sent.has((reader, field))),
+  })
+
+  tracing.TracedEvent {
+    position: booking.position,
+    fields: field_names(field => detail.values.has(field)),
+    held: not booking.holds.is_empty(),
+    sent: sent.filter(recipient => not recipient.fields.is_empty()),
+  }
+}
+
+fn field_names(matches: fn(Field) -> Bool) -> List<Text> {
+  Field.all.filter(field => matches(field)).map(field => "{field.name}")
 }
 
 fn Pair.compare_request(self, person: Person) {
@@ -210,7 +281,7 @@ fn Pair.finish(edit self) {
 test "a short, busy history agrees with the model, and no step breaks a rule" (_seed: u64) {
   var pair = Pair {}
   pair.append(Person.all.filter(_ => Sim.below(3) > 0))
-  for _ in 0..90 { pair.take_step(sim.one_of(Step.all), span: 3) }
+  for _ in 0..100 { pair.take_step(sim.one_of(Step.all), span: 3) }
   pair.finish()
 }
 
@@ -222,6 +293,8 @@ test "a long history agrees with the model, whatever comes between the batches" 
   }
 
   for reader in Reader.all { pair.deliver(reader, 1 + Sim.below(70), 130) }
+  pair.grant(:crm)
+  pair.deliver(:crm, 100 + Sim.below(70), 130)
   pair.hold(:fare, 1 + Sim.below(140), 110 + Sim.below(110))
   pair.now += keep / 4 * Sim.below(4)
 
@@ -229,6 +302,6 @@ test "a long history agrees with the model, whatever comes between the batches" 
   pair.ask(:ann)
   pair.release(:fare)
   expect pair.erasing.has(:ann) and pair.holds_any(:fare)
-  for _ in 0..30 { pair.take_step(sim.one_of(Step.all), span: 220) }
+  for _ in 0..33 { pair.take_step(sim.one_of(Step.all), span: 220) }
   pair.finish()
 }
