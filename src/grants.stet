@@ -20,10 +20,13 @@ pub fn Grant.filter(self, take personal: Map<Traveler, Fields>) -> Map<Traveler,
   claim every traveler: Traveler { @shows((old personal).get(traveler), result.get(traveler)) }
 
   if self is :only(granted) {
-    for _, edit fields in personal { fields.retain((name, _) => granted.has(name)) }
+    for _, edit fields in personal { fields = fields.filter((name, _) => granted.has(name)) }
   }
 
   personal.retain((_, fields) => not fields.is_empty())
+
+  // What's hidden doesn't count toward a page's size, so the page mustn't keep the room for it.
+  personal.shrink_to_fit()
   personal
 }
 

@@ -1,5 +1,5 @@
 // Takes the built server through an erasure, with real sockets and files, the largest events and
-// pages, and consumers that read all the while.
+// pages, and consumers that read all the while. Then it reads the most that a grant can hide.
 import codec
 import exec
 import io
@@ -110,7 +110,34 @@ fn confirm_all(edit consumer: listener.Connection) {
   if positions != event_count { panic("the notices list {positions} positions") }
 }
 
-fn main() {
+// Appends 1,000 of the largest events, and hides nearly all of each from crm.
+fn fill_and_hide(port: net.Port) {
+  group = List.filled_by(499, i => "\"h{i}\":\{\"card\":\"{"x".repeat(110)}\"}").join(",")
+  event = `{"personal":{"t-cy":{"f0":"Cy"},<group>}}`.replace("<group>", group)
+  _ = tasks.map_index(producers, producer => as_client(port, "shop", shop => {
+    for i in 0..1_000 / producers { _ = call(edit shop, "APPEND h{producer}-{i} {event}") }
+  }))
+
+  fields = json.encode(List.filled_by(100, i => "f{i}"))
+  as_client(port, "desk", desk => {
+    _ = call(edit desk, "GRANT \{\"consumer\":\"crm\",\"fields\":{fields}}".pad_end(64 << 10))
+  })
+}
+
+fn read_past_hidden(port: net.Port) {
+  as_client(port, "crm", crm => {
+    page = call(edit crm, "READ {event_count + 2} 1000")
+    if page.count("Cy") != 1_000 or page.contains("card") { panic("the page isn't as granted") }
+  })
+
+  as_client(port, "desk", desk => {
+    traced = call(edit desk, "TRACE t-cy").count(`{"consumer":"crm","fields":["f0"]}`)
+    if traced != 100 { panic("TRACE has {traced} deliveries") }
+  })
+}
+
+// Runs `work` while the server is up, with these variables besides its tokens.
+fn with_server<E>(variables: List<exec.EnvVar>, work: fn(net.Port) fails E) {
   program = Env.get("PROGRAM") else panic("PROGRAM isn't set")
   port = settings.port("PORT") else panic("PORT isn't set")
   command =
@@ -123,11 +150,16 @@ fn main() {
   :started(server) = exec.start(command, exec.Start {
     output: :pipe,
     error: :inherit,
-    settings: tokens,
+    settings: tokens + variables,
   }) else panic("the server didn't start")
 
   if Exec.stream(server, :output)?.next() is none { panic("the server didn't start") }
 
+  work(port)
+  if exec.stop(server, :term, 10s) is not :exited(0) { panic("the server didn't stop cleanly") }
+}
+
+fn erase_while_reading(port: net.Port) {
   fill(port)
   as_client(port, "crm", crm => {
     if read_log(edit crm).count(ann) != event_count { panic("events are missing") }
@@ -151,6 +183,14 @@ fn main() {
   as_client(port, "desk", desk => {
     if call(edit desk, "REPORT") != `{"open":0,"requests":[]}` { panic("the request is open") }
   })
+}
 
-  if exec.stop(server, :term, 10s) is not :exited(0) { panic("the server didn't stop cleanly") }
+fn main() {
+  with_server([], port => {
+    erase_while_reading(port)
+    fill_and_hide(port)
+  })
+
+  // The hidden fields wouldn't fit in this.
+  with_server([exec.EnvVar { name: "STET_MEMORY", value: "64M" }], port => read_past_hidden(port))
 }
