@@ -83,8 +83,7 @@ pub fn Deliveries.record(
       return
     }
 
-    sent.positions |= bit(position)
-    for name in fields { sent.fields.get_or_insert(name, 0) |= bit(position) }
+    sent.add(position, fields)
     @limited.put(key, sent)
   } else {
     bits = @blocks.get(key) else 0
@@ -115,9 +114,17 @@ pub fn Deliveries.recipients_of(self, position: Position, fields: Fields) -> Lis
   claim every who: Consumer { result.has(who) == @was_sent_any(who, position, fields) }
 
   if fields.is_empty() { return [] }
-  @recipients_where(position, sent => {
-    sent.fields.any((name, bits) => has_bit(bits, position) and fields.has(name))
-  })
+  prove fields.has(fields.key_at(0))
+
+  found = @recipients_where(position, sent => sent.has_any(position, fields))
+  prove every who: Consumer {
+    found.has(who)
+      == (@was_sent_whole(who, position)
+        or (@limited.row((position / block_size, who)) is some(sent)
+          and sent.has_any(position, fields)))
+  }
+
+  found
 }
 
 // Those of these fields that the consumer was sent at this position.
@@ -141,8 +148,13 @@ pub fn Deliveries.fields_sent(
 fn Deliveries.recipients_where(
   self,
   position: Position,
-  matches: fn(Limited) -> Bool,
+  matches: pure fn(Limited) -> Bool,
 ) -> List<Consumer> {
+  claim every who: Consumer {
+    is_match = @limited.row((position / block_size, who)) is some(sent) and matches(sent)
+    result.has(who) == (@was_sent_whole(who, position) or is_match)
+  }
+
   var found = @whole_recipients(position)
   for consumer, sent in @limited_near(position) {
     if matches(sent) { found.push(consumer) }
@@ -190,6 +202,34 @@ fn Deliveries.limited_near(self, position: Position) -> Map<Consumer, Limited> {
 
 fn Limited.has_field(self, position: Position, name: FieldName) -> Bool {
   @fields.get(name) is some(bits) and has_bit(bits, position)
+}
+
+fn Limited.has_any(self, position: Position, fields: Fields) -> Bool {
+  claim result == any name: FieldName { fields.has(name) and @has_field(position, name) }
+
+  @fields.any((name, _) => fields.has(name) and @has_field(position, name))
+}
+
+fn Limited.add(edit self, position: Position, fields: Set<FieldName>) {
+  claim @positions == (old @positions | bit(position))
+  claim every at: Position {
+    every name: FieldName {
+      @has_field(at, name)
+        == ((old self).has_field(at, name)
+          or (at % block_size == position % block_size and fields.has(name)))
+    }
+  }
+
+  @positions |= bit(position)
+  for name in fields {
+    invariant every other: FieldName {
+      was = (old @fields).get(other)
+      is_done = fields.has(other) and not _rest.has(other)
+      @fields.get(other) == if is_done { some((was else 0) | bit(position)) } else { was }
+    }
+
+    @fields.get_or_insert(name, 0) |= bit(position)
+  }
 }
 
 fn bit(position: Position) -> u64 { u64(1) << (position % block_size) }

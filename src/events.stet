@@ -118,9 +118,7 @@ pub fn EventLog.has_all(self, from: Position, before: Position) -> Bool {
 
 // The personal fields of an event that haven't been erased.
 pub fn EventLog.personal_at(self, position: Position) -> Map<Traveler, Fields> {
-  claim every traveler: Traveler {
-    identical(result.get(traveler), @personal.row((position, traveler)))
-  }
+  claim @has_personal(position, result)
 
   rows = @personal.all().under(position).to_list()
   prove every row in rows { identical(@personal.row((position, row.0.1)), some(row.1)) }
@@ -131,6 +129,17 @@ pub fn EventLog.personal_at(self, position: Position) -> Map<Traveler, Fields> {
   }
 
   Map.of(rows, row => (row.0.1, row.1))
+}
+
+spec fn EventLog.has_personal(self, position: Position, personal: Map<Traveler, Fields>) -> Bool {
+  every traveler: Traveler {
+    identical(personal.get(traveler), @personal.row((position, traveler)))
+  }
+}
+
+// Whether the event has exactly this many travelers left.
+pub spec fn EventLog.has_travelers(self, position: Position, count: Int) -> Bool {
+  any left: Map<Traveler, Fields> { @has_personal(position, left) and left.size == count }
 }
 
 // The first `limit` positions in `from..before` that still have fields of this traveler.

@@ -56,15 +56,13 @@ pub fn deliver(
   }
 
   // Exactly the page is recorded as sent, and only to this consumer.
-  claim if succeeds { has_recorded(old state, state, consumer, from, result.next) }
+  claim if succeeds {
+    has_recorded(old state, state, consumer, state.grants.get(consumer), from, result.next)
+  }
 
   // Whatever the grant, no traveler goes out unless erasing them would give this consumer a notice.
   claim if succeeds {
-    every event in result.events {
-      every traveler, _ in event.personal {
-        promises.was_sent(state, consumer, (event.position, traveler))
-      }
-    }
+    every event in result.events { would_be_chased(event, state, consumer) }
   }
 
   claim promises.are_kept(old state, state) and promises.only_erases(old state, state)
@@ -80,7 +78,7 @@ pub fn deliver(
     invariant every i, event in page.events { event.position == from + i }
     invariant every event in page.events { is_as_granted(event, state.log, grant) }
     invariant erasure.has_expired(old state, state, from, page.next, now)
-    invariant has_recorded(old state, state, consumer, from, page.next)
+    invariant has_recorded(old state, state, consumer, grant, from, page.next)
     invariant promises.are_kept(old state, state) and promises.only_erases(old state, state)
     invariant state.requests.still_waits((old state).requests)
 
@@ -99,6 +97,10 @@ pub fn deliver(
     page.next += 1
   }
 
+  prove every event in page.events { would_be_chased(event, state, consumer) } by {
+    sent_travelers_are_on_record(old state, state, consumer, grant, from, page.next, event)
+  }
+
   page
 }
 
@@ -106,7 +108,7 @@ spec fn is_as_granted(event: Delivery, log: EventLog, grant: Grant) -> Bool {
   log.events.row(event.position) is some(stored)
     and event.at == stored.at
     and identical(event.fields, stored.fields)
-    and event.erased == stored.traveler_count - log.personal.count_in(:under(event.position))
+    and log.has_travelers(event.position, stored.traveler_count - event.erased)
     and every traveler: Traveler {
       grant.shows(log.personal.row((event.position, traveler)), event.personal.get(traveler))
     }
@@ -120,13 +122,20 @@ spec fn is_in_time(event: Delivery, state: State, now: Moment) -> Bool {
   }
 }
 
-spec fn has_recorded(before: State, after: State, consumer: Consumer, from: Int, end: Int) -> Bool {
+spec fn has_recorded(
+  before: State,
+  after: State,
+  consumer: Consumer,
+  grant: Grant,
+  from: Int,
+  end: Int,
+) -> Bool {
   every who: Consumer {
     every at: Position {
       is_sent = who == consumer and from <= at < end
       after.sent.was_sent(who, at) == (before.sent.was_sent(who, at) or is_sent)
         and every name: FieldName {
-          is_granted = is_sent and before.grants.get(consumer).allows(name)
+          is_granted = is_sent and grant.allows(name)
           has_recorded_if(is_granted, before, after, who, at, name)
         }
     }
@@ -149,12 +158,50 @@ spec fn has_recorded_if(
   }
 }
 
+spec fn would_be_chased(event: Delivery, state: State, consumer: Consumer) -> Bool {
+  every traveler: Traveler {
+    if event.personal.has(traveler) {
+      promises.was_sent(state, consumer, (event.position, traveler))
+    }
+  }
+}
+
+proof fn sent_travelers_are_on_record(
+  before: State,
+  after: State,
+  consumer: Consumer,
+  grant: Grant,
+  from: Int,
+  end: Int,
+  event: Delivery,
+) {
+  require has_recorded(before, after, consumer, grant, from, end)
+  require from <= event.position < end, is_as_granted(event, after.log, grant)
+
+  claim would_be_chased(event, after, consumer)
+
+  // A traveler who's shown has a first field, which is stored, granted and so recorded.
+  prove every traveler: Traveler {
+    if event.personal.get(traveler) is some(shown) {
+      not shown.is_empty()
+        and shown.has(shown.key_at(0))
+        and grant.allows(shown.key_at(0))
+        and after.log.personal.row((event.position, traveler)) is some(stored)
+        and stored.has(shown.key_at(0))
+        and after.sent.was_sent_field(consumer, event.position, shown.key_at(0))
+    }
+  }
+}
+
 fn deliver_event(
   edit state: State,
   consumer: Consumer,
   grant: Grant,
   position: Position,
 ) -> Delivery {
+  claim result.position == position and is_as_granted(result, state.log, grant)
+  claim has_recorded(old state, state, consumer, grant, position, position + 1)
+
   event = state.log.events.get(position) else panic("the log has no gaps")
   stored = state.log.personal_at(position)
   erased = event.traveler_count - stored.size

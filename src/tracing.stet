@@ -1,5 +1,6 @@
 // Tells an operator which consumers were sent which of a traveler's fields.
 import json { Json }
+import ./events { Fields }
 import ./names { Consumer, FieldName, Position, Traveler }
 import ./reading
 import ./report
@@ -42,9 +43,19 @@ fn describe(state: State, traveler: Traveler, position: Position) -> TracedEvent
   stored =
     state.log.personal.get((position, traveler)) else panic("the index only finds stored rows")
   fields = stored.keys().sorted()
-  sent = state.sent.recipients_of(position, stored).map(consumer => {
-    Recipient { consumer, fields: state.sent.fields_sent(consumer, position, fields) }
-  })
+  prove every name: FieldName { fields.has(name) == stored.has(name) }
+
+  consumers = state.sent.recipients_of(position, stored)
+  var sent = List<Recipient>()
+  for done, consumer in consumers {
+    invariant every who: Consumer {
+      sent.any(each => each.consumer == who) == consumers[..done].has(who)
+    }
+
+    invariant every each in sent { was_sent_exactly(each, state, position, stored) }
+
+    sent.push(Recipient { consumer, fields: state.sent.fields_sent(consumer, position, fields) })
+  }
 
   TracedEvent { position, fields, held: state.holds.held.has(position), sent }
 }
@@ -58,10 +69,12 @@ spec fn is_exact(event: TracedEvent, state: State, traveler: Traveler) -> Bool {
     and (every who: Consumer {
       event.sent.any(sent => sent.consumer == who) == state.sent.was_sent_any(who, at, stored)
     })
-    and every sent in event.sent {
-      every name: FieldName {
-        sent.fields.has(name)
-          == (stored.has(name) and state.sent.was_sent_field(sent.consumer, at, name))
-      }
-    }
+    and every sent in event.sent { was_sent_exactly(sent, state, at, stored) }
+}
+
+spec fn was_sent_exactly(sent: Recipient, state: State, at: Position, stored: Fields) -> Bool {
+  every name: FieldName {
+    sent.fields.has(name)
+      == (stored.has(name) and state.sent.was_sent_field(sent.consumer, at, name))
+  }
 }
