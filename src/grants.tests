@@ -7,8 +7,9 @@ import ./main
 
 with scenarios
 
-fn with_server(scene: fn(), keep: Str = "90d") {
+fn with_server(scene: fn(), keep: Str = "90d", files: [(Str, [u8])] = []) {
   scenarios.run(main.main, autostart: false, settings: clients.settings_keeping(keep), () => {
+    for (name, contents) in files { scenarios.write_file("data/{name}", contents) }
     tokens = ["seats", "crm", "billing", "audit"].map(name => "{name}:the-test-token-of-{name}")
     start(["CONSUMERS={tokens.join(",")},crm:the-second-token-of-crm"])
     scene()
@@ -278,5 +279,22 @@ test "TRACE names the fields that each consumer was ever sent, until they're era
 
     expect send("desk", "ERASE t-1") == `OK {"request":2}`
     expect send("desk", "TRACE t-1") == no_events
+  })
+}
+
+// ## Old data
+
+// The journal that the program wrote before it had grants, once seats had read `ann_and_bo`.
+const old_journal = embed "../test/before-grants/"
+
+test "what was sent before there were grants counts as sent with all its fields" {
+  with_server(files: old_journal, () => {
+    grant("seats", "[]")
+    expect_read("seats", 1, `{}`)
+    expect send("desk", "SENT 1") == `OK {"consumers":["seats"]}`
+    expect send("desk", "TRACE t-1")
+      .ends_with(`"sent":[{"consumer":"seats","fields":["card","mail","name"]}]}]}`)
+    expect send("desk", "ERASE t-1") == `OK {"request":1}`
+    expect all_notices() == ["seats t-1 [1]"]
   })
 }
