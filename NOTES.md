@@ -30,9 +30,12 @@ None.
 - A hold covers every traveler in its event, and doesn't bring back what's been erased. Releasing a dispute that holds nothing succeeds, with a count of 0.
 - A notice lists 100 positions at most, so one request may give a consumer several. Confirming twice is harmless.
 - A page ends early at about 128 KiB, or if it had many overdue fields to erase, so only an empty one means the end of the log. A READ from beyond the next position is `missing`, and any further input ends a READ's wait, as does the end of the input.
+- Hidden fields don't count toward a page's size. So a READ of 1,000 of the largest events, with little of them granted, holds up other writes for up to a second.
+- TRACE goes by what's stored, so it lists overdue fields until they're erased.
+- Only `"*"` in place of a list means all. `["*"]` grants a field of that name.
 - Keys are each producer's own and are kept for good, as are shared fields, so neither may hold personal details.
 - A retry is only compared with what hasn't been erased. So a different event under a used key, if it only differs in the erased travelers, gets the old position and isn't stored.
-- There's no limit on consumers, but an event's expiry makes all of its notices in one change. For 500 travelers, that holds up other writes for 0.4 s with 100 consumers, and 2.6 s with 400. If it doesn't fit in memory, as with long ids, 100 consumers and a limit of 128 MB, the event doesn't expire, and only the server's log says so.
+- There's no limit on consumers, but an event's expiry makes all of its notices in one change. For 500 travelers, that holds up other writes for 0.4 s with 100 consumers, and 2.6 s with 400. Lists of fields add to that, up to 4.5 s when 100 consumers were each sent 60 KB of field names from neighboring events. If it doesn't fit in memory, as with long ids, 100 consumers and a limit of 128 MB, the event doesn't expire, and only the server's log says so.
 - Erasures share one rewrite of all the files, which takes longer as the log grows.
 - The files are rewritten within a few seconds of an erasure, or on a large log, after four times as long as the last rewrite took.
 - Every ERASE waits for a rewrite, even if it finds nothing, since the files may hold part of an APPEND that failed.

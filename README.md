@@ -1,6 +1,6 @@
 # Erasable booking event log
 
-A TCP log of booking events that can forget a traveler. Producers mark personal fields with a made-up traveler id. When an operator asks, or when their time is up, the server removes those fields, rewrites its files, and chases a confirmation from each consumer that was sent them.
+A TCP log of booking events that can forget a traveler. Producers mark personal fields with a made-up traveler id. When an operator asks, or when their time is up, the server removes those fields, rewrites its files, and chases a confirmation from each consumer that was sent them. An operator can also limit the personal fields that each consumer is sent, and trace who has which.
 
 ## Running it
 
@@ -20,7 +20,9 @@ In another terminal, with bash:
       grep -m2 -v ^REMIND <&3 | tail -1
     }
     as shop 'APPEND b-1 {"fields":{"train":"IC 5"},"personal":{"t-1":{"name":"Ann"},"t-2":{"name":"Bo"}}}'
+    as desk 'GRANT {"consumer":"billing","fields":["name"]}'
     as billing 'READ 1 10'    # has Ann and Bo
+    as desk 'TRACE t-1'       # billing was sent her name
     as desk 'ERASE t-1'       # OK {"request":1}
     as crm 'READ 1 10'        # has only Bo, so crm gets no notice
     as desk 'REPORT'          # billing hasn't confirmed
@@ -36,8 +38,8 @@ A command is one line of up to 64 KiB, and the first is `AUTH token`. Each gets 
 | Role | Command | What it does |
 |-|-|-|
 | producer | `APPEND key {json}` | Adds an event, and returns its `position`, counting from 1. Values are strings. `fields` are kept for good, and `personal` has the fields of up to 500 travelers. A retry with the same key stores nothing. |
-| consumer | `READ from count [seconds]` | Returns up to `count` (1,000 at most) `events`, and the `next` position. At the end of the log, it waits up to `seconds` (30 at most). An event's `erased` is how many travelers it has lost. |
-| consumer | `NOTICES [after]` | Lists its unconfirmed notices. Each names a traveler, and the positions at which this consumer was sent their fields. |
+| consumer | `READ from count [seconds]` | Returns up to `count` (1,000 at most) `events`, and the `next` position. At the end of the log, it waits up to `seconds` (30 at most). An event has only the personal fields that the consumer is granted when the page is made, and leaves out a traveler with none to show. Its `erased` is how many travelers it has lost, which is the same for every consumer. |
+| consumer | `NOTICES [after]` | Lists its unconfirmed notices. Each names a traveler, and the positions at which this consumer was ever sent any of their fields, whatever its grant is now. |
 | consumer | `CONFIRM notice` | Says that it has forgotten those fields. |
 | operator | `ERASE traveler` | Erases the traveler from every event so far that isn't held, and returns the `request`. |
 | operator | `STATUS request` | Says whether it's `complete`, and what it waits for: `erasing`, `rewriting`, `held` events or `unconfirmed` consumers. |
@@ -45,9 +47,12 @@ A command is one line of up to 64 KiB, and the first is `AUTH token`. Each gets 
 | operator | `HOLD dispute position…` | Holds up to 1,000 events at a time, which puts off their erasure. |
 | operator | `RELEASE dispute` | Ends the dispute's holds, and erases what was waiting only for them. |
 | operator | `HOLDS [after]` | Lists the held positions, and their disputes. |
-| operator | `SENT position` | Lists the consumers that were sent it. |
+| operator | `SENT position` | Lists the consumers that were sent it, with or without personal fields. |
+| operator | `GRANT {"consumer":"crm","fields":["mail"]}` | Replaces the list of personal fields that the consumer may be sent: up to 100 different names, which match exactly. `"*"` in place of the list is all, which every consumer starts with. The consumer needn't have a token yet. |
+| operator | `GRANTS` | Lists the `grants`, in that form, of each consumer that has a token or a list. |
+| operator | `TRACE traveler [after]` | Lists the `events` that still have the traveler. Each has its `position`, the names of the traveler's `fields`, whether it's `held`, and in `sent`, each `consumer` that was ever sent any of those `fields`, and which. |
 
-NOTICES, REPORT and HOLDS list 100 at a time. For more, pass the last number that you got as `after`.
+NOTICES, REPORT, HOLDS and TRACE list 100 at a time. For more, pass the last number that you got as `after`. TRACE also ends early at about 128 KiB, so only an empty list means the end. GRANTS and TRACE sort consumers and field names by their bytes. Operators see the names of fields, so keep personal details out of those.
 
 A consumer with unconfirmed notices is also sent `REMIND {"oldest":1,"newest":3}` between replies: when it signs in, when it has a new notice, and each minute until it has confirmed them all.
 
@@ -63,7 +68,7 @@ Of every change that the server makes:
 - A stored event's position and shared fields never change, and no position is skipped.
 - Personal fields in an earlier event are never altered, and never put back once erased.
 - Fields are only erased under an open request for their traveler, where an operator asked for that request or the event's time is up. Nothing is erased from a held event.
-- Each consumer that's on record as sent the erased fields gets a notice under that request, and no other does. A record of what was sent is never lost.
+- Each consumer that's on record as sent any of the erased fields gets a notice under that request, and no other does, whatever the grants are. A record of a position or a field that was sent is never lost.
 - A notice stays until its own consumer's confirmation is recorded.
 - A request is never dropped, and never completed while it has an unconfirmed notice, or has put off fields that are still stored.
 
@@ -72,8 +77,10 @@ Of each command, from its parsed arguments to the values in its reply:
 - ERASE leaves other travelers alone, and what this one books afterward. An expiry leaves other events alone. RELEASE only erases what was put off.
 - HOLD holds each event that it names, and neither it nor RELEASE changes another dispute's holds.
 - APPEND with a new key stores the event as it was sent, at the next position.
-- A READ's page starts where it was asked to, skips no position, and is only empty at the end of the log. It has exactly the stored shared and personal fields, and none that are overdue unless they're held. Exactly its positions are recorded as sent.
-- Only a consumer can read or confirm, and only under its own name. Only an operator can erase, hold or release.
+- A READ's page starts where it was asked to, skips no position, and is only empty at the end of the log. It has exactly the stored shared fields and the stored personal fields that its consumer is granted, and none that are overdue unless they're held. It names no traveler without a field, and `erased` doesn't count hidden ones. Exactly its positions, and of the stored fields exactly those that it has, are added to the record of what was sent.
+- GRANT replaces that consumer's grant, and no other's.
+- For each event that it lists, TRACE names exactly the traveler's stored fields, and exactly who is on record as sent which of them. That it lists all of their events, in order, is only tested.
+- Only a consumer can read or confirm, and only under its own name. Only an operator can erase, hold, release or grant.
 
 The proofs take the library's store on trust, and are about changes that finish: a full disk or a failed check can still refuse one. Most follow a store from when it was empty, so they don't vouch for what an earlier build saved.
 
@@ -88,8 +95,9 @@ A change that fails a check isn't saved. Besides repeating the simpler rules abo
 ## What's only tested
 
 - That the work gets done: an ERASE and a RELEASE end, fields expire without being read, and a request with nothing to wait for is completed.
-- That NOTICES, REPORT, HOLDS and the rest of STATUS list the right things. Random histories, some with hundreds of events and steps between the batches, are compared with a plain model.
+- That NOTICES, REPORT, HOLDS, GRANTS and the rest of STATUS list the right things. Random histories, some with hundreds of events and steps between the batches, are compared with a plain model.
 - That erased values have left the files before a request is complete. It's proved that each ERASE and each erasure asks for a new rewrite, and that a rewrite is only recorded if it succeeded, for what was saved before it began. What it removes is only tested, and so is that no other change ends a request's wait for one.
-- That personal values stay out of the server's log lines, that operators' replies and notices don't depend on them, and that no reply depends on an erased one. Timing isn't compared.
+- That personal values stay out of the server's log lines, that operators' replies and notices don't depend on them, that no reply depends on an erased one, and that nothing a consumer is sent, even where its page ends, depends on one outside its grant. Timing isn't compared.
 - Crashes, power failures, a bad disk and clients that race, all in simulation.
-- Parsing, sign-in, the other commands' roles, a READ's wait, the size of a page, reminders and the JSON of the replies.
+- That data from before there were grants still opens, and counts as sent with all its fields.
+- Parsing, sign-in, the other commands' roles, a READ's wait, the size of a page, the order of names, reminders and the JSON of the replies.
