@@ -324,7 +324,9 @@ fn ask_each(edit to_forget: ToForget, consumers: [Consumer], position: Position)
   }
 
   // It makes no empty notice.
-  claim every who, positions in to_forget { not positions.is_empty() or (old to_forget).has(who) }
+  claim if every _, listed in old to_forget { not listed.is_empty() } {
+    every _, listed in to_forget { not listed.is_empty() }
+  }
 
   for done, consumer in consumers {
     invariant every who: Consumer {

@@ -77,6 +77,8 @@ pub fn deliver(
     invariant if page.events.is_empty() { bytes == 0 and expired == 0 }
     invariant every i, event in page.events { event.position == from + i }
     invariant every event in page.events { is_as_granted(event, state.log, grant) }
+
+    // Later turns only erase from later events, so those in the page stay as they were read.
     invariant erasure.has_expired(old state, state, from, page.next, now)
     invariant has_recorded(old state, state, consumer, grant, from, page.next)
     invariant promises.are_kept(old state, state) and promises.only_erases(old state, state)
