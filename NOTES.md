@@ -1,7 +1,7 @@
 # Notes
 
 ## Open questions
-None.
+- Should FIND match a traveler's field that the consumer isn't granted? Its ticket makes no exception for grants, but a match would confirm a guess at a hidden value, which rule 9 forbids. So it doesn't match, and a consumer with a list needs `mail` on it to find a booking by a traveler's mail.
 
 ## Rules that must always hold
 1. An event keeps its position and its shared fields for good, and no position is skipped or used twice.
@@ -14,6 +14,8 @@ None.
 8. My details are never in the server's log lines or in a reply to an operator, and once they're erased, no reply depends on them. A field's value is a personal detail, but its name isn't.
 9. A consumer is never sent a personal value outside its grant, and nothing that it's sent depends on such a value.
 10. TRACE names exactly who was sent which of my stored fields, and never shows a value.
+11. Going on from each `next` of a FIND, a consumer gets every matching event once, in order, and no other. An event matches by the fields that a READ would send that consumer.
+12. A consumer never gets a notice for an event that FIND only passed over.
 
 ## Other rules
 - A position and its fields count as sent just before their page goes out. If the connection or the server fails then, the consumer may be in a TRACE, and get a notice, for values that never arrived.
@@ -29,8 +31,10 @@ None.
 - An event's time limit is fixed when it's appended. Changing `--keep` only affects new events.
 - A hold covers every traveler in its event, and doesn't bring back what's been erased. Releasing a dispute that holds nothing succeeds, with a count of 0.
 - A notice lists 100 positions at most, so one request may give a consumer several. Confirming twice is harmless.
-- A page ends early at about 128 KiB, or if it had many overdue fields to erase, so only an empty one means the end of the log. A READ from beyond the next position is `missing`, and any further input ends a READ's wait, as does the end of the input.
+- A page ends early at about 128 KiB, or if it had many overdue fields to erase, so a READ has only reached the end of the log when its page is empty. A READ from beyond the next position is `missing`, and any further input ends a READ's wait, as does the end of the input.
 - Hidden fields don't count toward a page's size. So a READ of 1,000 of the largest events, with little of them granted, holds up other writes for up to a second.
+- FIND doesn't match an erased field, or an overdue one unless its event is held. Like a READ, it erases the overdue fields of each event that it looks at.
+- A FIND for a field outside the consumer's grant isn't refused, and still matches a shared field of that name.
 - TRACE goes by what's stored, so it lists overdue fields until they're erased.
 - Only `"*"` in place of a list means all. `["*"]` grants a field of that name.
 - Keys are each producer's own and are kept for good, as are shared fields, so neither may hold personal details.
@@ -39,6 +43,6 @@ None.
 - Erasures share one rewrite of all the files, which takes longer as the log grows.
 - The files are rewritten within a few seconds of an erasure, or on a large log, after four times as long as the last rewrite took.
 - Every ERASE waits for a rewrite, even if it finds nothing, since the files may hold part of an APPEND that failed.
-- A READ that can't be recorded, as when the disk is full, is refused.
+- A READ or a FIND that can't be recorded, as when the disk is full, is refused.
 - A producer or an operator that's silent for a minute is disconnected. A consumer isn't, so that it can listen for reminders.
 - After 30 wrong tokens, a public address gets one try every two seconds, and is `denied` in between. That doesn't apply to a token of 16 bytes or more.
