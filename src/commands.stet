@@ -25,7 +25,7 @@ data Released is Json { released: Int }
 // Returns the JSON of the reply. `keep` is how long a new event's personal fields are kept.
 pub fn run(caller: Caller, command: Command, accounts: Accounts, keep: Duration) -> Text {
   // A page is only made for a consumer, and is recorded under its own name. So is a confirmation.
-  claim before reading.deliver(_, name, _, _, _) {
+  claim before reading.deliver(_, name, _, _, _, _) {
     caller.role is :consumer and name == caller.name
   }
 

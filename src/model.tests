@@ -29,8 +29,7 @@ pub data Booking {
 }
 
 // Returns the details that the reader is sent, each with just the values that it may see.
-pub fn Booking.deliver(edit self, reader: Reader, granted: [Field], now: Moment) -> List<Detail> {
-  @expire(now)
+pub fn Booking.deliver(edit self, reader: Reader, granted: [Field]) -> List<Detail> {
   @sent_to.add(reader)
   var shown = List<Detail>()
   for edit detail in @details {
@@ -42,6 +41,14 @@ pub fn Booking.deliver(edit self, reader: Reader, granted: [Field], now: Moment)
   }
 
   shown
+}
+
+// Whether a reader with this grant finds the booking by this field.
+pub fn Booking.has_field(self, name: Str, value: Str, granted: [Field]) -> Bool {
+  if name == "train" { return @train == value }
+  field = Field.from_name(name) else return false
+  granted.has(field)
+    and @details.any(detail => not detail.is_erased and detail.values.get(field) == value)
 }
 
 pub fn Booking.expire(edit self, now: Moment) {

@@ -22,21 +22,27 @@ pub data Delivery is Json {
   erased: Int,
 }
 
+// `next` is the first position that wasn't looked at.
 pub data Page is Json { events: List<Delivery>, next: Position }
 
+// What a FIND looks for, among an event's shared fields and its travelers'.
+pub data Search is Json { field: FieldName, value: Text }
+
 // Reads events and records them as sent. Both happen in one change, which is saved before the page
-// goes out, so neither an erasure nor a crash can miss a consumer.
+// goes out, so neither an erasure nor a crash can miss a consumer. With a `search`, it passes over
+// the events that don't match, though they still count toward `count`.
 pub fn deliver(
   edit state: State,
   consumer: Consumer,
   from: Position,
   count: PageSize,
   now: Moment,
+  search: Search? = none,
 ) -> Page {
   claim fails == (from > state.log.next)
 
-  // It skips no position, and it's only empty at the end of the log.
-  claim if succeeds {
+  // Without a search it skips no position, and it's only empty at the end of the log.
+  claim if succeeds and search is none {
     result.next == from + result.events.size
       and result.next <= min(from + count, state.log.next)
       and result.events.is_empty() == (from == state.log.next)
@@ -57,7 +63,7 @@ pub fn deliver(
 
   // Exactly the page is recorded as sent, and only to this consumer.
   claim if succeeds {
-    has_recorded(old state, state, consumer, state.grants.get(consumer), from, result.next)
+    has_recorded(old state, state, consumer, state.grants.get(consumer), result.events)
   }
 
   // Whatever the grant, no traveler goes out unless erasing them would give this consumer a notice.
@@ -72,15 +78,18 @@ pub fn deliver(
 
   grant = state.grants.get(consumer)
   var page = Page { events: [], next: from }, bytes = 0, expired = 0
-  while page.next < state.log.next and page.events.size < count {
-    invariant page.next == from + page.events.size
-    invariant if page.events.is_empty() { bytes == 0 and expired == 0 }
-    invariant every i, event in page.events { event.position == from + i }
+  while page.next < state.log.next and page.next - from < count {
+    invariant if page.next == from { bytes == 0 and expired == 0 }
+    invariant if search is none {
+      page.next == from + page.events.size
+        and every i, event in page.events { event.position == from + i }
+    }
+
     invariant every event in page.events { is_as_granted(event, state.log, grant) }
 
     // Later turns only erase from later events, so those in the page stay as they were read.
     invariant erasure.has_expired(old state, state, from, page.next, now)
-    invariant has_recorded(old state, state, consumer, grant, from, page.next)
+    invariant has_recorded(old state, state, consumer, grant, page.events)
     invariant promises.are_kept(old state, state) and promises.only_erases(old state, state)
     invariant state.requests.still_waits((old state).requests)
 
@@ -91,16 +100,20 @@ pub fn deliver(
     expired += erasure.expire(edit state, page.next, now)
     proof promises.add_up(old state, earlier, state)
 
-    delivery = deliver_event(edit state, consumer, grant, page.next)
+    // A search only sees what would be sent, or a match would confirm a guess at a hidden value.
+    delivery = as_granted(state.log, grant, page.next)
+    page.next += 1
+    if search is some(wanted) and not wanted.matches(delivery) { continue }
+
+    record(edit state, consumer, grant, delivery)
 
     // Only what's sent is measured, or a page's end would give away the size of a hidden value.
     bytes += json.encode(delivery).size
     page.events.push(delivery)
-    page.next += 1
   }
 
   prove every event in page.events { would_be_chased(event, state, consumer) } by {
-    sent_travelers_are_on_record(old state, state, consumer, grant, from, page.next, event)
+    sent_travelers_are_on_record(old state, state, consumer, grant, page.events, event)
   }
 
   page
@@ -129,12 +142,11 @@ spec fn has_recorded(
   after: State,
   consumer: Consumer,
   grant: Grant,
-  from: Int,
-  end: Int,
+  page: [Delivery],
 ) -> Bool {
   every who: Consumer {
     every at: Position {
-      is_sent = who == consumer and from <= at < end
+      is_sent = who == consumer and page.any(event => event.position == at)
       after.sent.was_sent(who, at) == (before.sent.was_sent(who, at) or is_sent)
         and every name: FieldName {
           is_granted = is_sent and grant.allows(name)
@@ -173,12 +185,11 @@ proof fn sent_travelers_are_on_record(
   after: State,
   consumer: Consumer,
   grant: Grant,
-  from: Int,
-  end: Int,
+  page: [Delivery],
   event: Delivery,
 ) {
-  require has_recorded(before, after, consumer, grant, from, end)
-  require from <= event.position < end, is_as_granted(event, after.log, grant)
+  require has_recorded(before, after, consumer, grant, page)
+  require page.has(event), is_as_granted(event, after.log, grant)
 
   claim would_be_chased(event, after, consumer)
 
@@ -195,25 +206,29 @@ proof fn sent_travelers_are_on_record(
   }
 }
 
-fn deliver_event(
-  edit state: State,
-  consumer: Consumer,
-  grant: Grant,
-  position: Position,
-) -> Delivery {
-  claim result.position == position and is_as_granted(result, state.log, grant)
-  claim has_recorded(old state, state, consumer, grant, position, position + 1)
+fn as_granted(log: EventLog, grant: Grant, position: Position) -> Delivery {
+  claim result.position == position and is_as_granted(result, log, grant)
 
-  event = state.log.events.get(position) else panic("the log has no gaps")
-  stored = state.log.personal_at(position)
+  event = log.events.get(position) else panic("the log has no gaps")
+  stored = log.personal_at(position)
   erased = event.traveler_count - stored.size
-  personal = grant.filter(stored)
-  match grant {
-    :all => state.sent.record(consumer, position)
-    :only(_) => state.sent.record(consumer, position, only: names_in(personal))
+  Delivery { position, at: event.at, erased, fields: event.fields, personal: grant.filter(stored) }
+}
+
+fn Search.matches(self, event: Delivery) -> Bool {
+  event.fields.get(@field) == @value
+    or event.personal.any((_, fields) => fields.get(@field) == @value)
+}
+
+fn record(edit state: State, consumer: Consumer, grant: Grant, event: Delivery) {
+  claim if is_as_granted(event, state.log, grant) {
+    has_recorded(old state, state, consumer, grant, [event])
   }
 
-  Delivery { position, at: event.at, erased, fields: event.fields, personal }
+  match grant {
+    :all => state.sent.record(consumer, event.position)
+    :only(_) => state.sent.record(consumer, event.position, only: names_in(event.personal))
+  }
 }
 
 fn names_in(personal: Map<Traveler, Fields>) -> Set<FieldName> {

@@ -40,3 +40,37 @@ test "a page ends early if it has much to erase" {
   for _ in 0..60 { book(edit state, ["t-ann", "t-bo"]) }
   expect deliver(edit state, "crm", 1, 1_000, now + keep).next == 51
 }
+
+// ## With a search
+
+fn for_seat(value: Str) -> Search { Search { field: "seat", value } }
+fn Page.positions(self) -> List<Position> { @events.map(event => event.position) }
+
+test "a search doesn't match overdue fields unless they're held, even before they're erased" {
+  var state = State {}
+  for _ in 0..2 { book(edit state, ["t-ann"]) }
+  erasure.hold(edit state, "case-1", [2])
+
+  expect deliver(edit state, "billing", 1, 9, now + keep - 1ms, for_seat("4")).positions() == [1, 2]
+  expect deliver(edit state, "crm", 1, 9, now + keep, for_seat("4")).positions() == [2]
+  expect state.sent.recipients(1) == ["billing"] and state.sent.recipients(2) == ["billing", "crm"]
+}
+
+test "only the events that match count toward a page's size" {
+  var state = State {}
+  for i in 0..12 { book(edit state, ["t-ann"], seat: "{i % 4}".repeat(60_000)) }
+  page = deliver(edit state, "crm", 1, 99, now, for_seat("1".repeat(60_000)))
+  expect page.positions() == [2, 6, 10] and page.next == 11
+}
+
+test "a search that has much to erase ends early, but looks at one event at least" {
+  var state = State {}
+  for _ in 0..2 {
+    book(edit state, List.filled_by(101, i => bookings.name("t-{i}")))
+  }
+
+  for from in 1..=2 {
+    page = deliver(edit state, "crm", from, 9, now + keep, for_seat("4"))
+    expect page == Page { events: [], next: from + 1 }
+  }
+}

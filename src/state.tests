@@ -14,6 +14,7 @@ import ./tracing
 type Step =
   | append
   | deliver
+  | find
   | ask
   | sweep
   | confirm
@@ -31,13 +32,14 @@ type Pair {
   erasing: Map<Person, RequestId> = Map(),  // the ERASEs that are between batches
 }
 
-// `span` is the most events that a read or a hold may name.
+// `span` is the most events that a read, a search or a hold may name.
 fn Pair.take_step(edit self, step: Step, span: Int) {
   before = copy @state
   position: Position = 1 + Sim.below(@plain.bookings.size)
   match step {
     :append => @append(Person.all.filter(_ => Sim.below(3) > 0))
     :deliver => @deliver(sim.one_of(Reader.all), position, 1 + Sim.below(span))
+    :find => @find(sim.one_of(Reader.all), position, 1 + Sim.below(span))
     :ask => @ask(sim.one_of(Person.all))
     :sweep => @sweep(sim.one_of(Person.all))
     :confirm => @confirm(sim.one_of(Reader.all))
@@ -79,40 +81,71 @@ fn Pair.grant(edit self, reader: Reader) {
   }
 }
 
+// Most values are unique, but a search needs some that several events and fields have.
+const common_value = "the usual"
+
+fn or_common(value: Str) -> Text {
+  if Sim.below(3) == 0 { common_value } else { value }
+}
+
 fn Pair.append(edit self, people: [Person]) {
   position = @plain.bookings.size + 1
   details = people.map(person => {
-    values = Map.of(some_fields(), field => (field, "{person.name}'s {field.name} in {position}"))
+    values = Map.of(some_fields(), field => {
+      (field, or_common("{person.name}'s {field.name} in {position}"))
+    })
+
     Detail { person, values }
   })
 
-  booking = Booking { position, at: @now, expires: @now + keep, train: "IC {position}", details }
+  train = or_common("IC {position}")
+  booking = Booking { position, at: @now, expires: @now + keep, train, details }
   event = NewEvent { fields: one_field("train", booking.train), personal: personal_fields(details) }
   expect @state.log.append("shop", name("k{position}"), event, @now, keep) == position
   @plain.bookings.push(booking)
 }
 
-fn Pair.deliver(edit self, reader: Reader, from: Position, count: reading.PageSize) {
-  page = reading.deliver(edit @state, reader.name, from, count, @now)
-  var overdue = 0
-  for i, event in page.events {
-    edit booking = @plain.bookings[from + i - 1]
+fn Pair.find(edit self, reader: Reader, from: Position, count: reading.PageSize) {
+  field = sim.one_of(field_names(_ => true) + ["train"])
+  at = from + Sim.below(count)
+  rare = if field == "train" { "IC {at}" } else { "ann's {field} in {at}" }
+  value = if Sim.below(3) == 0 { rare } else { common_value }
+  @deliver(reader, from, count, reading.Search { field, value })
+}
+
+fn Pair.deliver(
+  edit self,
+  reader: Reader,
+  from: Position,
+  count: reading.PageSize,
+  search: reading.Search? = none,
+) {
+  page = reading.deliver(edit @state, reader.name, from, count, @now, search)
+  granted = @plain.grants[reader]
+  var overdue = 0, expected = List<reading.Delivery>()
+  for position in from..page.next {
+    edit booking = @plain.bookings[position - 1]
     if booking.expires <= @now {
       overdue += booking.details.count(detail => not detail.is_erased)
     }
 
-    sent = booking.deliver(reader, @plain.grants[reader], @now)
-    expect event == reading.Delivery {
+    booking.expire(@now)
+    if search is some(wanted) and not booking.has_field(wanted.field, wanted.value, granted) {
+      continue
+    }
+
+    sent = booking.deliver(reader, granted)
+    expected.push(reading.Delivery {
       position: booking.position,
       at: booking.at,
       fields: one_field("train", booking.train),
       personal: personal_fields(sent),
       erased: booking.details.count(detail => detail.is_erased),
-    }
+    })
   }
 
   end = min(from + count, @plain.bookings.size + 1)
-  expect page.next == from + page.events.size
+  expect page.events == expected
   expect page.next == end or (page.next < end and overdue >= 100)
 }
 
