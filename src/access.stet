@@ -58,7 +58,7 @@ fn Accounts.owner_of(self, token: Str) -> Caller? {
 pub fn Caller.may_run(self, command: Command) -> Bool {
   match command {
     :append(_, _) => @role is :producer
-    :read(_, _, _) | :notices(_) | :confirm(_) => @role is :consumer
+    :read(_, _, _) | :find(_, _, _) | :notices(_) | :confirm(_) => @role is :consumer
     :sent(_) | :erase(_) | :status(_) | :report(_) | :hold(_, _) | :release(_) | :holds(_) =>
       @role is :operator
     :grant(_, _) | :grants | :trace(_, _) => @role is :operator

@@ -1,4 +1,5 @@
 // What the scenes share: the server's settings, and clients that talk to it.
+import json
 import net
 import server/scenarios { close, write_bytes, write_bytes_until }
 
@@ -18,6 +19,10 @@ pub fn settings_keeping(keep: Str) -> List<Str> {
 
 pub fn sign_in_line(client: Str) -> Text { "AUTH the-test-token-of-{client}\n" }
 
+pub fn find_command(range: Str, field: Str, value: Str) -> Text {
+  "FIND {range} \{\"field\":{json.quote(field)},\"value\":{json.quote(value)}}"
+}
+
 // Signs in on a new connection, and sends one command. Returns the reply without its times, or an
 // empty text if there wasn't one.
 pub fn send(client: Str, command: Str) -> Text {
@@ -29,6 +34,16 @@ pub fn send(client: Str, command: Str) -> Text {
   )
   close(client)
   without_times(replies_in(received.bytes()).get(1) else "")
+}
+
+// Every unconfirmed notice, as its consumer, its traveler and its positions.
+pub fn notices_of(consumers: [Text]) -> List<Text> {
+  consumers.flat_map(consumer => {
+    listing = json.parse(send(consumer, "NOTICES").trim_prefix("OK "))
+    listing.at("notices")
+      .items()
+      .map(notice => "{consumer} {notice.at("traveler").text()} {notice.at("positions").json()}")
+  })
 }
 
 fn without_times(reply: Str) -> Text {

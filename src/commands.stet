@@ -9,7 +9,7 @@ import ./grants { Grant, Grants }
 import ./holds { Holds }
 import ./names { Consumer, Dispute, Name, NoticeId, Position, RequestId, Traveler }
 import ./protocol { Command }
-import ./reading { Page, PageSize }
+import ./reading { Page, PageSize, Search }
 import ./rejection { Rejection }
 import ./report
 import ./requests { Requests }
@@ -60,6 +60,7 @@ pub fn run(caller: Caller, command: Command, accounts: Accounts, keep: Duration)
   match command {
     :append(key, event) => json.encode(append(caller.name, key, event, keep))
     :read(from, count, _) => json.encode(read_events(caller.name, from, count))
+    :find(from, count, search) => json.encode(read_events(caller.name, from, count, search))
     :notices(after) => json.encode(list_notices(caller.name, after))
     :confirm(notice) => json.encode(confirm(caller.name, notice))
     :sent(position) => json.encode(recipients(position))
@@ -81,9 +82,14 @@ fn append(producer: Str, key: Name, event: NewEvent, keep: Duration) -> Appended
   })
 }
 
-fn read_events(consumer: Consumer, from: Position, count: PageSize) -> Page {
+fn read_events(
+  consumer: Consumer,
+  from: Position,
+  count: PageSize,
+  search: Search? = none,
+) -> Page {
   database.change(rules.no_caller(), (state, tx) => {
-    reading.deliver(edit state, consumer, from, count, tx.now)
+    reading.deliver(edit state, consumer, from, count, tx.now, search)
   })
 }
 

@@ -111,15 +111,7 @@ fn expect_read(consumer: Str, position: Int, personal: Str, erased: Int = 0) {
     .ends_with("\"personal\":{personal},\"erased\":{erased}}],\"next\":{position + 1}}")
 }
 
-// Every unconfirmed notice, as its consumer, its traveler and its positions.
-fn all_notices() -> List<Text> {
-  ["audit", "billing", "crm", "seats"].flat_map(consumer => {
-    listing = json.parse(send(consumer, "NOTICES").trim_prefix("OK "))
-    listing.at("notices")
-      .items()
-      .map(notice => "{consumer} {notice.at("traveler").text()} {notice.at("positions").json()}")
-  })
-}
+fn all_notices() -> List<Text> { clients.notices_of(["audit", "billing", "crm", "seats"]) }
 
 fn is_complete(request: Int) -> Bool {
   json.parse(send("desk", "STATUS {request}").trim_prefix("OK ")).at("complete").bool()

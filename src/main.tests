@@ -713,6 +713,7 @@ const every_command: List<(Text, Text)> = [
   ("shop", `APPEND k1 {}`),
   ("billing", "READ 1 1"),
   ("billing", "READ 2 1 1"),
+  ("billing", `FIND 1 1 {"field":"train","value":"IC 5"}`),
   ("billing", "NOTICES"),
   ("billing", "CONFIRM 1"),
   ("desk", "SENT 1"),

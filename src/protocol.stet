@@ -3,7 +3,7 @@ import json
 import ./events { NewEvent }
 import ./grants { Grant }
 import ./names { Consumer, Dispute, Name, NoticeId, Position, RequestId, Traveler }
-import ./reading { PageSize }
+import ./reading { PageSize, Search }
 import ./rejection { Rejection }
 
 const max_positions_per_hold = 1_000
@@ -12,6 +12,7 @@ const max_wait_seconds = 30
 pub type Command =
   | append(key: Name, event: NewEvent)
   | read(from: Position, count: PageSize, wait: Duration)
+  | find(from: Position, count: PageSize, search: Search)
   | notices(after: NoticeId)
   | confirm(NoticeId)
   | sent(Position)
@@ -31,6 +32,7 @@ pub fn parse(line: [u8]) -> Command {
     return :append(parse_name(key), parse_event(body else fail Rejection.bad))
   }
 
+  if line.strip_prefix("FIND ") is some(arguments) { return parse_find(arguments) }
   if line.strip_prefix("GRANT ") is some(body) { return parse_grant(body) }
 
   text = line.utf8() else fail Rejection.unknown
@@ -61,7 +63,7 @@ pub fn parse(line: [u8]) -> Command {
 
 fn is_verb(word: Str) -> Bool {
   word is "APPEND" | "READ" | "NOTICES" | "CONFIRM" | "SENT" | "ERASE" | "STATUS" | "REPORT"
-    | "HOLD" | "RELEASE" | "HOLDS" | "GRANT" | "GRANTS" | "TRACE"
+    | "HOLD" | "RELEASE" | "HOLDS" | "GRANT" | "GRANTS" | "TRACE" | "FIND"
 }
 
 fn parse_number(word: Str) -> Int { word.parse_digits(10) else fail Rejection.bad }
@@ -89,6 +91,14 @@ fn parse_name(word: [u8]) -> Name {
 // It's strict, so that a misspelled "personal" is refused and not dropped.
 fn parse_event(body: [u8]) -> NewEvent {
   json.decode_strict<NewEvent>(body) catch _ { fail Rejection.bad }
+}
+
+fn parse_find(arguments: [u8]) -> Command {
+  text = arguments.utf8() else fail Rejection.bad
+  (from, some(rest)) = text.cut(' ') else fail Rejection.bad
+  (count, some(body)) = rest.cut(' ') else fail Rejection.bad
+  search = json.decode_strict<Search>(body) catch _ { fail Rejection.bad }
+  :find(parse_position(from), parse_page_size(count), search)
 }
 
 fn parse_grant(body: [u8]) -> Command {

@@ -34,6 +34,17 @@ test "a malformed command is refused" {
     "TRACE t/1",
     "TRACE t-1 -1",
     "TRACE t-1 1 1",
+    "FIND ",
+    "FIND 1 10 ",
+    `FIND 1 {"field": "mail", "value": "a@x"}`,
+    `FIND -1 10 {"field":"mail","value":"a@x"}`,
+    `FIND 1 10 ["mail","a@x"]`,
+    `FIND 1 10 null`,
+    `FIND 1 10 {"value":"a@x"}`,
+    `FIND 1 10 {"field":1,"value":"a@x"}`,
+    `FIND 1 10 {"field":"mail","value":null}`,
+    `FIND 1 10 {"field":"mail","value":"a@x","value":"c@x"}`,
+    `FIND 1 10 {"field":"mail","value":"a@x"} 5`,
   ] {
     expect parse(line) fails :bad
   }
@@ -59,6 +70,12 @@ test "a GRANT names 100 different fields at most" {
   repeated = line.replace("<list>", json.encode(List.filled_by(300, i => "f{i % 100}")))
   expect parse(repeated) is :grant("crm", :only(fields)) and fields.size == 100
   expect parse(repeated.replace("]", `,"F0"]`)) fails :bad
+}
+
+test "a FIND's name and value keep their spaces, and have to be text" {
+  expect parse(`FIND 2 1000 { "value": " a  \u00e9 ", "field": "" }`)
+    == :find(2, 1_000, Search { field: "", value: " a  é " })
+  expect parse(concat([`FIND 1 1 {"field":"mail","value":"`, [0xff], `"}`])) fails :bad
 }
 
 test "no line makes the parser panic" (line: List<u8>) {
