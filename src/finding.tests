@@ -1,6 +1,7 @@
 // Scenes in which consumers look for events with FIND.
 import json
-import server/scenarios { kill, start, write_bytes }
+import tasks
+import server/scenarios { kill, move_clock, set_disk_fault, start, wait, write_bytes }
 import ./clients { exchange, find_command, send, sign_in_line }
 import ./main
 
@@ -161,5 +162,48 @@ test "only what was found counts as sent and brings a notice, even after a crash
     expect all_notices().is_empty()
     expect send("desk", "ERASE t-2") == `OK {"request":2}`
     expect all_notices() == ["crm t-2 [1]", "help t-2 [1]"]
+  })
+}
+
+test "an expiry brings no notice for an event that was passed over" {
+  with_server(four_bookings, () => {
+    expect_page(find("help", "1 10", "mail", "c@x"), [2], next: 5)
+    move_clock(scenarios.day * 90)
+    expect find("crm", "1 10", "mail", "c@x") == empty_page(5)
+    wait(10s)
+    expect all_notices() == ["help t-3 [2]"]
+  })
+}
+
+test "when FINDs, a GRANT and an ERASE race, there's a notice exactly if a value was sent" {
+  with_server(four_bookings, () => {
+    commands: List<(Text, Text)> = [
+      ("help", find_command("1 10", "mail", "c@x")),
+      ("crm", find_command("1 10", "train", "IC 5")),
+      ("desk", `GRANT {"consumer":"help","fields":["name"]}`),
+      ("legal", "ERASE t-3"),
+    ]
+    replies =
+      simulate(only: [], () => tasks.map(commands, ((client, command)) => send(client, command)))
+    expect replies.all(reply => reply.starts_with("OK"))
+    was_found = replies[0] != empty_page(5)
+    expect was_found == replies[0].contains("c@x")
+    expect all_notices().join(" ") == if was_found { "help t-3 [2]" } else { "" }
+  })
+}
+
+test "a match isn't sent if that can't be recorded" {
+  with_server(four_bookings, () => {
+    set_disk_fault(:full)
+    expect find("help", "1 10", "mail", "c@x") == "ERR down"
+  })
+}
+
+test "whatever fails, a match that arrived is on record, and nothing that was passed over is" {
+  with_server(four_bookings, () => {
+    page = simulate(() => find("help", "1 10", "mail", "c@x"))
+    expect send("desk", "ERASE t-1") == `OK {"request":1}` and all_notices().is_empty()
+    expect send("desk", "ERASE t-3") == `OK {"request":2}`
+    if page.contains("Cy") { expect all_notices() == ["help t-3 [2]"] }
   })
 }

@@ -1,7 +1,8 @@
 // Scenes that look for a personal value where it mustn't be, and for any reply that depends on one.
 import server/scenarios { checkpoint, kill, move_clock, set_disk_fault, start, wait }
-import ./clients { exchange, send, settings_keeping }
+import ./clients { exchange, find_command, send, settings_keeping }
 import ./main
+import ./traces
 
 with scenarios
 
@@ -51,7 +52,7 @@ test "nothing that an operator is told depends on a personal value, and nor does
   })
 }
 
-test "no later reply depends on a value that was erased, even to a producer that guesses it" {
+test "no later reply depends on a value that was erased, even to a client that guesses it" {
   has_expired = each(false, true)
   expect_same_for_any_name(value => {
     for i in 1..=5 {
@@ -70,6 +71,7 @@ test "no later reply depends on a value that was erased, even to a producer that
     for _ in 0..2 {
       for guess in [name, "Cy Elm"] {
         seen.push(send("shop", "APPEND k1 {booking_for("t-ann", guess)}"))
+        seen.push(send("stats", find_command("1 9", guess, guess)))
       }
 
       seen += [send("billing", "READ 1 9"), send("crm", "READ 1 9"), send("crm", "NOTICES")]
@@ -118,6 +120,35 @@ test "nothing that a consumer is sent depends on a value outside its grant" {
   })
 }
 
+test "FIND doesn't confirm a guess at a value outside the grant, or show its size" {
+  granted: Str = each("[]", `["name"]`)
+  expect_same_for_any_name(value => {
+    expect send("desk", "GRANT \{\"consumer\":\"crm\",\"fields\":{granted}}") == `OK {}`
+    event =
+      `{"fields":{"train":"IC 5"},"personal":{"t-bo":{"a":"<value>","b":"<value>","name":"Bo"}}}`
+    for i in 1..=5 {
+      expect send("shop", "APPEND k{i} {event.replace("<value>", value)}").starts_with("OK")
+    }
+
+    expect send("billing", find_command("1 1", "a", value)).contains(value)
+    var seen: List<Text> = [send("crm", find_command("1 9", "a", name)), send("desk", "SENT 1")]
+    seen.push(send("crm", find_command("2 9", "train", "IC 5")))
+    seen += [send("desk", "ERASE t-bo"), send("crm", "NOTICES")]
+    expect seen.all(reply => reply.starts_with("OK"))
+    seen
+  })
+}
+
+test "what a FIND looks for is neither logged nor saved" {
+  scenarios.run(main.main, settings: settings_keeping("90d"), () => {
+    expect send("shop", "APPEND k1 {booking_for("t-cy", "Cy Elm")}") == `OK {"position":1}`
+    since = checkpoint()
+    expect send("crm", traces.tagged(find_command("1 9", "name", name), name)).starts_with("OK")
+    wait(10s)
+    expect since.places_reached(name).is_empty() and not traces.has_trace(name)
+  })
+}
+
 test "a personal value isn't logged or quoted when its command is refused" {
   scenarios.run(main.main, settings: settings_keeping("90d"), () => {
     since = checkpoint()
@@ -131,6 +162,9 @@ test "a personal value isn't logged or quoted when its command is refused" {
       ("shop", "APPEND k2 {event}{" ".repeat(65_536)}", "ERR long"),
       ("shop", "APEND k2 {event}", "ERR unknown"),
       ("desk", "APPEND k2 {event}", "ERR denied"),
+      ("crm", find_command("1 9", "name", name).replace("field", "feld"), "ERR bad"),
+      ("crm", find_command("3 9", "name", name), "ERR missing"),
+      ("desk", find_command("1 9", "name", name), "ERR denied"),
     ] {
       expect send(client, command) == reply
     }
@@ -147,6 +181,7 @@ test "a personal value isn't logged at any point in its life, even if the disk f
     ("desk", `GRANT {"consumer":"billing","fields":["name"]}`),
     ("billing", "READ 1 9"),
     ("crm", "READ 1 9"),
+    ("stats", find_command("1 9", name, name)),
     ("legal", "HOLD case-1 1"),
     ("desk", "ERASE t-ann"),
     ("legal", "RELEASE case-1"),
