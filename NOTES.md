@@ -32,7 +32,7 @@
 - A hold covers every traveler in its event, and doesn't bring back what's been erased. Releasing a dispute that holds nothing succeeds, with a count of 0.
 - A notice lists 100 positions at most, so one request may give a consumer several. Confirming twice is harmless.
 - A page ends early at about 128 KiB, or if it had many overdue fields to erase, so a READ has only reached the end of the log when its page is empty. A READ from beyond the next position is `missing`, and any further input ends a READ's wait, as does the end of the input.
-- Hidden fields don't count toward a page's size. So a READ of 1,000 of the largest events, with little of them granted, holds up other writes for up to a second.
+- Hidden fields don't count toward a page's size. So a READ of 1,000 of the largest events, with little of them granted, holds up other writes for up to a second. So does a FIND that passes over them.
 - FIND doesn't match an erased field, or an overdue one unless its event is held. Like a READ, it erases the overdue fields of each event that it looks at.
 - A FIND for a field outside the consumer's grant isn't refused, and still matches a shared field of that name.
 - TRACE goes by what's stored, so it lists overdue fields until they're erased.

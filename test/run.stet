@@ -1,5 +1,6 @@
 // Takes the built server through an erasure, with real sockets and files, the largest events and
-// pages, and consumers that read all the while. Then it reads the most that a grant can hide.
+// pages, and consumers that read all the while. Then it searches and reads the most that a grant
+// can hide.
 import codec
 import exec
 import io
@@ -124,6 +125,18 @@ fn fill_and_hide(port: net.Port) {
   })
 }
 
+// Passes over 1,000 of the largest events, by a granted field and by a hidden one.
+fn find_past_hidden(port: net.Port) {
+  from = event_count + 2
+  as_client(port, "crm", crm => {
+    for field in ["f0", "card"] {
+      search = "\{\"field\":\"{field}\",\"value\":\"{"x".repeat(110)}\"}"
+      page = call(edit crm, "FIND {from} 1000 {search}".pad_end(64 << 10))
+      if page != "\{\"events\":[],\"next\":{from + 1_000}}" { panic("FIND didn't pass them over") }
+    }
+  })
+}
+
 fn read_past_hidden(port: net.Port) {
   as_client(port, "crm", crm => {
     page = call(edit crm, "READ {event_count + 2} 1000")
@@ -192,5 +205,8 @@ fn main() {
   })
 
   // The hidden fields wouldn't fit in this.
-  with_server([exec.EnvVar { name: "STET_MEMORY", value: "64M" }], port => read_past_hidden(port))
+  with_server([exec.EnvVar { name: "STET_MEMORY", value: "64M" }], port => {
+    find_past_hidden(port)
+    read_past_hidden(port)
+  })
 }
