@@ -36,6 +36,11 @@ pub fn run(caller: Caller, command: Command, accounts: Accounts, keep: Duration)
       and notice == named
   }
 
+  // A FIND searches for what it was asked to, and a READ passes over nothing.
+  claim before reading.deliver(_, _, _, _, _, used) {
+    if command is :find(_, _, given) { used == given } else { used is none }
+  }
+
   claim before erasure.ask(_, traveler, _) {
     caller.role is :operator and command is :erase(named) and traveler == named
   }

@@ -41,10 +41,26 @@ pub fn deliver(
 ) -> Page {
   claim fails == (from > state.log.next)
 
+  // It looks at up to `count` events, and at one at least unless it's at the end of the log.
+  claim if succeeds {
+    from <= result.next <= min(from + count, state.log.next)
+      and (result.next == from) == (from == state.log.next)
+  }
+
+  // Of those, it has each one that matches, once and in order, and no other.
+  claim if succeeds {
+    is_in_order(result, from)
+      and has_each_match(result, from, search, state.log, state.grants.get(consumer))
+  }
+
+  // A match never tells the consumer of a value that it isn't being sent.
+  claim if succeeds and search is some(wanted) {
+    every event in result.events { shows_value(event, wanted) }
+  }
+
   // Without a search it skips no position, and it's only empty at the end of the log.
   claim if succeeds and search is none {
     result.next == from + result.events.size
-      and result.next <= min(from + count, state.log.next)
       and result.events.is_empty() == (from == state.log.next)
       and every i, event in result.events { event.position == from + i }
   }
@@ -85,6 +101,11 @@ pub fn deliver(
         and every i, event in page.events { event.position == from + i }
     }
 
+    invariant is_in_order(page, from) and has_each_match(page, from, search, state.log, grant)
+    invariant if search is some(wanted) {
+      every event in page.events { shows_value(event, wanted) }
+    }
+
     invariant every event in page.events { is_as_granted(event, state.log, grant) }
 
     // Later turns only erase from later events, so those in the page stay as they were read.
@@ -119,6 +140,43 @@ pub fn deliver(
   page
 }
 
+spec fn has_position(page: [Delivery], at: Position) -> Bool {
+  page.any(event => event.position == at)
+}
+
+spec fn is_in_order(page: Page, from: Position) -> Bool {
+  every i, event in page.events {
+    from <= event.position < page.next and (i == 0 or page.events[i - 1].position < event.position)
+  }
+}
+
+spec fn has_each_match(
+  page: Page,
+  from: Position,
+  search: Search?,
+  log: EventLog,
+  grant: Grant,
+) -> Bool {
+  every at: Position {
+    has_position(page.events, at) == (from <= at < page.next and is_match(search, log, grant, at))
+  }
+}
+
+// The stored event has the value in a shared field, or in a traveler's that's granted.
+spec fn is_match(search: Search?, log: EventLog, grant: Grant, at: Position) -> Bool {
+  wanted = search else return true
+  (log.events.row(at) is some(event) and event.fields.get(wanted.field) == wanted.value)
+    or (grant.allows(wanted.field) and any traveler: Traveler {
+      log.personal.row((at, traveler))?.get(wanted.field) == wanted.value
+    })
+}
+
+spec fn shows_value(event: Delivery, search: Search) -> Bool {
+  event.fields.get(search.field) == search.value or any traveler: Traveler {
+    event.personal.get(traveler)?.get(search.field) == search.value
+  }
+}
+
 spec fn is_as_granted(event: Delivery, log: EventLog, grant: Grant) -> Bool {
   log.events.row(event.position) is some(stored)
     and event.at == stored.at
@@ -146,7 +204,7 @@ spec fn has_recorded(
 ) -> Bool {
   every who: Consumer {
     every at: Position {
-      is_sent = who == consumer and page.any(event => event.position == at)
+      is_sent = who == consumer and has_position(page, at)
       after.sent.was_sent(who, at) == (before.sent.was_sent(who, at) or is_sent)
         and every name: FieldName {
           is_granted = is_sent and grant.allows(name)
@@ -216,6 +274,8 @@ fn as_granted(log: EventLog, grant: Grant, position: Position) -> Delivery {
 }
 
 fn Search.matches(self, event: Delivery) -> Bool {
+  claim result == shows_value(event, self)
+
   event.fields.get(@field) == @value
     or event.personal.any((_, fields) => fields.get(@field) == @value)
 }
