@@ -39,6 +39,7 @@ A command is one line of up to 64 KiB, and the first is `AUTH token`. Each gets 
 |-|-|-|
 | producer | `APPEND key {json}` | Adds an event, and returns its `position`, counting from 1. Values are strings. `fields` are kept for good, and `personal` has the fields of up to 500 travelers. A retry with the same key stores nothing. |
 | consumer | `READ from count [seconds]` | Returns up to `count` (1,000 at most) `events`, and the `next` position. At the end of the log, it waits up to `seconds` (30 at most). An event has only the personal fields that the consumer is granted when the page is made, and leaves out a traveler with none to show. Its `erased` is how many travelers it has lost, which is the same for every consumer. |
+| consumer | `FIND from count {"field":"mail","value":"a@x"}` | Looks through up to `count` (1,000 at most) events, and returns those that match, as a READ would. `next` is the first position that it didn't look at. An event matches if a shared field, or a traveler's field that the consumer is granted, has exactly that name and value. Either may be empty. An event that it passes over doesn't count as sent, so it brings no notice. It never waits. |
 | consumer | `NOTICES [after]` | Lists its unconfirmed notices. Each names a traveler, and the positions at which this consumer was ever sent any of their fields, whatever its grant is now. |
 | consumer | `CONFIRM notice` | Says that it has forgotten those fields. |
 | operator | `ERASE traveler` | Erases the traveler from every event so far that isn't held, and returns the `request`. |
@@ -51,6 +52,8 @@ A command is one line of up to 64 KiB, and the first is `AUTH token`. Each gets 
 | operator | `GRANT {"consumer":"crm","fields":["mail"]}` | Replaces the list of personal fields that the consumer may be sent: up to 100 different names, which match exactly. `"*"` in place of the list is all, which every consumer starts with. The consumer needn't have a token yet. |
 | operator | `GRANTS` | Lists the `grants`, in that form, of each consumer that has a token or a list. |
 | operator | `TRACE traveler [after]` | Lists the `events` that still have the traveler. Each has its `position`, the names of the traveler's `fields`, whether it's `held`, and in `sent`, each `consumer` that was ever sent any of those `fields`, and which. |
+
+**A FIND's page can be empty in the middle of the log.** Go on from each `next`: the end is where `next` equals `from`. It may stop early where a READ would, but only matching events count toward the page's size, and it always looks at one event if there is one.
 
 NOTICES, REPORT, HOLDS and TRACE list 100 at a time. For more, pass the last number that you got as `after`. TRACE also ends early at about 128 KiB, so only an empty list means the end. GRANTS and TRACE sort consumers and field names by their bytes. Operators see the names of fields, so keep personal details out of those.
 
@@ -78,9 +81,10 @@ Of each command, from its parsed arguments to the values in its reply:
 - HOLD holds each event that it names, and neither it nor RELEASE changes another dispute's holds.
 - APPEND with a new key stores the event as it was sent, at the next position.
 - A READ's page starts where it was asked to, skips no position, and is only empty at the end of the log. It has exactly the stored shared fields and the stored personal fields that its consumer is granted, and none that are overdue unless they're held. It names no traveler without a field, and `erased` doesn't count hidden ones. Exactly its positions, and of the stored fields exactly those that it has, are added to the record of what was sent.
+- A FIND looks at no more than `count` events, and at one at least unless it's at the end of the log. Its page has each of those that matches, once and in order, and no other. Each shows the value that was asked for, so a hidden or an erased one never matches. Their fields, and what's recorded as sent, are as in a READ. So nothing is recorded of an event that it passes over, and only what's on record brings a notice.
 - GRANT replaces that consumer's grant, and no other's.
 - For each event that it lists, TRACE names exactly the traveler's stored fields, and exactly who is on record as sent which of them. That it lists all of their events, in order, is only tested.
-- Only a consumer can read or confirm, and only under its own name. Only an operator can erase, hold, release or grant.
+- Only a consumer can read, find or confirm, and only under its own name. Only an operator can erase, hold, release or grant.
 
 The proofs take the library's store on trust, and are about changes that finish: a full disk or a failed check can still refuse one. Most follow a store from when it was empty, so they don't vouch for what an earlier build saved.
 
@@ -97,7 +101,7 @@ A change that fails a check isn't saved. Besides repeating the simpler rules abo
 - That the work gets done: an ERASE and a RELEASE end, fields expire without being read, and a request with nothing to wait for is completed.
 - That NOTICES, REPORT, HOLDS, GRANTS and the rest of STATUS list the right things. Random histories, some with hundreds of events and steps between the batches, are compared with a plain model.
 - That erased values have left the files before a request is complete. It's proved that each ERASE and each erasure asks for a new rewrite, and that a rewrite is only recorded if it succeeded, for what was saved before it began. What it removes is only tested, and so is that no other change ends a request's wait for one.
-- That personal values stay out of the server's log lines, that operators' replies and notices don't depend on them, that no reply depends on an erased one, and that nothing a consumer is sent, even where its page ends, depends on one outside its grant. Timing isn't compared.
+- That personal values stay out of the server's log lines, that what a FIND looks for isn't saved, that operators' replies and notices don't depend on them, that no reply depends on an erased one, and that nothing a consumer is sent, even where its page ends, depends on one outside its grant. Timing isn't compared.
 - Crashes, power failures, a bad disk and clients that race, all in simulation.
 - That data from before there were grants still opens, and counts as sent with all its fields.
-- Parsing, sign-in, the other commands' roles, a READ's wait, the size of a page, the order of names, reminders and the JSON of the replies.
+- Parsing, sign-in, the other commands' roles, a READ's wait and that FIND has none, when a page ends early, the order of names, reminders and the JSON of the replies.
