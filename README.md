@@ -70,38 +70,45 @@ The errors are `bad` (arguments), `denied`, `missing`, `conflict` (the key belon
 Of every change that the server makes:
 - A stored event's position and shared fields never change, and no position is skipped.
 - Personal fields in an earlier event are never altered, and never put back once erased.
-- Fields are only erased under an open request for their traveler, where an operator asked for that request or the event's time is up. Nothing is erased from a held event.
-- Each consumer that's on record as sent any of the erased fields gets a notice under that request, and no other does, whatever the grants are. A record of a position or a field that was sent is never lost.
+- A traveler's fields are only erased under their own open request, and only if an operator asked for it or the event's time is up. Nothing is erased from a held event.
+- Each consumer that's on record as sent any of the erased fields gets a notice under that request, and no other does, whatever the grants are. The record of what was sent is never lost.
 - A notice stays until its own consumer's confirmation is recorded.
-- A request is never dropped, and never completed while it has an unconfirmed notice, or has put off fields that are still stored.
+- A request is never dropped. It's never completed while it has an unconfirmed notice, or while a hold keeps fields that it was to erase.
 
-Of each command, from its parsed arguments to the values in its reply:
-- **Once STATUS calls an ERASE's request complete, the traveler has no fields in any event from before that ERASE.** This supposes that the lookup of a traveler's events misses none, since a proof can't see into an index on disk. That lookup is only tested.
-- ERASE leaves other travelers alone, and what this one books afterward. An expiry leaves other events alone. RELEASE only erases what was put off.
-- HOLD holds each event that it names, and neither it nor RELEASE changes another dispute's holds.
+Of who may do what, once they've signed in:
+- Only a consumer can read, find or confirm, and only under its own name.
+- Only an operator can erase, hold, release or grant.
+
+Of the code that does each command's work:
+- **Once STATUS calls an ERASE's request complete, the traveler has no fields in any event from before that ERASE.** This supposes that the lookup of a traveler's events misses none, which is only tested. It also supposes that no other command ends the ERASE's search early, which is checked as each request is completed.
+- ERASE leaves other travelers alone, and what this one books afterward. An expiry leaves other events alone. RELEASE only erases what a hold had put off.
+- A HOLD that's accepted holds each event that it names. Neither HOLD nor RELEASE changes another dispute's holds.
 - APPEND with a new key stores the event as it was sent, at the next position.
-- A READ's page starts where it was asked to, skips no position, and is only empty at the end of the log. It has exactly the stored shared fields and the stored personal fields that its consumer is granted, and none that are overdue unless they're held. It names no traveler without a field, and `erased` doesn't count hidden ones. Exactly its positions, and of the stored fields exactly those that it has, are added to the record of what was sent.
-- A FIND looks at no more than `count` events, and at one at least unless it's at the end of the log. Its page has each of those that matches, once and in order, and no other. Each shows the value that was asked for, so a hidden or an erased one never matches. Their fields, and what's recorded as sent, are as in a READ. So nothing is recorded of an event that it passes over, and only what's on record brings a notice.
+- A READ's page starts where it was asked to, skips no position, and is only empty at the end of the log.
+- A FIND looks at up to `count` events, and at one at least unless it's at the end of the log. Its page has those that match, once each and in order, and no other. A hidden or an erased value never matches.
+- An event in either kind of page has exactly its shared fields, and the stored personal fields that the consumer is granted. It has none whose time is up, unless it's held. It names no traveler without a field, and `erased` doesn't count hidden ones.
+- Exactly the positions and fields in a page are recorded as sent. So an event that FIND only passed over brings no notice.
 - GRANT replaces that consumer's grant, and no other's.
-- For each event that it lists, TRACE names exactly the traveler's stored fields, and exactly who is on record as sent which of them. That it lists all of their events, in order, is only tested.
-- Only a consumer can read, find or confirm, and only under its own name. Only an operator can erase, hold, release or grant.
+- For each event that it lists, TRACE names exactly the traveler's stored fields, and exactly who is on record as sent which of them.
 
-The proofs take the library's store on trust, and are about changes that finish: a full disk or a failed check can still refuse one. Most follow a store from when it was empty, so they don't vouch for what an earlier build saved.
+**The way from a command to that code, and back, is only tested.** That is, no proof says that the server runs it to the end, gives it all of the client's arguments and the present time, and replies with its answer.
+
+The proofs take the library's store on trust, and are about changes that finish: a full disk, too little memory or a failed check can still refuse one. Most follow a store from when it was empty, so they don't vouch for what an earlier build saved.
 
 ## What's checked as it runs
 
 A change that fails a check isn't saved. Besides repeating the simpler rules above, the server checks these, which aren't proved:
 - A traveler has one open request at most. So another request can't erase their fields and take over the wait for consumers.
 - When an event's last hold ends, nothing that was put off still waits, and no fields whose expiry was put off are left. The proof about overdue fields relies on that.
-- When a request is completed, the index has none of its traveler's fields in the events that it covered.
+- When a request is completed, a last lookup finds none of its traveler's fields in the events that it covered.
 - A rewrite is only recorded for a request whose last erasure it covered.
 
 ## What's only tested
 
 - That the work gets done: an ERASE and a RELEASE end, fields expire without being read, and a request with nothing to wait for is completed.
-- That NOTICES, REPORT, HOLDS, GRANTS and the rest of STATUS list the right things. Random histories, some with hundreds of events and steps between the batches, are compared with a plain model.
-- That erased values have left the files before a request is complete. It's proved that each ERASE and each erasure asks for a new rewrite, and that a rewrite is only recorded if it succeeded, for what was saved before it began. What it removes is only tested, and so is that no other change ends a request's wait for one.
+- That NOTICES, REPORT, HOLDS, GRANTS and the rest of STATUS list the right things, and that TRACE lists all of a traveler's events, in order. Random histories, some with hundreds of events and steps between the batches, are compared with a plain model.
+- That erased values have left the files before a request is complete. It's proved that each ERASE and each erasure asks for a new rewrite, and that a rewrite is only recorded if it succeeded. Tests alone cover what it removes, that it only counts for erasures that were saved before it began, and that nothing else ends a request's wait for one.
 - That personal values stay out of the server's log lines, that what a FIND looks for isn't saved, that operators' replies and notices don't depend on them, that no reply depends on an erased one, and that nothing a consumer is sent, even where its page ends, depends on one outside its grant. Timing isn't compared.
 - Crashes, power failures, a bad disk and clients that race, all in simulation.
 - That data from before there were grants still opens, and counts as sent with all its fields.
-- Parsing, sign-in, the other commands' roles, a READ's wait and that FIND has none, when a page ends early, the order of names, reminders and the JSON of the replies.
+- Parsing, sign-in, the other commands' roles, an APPEND's retry, a READ's wait and that FIND has none, when a page ends early, the order of names, reminders and the JSON of the replies.
