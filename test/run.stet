@@ -2,14 +2,13 @@
 // pages, and consumers that read all the while. Then it searches and reads the most that a grant
 // can hide.
 import codec
-import exec
 import io
 import json
 import net
-import settings
 import sha256
 import tasks
 import server/listener
+import ./harness { Setup, as_client, call, with_server }
 
 const producers = 10
 const events_each = 500
@@ -19,24 +18,6 @@ const piece_size = 10
 
 const ann = "Ann Ash"
 const bo = "Bo Birch"
-
-// Signs in, and runs `work` on the connection.
-fn as_client<E>(port: net.Port, name: Str, work: fn(edit listener.Connection) fails E) {
-  socket = net.connect("127.0.0.1", port) catch e { panic("can't connect: {e}") }
-  var connection = listener.wrap_outgoing(socket.id(), 1m)
-  _ = call(edit connection, "AUTH the-test-token-of-{name}")
-  work(edit connection)
-}
-
-// Returns the JSON of the reply, which has to be OK.
-fn call(edit connection: listener.Connection, command: Str) -> Text {
-  connection.send("{command}\n") catch e { panic("can't send: {e}") }
-  loop {
-    line = connection.read_line(4 << 20).utf8_lossy() catch e { panic("no reply: {e}") }
-    if line.strip_prefix("OK ") is some(reply) { return reply }
-    if not line.starts_with("REMIND") { panic("{command.first_bytes(40)} got {line}") }
-  }
-}
 
 // The store compresses its files, so a plain search misses most values that are still there. Each
 // name is therefore stored with a random tag of its own, and any piece of that gives it away.
@@ -149,29 +130,6 @@ fn read_past_hidden(port: net.Port) {
   })
 }
 
-// Runs `work` while the server is up, with these variables besides its tokens.
-fn with_server<E>(variables: List<exec.EnvVar>, work: fn(net.Port) fails E) {
-  program = Env.get("PROGRAM") else panic("PROGRAM isn't set")
-  port = settings.port("PORT") else panic("PORT isn't set")
-  command =
-    exec.any_program(program, ["--listen", "127.0.0.1:{port}", "--data", "data", "--keep", "90d"])
-  tokens: List<exec.EnvVar> = [
-    exec.EnvVar { name: "PRODUCERS", value: "shop:the-test-token-of-shop" },
-    exec.EnvVar { name: "CONSUMERS", value: "crm:the-test-token-of-crm" },
-    exec.EnvVar { name: "OPERATORS", value: "desk:the-test-token-of-desk" },
-  ]
-  :started(server) = exec.start(command, exec.Start {
-    output: :pipe,
-    error: :inherit,
-    settings: tokens + variables,
-  }) else panic("the server didn't start")
-
-  if Exec.stream(server, :output)?.next() is none { panic("the server didn't start") }
-
-  work(port)
-  if exec.stop(server, :term, 10s) is not :exited(0) { panic("the server didn't stop cleanly") }
-}
-
 fn erase_while_reading(port: net.Port) {
   fill(port)
   as_client(port, "crm", crm => {
@@ -199,13 +157,13 @@ fn erase_while_reading(port: net.Port) {
 }
 
 fn main() {
-  with_server([], port => {
+  with_server(Setup {}, port => {
     erase_while_reading(port)
     fill_and_hide(port)
   })
 
   // The hidden fields wouldn't fit in this.
-  with_server([exec.EnvVar { name: "STET_MEMORY", value: "64M" }], port => {
+  with_server(Setup { memory: "64M" }, port => {
     find_past_hidden(port)
     read_past_hidden(port)
   })

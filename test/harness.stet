@@ -1,0 +1,76 @@
+// What the scripts share: the built server, and clients that talk to it.
+import exec
+import net
+import settings
+import server/listener
+
+pub data Setup {
+  folder: Text = "data",
+  keep: Duration = 24h * 90,
+  consumers: List<Text> = ["crm"],
+  memory: Text? = none,
+}
+
+// Runs `work` while the server is up.
+pub fn with_server<E>(setup: Setup, work: fn(net.Port) fails E) {
+  program = Env.get("PROGRAM") else panic("PROGRAM isn't set")
+  port = settings.port("PORT") else panic("PORT isn't set")
+  command = exec.any_program(program, [
+    "--listen",
+    "127.0.0.1:{port}",
+    "--data",
+    setup.folder,
+    "--keep",
+    "{setup.keep.seconds()}s",
+  ])
+  consumers = setup.consumers.map(name => "{name}:{token_of(name)}").join(",")
+  var variables: List<exec.EnvVar> = [
+    exec.any_env("PRODUCERS", "shop:{token_of("shop")}"),
+    exec.any_env("CONSUMERS", consumers),
+    exec.any_env("OPERATORS", "desk:{token_of("desk")}"),
+  ]
+  if setup.memory is some(limit) { variables.push(exec.any_env("STET_MEMORY", limit)) }
+  :started(server) = exec.start(command, exec.Start {
+    output: :pipe,
+    error: :inherit,
+    settings: variables,
+  }) else panic("the server didn't start")
+
+  if Exec.stream(server, :output)?.next() is none { panic("the server didn't start") }
+
+  work(port)
+  if exec.stop(server, :term, 10s) is not :exited(0) { panic("the server didn't stop cleanly") }
+}
+
+pub fn token_of(name: Str) -> Text { "the-test-token-of-{name}" }
+
+pub fn with_connection<E>(port: net.Port, work: fn(edit listener.Connection) fails E) {
+  socket = net.connect("127.0.0.1", port) catch e { panic("can't connect: {e}") }
+  var connection = listener.wrap_outgoing(socket.id(), 1m)
+  work(edit connection)
+}
+
+// Signs in, and runs `work` on the connection.
+pub fn as_client<E>(port: net.Port, name: Str, work: fn(edit listener.Connection) fails E) {
+  with_connection(port, connection => {
+    _ = call(edit connection, "AUTH {token_of(name)}")
+    work(edit connection)
+  })
+}
+
+pub fn reply_to(edit connection: listener.Connection, command: Str) -> Text {
+  connection.send("{command}\n") catch e { panic("can't send: {e}") }
+  loop {
+    line = connection.read_line(4 << 20).utf8_lossy() catch e {
+      panic("{command.first_bytes(40)} got no reply: {e}")
+    }
+
+    if not line.starts_with("REMIND") { return line }
+  }
+}
+
+// Returns the JSON of the reply, which has to be OK.
+pub fn call(edit connection: listener.Connection, command: Str) -> Text {
+  reply = reply_to(edit connection, command)
+  reply.strip_prefix("OK ") else panic("{command.first_bytes(40)} got {reply}")
+}
