@@ -11,6 +11,8 @@ pub data Setup {
   memory: Text? = none,
 }
 
+pub fn systems(count: Size) -> List<Text> { List.filled_by(count, i => "system-{i}") }
+
 // Runs `work` while the server is up.
 pub fn with_server<E>(setup: Setup, work: fn(net.Port) fails E) {
   program = Env.get("PROGRAM") else panic("PROGRAM isn't set")
@@ -44,18 +46,26 @@ pub fn with_server<E>(setup: Setup, work: fn(net.Port) fails E) {
 
 pub fn token_of(name: Str) -> Text { "the-test-token-of-{name}" }
 
-pub fn with_connection<E>(port: net.Port, work: fn(edit listener.Connection) fails E) {
+// Dropping it closes the connection.
+pub data Client { socket: net.Conn, connection: listener.Connection }
+
+pub fn connect(port: net.Port) -> Client {
   socket = net.connect("127.0.0.1", port) catch e { panic("can't connect: {e}") }
-  var connection = listener.wrap_outgoing(socket.id(), 1m)
-  work(edit connection)
+  Client { connection: listener.wrap_outgoing(socket.id(), 1m), socket }
 }
 
 // Signs in, and runs `work` on the connection.
 pub fn as_client<E>(port: net.Port, name: Str, work: fn(edit listener.Connection) fails E) {
-  with_connection(port, connection => {
-    _ = call(edit connection, "AUTH {token_of(name)}")
-    work(edit connection)
-  })
+  var client = connect(port)
+  _ = call(edit client.connection, "AUTH {token_of(name)}")
+  work(edit client.connection)
+}
+
+// Like `call`, on a new connection.
+pub fn send(port: net.Port, name: Str, command: Str) -> Text {
+  var reply = ""
+  as_client(port, name, connection => { reply = call(edit connection, command) })
+  reply
 }
 
 pub fn reply_to(edit connection: listener.Connection, command: Str) -> Text {
@@ -73,4 +83,10 @@ pub fn reply_to(edit connection: listener.Connection, command: Str) -> Text {
 pub fn call(edit connection: listener.Connection, command: Str) -> Text {
   reply = reply_to(edit connection, command)
   reply.strip_prefix("OK ") else panic("{command.first_bytes(40)} got {reply}")
+}
+
+pub fn check_equal(found: Str, expected: Str) {
+  if found != expected {
+    panic("expected {expected.first_bytes(200)}, but got {found.first_bytes(200)}")
+  }
 }
