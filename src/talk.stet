@@ -4,6 +4,7 @@ import net
 import server/listener
 import server/saved_state
 import ./access { Accounts, Caller }
+import ./admission { Admission }
 import ./commands
 import ./names { Position }
 import ./protocol
@@ -22,6 +23,13 @@ pub const options: listener.Options = listener.Options {
 }
 
 pub fn handle_connection(edit connection: listener.Connection, accounts: Accounts, keep: Duration) {
+  // A consumer is neither served nor waited for unless it has been given a seat.
+  claim before respond(_, served, _, _, _) {
+    served.role is not :consumer or Admission.admit(served.name) returned some(_)
+  }
+
+  claim before Chaser.remind_until_input(_, _) { Admission.admit returned some(_) }
+
   caller = sign_in(edit connection, accounts) else return connection.send("ERR denied\n")
   connection.send("OK \{}\n")
   var chaser = Chaser(caller.name)
