@@ -16,6 +16,7 @@
 10. TRACE names exactly who was sent which of my stored fields, and never shows a value.
 11. Going on from each `next` of a FIND, a consumer gets every matching event once, in order, and no other. An event matches by the fields that a READ would send that consumer.
 12. A consumer never gets a notice for an event that FIND only passed over.
+13. However many connections consumers keep open, they leave room for producers and operators.
 
 ## Other rules
 - A position and its fields count as sent just before their page goes out. If the connection or the server fails then, the consumer may be in a TRACE, and get a notice, for values that never arrived.

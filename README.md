@@ -12,6 +12,8 @@ A TCP log of booking events that can forget a traveler. Producers mark personal 
 
 Each variable lists `name:token` pairs. Make real tokens from 16 random bytes. `--keep` is how long an event's personal fields are kept. There's no TLS, so use a private network or a tunnel. An erasure doesn't reach backups or freed disk blocks, so expire the first and encrypt the disk.
 
+There's room for one connection for each 2 MB of the memory limit, which is `STET_MEMORY` or else the machine's memory. Consumers together may hold three quarters of those, and any one consumer a quarter. At `STET_MEMORY=64M`, that's 24 and 8 of 32. A consumer's sign-in beyond that gets `ERR down`, and its connection closes. More memory raises these limits, as far as the limit on open files allows.
+
 In another terminal, with bash:
 
     as() {

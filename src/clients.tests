@@ -71,9 +71,13 @@ pub fn exchange(connection: Str, text: Str) -> Text {
   write_bytes(connection, text, 1s).bytes().utf8_lossy()
 }
 
+pub fn connect() -> net.Conn {
+  net.connect("127.0.0.1", 8090) catch e { panic("can't connect: {e}") }
+}
+
 // Writes on a new connection and closes its sending side, as a shell's pipe does.
 pub fn pipe(text: Str) -> List<Text> {
-  socket = net.connect("127.0.0.1", 8090) catch e { panic("can't connect: {e}") }
+  socket = connect()
   expect Net.write(socket, text) is :sent
   Net.shutdown(socket)
   var received = List<u8>()

@@ -7,6 +7,7 @@ import server/listener
 import server/saved_state
 import server/saved_state_disk
 import ./access { Accounts }
+import ./admission { Admission, Seats }
 import ./background
 import ./commands
 import ./deliveries { Deliveries }
@@ -42,20 +43,22 @@ data Options is cli.Cli {
   keep: Duration,       // how long personal fields are kept, such as 90d
 }
 
-fn serve(address: net.Address, accounts: Accounts, keep: Duration) {
-  has_listened = listener.serve(
-    address.host,
-    address.port,
-    talk.options,
-    port => Console.line("listening on {address.line_with_port(port)}"),
-    connection => talk.handle_connection(edit connection, accounts, keep),
-    talk.send_goodbye,
-    background: background.run,
-  )
-  if not has_listened { tasks.quit(1) }
+fn serve(address: net.Address, accounts: Accounts, keep: Duration, room: Size) {
+  with Admission = Seats(room) {
+    has_listened = listener.serve(
+      address.host,
+      address.port,
+      talk.options(room),
+      port => Console.line("listening on {address.line_with_port(port)}"),
+      connection => talk.handle_connection(edit connection, accounts, keep),
+      talk.send_goodbye,
+      background: background.run,
+    )
+    if not has_listened { tasks.quit(1) }
+  }
 }
 
-fn main() {
+fn run(room: Size) {
   system.private_file_modes()  // so that this machine's other users can't read what it saves
   options = cli.read<Options>("booking-log")
   if options.keep <= 0s {
@@ -64,6 +67,8 @@ fn main() {
 
   accounts = access.accounts_from_env()
   with saved_state.Store = saved_state_disk.open_in(database, options.data.path()) {
-    database.upkeep().run(() => serve(options.listen, accounts, options.keep))
+    database.upkeep().run(() => serve(options.listen, accounts, options.keep, room))
   }
 }
+
+fn main() { run(talk.room()) }

@@ -680,6 +680,31 @@ test "whatever cuts an erasure off, the time that it then takes is only that of 
 
 // ## Connections
 
+fn main_with_room_for_32() -> u8 {
+  run(room: 32) catch _ { return 1 }
+  0
+}
+
+test "consumers that sign in at once leave room for the others, even at one public address" {
+  scenarios.run(main_with_room_for_32, settings: clients.settings_keeping("90d"), () => {
+    tokens = List.filled_by(4, i => "system-{i}:the-test-token-of-system-{i}")
+    start(["CONSUMERS={tokens.join(",")}"])
+    fake_net.at("1.2.3.4")
+    sockets = List.filled_by(24, _ => clients.connect())
+    replies = tasks.map_index(24, i => {
+      expect Net.write(sockets[i], sign_in_line("system-{i % 3}")) is :sent
+      var received = List<u8>()
+      expect Net.read(sockets[i], edit received, 100) is :ok(_)
+      received
+    })
+
+    expect replies.all(reply => reply == "OK \{}\n")
+    expect clients.pipe(sign_in_line("system-3")) == ["ERR down"]
+    expect clients.pipe("{sign_in_line("shop")}APPEND k1 \{}\n") == [`OK {}`, `OK {"position":1}`]
+    expect clients.pipe("{sign_in_line("desk")}ERASE t-ann\n") == [`OK {}`, `OK {"request":1}`]
+  })
+}
+
 test "a line that isn't a command, or is too long, closes the connection" {
   with_server(() => {
     reply = write_bytes("first", "{sign_in_line("shop")}HELLO\nAPPEND k1 \{}\n", 5s)

@@ -4,7 +4,7 @@ import net
 import server/listener
 import server/saved_state
 import ./access { Accounts, Caller }
-import ./admission { Admission }
+import ./admission { Admission, Seat }
 import ./commands
 import ./names { Position }
 import ./protocol
@@ -15,11 +15,20 @@ import ./state { database }
 const max_sign_in_size = 1 << 10
 const max_line_size = 64 << 10
 
-pub const options: listener.Options = listener.Options {
+const base_options: listener.Options = listener.Options {
   request_read_timeout: 30s,
   shutdown_timeout: 4s,
   files_per_connection: 0,
   memory_per_connection: 1 << 20,
+}
+
+// How many connections fit in the process's limits on memory and open files.
+pub fn room() -> Size { base_options.effective_max_connections() }
+
+// By default, a public address is refused once it has three quarters of the room. So consumers
+// could shut out a producer that shares theirs.
+pub fn options(connections: Size) -> listener.Options {
+  listener.Options { ..base_options, max_connections: connections, max_per_address: connections }
 }
 
 pub fn handle_connection(edit connection: listener.Connection, accounts: Accounts, keep: Duration) {
@@ -31,6 +40,12 @@ pub fn handle_connection(edit connection: listener.Connection, accounts: Account
   claim before Chaser.remind_until_input(_, _) { Admission.admit returned some(_) }
 
   caller = sign_in(edit connection, accounts) else return connection.send("ERR denied\n")
+  _seat: Seat? = if caller.role is :consumer {
+    Admission.admit(caller.name) else fail listener.EndReason.full
+  } else {
+    none
+  }
+
   connection.send("OK \{}\n")
   var chaser = Chaser(caller.name)
   loop {
