@@ -1,4 +1,9 @@
-import ./bookings { now }
+import sim
+import ./bookings { book, keep, now }
+import ./erasure
+import ./reading
+import ./report
+import ./state { State }
 
 test "a consumer's queue has only its own notices, even if its name begins another's" {
   var all = empty()
@@ -9,4 +14,49 @@ test "a consumer's queue has only its own notices, even if its name begins anoth
   expect all.queue_of("crm", NoticeId(0), 9).map(row => Int(row.0.2)) == [1, 4]
   expect all.backlog_of("crm") == Backlog { oldest: NoticeId(1), newest: NoticeId(4) }
   expect all.confirm("crm", NoticeId(2), now) fails :missing
+}
+
+type Step = append | read | erase | hold | release | expire | confirm | rewrite
+
+data Choice { step: Step, travelers: List<Traveler>, position: Position }
+
+fn take_step(edit state: State, consumer: Consumer, choice: Choice) {
+  match choice.step {
+    :append => book(edit state, choice.travelers)
+    :read => _ = reading.deliver(edit state, consumer, choice.position, 3, now)
+    :erase => _ = erasure.ask(edit state, choice.travelers[0], now)
+    :hold => erasure.hold(edit state, "case-1", [choice.position])
+    :release => _ = erasure.release(edit state, "case-1", now)
+    :expire => _ = erasure.expire(edit state, choice.position, now + keep)
+    :confirm => {
+      for (key, _) in state.requests.notices.queue_of(consumer, NoticeId(0), 9) {
+        state.requests.confirm(consumer, key.2, now)
+      }
+    }
+    :rewrite => _ = state.requests.mark_rewritten(state.requests.erasure_count, now)
+  }
+}
+
+test "a consumer's notices are the same, whatever another reads and confirms" (_seed: u64) {
+  travelers: List<Traveler> = ["t-ann", "t-bo", "t-cy", "t-di"]
+  var alone = State {}
+  book(edit alone, travelers)
+  var with_help = copy alone
+  for _ in 0..150 {
+    choice = Choice {
+      step: sim.one_of(Step.all),
+      travelers: List.filled_by(3, _ => sim.one_of(travelers)),
+      position: max(1, alone.log.next - 1 - Sim.below(2)),
+    }
+
+    if choice.step is :read | :confirm and Sim.below(2) == 0 {
+      take_step(edit with_help, "help", choice)
+    } else {
+      take_step(edit alone, "billing", choice)
+      take_step(edit with_help, "billing", choice)
+    }
+
+    expect report.notices_for(with_help.requests, "billing", NoticeId(0))
+      == report.notices_for(alone.requests, "billing", NoticeId(0))
+  }
 }
