@@ -17,6 +17,7 @@
 11. Going on from each `next` of a FIND, a consumer gets every matching event once, in order, and no other. An event matches by the fields that a READ would send that consumer.
 12. A consumer never gets a notice for an event that FIND only passed over.
 13. However many connections consumers keep open, they leave room for producers and operators.
+14. My notice numbers never depend on another consumer's notices.
 
 ## Other rules
 - A position and its fields count as sent just before their page goes out. If the connection or the server fails then, the consumer may be in a TRACE, and get a notice, for values that never arrived.
@@ -31,6 +32,7 @@
 - An ERASE that's cut off goes on by itself after five seconds. A RELEASE doesn't, so its remaining holds stay until it's sent again.
 - An event's time limit is fixed when it's appended. Changing `--keep` only affects new events.
 - A hold covers every traveler in its event, and doesn't bring back what's been erased. Releasing a dispute that holds nothing succeeds, with a count of 0.
+- Notices that were saved when all consumers shared one sequence keep their numbers. A consumer's new ones go on from the highest that it has had.
 - A notice lists 100 positions at most, so one request may give a consumer several. Confirming twice is harmless.
 - A page ends early at about 128 KiB, or if it had many overdue fields to erase, so a READ has only reached the end of the log when its page is empty. A READ from beyond the next position is `missing`, and any further input ends a READ's wait, as does the end of the input.
 - Hidden fields don't count toward a page's size. So a READ of 1,000 of the largest events, with little of them granted, holds up other writes for up to a second. So does a FIND that passes over them.

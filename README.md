@@ -42,8 +42,8 @@ A command is one line of up to 64 KiB, and the first is `AUTH token`. Each gets 
 | producer | `APPEND key {json}` | Adds an event, and returns its `position`, counting from 1. Values are strings. `fields` are kept for good, and `personal` has the fields of up to 500 travelers. A retry with the same key stores nothing. |
 | consumer | `READ from count [seconds]` | Returns up to `count` (1,000 at most) `events`, and the `next` position. At the end of the log, it waits up to `seconds` (30 at most). An event has only the personal fields that the consumer is granted when the page is made, and leaves out a traveler with none to show. Its `erased` is how many travelers it has lost, which is the same for every consumer. |
 | consumer | `FIND from count {"field":"mail","value":"a@x"}` | Looks through up to `count` (1,000 at most) events, and returns those that match, as a READ would. `next` is the first position that it didn't look at. An event matches if a shared field, or a traveler's field that the consumer is granted, has exactly that name and value. Either may be empty. An event that it passes over doesn't count as sent, so it brings no notice. It never waits. |
-| consumer | `NOTICES [after]` | Lists its unconfirmed notices. Each names a traveler, and the positions at which this consumer was ever sent any of their fields, whatever its grant is now. |
-| consumer | `CONFIRM notice` | Says that it has forgotten those fields. |
+| consumer | `NOTICES [after]` | Lists its unconfirmed notices, which are numbered 1, 2, 3 and so on for each consumer. Each names a traveler, and the positions at which this consumer was ever sent any of their fields, whatever its grant is now. |
+| consumer | `CONFIRM notice` | Says that it has forgotten those fields. The number is that of its own notice, and one that it never had is `missing`. |
 | operator | `ERASE traveler` | Erases the traveler from every event so far that isn't held, and returns the `request`. |
 | operator | `STATUS request` | Says whether it's `complete`, and what it waits for: `erasing`, `rewriting`, `held` events or `unconfirmed` consumers. |
 | operator | `REPORT [after]` | Counts the `open` requests, and lists their statuses, oldest first. |

@@ -165,7 +165,7 @@ test "a narrower grant excuses no notice, even after a crash" {
     expect send("billing", "CONFIRM 1") == `OK {}`
     wait(5s)
     expect not is_complete(1)
-    expect send("crm", "CONFIRM 2") == `OK {}` and is_complete(1)
+    expect send("crm", "CONFIRM 1") == `OK {}` and is_complete(1)
   })
 }
 

@@ -266,7 +266,7 @@ test "notices go to just the consumers that were sent the values, and list what 
     expect send("billing", "NOTICES")
       == `OK {"notices":[{"notice":1,"traveler":"t-ann","positions":[1,2]}]}`
     expect send("crm", "NOTICES")
-      == `OK {"notices":[{"notice":2,"traveler":"t-ann","positions":[2]}]}`
+      == `OK {"notices":[{"notice":1,"traveler":"t-ann","positions":[2]}]}`
     expect send("crm", "NOTICES 2") == no_notices
     expect send("stats", "NOTICES") == no_notices
   })
@@ -281,13 +281,13 @@ test "a request is complete once each consumer has confirmed its own notice" {
     wait(5s)
     for _ in 0..2 { expect send("billing", "CONFIRM 1") == `OK {}` }
     expect send("billing", "CONFIRM 2") == "ERR missing"
-    expect send("crm", "CONFIRM 1") == "ERR missing"
-    expect send("crm", "CONFIRM 3") == "ERR missing"
+    expect send("stats", "CONFIRM 1") == "ERR missing"
+    expect send("crm", "CONFIRM 2") == "ERR missing"
     expect send("desk", "STATUS 1")
       .ends_with(`"unconfirmed":[{"consumer":"crm"}],"confirmed":["billing"]}`)
     expect not is_complete(1)
 
-    expect send("crm", "CONFIRM 2") == `OK {}`
+    expect send("crm", "CONFIRM 1") == `OK {}`
     expect send("crm", "NOTICES") == no_notices
     expect is_complete(1)
   })
@@ -313,7 +313,7 @@ test "when consumers confirm at once, the last of them completes the request" {
     expect send("desk", "ERASE t-ann") == `OK {"request":1}`
     wait(5s)
     replies =
-      simulate(only: [], () => tasks.map_index(2, i => send(consumers[i], "CONFIRM {i + 1}")))
+      simulate(only: [], () => tasks.map(consumers, consumer => send(consumer, "CONFIRM 1")))
     expect replies == [`OK {}`, `OK {}`] and is_complete(1)
   })
 }

@@ -17,14 +17,15 @@ pub NoticeIndexes is store.Indexes<NoticeKey, Notice> {
 
 pub data Confirmation { request: RequestId, at: Moment }
 
+// Each consumer's notices are numbered by themselves, or a gap would tell it about the others'.
 pub type Notices {
-  pub readonly last_id: NoticeId = NoticeId(0),
+  last_ids: store.Table<Consumer, NoticeId> = store.Table(),
   pub readonly waiting: store.Table<NoticeKey, Notice, store.OnDisk, NoticeIndexes> = store.Table(),
   pub readonly confirmed: store.Table<(Consumer, NoticeId), Confirmation, store.OnDisk> =
     store.Table(),
 }
 
-pub Notices is store.Tables
+pub Notices is store.Tables { removed = ["last_id"] }
 
 pub fn empty() -> Notices { Notices {} }
 
@@ -51,8 +52,17 @@ pub fn Notices.add(edit self, request: RequestId, consumer: Consumer, notice: No
     @asks(duty) == ((old self).asks(duty) or is_new)
   }
 
-  @last_id = NoticeId(Int(@last_id) + 1)
-  @waiting.insert((request, consumer, @last_id), notice)
+  id = NoticeId(Int(@last_id_of(consumer)) + 1)
+  @last_ids.put(consumer, id)
+  @waiting.insert((request, consumer, id), notice)
+}
+
+fn Notices.last_id_of(self, consumer: Consumer) -> NoticeId {
+  if @last_ids.get(consumer) is some(id) { return id }
+
+  // It may have notices from a build that didn't keep `last_ids`.
+  confirmed = @confirmed.all().under(consumer).reversed().limit(1).keys().map(key => key.1)
+  max(confirmed.first() else NoticeId(0), @backlog_of(consumer)?.newest else NoticeId(0))
 }
 
 // Returns the notice's request, or none if the consumer had confirmed it already.

@@ -11,9 +11,9 @@ test "a consumer's queue has only its own notices, even if its name begins anoth
     all.add(RequestId(1), consumer, Notice { traveler: "t-ann", positions: [1], since: now })
   }
 
-  expect all.queue_of("crm", NoticeId(0), 9).map(row => Int(row.0.2)) == [1, 4]
-  expect all.backlog_of("crm") == Backlog { oldest: NoticeId(1), newest: NoticeId(4) }
-  expect all.confirm("crm", NoticeId(2), now) fails :missing
+  expect all.queue_of("crm", NoticeId(0), 9).map(row => Int(row.0.2)) == [1, 2]
+  expect all.backlog_of("crm") == Backlog { oldest: NoticeId(1), newest: NoticeId(2) }
+  expect all.confirm(each("cr", "crm2"), NoticeId(2), now) fails :missing
 }
 
 type Step = append | read | erase | hold | release | expire | confirm | rewrite

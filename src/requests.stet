@@ -56,6 +56,8 @@ pub type Requests {
   pub readonly open: store.Table<RequestId, Request, store.OnDisk, OpenIndexes> = store.Table(),
   pub readonly completed: store.Table<RequestId, Completed, store.OnDisk> = store.Table(),
   pub readonly put_off: PutOff = store.Table(),
+  turn_count: Int = 0,
+  turns: store.Table<RequestId, Int, store.OnDisk> = store.Table(),  // see `await_release`
   pub readonly notices: Notices = notices.empty(),
 }
 
@@ -144,7 +146,14 @@ pub fn Requests.set_sweep(edit self, id: RequestId, sweep: Sweep?) {
   @update(id, request => { request.sweep = sweep })
 }
 
+// An event's requests take their turns in the order that they began to wait for holds. Their ids
+// won't do, since a traveler keeps an old one for as long as any consumer hasn't confirmed.
 pub fn Requests.await_release(edit self, id: RequestId, position: Position, traveler: Traveler) {
+  if @put_off.count_under(id) == 0 {
+    @turn_count += 1
+    @turns.put(id, @turn_count)
+  }
+
   @put_off.put((id, position), traveler)
 }
 
@@ -156,7 +165,9 @@ pub fn Requests.take_put_off(edit self, position: Position) -> List<(RequestId, 
     @put_off.row(key) == if is_taken { none } else { (old @put_off).row(key) }
   }
 
-  rows = @put_off.all_with_key(it => it.position, position).to_list()
+  found = @put_off.all_with_key(it => it.position, position).to_list()
+  turns = Map.of(found, ((key, _)) => (key, @turns.get(key.0) else 0))  // An old build gave none.
+  rows = found.sorted_by(row => turns[row.0])
   if rows.any(row => row.0.1 != position) { panic("the index only finds this event's rows") }
   for (key, _) in rows { @put_off.remove(key) }
   rows.map(((key, traveler)) => (key.0, traveler))
@@ -301,5 +312,6 @@ pub fn Requests.settle(edit self, id: RequestId, now: Moment) {
   if is_waiting { return }
 
   @open.remove(id)
+  @turns.remove(id)
   @completed.insert(id, Completed { request, at: now })
 }
