@@ -2,6 +2,7 @@
 import exec
 import net
 import settings
+import tasks
 import server/listener
 
 pub data Setup {
@@ -88,5 +89,13 @@ pub fn call(edit connection: listener.Connection, command: Str) -> Text {
 pub fn check_equal(found: Str, expected: Str) {
   if found != expected {
     panic("expected {expected.first_bytes(200)}, but got {found.first_bytes(200)}")
+  }
+}
+
+pub fn wait_until<E>(timeout: Duration, is_done: fn() -> Bool fails E) {
+  deadline = Clock.monotonic() + timeout
+  while not is_done() {
+    if Clock.monotonic() > deadline { panic("it took over {timeout}") }
+    _ = tasks.sleep(100ms)
   }
 }
