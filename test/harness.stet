@@ -72,7 +72,7 @@ pub fn send(port: net.Port, name: Str, command: Str) -> Text {
 pub fn reply_to(edit connection: listener.Connection, command: Str) -> Text {
   connection.send("{command}\n") catch e { panic("can't send: {e}") }
   loop {
-    line = connection.read_line(4 << 20).utf8_lossy() catch e {
+    line = connection.read_line(32 << 20).utf8_lossy() catch e {
       panic("{command.first_bytes(40)} got no reply: {e}")
     }
 

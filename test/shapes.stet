@@ -1,0 +1,126 @@
+// Any booking that's accepted can be erased at 64 MB, with a notice for just those who were sent
+// it. This tries the extreme shapes, and one that's drawn at random.
+import json
+import net
+import server/listener
+import ./harness { Setup, as_client, call, check_equal, send, systems, wait_until, with_server }
+
+// The same travelers are in each event, with as many fields as fit in its line.
+data Shape {
+  events: Size = 1,
+  travelers: Size = 1,
+  id_size: Size = 3,
+  name_size: Size = 3,
+  consumers: Size = 1_000,  // All but the first read every event.
+  has_lists: Bool = false,  // whether they read under a list of 100 fields
+}
+
+const extremes: List<Shape> = [
+  Shape { events: 110, consumers: 2 },
+  Shape { travelers: 500, id_size: 115 },
+  Shape { name_size: 640, has_lists: true },
+]
+
+fn draw_shape() -> Shape {
+  events = 1 + Random.below(1 << Random.below(8))
+  Shape {
+    events,
+    travelers: 1 + Random.below(500 / events),
+    id_size: 3 + Random.below(60),
+    name_size: 3 + Random.below(1 << Random.below(6)),
+    consumers: 2 + Random.below(200 / events),
+    has_lists: Random.below(2) == 0,
+  }
+}
+
+fn names(count: Size, size: Size) -> List<Text> {
+  List.filled_by(count, i => i.to_radix(36, 3).pad_end(size, '-'))
+}
+
+fn Shape.ids(self) -> List<Text> { names(@travelers, @id_size) }
+fn Shape.positions(self) -> List<Int> { List.filled_by(@events, i => i + 1) }
+
+fn Shape.field_names(self) -> List<Text> {
+  names((65_000 / @travelers - @id_size - 5) / (@name_size + 6), @name_size)
+}
+
+fn object(keys: [Text], value: Str) -> Text {
+  "\{{keys.map(key => "\"{key}\":{value}").join(",")}}"
+}
+
+fn Shape.read_log(self, edit consumer: listener.Connection) -> Text {
+  var next = 1, pages = ""
+  while next <= @events {
+    page = call(edit consumer, "READ {next} 1000")
+    next = json.parse(page).at("next").int()
+    pages.add(page)
+  }
+
+  pages
+}
+
+fn Shape.fill(self, port: net.Port) {
+  personal = object(@ids(), object(@field_names(), `""`))
+  for position in @positions() {
+    _ = send(port, "shop", "APPEND k{position} \{\"personal\":{personal}}")
+  }
+
+  listed = json.encode(@field_names().first_items(100))
+  for name in systems(@consumers)[1..] {
+    if @has_lists { grant(port, name, listed) }
+    as_client(port, name, consumer => { _ = @read_log(edit consumer) })
+
+    // Grants are kept in memory, and 1,000 of the longest wouldn't fit.
+    if @has_lists { grant(port, name, `"*"`) }
+  }
+}
+
+fn grant(port: net.Port, name: Str, fields: Str) {
+  _ = send(port, "desk", "GRANT \{\"consumer\":\"{name}\",\"fields\":{fields}}")
+}
+
+// The positions that a consumer is told to forget for each traveler.
+fn to_forget(port: net.Port, name: Str) -> Map<Text, List<Int>> {
+  var found = Map<Text, List<Int>>(), count = 0
+  loop {
+    listing = json.parse(send(port, name, "NOTICES {count}"))
+    before = count
+    for notice in listing.at("notices").items() {
+      count += 1
+      check_equal(notice.at("notice").json(), "{count}")
+      edit positions = found.get_or_insert(notice.at("traveler").text(), [])
+      for position in notice.at("positions").items() { positions.push(position.int()) }
+    }
+
+    if count == before { return found }
+  }
+}
+
+fn Shape.check_erased(self, port: net.Port) {
+  everything = Map.of(@ids(), id => (id, @positions()))
+  for reader in [1, 1 + Random.below(@consumers - 1), @consumers - 1] {
+    if to_forget(port, "system-{reader}") != everything { panic("{reader} has the wrong notices") }
+  }
+
+  as_client(port, "system-0", consumer => {
+    erased = @read_log(edit consumer).count("\"personal\":\{},\"erased\":{@travelers}}")
+    check_equal("{erased}", "{@events}")
+    check_equal(call(edit consumer, "NOTICES"), `{"notices":[]}`)
+  })
+
+  wait_until(2m, () => send(port, "desk", "STATUS {@travelers}").contains(`"rewriting":false`))
+  awaited = send(port, "desk", "REPORT").count(`"consumer"`)
+  check_equal("{awaited}", "{min(@travelers, 100) * (@consumers - 1)}")
+}
+
+fn main() {
+  for i, shape in extremes + [draw_shape()] {
+    Log.line("trying {shape}")
+    setup = Setup { folder: "shape-{i}", consumers: systems(shape.consumers), memory: "64M" }
+    with_server(setup, port => {
+      shape.fill(port)
+      for id in shape.ids() { _ = send(port, "desk", "ERASE {id}") }
+      shape.check_erased(port)
+    })
+  }
+}
