@@ -1,6 +1,6 @@
 // Helpers for the tests that work on a State directly, with no server.
 import server/saved_state
-import ./events { NewEvent }
+import ./events { Fields, NewEvent }
 import ./names { Name, Position, Traveler }
 import ./state { State }
 
@@ -10,7 +10,16 @@ pub const keep = 1h
 pub fn name(text: Str) -> Name { Name.of(text) else panic("it's a name") }
 
 pub fn book(edit state: State, travelers: [Traveler], seat: Str = "4", at: Moment = now) {
-  personal = Map.of(travelers, traveler => (traveler, Map<Text, Text>.of_pairs([("seat", seat)])))
+  book_with(edit state, travelers, Map<Text, Text>.of_pairs([("seat", seat)]), at)
+}
+
+pub fn book_wide(edit state: State, travelers: [Traveler], field_count: Size) {
+  fields = List<(Text, Text)>.filled_by(field_count, i => ("f{i}", "x"))
+  book_with(edit state, travelers, Map.of_pairs(fields), now)
+}
+
+fn book_with(edit state: State, travelers: [Traveler], fields: Fields, at: Moment) {
+  personal = Map.of(travelers, traveler => (traveler, fields))
   _ = state.log.append("shop", name("k{state.log.next}"), NewEvent { personal }, at, keep)
 }
 

@@ -5,6 +5,7 @@
 // Travelers needn't be recorded. A grant treats all of an event's travelers alike, and any that's
 // still stored was there each time that the event was sent.
 import server/store
+import ./copies { Copies }
 import ./events { Fields }
 import ./names { Consumer, FieldName, Position }
 
@@ -127,6 +128,104 @@ pub fn Deliveries.recipients_of(self, position: Position, fields: Fields) -> Lis
   found
 }
 
+// Like `recipients_of` for each of these positions, but it only reads each limited row once.
+pub fn Deliveries.copies_of(self, stored: Map<Position, Fields>) -> Copies {
+  claim every who: Consumer {
+    every at: Position {
+      result.has(who, at) == (stored.get(at) is some(fields) and @was_sent_any(who, at, fields))
+    }
+  }
+
+  var found = @whole_copies(stored)
+  blocks = Set.of(stored.keys().map(position => position / block_size))
+  for block in blocks {
+    invariant every who: Consumer {
+      every at: Position {
+        is_done = blocks.has(at / block_size) and not _rest.has(at / block_size)
+        found.has(who, at)
+          == (@has_whole_copy(stored, who, at) or (is_done and @has_limited_copy(stored, who, at)))
+      }
+    }
+
+    @add_limited_copies(edit found, block, stored)
+  }
+
+  prove every at: Position {
+    if stored.has(at) { blocks.has(at / block_size) }
+  }
+
+  prove every at: Position {
+    if stored.get(at) is some(fields) and not fields.is_empty() { fields.has(fields.key_at(0)) }
+  }
+
+  found
+}
+
+spec fn Deliveries.has_whole_copy(
+  self,
+  stored: Map<Position, Fields>,
+  who: Consumer,
+  at: Position,
+) -> Bool {
+  stored.get(at) is some(fields) and not fields.is_empty() and @was_sent_whole(who, at)
+}
+
+spec fn Deliveries.has_limited_copy(
+  self,
+  stored: Map<Position, Fields>,
+  who: Consumer,
+  at: Position,
+) -> Bool {
+  stored.get(at) is some(fields)
+    and @limited.row((at / block_size, who)) is some(sent)
+    and sent.has_any(at, fields)
+}
+
+fn Deliveries.whole_copies(self, stored: Map<Position, Fields>) -> Copies {
+  claim every who: Consumer {
+    every at: Position { result.has(who, at) == @has_whole_copy(stored, who, at) }
+  }
+
+  var found = Copies()
+  for position, fields in stored {
+    invariant every who: Consumer {
+      every at: Position {
+        found.has(who, at) == (@has_whole_copy(stored, who, at) and not _rest.has(at))
+      }
+    }
+
+    if not fields.is_empty() { found.add(@whole_recipients(position), [position]) }
+  }
+
+  found
+}
+
+fn Deliveries.add_limited_copies(
+  self,
+  edit found: Copies,
+  block: Int,
+  stored: Map<Position, Fields>,
+) {
+  claim every who: Consumer {
+    every at: Position {
+      is_new = at / block_size == block and @has_limited_copy(stored, who, at)
+      found.has(who, at) == ((old found).has(who, at) or is_new)
+    }
+  }
+
+  consumers = @limited_consumers(block)
+  for done, consumer in consumers {
+    invariant every who: Consumer {
+      every at: Position {
+        is_new = at / block_size == block and @has_limited_copy(stored, who, at)
+        found.has(who, at) == ((old found).has(who, at) or (is_new and consumers[..done].has(who)))
+      }
+    }
+
+    found.add([consumer], @limited_row(block, consumer).positions_among(block, stored))
+  }
+}
+
 // Those of these fields that the consumer was sent at this position.
 pub fn Deliveries.fields_sent(
   self,
@@ -155,9 +254,17 @@ fn Deliveries.recipients_where(
     result.has(who) == (@was_sent_whole(who, position) or is_match)
   }
 
+  block = position / block_size
   var found = @whole_recipients(position)
-  for consumer, sent in @limited_near(position) {
-    if matches(sent) { found.push(consumer) }
+  consumers = @limited_consumers(block)
+  for done, consumer in consumers {
+    invariant every who: Consumer {
+      is_match = @limited.row((block, who)) is some(sent) and matches(sent)
+      found.has(who)
+        == (@was_sent_whole(who, position) or (consumers[..done].has(who) and is_match))
+    }
+
+    if matches(@limited_row(block, consumer)) { found.push(consumer) }
   }
 
   found.sort()
@@ -184,20 +291,21 @@ fn Deliveries.whole_recipients(self, position: Position) -> List<Consumer> {
   rows.filter(row => has_bit(row.1, position)).map(row => row.0.1)
 }
 
-// Each consumer's limited deliveries in this position's block.
-fn Deliveries.limited_near(self, position: Position) -> Map<Consumer, Limited> {
-  claim every who: Consumer {
-    identical(result.get(who), @limited.row((position / block_size, who)))
-  }
+// The consumers that have a limited row in this block. Read those rows one at a time, since all of
+// their field names may not fit in memory.
+fn Deliveries.limited_consumers(self, block: Int) -> List<Consumer> {
+  claim every who: Consumer { result.has(who) == (@limited.row((block, who)) is not none) }
 
-  block = position / block_size
-  rows = @limited.all().under(block).to_list()
-  prove every row in rows { identical(@limited.row((block, row.0.1)), some(row.1)) }
+  keys = @limited.all().under(block).keys()
   prove every who: Consumer {
-    if @limited.row((block, who)) is not none { rows.map(row => row.0).has((block, who)) }
+    keys.has((block, who)) == (@limited.row((block, who)) is not none)
   }
 
-  Map.of(rows, row => (row.0.1, row.1))
+  keys.map(key => key.1)
+}
+
+fn Deliveries.limited_row(self, block: Int, consumer: Consumer) -> Limited {
+  @limited.get((block, consumer)) else panic("a walk only finds stored rows")
 }
 
 fn Limited.has_field(self, position: Position, name: FieldName) -> Bool {
@@ -207,7 +315,21 @@ fn Limited.has_field(self, position: Position, name: FieldName) -> Bool {
 fn Limited.has_any(self, position: Position, fields: Fields) -> Bool {
   claim result == any name: FieldName { fields.has(name) and @has_field(position, name) }
 
-  @fields.any((name, _) => fields.has(name) and @has_field(position, name))
+  @fields.any((name, bits) => has_bit(bits, position) and fields.has(name))
+}
+
+fn Limited.positions_among(self, block: Int, stored: Map<Position, Fields>) -> List<Position> {
+  claim every at: Position {
+    result.has(at)
+      == (at / block_size == block and stored.get(at) is some(fields) and @has_any(at, fields))
+  }
+
+  var found = List<Position>()
+  for position, fields in stored {
+    if position / block_size == block and @has_any(position, fields) { found.push(position) }
+  }
+
+  found
 }
 
 fn Limited.add(edit self, position: Position, fields: Set<FieldName>) {

@@ -1,5 +1,5 @@
 // Erases a traveler's fields. Each function here is one change to the store, or part of one.
-import ./events
+import ./events { Fields }
 import ./names { Consumer, Dispute, Position, RequestId, Traveler }
 import ./notices { Duty }
 import ./promises { Key, is_erased, is_stored }
@@ -9,6 +9,9 @@ import ./state { State }
 
 // Other writers wait for a change, so long work is cut into batches of about this many erasures.
 pub const batch_size = 100
+
+// A change keeps the rows that it removes in memory, where each field takes about 100 bytes.
+const fields_per_batch = 20_000
 
 // Begins to erase a traveler from every event so far. Call `sweep` until `is_sweeping` is false.
 pub fn ask(edit state: State, traveler: Traveler, now: Moment) -> RequestId {
@@ -66,14 +69,15 @@ pub fn sweep(edit state: State, id: RequestId, now: Moment, resume_after: Durati
   request = state.requests.open.get(id) else return
   range = request.sweep else return
   found = state.log.positions_of(request.traveler, range.from, range.before, batch_size + 1)
-  erase_unless_held(edit state, id, request.traveler, found.first_items(batch_size), now)
+  count = count_for_notice(state, request.traveler, found.first_items(batch_size))
+  erase_unless_held(edit state, id, request.traveler, found[..count], now)
   prove if promises.is_valid(old state) {
     every at in found { promises.may_erase(old state, id, (at, request.traveler)) }
   }
 
   prove promises.are_kept(old state, state)
 
-  rest = found.get(batch_size).map(from => Sweep { ..range, from, resume_at: now + resume_after })
+  rest = found.get(count).map(from => Sweep { ..range, from, resume_at: now + resume_after })
   state.requests.set_sweep(id, rest)
   prove promises.are_kept(old state, state)
   state.requests.settle(id, now)
@@ -230,6 +234,20 @@ fn has_overstayed(state: State, position: Position) -> Bool {
     and state.log.personal.count_under(position) > 0
 }
 
+// How many of these events to erase together, under one notice. Consumers see where a notice ends,
+// so this mustn't go by the sizes of values, or by who else was sent them.
+fn count_for_notice(state: State, traveler: Traveler, positions: [Position]) -> Size {
+  claim min(1, positions.size) <= result <= positions.size
+
+  var field_count = 0
+  for count in 1..positions.size {
+    field_count += state.log.personal.read((positions[count - 1], traveler), it => it.size) else 0
+    if field_count >= fields_per_batch { return count }
+  }
+
+  positions.size
+}
+
 // Removes the traveler's fields from these events, or for a held one, puts that off. Each consumer
 // that was sent any of the removed fields gets one notice, which lists just those events.
 fn erase_unless_held(
@@ -271,17 +289,11 @@ fn erase_unless_held(
     promises.are_kept(old state, state)
   }
 
-  var erased = List<Position>(), to_forget: ToForget = Map()
+  var erased = Map<Position, Fields>()
   for done, position in positions {
     invariant every at: Position {
-      erased.has(at) == is_erased(old state, state, (at, traveler))
-    }
-
-    invariant every who: Consumer {
-      every at: Position {
-        asks(to_forget, who, at)
-          == (erased.has(at) and promises.was_sent(old state, who, (at, traveler)))
-      }
+      was = (old state).log.personal.row((at, traveler))
+      identical(erased.get(at), if is_stored(state, (at, traveler)) { none } else { was })
     }
 
     invariant every key: Key {
@@ -297,8 +309,7 @@ fn erase_unless_held(
       state.requests.await_release(id, position, traveler)
     } else {
       state.log.erase(position, traveler)
-      erased.push(position)
-      ask_each(edit to_forget, state.sent.recipients_of(position, fields), position)
+      erased[position] = fields
     }
   }
 
@@ -308,40 +319,8 @@ fn erase_unless_held(
     if is_erased(old state, state, key) { erased.has(key.0) and not erased.is_empty() }
   }
 
-  state.requests.notify_all(id, traveler, to_forget, now)
+  state.requests.notify_all(id, traveler, state.sent.copies_of(erased).positions, now)
   prove state.requests.only_waits_longer((old state).requests)
-}
-
-// The positions that each consumer's notice will list.
-type ToForget = Map<Consumer, List<Position>>
-
-fn ask_each(edit to_forget: ToForget, consumers: [Consumer], position: Position) {
-  claim every who: Consumer {
-    every at: Position {
-      asks(to_forget, who, at)
-        == (asks(old to_forget, who, at) or (at == position and consumers.has(who)))
-    }
-  }
-
-  // It makes no empty notice.
-  claim if every _, listed in old to_forget { not listed.is_empty() } {
-    every _, listed in to_forget { not listed.is_empty() }
-  }
-
-  for done, consumer in consumers {
-    invariant every who: Consumer {
-      every at: Position {
-        asks(to_forget, who, at)
-          == (asks(old to_forget, who, at) or (at == position and consumers[..done].has(who)))
-      }
-    }
-
-    to_forget.get_or_insert(consumer, []).push(position)
-  }
-}
-
-spec fn asks(to_forget: ToForget, who: Consumer, at: Position) -> Bool {
-  to_forget.get(who) is some(positions) and positions.has(at)
 }
 
 // These fields are gone if they were due and their event isn't held, and otherwise as they were.

@@ -14,6 +14,20 @@ test "a long history is erased in batches, and what's booked meanwhile is left a
   expect travelers_at(state, count + 1) == "t-ann"
 }
 
+test "a batch ends sooner for many fields, but not for long values" {
+  var state = State {}
+  for _ in 0..5 {
+    book(edit state, ["t-ann"], seat: each("4", "4".repeat(60_000)))
+  }
+
+  for _ in 0..5 {
+    bookings.book_wide(edit state, ["t-ann"], field_count: 5_000)
+  }
+
+  id = ask(edit state, "t-ann", now)
+  expect state.log.positions_of("t-ann", 1, 11, 10) == [10] and is_sweeping(state, id)
+}
+
 test "asking again during a sweep extends it to the new events" {
   var state = State {}
   for _ in 0..250 { book(edit state, ["t-ann"]) }

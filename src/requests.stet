@@ -8,6 +8,9 @@ import ./notices { Duty, Notice, NoticeKey, Notices }
 
 const settled_per_change = 500
 
+// A change keeps the requests that it edits in memory, with their lists of consumers.
+const consumers_per_change = 10_000
+
 // The part of the log, `from..before`, that has yet to be searched for the traveler. If nothing has
 // gone on with it by `resume_at`, as after a crash, the server does.
 pub data Sweep { from: Position, before: Position, resume_at: Moment }
@@ -187,14 +190,20 @@ pub fn Requests.notify_all(
 
   claim @only_waits_longer(old self) and @still_waits(old self)
 
+  if sent.is_empty() { return }
+  @update(id, request => {
+    request.notified = Set.of(request.notified + sent.keys()).keys()
+  })
+
   for consumer, positions in sent {
+    invariant @open.row(id) is not none
     invariant @only_waits_longer(old self) and @still_waits(old self)
     invariant every duty: Duty {
       is_added = is_among(duty, id, traveler, sent) and not _rest.has(duty.consumer)
       @notices.asks(duty) == ((old @notices).asks(duty) or is_added)
     }
 
-    @notify(id, consumer, Notice { traveler, positions, since: now })
+    @notices.add(id, consumer, Notice { traveler, positions: positions.sorted(), since: now })
   }
 }
 
@@ -208,11 +217,6 @@ spec fn is_among(
     and duty.traveler == traveler
     and sent.get(duty.consumer) is some(positions)
     and positions.has(duty.position)
-}
-
-fn Requests.notify(edit self, id: RequestId, consumer: Consumer, notice: Notice) {
-  @update(id, request => { request.notified.push_unique(consumer) })
-  @notices.add(id, consumer, notice)
 }
 
 pub fn Requests.confirm(edit self, consumer: Consumer, notice: NoticeId, now: Moment) {
@@ -242,10 +246,13 @@ pub fn Requests.mark_rewritten(edit self, erasure_count: Int, now: Moment) -> Bo
   claim every id: RequestId { @is_same_or_settled(old self, id, erasure_count) }
 
   ids = @open.all_by(it => it.unrewritten).through(erasure_count).limit(settled_per_change).keys()
+  var consumer_count = 0
   for id in ids {
     invariant every other: RequestId { @is_same_or_settled(old self, other, erasure_count) }
 
+    if consumer_count >= consumers_per_change { return true }
     @update(id, request => {
+      consumer_count += request.notified.size
       is_covered = request.unrewritten is some(erasure) and erasure <= erasure_count
       if not is_covered { panic("a walk stays in its range") }
       request.unrewritten = none

@@ -4,7 +4,7 @@ import ./state { State }
 test "the store refuses to complete a request that has an unconfirmed notice" {
   var before = State {}
   id = before.requests.open_for("t-ann", now)
-  before.requests.notify(id, "crm", Notice { traveler: "t-ann", positions: [1], since: now })
+  before.requests.notices.add(id, "crm", Notice { traveler: "t-ann", positions: [1], since: now })
 
   var after = copy before
   after.requests.completed.insert(id, Completed {
