@@ -1,5 +1,6 @@
 // What the scripts share: the built server, and clients that talk to it.
 import exec
+import json
 import net
 import settings
 import tasks
@@ -10,6 +11,8 @@ pub data Setup {
   keep: Duration = 24h * 90,
   consumers: List<Text> = ["crm"],
   memory: Text? = none,
+  port_offset: u8 = 0,      // for servers that run side by side
+  is_killed: Bool = false,  // whether it ends by a kill, and not a clean stop
 }
 
 pub fn systems(count: Size) -> List<Text> { List.filled_by(count, i => "system-{i}") }
@@ -17,7 +20,8 @@ pub fn systems(count: Size) -> List<Text> { List.filled_by(count, i => "system-{
 // Runs `work` while the server is up.
 pub fn with_server<E>(setup: Setup, work: fn(net.Port) fails E) {
   program = Env.get("PROGRAM") else panic("PROGRAM isn't set")
-  port = settings.port("PORT") else panic("PORT isn't set")
+  first_port = settings.port("PORT") else panic("PORT isn't set")
+  port = first_port + net.Port(setup.port_offset)
   command = exec.any_program(program, [
     "--listen",
     "127.0.0.1:{port}",
@@ -42,7 +46,11 @@ pub fn with_server<E>(setup: Setup, work: fn(net.Port) fails E) {
   if Exec.stream(server, :output)?.next() is none { panic("the server didn't start") }
 
   work(port)
-  if exec.stop(server, :term, 10s) is not :exited(0) { panic("the server didn't stop cleanly") }
+  if setup.is_killed {
+    _ = exec.stop(server, :kill, 10s)
+  } else if exec.stop(server, :term, 10s) is not :exited(0) {
+    panic("the server didn't stop cleanly")
+  }
 }
 
 pub fn token_of(name: Str) -> Text { "the-test-token-of-{name}" }
@@ -97,5 +105,23 @@ pub fn wait_until<E>(timeout: Duration, is_done: fn() -> Bool fails E) {
   while not is_done() {
     if Clock.monotonic() > deadline { panic("it took over {timeout}") }
     _ = tasks.sleep(100ms)
+  }
+}
+
+// The positions that a consumer is told to forget for each traveler. Its notices have to be
+// numbered from 1.
+pub fn to_forget(port: net.Port, name: Str) -> Map<Text, List<Int>> {
+  var found = Map<Text, List<Int>>(), count = 0
+  loop {
+    listing = json.parse(send(port, name, "NOTICES {count}"))
+    before = count
+    for notice in listing.at("notices").items() {
+      count += 1
+      check_equal(notice.at("notice").json(), "{count}")
+      edit positions = found.get_or_insert(notice.at("traveler").text(), [])
+      for position in notice.at("positions").items() { positions.push(position.int()) }
+    }
+
+    if count == before { return found }
   }
 }

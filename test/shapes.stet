@@ -3,7 +3,9 @@
 import json
 import net
 import server/listener
-import ./harness { Setup, as_client, call, check_equal, send, systems, wait_until, with_server }
+import ./harness {
+  Setup, as_client, call, check_equal, send, systems, to_forget, wait_until, with_server,
+}
 
 // The same travelers are in each event, with as many fields as fit in its line.
 data Shape {
@@ -77,23 +79,6 @@ fn Shape.fill(self, port: net.Port) {
 
 fn grant(port: net.Port, name: Str, fields: Str) {
   _ = send(port, "desk", "GRANT \{\"consumer\":\"{name}\",\"fields\":{fields}}")
-}
-
-// The positions that a consumer is told to forget for each traveler.
-fn to_forget(port: net.Port, name: Str) -> Map<Text, List<Int>> {
-  var found = Map<Text, List<Int>>(), count = 0
-  loop {
-    listing = json.parse(send(port, name, "NOTICES {count}"))
-    before = count
-    for notice in listing.at("notices").items() {
-      count += 1
-      check_equal(notice.at("notice").json(), "{count}")
-      edit positions = found.get_or_insert(notice.at("traveler").text(), [])
-      for position in notice.at("positions").items() { positions.push(position.int()) }
-    }
-
-    if count == before { return found }
-  }
 }
 
 fn Shape.check_erased(self, port: net.Port) {
