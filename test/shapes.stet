@@ -2,6 +2,7 @@
 // it. This tries the extreme shapes, and one that's drawn at random.
 import json
 import net
+import tasks
 import server/listener
 import ./harness {
   Setup, as_client, call, check_equal, send, systems, to_forget, wait_until, with_server,
@@ -61,10 +62,12 @@ fn Shape.read_log(self, edit consumer: listener.Connection) -> Text {
   pages
 }
 
+// The events are left held, so that they can't expire before they're read.
 fn Shape.fill(self, port: net.Port) {
   personal = object(@ids(), object(@field_names(), `""`))
   for position in @positions() {
     _ = send(port, "shop", "APPEND k{position} \{\"personal\":{personal}}")
+    _ = send(port, "desk", "HOLD d {position}")
   }
 
   listed = json.encode(@field_names().first_items(100))
@@ -98,14 +101,49 @@ fn Shape.check_erased(self, port: net.Port) {
   check_equal("{awaited}", "{min(@travelers, 100) * (@consumers - 1)}")
 }
 
-fn main() {
-  for i, shape in extremes + [draw_shape()] {
-    Log.line("trying {shape}")
-    setup = Setup { folder: "shape-{i}", consumers: systems(shape.consumers), memory: "64M" }
-    with_server(setup, port => {
-      shape.fill(port)
-      for id in shape.ids() { _ = send(port, "desk", "ERASE {id}") }
-      shape.check_erased(port)
-    })
+table Way | keep: Duration {
+  erase   | 24h
+  expire  | 12s
+}
+
+fn Shape.await_requests(self, port: net.Port) {
+  wait_until(2m, () => {
+    json.parse(send(port, "desk", "REPORT {@travelers}")).at("open").int() == @travelers
+  })
+}
+
+fn Shape.erase(self, port: net.Port, way: Way) {
+  _ = send(port, "desk", "RELEASE d")
+  match way {
+    :erase => for id in @ids() { _ = send(port, "desk", "ERASE {id}") }
+    :expire => {
+      _ = tasks.sleep(way.keep)
+      @await_requests(port)
+      for id in @ids() {
+        wait_until(1m, () => send(port, "desk", "TRACE {id} {@events - 1}") == `{"events":[]}`)
+      }
+    }
   }
+}
+
+fn main() {
+  shapes = extremes + [draw_shape()]
+  _ = tasks.map(Way.all, way => {
+    for i, shape in shapes {
+      Log.line("trying to {way} {shape}")
+      setup = Setup {
+        folder: "{way}-{i}",
+        keep: way.keep,
+        consumers: systems(shape.consumers),
+        memory: "64M",
+        port_offset: u8(Int(way)),
+      }
+
+      with_server(setup, port => {
+        shape.fill(port)
+        shape.erase(port, way)
+        shape.check_erased(port)
+      })
+    }
+  })
 }
