@@ -8,6 +8,7 @@ import ./erasure
 import ./requests { Requests }
 import ./state { database }
 
+const check_clock_every = 1s
 const min_pause = 2s
 const pause_after_failure = 30s
 
@@ -42,13 +43,34 @@ fn resume_sweeps() {
   )
 }
 
+// This finishes each event before the next, which `jobs.when_due` wouldn't. Otherwise the order of
+// a consumer's notices would depend on how many of the others' had filled a batch.
 fn expire_events() {
-  jobs.when_due(
-    database,
-    state => state.log.expiries.times(it => it.due),
-    (state, tx, position) => { _ = erasure.expire(edit state, position, tx.now) },
-  )
+  while not tasks.is_canceled() {
+    expire_or_wait() catch e {
+      if not tasks.is_canceled() { Log.line("can't expire events yet: {e}") }
+      _ = tasks.sleep(min_pause)
+    }
+  }
 }
+
+fn expire_or_wait() {
+  (end, next) =
+    store.read_state(database.state(), state => (state.log.next, state.log.next_expiry()))
+  if time_until(next) > 0s {
+    // A new event may expire sooner than those that were stored under a longer --keep.
+    while tasks.sleep(min(time_until(next), check_clock_every)) is :woke {
+      if time_until(next) <= 0s or database.state().log.next != end { break }
+    }
+  } else {
+    database.change(rules.no_caller(), (state, tx) => {
+      tx.allow_when_full()
+      _ = erasure.expire(edit state, state.log.longest_overdue(tx.now, erasure.batch_size), tx.now)
+    })
+  }
+}
+
+fn time_until(moment: Moment?) -> Duration { (moment else return forever) - Clock.now() }
 
 fn keep_rewriting() {
   var pause = min_pause

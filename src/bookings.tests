@@ -1,7 +1,8 @@
 // Helpers for the tests that work on a State directly, with no server.
 import server/saved_state
 import ./events { Fields, NewEvent }
-import ./names { Name, Position, Traveler }
+import ./names { Consumer, Name, Position, Traveler }
+import ./reading { Page, PageSize, Search }
 import ./state { State }
 
 pub const now = Moment.epoch()
@@ -21,6 +22,28 @@ pub fn book_wide(edit state: State, travelers: [Traveler], field_count: Size) {
 fn book_with(edit state: State, travelers: [Traveler], fields: Fields, at: Moment) {
   personal = Map.of(travelers, traveler => (traveler, fields))
   _ = state.log.append("shop", name("k{state.log.next}"), NewEvent { personal }, at, keep)
+}
+
+pub fn group(size: Size) -> List<Traveler> { List.filled_by(size, i => name("g-{i}")) }
+
+// With this many consumers, a batch only has room for ten travelers.
+pub fn send_to_crowd(edit state: State, position: Position) {
+  for i in 0..200 { state.sent.record("system-{i}", position) }
+}
+
+// Takes as many changes as the page needs.
+pub fn read_page(
+  edit state: State,
+  consumer: Consumer,
+  from: Position,
+  count: PageSize,
+  at: Moment,
+  search: Search? = none,
+) -> Page {
+  match take reading.attempt(edit state, consumer, from, count, at, search) {
+    :page(page) => page
+    :erasing(limit) => read_page(edit state, consumer, from, limit, at, search)
+  }
 }
 
 pub fn travelers_at(state: State, position: Position) -> Text {

@@ -25,7 +25,7 @@ data Released is Json { released: Int }
 // Returns the JSON of the reply. `keep` is how long a new event's personal fields are kept.
 pub fn run(caller: Caller, command: Command, accounts: Accounts, keep: Duration) -> Text {
   // A page is only made for a consumer, and is recorded under its own name. So is a confirmation.
-  claim before reading.deliver(_, name, _, _, _, _) {
+  claim before reading.attempt(_, name, _, _, _, _) {
     caller.role is :consumer and name == caller.name
   }
 
@@ -37,7 +37,7 @@ pub fn run(caller: Caller, command: Command, accounts: Accounts, keep: Duration)
   }
 
   // A FIND searches for what it was asked to, and a READ passes over nothing.
-  claim before reading.deliver(_, _, _, _, _, used) {
+  claim before reading.attempt(_, _, _, _, _, used) {
     if command is :find(_, _, given) { used == given } else { used is none }
   }
 
@@ -93,9 +93,17 @@ fn read_events(
   count: PageSize,
   search: Search? = none,
 ) -> Page {
-  database.change(rules.no_caller(), (state, tx) => {
-    reading.deliver(edit state, consumer, from, count, tx.now, search)
-  })
+  var limit = count
+  loop {
+    attempt = database.change(rules.no_caller(), (state, tx) => {
+      reading.attempt(edit state, consumer, from, limit, tx.now, search)
+    })
+
+    match take attempt {
+      :page(page) => return page
+      :erasing(covered) => limit = covered
+    }
+  }
 }
 
 fn list_notices(consumer: Consumer, after: NoticeId) -> report.NoticeList {

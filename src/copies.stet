@@ -2,7 +2,10 @@
 import ./names { Consumer, Position }
 
 // Each consumer's positions are listed once, in no particular order.
-pub type Copies { pub readonly positions: Map<Consumer, List<Position>> = Map() }
+pub type Copies {
+  pub readonly positions: Map<Consumer, List<Position>> = Map(),
+  pub bytes_read: Int = 0,  // the size of the field names that were looked through to find them
+}
   // So no notice is empty.
   claim every _, listed in @positions { not listed.is_empty() }
 

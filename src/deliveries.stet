@@ -222,7 +222,9 @@ fn Deliveries.add_limited_copies(
       }
     }
 
-    found.add([consumer], @limited_row(block, consumer).positions_among(block, stored))
+    sent = @limited_row(block, consumer)
+    for name, _ in sent.fields { found.bytes_read += name.size }
+    found.add([consumer], sent.positions_among(block, stored))
   }
 }
 

@@ -10,12 +10,15 @@ import ./state { State }
 // Other writers wait for a change, so long work is cut into batches of about this many erasures.
 pub const batch_size = 100
 
-// A change keeps the rows that it removes in memory, where each field takes about 100 bytes.
-const fields_per_batch = 20_000
+// A change also keeps the rows that it edits in memory. So it stops at about this many bytes, read
+// or written, which is its weight.
+const max_weight = 2_000_000
+const field_weight = 100
+const row_weight = 1_000
 
 // Begins to erase a traveler from every event so far. Call `sweep` until `is_sweeping` is false.
 pub fn ask(edit state: State, traveler: Traveler, now: Moment) -> RequestId {
-  claim promises.are_kept(old state, state)
+  claim promises.are_kept(old state, state, now)
 
   // It leaves other travelers alone.
   claim every key: Key {
@@ -46,7 +49,7 @@ pub fn is_sweeping(state: State, id: RequestId) -> Bool {
 // Erases the next batch of a request's events, if it has any left. Unless it's called again within
 // `resume_after`, the background work goes on with them.
 pub fn sweep(edit state: State, id: RequestId, now: Moment, resume_after: Duration = 5s) {
-  claim promises.are_kept(old state, state)
+  claim promises.are_kept(old state, state, now)
 
   // It leaves other travelers alone, and what this one has booked since the request.
   claim every key: Key {
@@ -70,27 +73,54 @@ pub fn sweep(edit state: State, id: RequestId, now: Moment, resume_after: Durati
   range = request.sweep else return
   found = state.log.positions_of(request.traveler, range.from, range.before, batch_size + 1)
   count = count_for_notice(state, request.traveler, found.first_items(batch_size))
-  erase_unless_held(edit state, id, request.traveler, found[..count], now)
+  _ = erase_unless_held(edit state, id, request.traveler, found[..count], now)
   prove if promises.is_valid(old state) {
-    every at in found { promises.may_erase(old state, id, (at, request.traveler)) }
+    every at in found { promises.may_put_off(old state, id, (at, request.traveler)) }
   }
 
-  prove promises.are_kept(old state, state)
+  prove promises.are_kept(old state, state, now)
 
   rest = found.get(count).map(from => Sweep { ..range, from, resume_at: now + resume_after })
   state.requests.set_sweep(id, rest)
-  prove promises.are_kept(old state, state)
+  prove promises.are_kept(old state, state, now)
   state.requests.settle(id, now)
 }
 
-// Erases every traveler from an event if its time is up, and returns how many it had.
-pub fn expire(edit state: State, position: Position, now: Moment) -> Size {
-  claim has_expired(old state, state, position, position + 1, now)
-  claim promises.are_kept(old state, state) and promises.only_erases(old state, state)
-  claim state.requests.still_waits((old state).requests)
+// Erases a batch of travelers from those of these events whose time is up, in order. Returns
+// whether that was all of them.
+pub fn expire(edit state: State, positions: [Position], now: Moment) -> Bool {
+  claim only_expires(old state, state, positions, now) and keeps_promises(old state, state, now)
+  claim if result {
+    every at in positions { not state.log.is_past_limit(at, now) }
+  }
 
-  if not state.log.is_overdue(position, now) { return 0 }
-  state.log.clear_expiry(position)
+  var weight = 0
+  for done, position in positions {
+    invariant only_expires(old state, state, positions, now)
+    invariant keeps_promises(old state, state, now)
+    invariant every at in positions[..done] { not state.log.is_past_limit(at, now) }
+
+    if not state.log.is_overdue(position, now) { continue }
+    if weight >= max_weight { return false }
+    spec earlier = state
+    is_done = expire_event(edit state, position, edit weight, now)
+    proof promises.add_up(old state, earlier, state, now)
+    if not is_done { return false }
+  }
+
+  true
+}
+
+// The event stays overdue until its last traveler is erased, so a crash or a hold can come between
+// any two batches. Putting a traveler off takes little, so a held event needs only one.
+fn expire_event(edit state: State, position: Position, edit weight: Int, now: Moment) -> Bool {
+  proved require state.log.is_past_limit(position, now)
+
+  claim only_expires(old state, state, [position], now) and keeps_promises(old state, state, now)
+  claim result == (state.log.expiries.row(position) is none)
+
+  is_held = state.holds.held.has(position)
+  if is_held { state.log.clear_expiry(position) }
   travelers = state.log.personal_at(position).keys()
   for done, traveler in travelers {
     invariant every key: Key {
@@ -98,18 +128,21 @@ pub fn expire(edit state: State, position: Position, now: Moment) -> Size {
       has_erased_if(is_done, old state, state, key)
     }
 
-    invariant promises.are_kept(old state, state) and promises.only_erases(old state, state)
-    invariant state.requests.still_waits((old state).requests)
+    invariant keeps_promises(old state, state, now)
 
+    if weight >= max_weight and not is_held { return false }
     spec earlier = state
     id = state.requests.open_for(traveler, now)
-    proof promises.add_up(old state, earlier, state)
+    proof promises.add_up(old state, earlier, state, now)
     spec opened = state
-    erase_unless_held(edit state, id, traveler, [position], now)
-    proof promises.add_up(old state, opened, state)
+    weight += erase_unless_held(edit state, id, traveler, [position], now)
+    proof promises.add_up(old state, opened, state, now)
   }
 
-  travelers.size
+  spec emptied = state
+  state.log.clear_expiry(position)
+  proof promises.add_up(old state, emptied, state, now)
+  true
 }
 
 pub fn hold(edit state: State, dispute: Dispute, positions: [Position]) {
@@ -129,7 +162,7 @@ pub fn hold(edit state: State, dispute: Dispute, positions: [Position]) {
 // Ends a batch of a dispute's holds, and carries out the erasures that were waiting for them.
 // Returns how many it ended, so call it until that's 0.
 pub fn release(edit state: State, dispute: Dispute, now: Moment) -> Int {
-  claim promises.are_kept(old state, state) and promises.only_erases(old state, state)
+  claim promises.are_kept(old state, state, now) and promises.only_erases(old state, state)
   claim if promises.is_valid(old state) { promises.keeps_what_is_put_off(old state, state) }
   claim if promises.limits_all_fields(old state) { promises.limits_all_fields(state) }
   claim state.holds.differs_only_in((old state).holds, dispute)
@@ -144,7 +177,7 @@ pub fn release(edit state: State, dispute: Dispute, now: Moment) -> Int {
   (released, due) = end_holds(edit state, dispute, batch)
   spec freed = state
   erase_due(edit state, due, now)
-  proof promises.add_up(old state, freed, state)
+  proof promises.add_up(old state, freed, state, now)
 
   for done, position in batch {
     invariant every key: Key {
@@ -193,7 +226,7 @@ fn end_holds(edit state: State, dispute: Dispute, positions: [Position]) -> (Int
 
 fn erase_due(edit state: State, due: Due, now: Moment) {
   claim promises.only_erases(old state, state)
-  claim if may_erase_all(old state, due) { promises.are_kept(old state, state) }
+  claim if may_erase_all(old state, due) { promises.are_kept(old state, state, now) }
   claim has_erased_only(old state, state, due)
   claim every id: RequestId {
     every key: Key {
@@ -203,7 +236,7 @@ fn erase_due(edit state: State, due: Due, now: Moment) {
 
   for (id, traveler), positions in due {
     invariant promises.only_erases(old state, state)
-    invariant if may_erase_all(old state, due) { promises.are_kept(old state, state) }
+    invariant if may_erase_all(old state, due) { promises.are_kept(old state, state, now) }
     invariant has_erased_only(old state, state, due)
     invariant every request: RequestId {
       every key: Key {
@@ -214,12 +247,12 @@ fn erase_due(edit state: State, due: Due, now: Moment) {
 
     prove every at in positions {
       lists(due, id, (at, traveler))
-        and if may_erase_all(old state, due) { promises.may_erase(state, id, (at, traveler)) }
+        and if may_erase_all(old state, due) { promises.may_put_off(state, id, (at, traveler)) }
     }
 
     spec earlier = state
-    erase_unless_held(edit state, id, traveler, positions, now)
-    proof promises.add_up(old state, earlier, state)
+    _ = erase_unless_held(edit state, id, traveler, positions, now)
+    proof promises.add_up(old state, earlier, state, now)
   }
 }
 
@@ -242,21 +275,22 @@ fn count_for_notice(state: State, traveler: Traveler, positions: [Position]) -> 
   var field_count = 0
   for count in 1..positions.size {
     field_count += state.log.personal.read((positions[count - 1], traveler), it => it.size) else 0
-    if field_count >= fields_per_batch { return count }
+    if field_count * field_weight >= max_weight { return count }
   }
 
   positions.size
 }
 
 // Removes the traveler's fields from these events, or for a held one, puts that off. Each consumer
-// that was sent any of the removed fields gets one notice, which lists just those events.
+// that was sent any of the removed fields gets one notice, which lists just those events. Returns
+// the weight of that.
 fn erase_unless_held(
   edit state: State,
   id: RequestId,
   traveler: Traveler,
   positions: [Position],
   now: Moment,
-) {
+) -> Int {
   // It removes exactly this traveler's fields in those of the events that aren't held.
   claim every key: Key {
     has_erased_if(key.1 == traveler and positions.has(key.0), old state, state, key)
@@ -278,15 +312,15 @@ fn erase_unless_held(
   }
 
   claim every key: Key {
-    if is_erased(old state, state, key) and promises.may_erase(old state, id, key) {
-      promises.chases(old state, state, id, key)
+    if is_erased(old state, state, key) and promises.may_erase(old state, id, key, now) {
+      promises.chases(old state, state, id, key, now)
     }
   }
 
   claim state.requests.only_waits_longer((old state).requests)
   claim state.requests.still_waits((old state).requests)
-  claim if every at in positions { promises.may_erase(old state, id, (at, traveler)) } {
-    promises.are_kept(old state, state)
+  claim if every at in positions { may_act(old state, id, (at, traveler), now) } {
+    promises.are_kept(old state, state, now)
   }
 
   var erased = Map<Position, Fields>()
@@ -319,8 +353,29 @@ fn erase_unless_held(
     if is_erased(old state, state, key) { erased.has(key.0) and not erased.is_empty() }
   }
 
-  state.requests.notify_all(id, traveler, state.sent.copies_of(erased).positions, now)
+  copies = state.sent.copies_of(erased)
+  state.requests.notify_all(id, traveler, copies.positions, now)
   prove state.requests.only_waits_longer((old state).requests)
+
+  // Consumers that were notified earlier count too, since they're in the request's row.
+  rows = positions.size + (state.requests.open.read(id, request => request.notified.size) else 0)
+  field_count = erased.map((_, fields) => fields.size).sum()
+  rows * row_weight + field_count * field_weight + copies.bytes_read
+}
+
+spec fn may_act(state: State, id: RequestId, key: Key, now: Moment) -> Bool {
+  if state.holds.held.row(key.0) is none {
+    promises.may_erase(state, id, key, now)
+  } else {
+    promises.may_put_off(state, id, key)
+  }
+}
+
+// What an expiry's caller needs to know, to show that its change follows the store's rules.
+pub spec fn keeps_promises(before: State, after: State, now: Moment) -> Bool {
+  promises.are_kept(before, after, now)
+    and promises.only_erases(before, after)
+    and after.requests.still_waits(before.requests)
 }
 
 // These fields are gone if they were due and their event isn't held, and otherwise as they were.
@@ -332,14 +387,16 @@ spec fn has_erased_if(is_due: Bool, before: State, after: State, key: Key) -> Bo
   }
 }
 
-// The overdue events in `from..end` have lost their time limits, and their personal fields unless
-// they're held. No other event has lost either.
-pub spec fn has_expired(before: State, after: State, from: Int, end: Int, now: Moment) -> Bool {
+// No event has lost anything but these, and only if they were overdue. A held one keeps its
+// personal fields, and any other keeps its time limit until it has none left.
+pub spec fn only_expires(before: State, after: State, positions: [Position], now: Moment) -> Bool {
   every at: Position {
-    limit = before.log.expiries.row(at)
-    is_due = from <= at < end and limit is some(expires) and expires <= now
-    after.log.expiries.row(at) == (if is_due { none } else { limit })
-      and every traveler: Traveler { has_erased_if(is_due, before, after, (at, traveler)) }
+    is_due = positions.has(at) and before.log.is_past_limit(at, now)
+    is_done = after.log.expiries.row(at) != before.log.expiries.row(at)
+    (not is_done or (is_due and after.log.expiries.row(at) is none)) and every traveler: Traveler {
+      has_erased_if(is_due, before, after, (at, traveler))
+        or has_erased_if(is_done, before, after, (at, traveler))
+    }
   }
 }
 
@@ -374,7 +431,7 @@ spec fn has_taken(before: State, after: State, due: Due) -> Bool {
 spec fn may_erase_all(state: State, due: Due) -> Bool {
   every id: RequestId {
     every key: Key {
-      promises.may_erase(state, id, key) or not lists(due, id, key)
+      promises.may_put_off(state, id, key) or not lists(due, id, key)
     }
   }
 }

@@ -28,6 +28,20 @@ test "a batch ends sooner for many fields, but not for long values" {
   expect state.log.positions_of("t-ann", 1, 11, 10) == [10] and is_sweeping(state, id)
 }
 
+test "a large group expires in batches, and a hold between two of them keeps the rest" {
+  var state = State {}
+  book(edit state, bookings.group(30))
+  bookings.send_to_crowd(edit state, 1)
+
+  expect not expire(edit state, [1], now + keep)
+  left = travelers_at(state, 1)
+  expect 0 < state.log.personal.size() < 30
+
+  hold(edit state, "case-1", [1])
+  expect expire(edit state, [1], now + keep) and travelers_at(state, 1) == left
+  expect state.requests.put_off.size() == state.log.personal.size()
+}
+
 test "asking again during a sweep extends it to the new events" {
   var state = State {}
   for _ in 0..250 { book(edit state, ["t-ann"]) }
@@ -62,7 +76,7 @@ test "the store refuses to end an event's last hold and keep what was put off" {
   if each(true, false) {
     _ = ask(edit before, "t-ann", now)
   } else {
-    _ = expire(edit before, 1, now + keep)
+    _ = expire(edit before, [1], now + keep)
   }
 
   var after = copy before

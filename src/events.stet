@@ -24,13 +24,14 @@ pub PersonalIndexes is store.Indexes<(Position, Traveler), Fields> {
 
 pub type PersonalTable = store.Table<(Position, Traveler), Fields, store.OnDisk, PersonalIndexes>
 
-pub data ExpiryIndexes { due: store.Due }
+pub data ExpiryIndexes { due: store.Index<Moment> }
 
 pub ExpiryIndexes is store.Indexes<Position, Moment> {
   fn add_keys(edit self, _position: Position, expires: Moment) { @due.add(expires) }
 }
 
-// When the time is up for each event's personal fields. The row goes once that has been acted on.
+// When the time is up for each event's personal fields. The row goes once they have all been
+// erased or put off.
 pub type Expiries = store.Table<Position, Moment, store.OnDisk, ExpiryIndexes>
 
 pub type EventLog {
@@ -186,10 +187,37 @@ pub fn EventLog.erase(edit self, position: Position, traveler: Traveler) {
   @personal.remove((position, traveler))
 }
 
+pub spec fn EventLog.is_past_limit(self, position: Position, now: Moment) -> Bool {
+  @expiries.row(position) is some(limit) and limit <= now
+}
+
 pub fn EventLog.is_overdue(self, position: Position, now: Moment) -> Bool {
-  claim result == (@expiries.row(position) is some(limit) and limit <= now)
+  claim result == @is_past_limit(position, now)
 
   @expiries.get(position) is some(expires) and expires <= now
+}
+
+// The overdue positions in `from..before`, in order.
+pub fn EventLog.overdue_in(self, from: Position, before: Position, now: Moment) -> List<Position> {
+  claim every at: Position {
+    result.has(at) == (from <= at < before and @is_past_limit(at, now))
+  }
+
+  rows = @expiries.all().from(from).before(before).to_list()
+  prove every row in rows { from <= row.0 < before and @expiries.row(row.0) == row.1 }
+  prove every at: Position {
+    if from <= at < before and @expiries.row(at) is not none { rows.map(row => row.0).has(at) }
+  }
+
+  rows.filter(row => row.1 <= now).map(row => row.0)
+}
+
+pub fn EventLog.longest_overdue(self, now: Moment, limit: Int) -> List<Position> {
+  @expiries.all_by(it => it.due).through(now).limit(limit).keys()
+}
+
+pub fn EventLog.next_expiry(self) -> Moment? {
+  @expiries.all_by(it => it.due).limit(1).values().first()
 }
 
 pub fn EventLog.clear_expiry(edit self, position: Position) { @expiries.remove(position) }

@@ -22,7 +22,7 @@ import ./talk
 
 // The store's rules take each of these steps at its word. So it's only taken through a function
 // whose claims say when it may be.
-claim never uses Deliveries.record except [reading.deliver]
+claim never uses Deliveries.record except [reading.attempt]
 claim never uses Holds.lift except [erasure.release]
 claim never uses Notices.confirm except [Requests.confirm]
 claim never uses Requests.confirm except [commands.run]
@@ -31,7 +31,7 @@ claim never uses Requests.set_sweep except [erasure.sweep]
 claim never uses Requests.mark_rewritten except [background.rewrite_if_needed]
 
 // Nothing gets around the check of the caller's role.
-claim never uses reading.deliver except [commands.run]
+claim never uses reading.attempt except [commands.run]
 claim never uses erasure.ask except [commands.run]
 claim never uses erasure.release except [commands.run]
 claim never uses Holds.place except [commands.run]

@@ -1,7 +1,6 @@
 import sim
 import ./bookings { book, keep, now }
 import ./erasure
-import ./reading
 import ./report
 import ./state { State }
 
@@ -23,11 +22,11 @@ data Choice { step: Step, travelers: List<Traveler>, position: Position }
 fn take_step(edit state: State, consumer: Consumer, choice: Choice) {
   match choice.step {
     :append => book(edit state, choice.travelers)
-    :read => _ = reading.deliver(edit state, consumer, choice.position, 3, now)
+    :read => _ = bookings.read_page(edit state, consumer, choice.position, 3, now)
     :erase => _ = erasure.ask(edit state, choice.travelers[0], now)
     :hold => erasure.hold(edit state, "case-1", [choice.position])
     :release => _ = erasure.release(edit state, "case-1", now)
-    :expire => _ = erasure.expire(edit state, choice.position, now + keep)
+    :expire => _ = erasure.expire(edit state, [choice.position], now + keep)
     :confirm => {
       for (key, _) in state.requests.notices.queue_of(consumer, NoticeId(0), 9) {
         state.requests.confirm(consumer, key.2, now)

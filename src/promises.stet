@@ -51,34 +51,44 @@ spec fn has_grounds_to_put_off(state: State) -> Bool {
   every id: RequestId {
     every at: Position {
       if state.requests.put_off.row((id, at)) is some(traveler) {
-        may_erase(state, id, (at, traveler))
+        may_put_off(state, id, (at, traveler))
       }
     }
   }
 }
 
 // The request is open and is this traveler's, and an operator has asked or the event's time is up.
-pub spec fn may_erase(state: State, id: RequestId, key: Key) -> Bool {
+pub spec fn may_erase(state: State, id: RequestId, key: Key, now: Moment) -> Bool {
+  has_grounds(state, id, key, is_time_up: (state.log.expiries.row(key.0) else now) <= now)
+}
+
+// An expiry is only put off once the time limit is gone, so this stays true whatever the clock
+// does.
+pub spec fn may_put_off(state: State, id: RequestId, key: Key) -> Bool {
+  has_grounds(state, id, key, is_time_up: state.log.expiries.row(key.0) is none)
+}
+
+spec fn has_grounds(state: State, id: RequestId, key: Key, is_time_up: Bool) -> Bool {
   state.requests.open.row(id) is some(request)
     and request.traveler == key.1
     and key.0 < state.log.next
-    and (request.asked is not none or state.log.expiries.row(key.0) is none)
+    and (request.asked is not none or is_time_up)
 }
 
 // ## What's true of each change
 
 // Fields are only erased for a request that may erase them. It then waits for the files to be
 // rewritten, and for each consumer that was sent them.
-pub spec fn chases_every_copy(before: State, after: State) -> Bool {
+pub spec fn chases_every_copy(before: State, after: State, now: Moment) -> Bool {
   every key: Key {
     if is_erased(before, after, key) {
-      any id: RequestId { chases(before, after, id, key) }
+      any id: RequestId { chases(before, after, id, key, now) }
     }
   }
 }
 
-pub spec fn chases(before: State, after: State, id: RequestId, key: Key) -> Bool {
-  may_erase(after, id, key)
+pub spec fn chases(before: State, after: State, id: RequestId, key: Key, now: Moment) -> Bool {
+  may_erase(after, id, key, now)
     and after.requests.open.row(id)?.unrewritten is some(erasure)
     and erasure > before.requests.erasure_count
     and every consumer: Consumer {
@@ -103,11 +113,11 @@ pub spec fn tells_no_one_else(before: State, after: State) -> Bool {
   }
 }
 
-pub spec fn are_kept(before: State, after: State) -> Bool {
+pub spec fn are_kept(before: State, after: State, now: Moment) -> Bool {
   if is_valid(before) {
     is_valid(after)
       and after.requests.erasure_count >= before.requests.erasure_count
-      and chases_every_copy(before, after)
+      and chases_every_copy(before, after, now)
       and tells_no_one_else(before, after)
   }
 }
@@ -204,7 +214,7 @@ pub spec fn only_erases(before: State, after: State) -> Bool {
 }
 
 // Two such steps that each keep the promises also keep them as one change.
-pub proof fn add_up(first: State, middle: State, last: State) {
+pub proof fn add_up(first: State, middle: State, last: State, now: Moment) {
   require only_erases(first, middle), only_erases(middle, last)
   require every key: Key {
     every consumer: Consumer {
@@ -215,5 +225,7 @@ pub proof fn add_up(first: State, middle: State, last: State) {
   }
 
   claim only_erases(first, last)
-  claim if are_kept(first, middle) and are_kept(middle, last) { are_kept(first, last) }
+  claim if are_kept(first, middle, now) and are_kept(middle, last, now) {
+    are_kept(first, last, now)
+  }
 }

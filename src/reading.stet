@@ -28,74 +28,120 @@ pub data Page is Json { events: List<Delivery>, next: Position }
 // What a FIND looks for, among an event's shared fields and its travelers'.
 pub data Search is Json { field: FieldName, value: Text }
 
-// Reads events and records them as sent. Both happen in one change, which is saved before the page
-// goes out, so neither an erasure nor a crash can miss a consumer. With a `search`, it passes over
-// the events that don't match, though they still count toward `count`.
-pub fn deliver(
+// If there's more to erase first, try again with this count.
+pub type Attempt = page(Page) | erasing(count: PageSize)
+
+// Erases the overdue fields of up to `count` events, and makes their page once that's done. The
+// background work can be behind, as it is after a restart.
+pub fn attempt(
   edit state: State,
   consumer: Consumer,
   from: Position,
   count: PageSize,
   now: Moment,
   search: Search? = none,
-) -> Page {
+) -> Attempt {
   claim fails == (from > state.log.next)
 
-  // It looks at up to `count` events, and at one at least unless it's at the end of the log.
-  claim if succeeds {
-    from <= result.next <= min(from + count, state.log.next)
-      and (result.next == from) == (from == state.log.next)
+  // A page is just as `deliver` made it for these arguments. With none, nothing counts as sent.
+  claim before deliver(_, who, start, limit, at, wanted) {
+    who == consumer and start == from and limit <= count and at == now and wanted == search
   }
+
+  claim if succeeds and result is :page(page) {
+    deliver.calls.size == 1
+      and any deliver(_, _, _, _, _, _) returned made { identical(made, page) }
+  } else {
+    identical(state.sent, (old state).sent)
+  }
+
+  claim any overdue: List<Position> { erasure.only_expires(old state, state, overdue, now) }
+  claim erasure.keeps_promises(old state, state, now) and state.sent.remembers((old state).sent)
+
+  if from > state.log.next { fail Rejection.missing }
+
+  var overdue = state.log.overdue_in(from, from + count, now)
+  limit = count_within_batch(state.log, overdue, from, count)
+  overdue.retain(position => position < from + limit)
+  if not erasure.expire(edit state, overdue, now) { return :erasing(limit) }
+  :page(deliver(edit state, consumer, from, limit, now, search))
+}
+
+// A page ends with the event that brings its overdue travelers to a batch. It doesn't go by their
+// weight, which would tell a consumer about the others' notices.
+fn count_within_batch(
+  log: EventLog,
+  overdue: [Position],
+  from: Position,
+  count: PageSize,
+) -> PageSize {
+  proved require every at in overdue { from <= at < from + count }
+
+  claim result <= count
+
+  var travelers = 0
+  for position in overdue {
+    travelers += log.personal.count_under(position)
+    if travelers >= erasure.batch_size { return position + 1 - from }
+  }
+
+  count
+}
+
+// Reads events and records them as sent. Both happen in one change, which is saved before the page
+// goes out, so neither an erasure nor a crash can miss a consumer. With a `search`, it passes over
+// the events that don't match, though they still count toward `count`.
+fn deliver(
+  edit state: State,
+  consumer: Consumer,
+  from: Position,
+  count: PageSize,
+  now: Moment,
+  search: Search?,
+) -> Page {
+  proved require from <= state.log.next
+  proved require every at: Position {
+    if from <= at < from + count { not state.log.is_past_limit(at, now) }
+  }
+
+  // It looks at up to `count` events, and at one at least unless it's at the end of the log.
+  claim from <= result.next <= min(from + count, state.log.next)
+    and (result.next == from) == (from == state.log.next)
 
   // Of those, it has each one that matches, once and in order, and no other.
-  claim if succeeds {
-    is_in_order(result, from)
-      and has_each_match(result, from, search, state.log, state.grants.get(consumer))
-  }
+  claim is_in_order(result, from)
+    and has_each_match(result, from, search, state.log, state.grants.get(consumer))
 
   // A match never tells the consumer of a value that it isn't being sent.
-  claim if succeeds and search is some(wanted) {
+  claim if search is some(wanted) {
     every event in result.events { shows_value(event, wanted) }
   }
 
   // Without a search it skips no position, and it's only empty at the end of the log.
-  claim if succeeds and search is none {
+  claim if search is none {
     result.next == from + result.events.size
       and result.events.is_empty() == (from == state.log.next)
       and every i, event in result.events { event.position == from + i }
   }
 
-  // Each event has exactly the granted fields that are left once the overdue ones are erased.
-  claim if succeeds {
-    erasure.has_expired(old state, state, from, result.next, now) and every event in result.events {
-      is_as_granted(event, state.log, state.grants.get(consumer))
-    }
-  }
+  // Each event has exactly the granted fields that are left.
+  claim every event in result.events { is_as_granted(event, state.log, state.grants.get(consumer)) }
 
   // Nobody's fields are sent after their time is up, unless a dispute holds them.
-  claim if succeeds and promises.limits_all_fields(old state) {
-    every event in result.events { is_in_time(event, old state, now) }
+  claim if promises.limits_all_fields(state) {
+    every event in result.events { is_in_time(event, state, now) }
   }
 
   // Exactly the page is recorded as sent, and only to this consumer.
-  claim if succeeds {
-    has_recorded(old state, state, consumer, state.grants.get(consumer), result.events)
-  }
+  claim has_recorded(old state, state, consumer, state.grants.get(consumer), result.events)
 
   // Whatever the grant, no traveler goes out unless erasing them would give this consumer a notice.
-  claim if succeeds {
-    every event in result.events { would_be_chased(event, state, consumer) }
-  }
-
-  claim promises.are_kept(old state, state) and promises.only_erases(old state, state)
-  claim state.requests.still_waits((old state).requests)
-
-  if from > state.log.next { fail Rejection.missing }
+  claim every event in result.events { would_be_chased(event, state, consumer) }
 
   grant = state.grants.get(consumer)
-  var page = Page { events: [], next: from }, bytes = 0, expired = 0
+  var page = Page { events: [], next: from }, bytes = 0
   while page.next < state.log.next and page.next - from < count {
-    invariant if page.next == from { bytes == 0 and expired == 0 }
+    invariant if page.next == from { bytes == 0 }
     invariant if search is none {
       page.next == from + page.events.size
         and every i, event in page.events { event.position == from + i }
@@ -108,18 +154,9 @@ pub fn deliver(
 
     invariant every event in page.events { is_as_granted(event, state.log, grant) }
 
-    // Later turns only erase from later events, so those in the page stay as they were read.
-    invariant erasure.has_expired(old state, state, from, page.next, now)
     invariant has_recorded(old state, state, consumer, grant, page.events)
-    invariant promises.are_kept(old state, state) and promises.only_erases(old state, state)
-    invariant state.requests.still_waits((old state).requests)
 
-    if bytes >= max_page_bytes or expired >= erasure.batch_size { break }
-
-    // The background work can be behind, as it is after a restart.
-    spec earlier = state
-    expired += erasure.expire(edit state, page.next, now)
-    proof promises.add_up(old state, earlier, state)
+    if bytes >= max_page_bytes { break }
 
     // A search only sees what would be sent, or a match would confirm a guess at a hidden value.
     delivery = as_granted(state.log, grant, page.next)

@@ -1,6 +1,5 @@
 import ./bookings { book, name, now }
 import ./erasure
-import ./reading
 import ./state { State }
 
 test "requests, notices and holds come 100 at a time, and a page goes on from the last one" {
@@ -8,7 +7,7 @@ test "requests, notices and holds come 100 at a time, and a page goes on from th
   for position in 1..=101 {
     traveler = name("t-{position}")
     book(edit state, [traveler])
-    _ = reading.deliver(edit state, "crm", position, 1, now)
+    _ = bookings.read_page(edit state, "crm", position, 1, now)
     _ = erasure.ask(edit state, traveler, now)
     erasure.hold(edit state, "case-1", [position])
   }

@@ -116,7 +116,7 @@ pub State is saved_state.Stored {
     if not tx.skips_proof {
       proved require if promises.limits_all_fields(before) { promises.limits_all_fields(after) }
 
-      proved require promises.are_kept(before, after)
+      proved require promises.are_kept(before, after, now)
       proved require if promises.is_valid(before) {
         promises.keeps_every_request(before, after)
           and promises.keeps_what_is_put_off(before, after)

@@ -49,7 +49,7 @@ fn Pair.take_step(edit self, step: Step, span: Int) {
     :grant => @grant(sim.one_of(Reader.all))
     :pass_time => @now += keep / 4
     :expire => {
-      _ = erasure.expire(edit @state, position, @now)
+      expect erasure.expire(edit @state, [position], @now)
       @plain.bookings[position - 1].expire(@now)
     }
   }
@@ -120,7 +120,7 @@ fn Pair.deliver(
   count: reading.PageSize,
   search: reading.Search? = none,
 ) {
-  page = reading.deliver(edit @state, reader.name, from, count, @now, search)
+  page = bookings.read_page(edit @state, reader.name, from, count, @now, search)
   granted = @plain.grants[reader]
   var overdue = 0, expected = List<reading.Delivery>()
   for position in from..page.next {

@@ -26,6 +26,6 @@ test "a page ends with the event that takes its JSON past 128 KiB, even if that'
 
   for i, expected in [5, 4, 3, 2, 1, 1] {
     expect list(state, "t-ann", none).events.size == expected
-    _ = reading.deliver(edit state, "consumer-{i}", 1, 1, now)
+    _ = bookings.read_page(edit state, "consumer-{i}", 1, 1, now)
   }
 }
