@@ -70,6 +70,17 @@ fn expire_across_kills(group: [Text]) {
   })
 }
 
+fn release_overdue(group: [Text]) {
+  with_server(Setup { ..setup("held", port_offset: 2), keep }, port => {
+    book_and_read(port, group)
+    _ = send(port, "desk", "HOLD d 1 2")
+    _ = tasks.sleep(keep + 5s)
+    check_equal(send(port, "desk", "RELEASE d"), `{"released":2}`)
+    check_equal(send(port, "desk", "HOLDS"), `{"holds":[]}`)
+    check_group_erased(port, group)
+  })
+}
+
 // ## A traveler with very many fields
 
 fn erase_many_fields(port: net.Port, small_count: Int) {
@@ -99,7 +110,11 @@ fn erase_many_fields(port: net.Port, small_count: Int) {
 
 fn main() {
   group = List.filled_by(500, _ => "{uuid.v4(Random.bytes(16))}")
-  _ = tasks.all(() => expire_unread(group), () => expire_across_kills(group))
+  _ = tasks.all(
+    () => expire_unread(group),
+    () => expire_across_kills(group),
+    () => release_overdue(group),
+  )
   for small_count in [0, 100] {
     with_server(setup("fields-{small_count}"), port => erase_many_fields(port, small_count))
   }
