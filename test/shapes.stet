@@ -104,6 +104,7 @@ fn Shape.check_erased(self, port: net.Port) {
 table Way | keep: Duration {
   erase   | 24h
   expire  | 12s
+  release | 3s
 }
 
 fn Shape.await_requests(self, port: net.Port) {
@@ -113,8 +114,10 @@ fn Shape.await_requests(self, port: net.Port) {
 }
 
 fn Shape.erase(self, port: net.Port, way: Way) {
+  if way is :release { _ = tasks.sleep(way.keep) }
   _ = send(port, "desk", "RELEASE d")
   match way {
+    :release => {}
     :erase => for id in @ids() { _ = send(port, "desk", "ERASE {id}") }
     :expire => {
       _ = tasks.sleep(way.keep)
