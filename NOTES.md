@@ -29,11 +29,11 @@
 - A consumer is its name. A new token under the same name has the same notices and the same grant.
 - A traveler has one open request at most. Another ERASE, or an expiry, joins it, and it's complete only when all of that is. An expiry that finds none open starts one, which has no `asked` time.
 - ERASE doesn't cover events that are appended after it, so a traveler can book again.
-- An ERASE that's cut off goes on by itself after five seconds. A RELEASE doesn't, so its remaining holds stay until it's sent again.
+- An ERASE that's cut off goes on by itself after five seconds. A RELEASE that's cut off only finishes erasing the events whose holds it had ended, so its remaining holds stay until it's sent again.
 - An event's time limit is fixed when it's appended. Changing `--keep` only affects new events.
 - A hold covers every traveler in its event, and doesn't bring back what's been erased. Releasing a dispute that holds nothing succeeds, with a count of 0.
 - Notices that were saved when all consumers shared one sequence keep their numbers. A consumer's new ones go on from the highest that it has had.
-- A notice lists 100 positions at most, so one request may give a consumer several. Confirming twice is harmless.
+- A notice lists 100 positions at most, or fewer if the traveler has 20,000 fields in them, so one request may give a consumer several. Confirming twice is harmless.
 - A page ends early at about 128 KiB, or if it had many overdue fields to erase, so a READ has only reached the end of the log when its page is empty. A READ from beyond the next position is `missing`, and any further input ends a READ's wait, as does the end of the input.
 - Hidden fields don't count toward a page's size. So a READ of 1,000 of the largest events, with little of them granted, holds up other writes for up to a second. So does a FIND that passes over them.
 - FIND doesn't match an erased field, or an overdue one unless its event is held. Like a READ, it erases the overdue fields of each event that it looks at.
@@ -42,7 +42,7 @@
 - Only `"*"` in place of a list means all. `["*"]` grants a field of that name.
 - Keys are each producer's own and are kept for good, as are shared fields, so neither may hold personal details.
 - A retry is only compared with what hasn't been erased. So a different event under a used key, if it only differs in the erased travelers, gets the old position and isn't stored.
-- There's no limit on consumers, but an event's expiry makes all of its notices in one change. For 500 travelers, that holds up other writes for 0.4 s with 100 consumers, and 2.6 s with 400. Lists of fields add to that, up to 4.5 s when 100 consumers were each sent 60 KB of field names from neighboring events. If it doesn't fit in memory, as with long ids, 100 consumers and a limit of 128 MB, the event doesn't expire, and only the server's log says so.
+- A large event's expiry or RELEASE erases a few travelers at a time, each together with their notices. A HOLD in between keeps the rest. A READ or a FIND that reaches the event waits for all of them, which takes about 10 s for 500 travelers and 1,000 consumers. Later expiries, or other RELEASEs, wait their turn too.
 - Erasures share one rewrite of all the files, which takes longer as the log grows.
 - The files are rewritten within a few seconds of an erasure, or on a large log, after four times as long as the last rewrite took.
 - Every ERASE waits for a rewrite, even if it finds nothing, since the files may hold part of an APPEND that failed.

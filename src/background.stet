@@ -19,6 +19,7 @@ pub fn run() {
   _ = tasks.all(
     () => supervise(resume_sweeps),
     () => supervise(expire_events),
+    () => supervise(erase_freed_events),
     () => supervise(keep_rewriting),
   )
 }
@@ -71,6 +72,21 @@ fn expire_or_wait() {
 }
 
 fn time_until(moment: Moment?) -> Duration { (moment else return forever) - Clock.now() }
+
+// A RELEASE that's cut off may have ended some holds, and not yet erased what waited for them.
+fn erase_freed_events() {
+  while tasks.sleep(min_pause) is :woke {
+    while not database.state().holds.freed.is_empty() {
+      database.change(rules.no_caller(), (state, tx) => {
+        tx.allow_when_full()
+        _ = erasure.erase_freed(edit state, tx.now)
+      }) catch e {
+        if not tasks.is_canceled() { Log.line("can't erase released events yet: {e}") }
+        break
+      }
+    }
+  }
+}
 
 fn keep_rewriting() {
   var pause = min_pause

@@ -26,9 +26,9 @@ fn book_with(edit state: State, travelers: [Traveler], fields: Fields, at: Momen
 
 pub fn group(size: Size) -> List<Traveler> { List.filled_by(size, i => name("g-{i}")) }
 
-// With this many consumers, a batch only has room for ten travelers.
-pub fn send_to_crowd(edit state: State, position: Position) {
-  for i in 0..200 { state.sent.record("system-{i}", position) }
+// With 200 consumers, a batch only has room for ten travelers.
+pub fn send_to_crowd(edit state: State, position: Position, size: Int = 200) {
+  for i in 0..size { state.sent.record("system-{i}", position) }
 }
 
 // Takes as many changes as the page needs.

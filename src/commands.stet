@@ -143,11 +143,11 @@ fn erase(traveler: Traveler) -> Asked {
 }
 
 fn status(id: RequestId) -> report.Status {
-  store.read_state(database.state(), state => report.status(state.requests, id))
+  store.read_state(database.state(), state => report.status(state, id))
 }
 
 fn outstanding(after: RequestId) -> report.Report {
-  store.read_state(database.state(), state => report.outstanding(state.requests, after))
+  store.read_state(database.state(), state => report.outstanding(state, after))
 }
 
 fn hold(dispute: Dispute, positions: [Position]) -> Done {
@@ -161,13 +161,12 @@ fn hold(dispute: Dispute, positions: [Position]) -> Done {
 fn release(dispute: Dispute) -> Released {
   var released = 0
   loop {
-    count = database.change(rules.no_caller(), (state, tx) => {
+    released += database.change(rules.no_caller(), (state, tx) => {
       tx.allow_when_full()
       erasure.release(edit state, dispute, tx.now)
     })
 
-    if count == 0 { return Released { released } }
-    released += count
+    if not database.state().holds.is_releasing(dispute) { return Released { released } }
   }
 }
 

@@ -89,7 +89,8 @@ pub fn sweep(edit state: State, id: RequestId, now: Moment, resume_after: Durati
 // Erases a batch of travelers from those of these events whose time is up, in order. Returns
 // whether that was all of them.
 pub fn expire(edit state: State, positions: [Position], now: Moment) -> Bool {
-  claim only_expires(old state, state, positions, now) and keeps_promises(old state, state, now)
+  claim only_expires(old state, state, positions, now)
+    and promises.erases_by_the_rules(old state, state, now)
   claim if result {
     every at in positions { not state.log.is_past_limit(at, now) }
   }
@@ -97,7 +98,7 @@ pub fn expire(edit state: State, positions: [Position], now: Moment) -> Bool {
   var weight = 0
   for done, position in positions {
     invariant only_expires(old state, state, positions, now)
-    invariant keeps_promises(old state, state, now)
+    invariant promises.erases_by_the_rules(old state, state, now)
     invariant every at in positions[..done] { not state.log.is_past_limit(at, now) }
 
     if not state.log.is_overdue(position, now) { continue }
@@ -116,7 +117,8 @@ pub fn expire(edit state: State, positions: [Position], now: Moment) -> Bool {
 fn expire_event(edit state: State, position: Position, edit weight: Int, now: Moment) -> Bool {
   proved require state.log.is_past_limit(position, now)
 
-  claim only_expires(old state, state, [position], now) and keeps_promises(old state, state, now)
+  claim only_expires(old state, state, [position], now)
+    and promises.erases_by_the_rules(old state, state, now)
   claim result == (state.log.expiries.row(position) is none)
 
   is_held = state.holds.held.has(position)
@@ -128,7 +130,7 @@ fn expire_event(edit state: State, position: Position, edit weight: Int, now: Mo
       has_erased_if(is_done, old state, state, key)
     }
 
-    invariant keeps_promises(old state, state, now)
+    invariant promises.erases_by_the_rules(old state, state, now)
 
     if weight >= max_weight and not is_held { return false }
     spec earlier = state
@@ -159,112 +161,116 @@ pub fn hold(edit state: State, dispute: Dispute, positions: [Position]) {
   }
 }
 
-// Ends a batch of a dispute's holds, and carries out the erasures that were waiting for them.
-// Returns how many it ended, so call it until that's 0.
+// Ends a batch of a dispute's holds, unless the last batch still has fields to erase, and erases
+// some of those. Returns how many it ended. Call it until `Holds.is_releasing` is false.
 pub fn release(edit state: State, dispute: Dispute, now: Moment) -> Int {
-  claim promises.are_kept(old state, state, now) and promises.only_erases(old state, state)
-  claim if promises.is_valid(old state) { promises.keeps_what_is_put_off(old state, state) }
-  claim if promises.limits_all_fields(old state) { promises.limits_all_fields(state) }
+  claim promises.erases_by_the_rules(old state, state, now)
+    and only_erases_due(old state, state, now)
   claim state.holds.differs_only_in((old state).holds, dispute)
 
-  // It only erases what had been put off.
-  claim every key: Key {
-    identical(state.log.personal.row(key), (old state).log.personal.row(key))
-      or (has_erased_if(true, old state, state, key) and (old state).requests.has_put_off(key))
-  }
+  released = if state.holds.freed.is_empty() { end_holds(edit state, dispute) } else { 0 }
+  _ = erase_freed(edit state, now)
+  released
+}
 
-  batch = state.holds.positions_of(dispute, batch_size)
-  (released, due) = end_holds(edit state, dispute, batch)
-  spec freed = state
-  erase_due(edit state, due, now)
-  proof promises.add_up(old state, freed, state, now)
+// Ends holds until a batch of erasures is due, and returns how many.
+fn end_holds(edit state: State, dispute: Dispute) -> Int {
+  claim state.holds.differs_only_in((old state).holds, dispute)
+  claim if promises.limits_all_fields(old state) { promises.limits_all_fields(state) }
 
-  for done, position in batch {
-    invariant every key: Key {
-      if batch[..done].has(key.0) { not promises.overstays(state, key) }
+  var released = 0, erasure_count = 0
+  for position in state.holds.positions_of(dispute, batch_size) {
+    if erasure_count >= batch_size { break }
+    released += 1
+    if state.holds.lift(dispute, position) {
+      erasure_count += state.requests.count_put_off_at(position)
     }
-
-    if has_overstayed(state, position) { panic("the index finds all that was put off") }
   }
 
   released
 }
 
-// The events that a release has freed, for each request that was waiting for them.
+// Erases a batch of what's due in the freed events. Returns whether that was all of it.
+pub fn erase_freed(edit state: State, now: Moment) -> Bool {
+  claim promises.erases_by_the_rules(old state, state, now)
+    and only_erases_due(old state, state, now)
+  claim if result { state.holds.freed.is_empty() }
+
+  freed = copy state.holds.freed
+  if not erase_put_off(edit state, put_off_in(state, freed), now) { return false }
+
+  // The background work may not have seen that their time is up.
+  spec earlier = state
+  is_done = expire(edit state, freed, now)
+  proof promises.add_up(old state, earlier, state, now)
+  if not is_done { return false }
+
+  for done, position in freed {
+    invariant every key: Key {
+      if freed[..done].has(key.0) and is_stored(state, key) {
+        state.log.expiries.row(key.0) is not none
+      }
+    }
+
+    if has_expired_fields(state, position) { panic("the index finds all that was put off") }
+  }
+
+  state.holds.clear_freed()
+  true
+}
+
+// The events that each request is waiting for.
 type Due = Map<(RequestId, Traveler), List<Position>>
 
-// Ends these holds until a batch of erasures is due. Returns how many it ended, and those erasures.
-fn end_holds(edit state: State, dispute: Dispute, positions: [Position]) -> (Int, Due) {
-  claim has_only_lifted(old state, state, dispute, positions)
-  claim has_taken(old state, state, result.1)
+fn put_off_in(state: State, positions: [Position]) -> Due {
+  claim is_put_off(state, result)
 
-  var released = 0, erasure_count = 0, due: Due = Map()
+  var due: Due = Map()
   for position in positions {
-    invariant has_only_lifted(old state, state, dispute, positions)
-    invariant has_taken(old state, state, due)
+    invariant is_put_off(state, due)
 
-    if erasure_count >= batch_size { break }
-    released += 1
-    if not state.holds.lift(dispute, position) { continue }
-    spec listed = due
-    taken = state.requests.take_put_off(position)
-    for done, waiting in taken {
-      invariant every id: RequestId {
-        every key: Key {
-          lists(due, id, key)
-            == (lists(listed, id, key) or (key.0 == position and taken[..done].has((id, key.1))))
-        }
-      }
+    for waiting in state.requests.put_off_at(position) {
+      invariant is_put_off(state, due)
 
       due.get_or_insert(waiting, []).push(position)
-      erasure_count += 1
     }
   }
 
-  (released, due)
+  due
 }
 
-fn erase_due(edit state: State, due: Due, now: Moment) {
-  claim promises.only_erases(old state, state)
-  claim if may_erase_all(old state, due) { promises.are_kept(old state, state, now) }
-  claim has_erased_only(old state, state, due)
-  claim every id: RequestId {
-    every key: Key {
-      has_put_off_if(lists(due, id, key), old state, state, id, key)
-    }
-  }
+// Returns false if it stopped because the batch was full.
+fn erase_put_off(edit state: State, due: Due, now: Moment) -> Bool {
+  proved require is_put_off(state, due)
 
+  claim promises.erases_by_the_rules(old state, state, now)
+    and only_erases_due(old state, state, now)
+
+  var weight = 0
   for (id, traveler), positions in due {
-    invariant promises.only_erases(old state, state)
-    invariant if may_erase_all(old state, due) { promises.are_kept(old state, state, now) }
-    invariant has_erased_only(old state, state, due)
-    invariant every request: RequestId {
-      every key: Key {
-        is_done = lists(due, request, key) and not _rest.has((request, key.1))
-        has_put_off_if(is_done, old state, state, request, key)
-      }
-    }
+    invariant promises.erases_by_the_rules(old state, state, now)
+      and only_erases_due(old state, state, now)
 
-    prove every at in positions {
-      lists(due, id, (at, traveler))
-        and if may_erase_all(old state, due) { promises.may_put_off(state, id, (at, traveler)) }
-    }
-
+    if weight >= max_weight { return false }
+    count = count_for_notice(state, traveler, positions)
     spec earlier = state
-    _ = erase_unless_held(edit state, id, traveler, positions, now)
+    weight += erase_unless_held(edit state, id, traveler, positions[..count], now)
     proof promises.add_up(old state, earlier, state, now)
+    if count < positions.size { return false }
   }
+
+  true
 }
 
-// Whether the event has personal fields, though its time is up and nothing holds it.
-fn has_overstayed(state: State, position: Position) -> Bool {
+// Whether the event has personal fields, though its time limit is gone.
+fn has_expired_fields(state: State, position: Position) -> Bool {
   claim every traveler: Traveler {
-    result or not promises.overstays(state, (position, traveler))
+    result
+      or state.log.expiries.row(position) is not none
+      or not is_stored(state, (position, traveler))
   }
 
-  not state.holds.held.has(position)
-    and not state.log.expiries.has(position)
-    and state.log.personal.count_under(position) > 0
+  not state.log.expiries.has(position) and state.log.personal.count_under(position) > 0
 }
 
 // How many of these events to erase together, under one notice. Consumers see where a notice ends,
@@ -304,11 +310,10 @@ fn erase_unless_held(
     state.requests.notices.asks(duty) == ((old state).requests.notices.asks(duty) or is_new)
   }
 
-  // The held ones are put off.
+  // The held ones are put off, and the freed ones no longer are.
   claim every entry: (RequestId, Position) {
-    is_new = entry.0 == id and positions.has(entry.1) and is_stored(state, (entry.1, traveler))
-    state.requests.put_off.row(entry)
-      == if is_new { some(traveler) } else { (old state).requests.put_off.row(entry) }
+    is_named = entry.0 == id and positions.has(entry.1)
+    has_put_off_if(is_named, old state, state, entry, traveler)
   }
 
   claim every key: Key {
@@ -318,7 +323,7 @@ fn erase_unless_held(
   }
 
   claim state.requests.only_waits_longer((old state).requests)
-  claim state.requests.still_waits((old state).requests)
+  claim state.requests.keeps_notices((old state).requests)
   claim if every at in positions { may_act(old state, id, (at, traveler), now) } {
     promises.are_kept(old state, state, now)
   }
@@ -334,6 +339,11 @@ fn erase_unless_held(
       has_erased_if(key.1 == traveler and positions[..done].has(key.0), old state, state, key)
     }
 
+    invariant every entry: (RequestId, Position) {
+      is_named = entry.0 == id and positions[..done].has(entry.1)
+      has_put_off_if(is_named, old state, state, entry, traveler)
+    }
+
     invariant identical(state.requests.notices, (old state).requests.notices)
     invariant identical(state.requests.open, (old state).requests.open)
     invariant state.requests.erasure_count == (old state).requests.erasure_count
@@ -344,6 +354,7 @@ fn erase_unless_held(
     } else {
       state.log.erase(position, traveler)
       erased[position] = fields
+      if state.holds.freed.has(position) { state.requests.stop_waiting(id, position) }
     }
   }
 
@@ -371,13 +382,6 @@ spec fn may_act(state: State, id: RequestId, key: Key, now: Moment) -> Bool {
   }
 }
 
-// What an expiry's caller needs to know, to show that its change follows the store's rules.
-pub spec fn keeps_promises(before: State, after: State, now: Moment) -> Bool {
-  promises.are_kept(before, after, now)
-    and promises.only_erases(before, after)
-    and after.requests.still_waits(before.requests)
-}
-
 // These fields are gone if they were due and their event isn't held, and otherwise as they were.
 spec fn has_erased_if(is_due: Bool, before: State, after: State, key: Key) -> Bool {
   if is_due and after.holds.held.row(key.0) is none {
@@ -400,52 +404,48 @@ pub spec fn only_expires(before: State, after: State, positions: [Position], now
   }
 }
 
-spec fn lists(due: Due, id: RequestId, key: Key) -> Bool {
-  due.get((id, key.1)) is some(positions) and positions.has(key.0)
-}
-
-spec fn has_only_lifted(
+spec fn has_put_off_if(
+  is_due: Bool,
   before: State,
   after: State,
-  dispute: Dispute,
-  positions: [Position],
+  entry: (RequestId, Position),
+  traveler: Traveler,
 ) -> Bool {
-  after.holds.differs_only_in(before.holds, dispute) and every at: Position {
-    positions.has(at) or identical(after.holds.held.row(at), before.holds.held.row(at))
-  }
+  has_fields = is_due and is_stored(before, (entry.1, traveler))
+  after.requests.put_off.row(entry)
+    == if has_fields and after.holds.held.row(entry.1) is not none {
+      some(traveler)
+    } else if has_fields and after.holds.freed.has(entry.1) {
+      none
+    } else {
+      before.requests.put_off.row(entry)
+    }
 }
 
-// All that's due had been put off, and whatever is no longer put off is due.
-spec fn has_taken(before: State, after: State, due: Due) -> Bool {
-  every id: RequestId {
+spec fn is_put_off(state: State, due: Due) -> Bool {
+  every waiting: (RequestId, Traveler) {
     every at: Position {
-      was = before.requests.put_off.row((id, at))
-      is_due = was is some(traveler) and lists(due, id, (at, traveler))
-      (after.requests.put_off.row((id, at)) == was
-          or (after.requests.put_off.row((id, at)) is none and is_due))
-        and every who: Traveler { was == who or not lists(due, id, (at, who)) }
+      if due.get(waiting) is some(positions) and positions.has(at) {
+        state.requests.put_off.row((waiting.0, at)) == waiting.1
+      }
     }
   }
 }
 
-spec fn may_erase_all(state: State, due: Due) -> Bool {
-  every id: RequestId {
-    every key: Key {
-      promises.may_put_off(state, id, key) or not lists(due, id, key)
-    }
+// Only fields that were overdue or put off are gone, and none from a held event. Only a time limit
+// that was up is gone, and no fields are left without theirs.
+pub spec fn only_erases_due(before: State, after: State, now: Moment) -> Bool {
+  has_other_fields = every key: Key {
+    is_due = before.log.is_past_limit(key.0, now) or before.requests.has_put_off(key)
+    has_erased_if(false, before, after, key) or has_erased_if(is_due, before, after, key)
   }
-}
 
-spec fn has_erased_only(before: State, after: State, due: Due) -> Bool {
-  every key: Key {
-    has_erased_if(false, before, after, key)
-      or (has_erased_if(true, before, after, key) and any id: RequestId { lists(due, id, key) })
+  has_other_limits = every at: Position {
+    after.log.expiries.row(at) == before.log.expiries.row(at)
+      or (after.log.expiries.row(at) is none and before.log.is_past_limit(at, now))
   }
-}
 
-// The request waits for these fields if it did before, or if they were due and are still stored.
-spec fn has_put_off_if(is_due: Bool, before: State, after: State, id: RequestId, key: Key) -> Bool {
-  if before.requests.put_off.row((id, key.0)) is not none or (is_due and is_stored(after, key)) {
-    after.requests.put_off.row((id, key.0)) is not none
-  }
+  has_other_fields
+    and has_other_limits
+    and (promises.limits_all_fields(after) or not promises.limits_all_fields(before))
 }

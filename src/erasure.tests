@@ -69,6 +69,44 @@ test "a sweep gets past more held events than fit in a batch, and a release gets
   for position in 1..=160 { expect travelers_at(state, position) == "t-cy" }
 }
 
+// Returns once the first batch is erased.
+fn begin_releasing_group() -> State {
+  var state = State {}
+  book(edit state, bookings.group(30))
+  bookings.send_to_crowd(edit state, 1)
+  hold(edit state, "case-1", [1])
+
+  // The background work may not have seen that the time is up.
+  if each(true, false) { expect expire(edit state, [1], now + keep) }
+  expect release(edit state, "case-1", now + keep) == 1 and 0 < state.log.personal.size() < 30
+  state
+}
+
+fn finish_releasing(edit state: State, dispute: Dispute) {
+  while state.holds.is_releasing(dispute) { _ = release(edit state, dispute, now + keep) }
+}
+
+test "a hold between two batches of a release keeps the rest of the group" {
+  var state = begin_releasing_group()
+  left = travelers_at(state, 1)
+  hold(edit state, "case-2", [1])
+  finish_releasing(edit state, "case-1")
+  expect bookings.read_page(edit state, "crm", 1, 1, now + keep).events[0].personal.size > 0
+  expect travelers_at(state, 1) == left
+
+  finish_releasing(edit state, "case-2")
+  expect state.log.personal.size() == 0
+}
+
+test "a READ or an ERASE between two batches of a release leaves nothing waiting" {
+  var state = begin_releasing_group()
+  id = ask(edit state, "g-9", now + keep)
+  expect state.requests.put_off.count_under(id) == 0
+
+  expect bookings.read_page(edit state, "crm", 1, 1, now + keep).events[0].erased == 30
+  expect state.requests.put_off.size() == 0 and state.requests.notices.waiting.size() == 30 * 200
+}
+
 test "the store refuses to end an event's last hold and keep what was put off" {
   var before = State {}
   book(edit before, ["t-ann"])
@@ -79,9 +117,12 @@ test "the store refuses to end an event's last hold and keep what was put off" {
     _ = expire(edit before, [1], now + keep)
   }
 
-  var after = copy before
-  _ = after.holds.lift("case-1", 1)
-  expect broken_rule(before, after) == "what was put off is erased when its last hold ends"
+  var freed = copy before
+  _ = freed.holds.lift("case-1", 1)
+  var after = copy freed
+  after.holds.clear_freed()
+  expect broken_rule(if each(true, false) { before } else { freed }, after)
+    == "what was put off is erased when its last hold ends"
 }
 
 test "a notice lists just the positions at which one of the traveler's fields was sent" {

@@ -14,9 +14,11 @@ pub HoldIndexes is store.Indexes<Position, Hold> {
   }
 }
 
-// An event has a row here only while some dispute holds it.
+// An event is in `held` only while some dispute holds it. After that it's in `freed`, until all
+// that waited for it has been erased. Only one batch of events is freed at a time.
 pub type Holds {
   pub readonly held: store.Table<Position, Hold, store.InMemory, HoldIndexes> = store.Table(),
+  pub readonly freed: List<Position> = [],
 }
 
 pub Holds is store.Tables
@@ -41,6 +43,7 @@ pub fn Holds.place(edit self, dispute: Dispute, position: Position) {
   hold.disputes.push_unique(dispute)
   if hold.disputes.size > max_disputes_per_event { fail Rejection.many }
   @held.put(position, hold)
+  @freed.retain(other => other != position)
 }
 
 // Returns whether the event is now free.
@@ -50,8 +53,20 @@ pub fn Holds.lift(edit self, dispute: Dispute, position: Position) -> Bool {
   var hold = @held.get(position) else return true
   hold.disputes.retain(other => other != dispute)
   is_free = hold.disputes.is_empty()
-  if is_free { @held.remove(position) } else { @held.put(position, hold) }
+  if is_free {
+    @held.remove(position)
+    @freed.push(position)
+  } else {
+    @held.put(position, hold)
+  }
+
   is_free
+}
+
+pub fn Holds.clear_freed(edit self) { @freed.clear() }
+
+pub fn Holds.is_releasing(self, dispute: Dispute) -> Bool {
+  not @freed.is_empty() or not @positions_of(dispute, 1).is_empty()
 }
 
 // The first `limit` events that a dispute holds.

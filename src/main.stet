@@ -24,6 +24,7 @@ import ./talk
 // whose claims say when it may be.
 claim never uses Deliveries.record except [reading.attempt]
 claim never uses Holds.lift except [erasure.release]
+claim never uses Holds.clear_freed except [erasure.erase_freed]
 claim never uses Notices.confirm except [Requests.confirm]
 claim never uses Requests.confirm except [commands.run]
 claim never uses Requests.begin_sweep except [erasure.ask]

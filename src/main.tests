@@ -511,6 +511,72 @@ test "a time limit that's far in the future doesn't wrap around" {
   })
 }
 
+// ## Large groups
+
+const crowd = List.filled_by(30, i => "system-{i}")
+const group_size = 200
+
+// Leaves a group that takes four batches partway through its expiry or its RELEASE, and then calls
+// `interrupt`.
+fn erase_group_despite(is_held: Bool, interrupt: concurrent fn()) {
+  start(["CONSUMERS={crowd.map(name => "{name}:the-test-token-of-{name}").join(",")}"])
+  members = List.filled_by(group_size, i => "\"g-{i}\":\{\"name\":\"A\"}")
+  append_all(["\{\"personal\":\{{members.join(",")}}}"])
+  for name in crowd { _ = read_events(name, 1, 1) }
+  if is_held { expect send("legal", "HOLD case-1 1") == `OK {}` }
+
+  set_disk_fault(:slow(500ms))
+  move_clock(scenarios.day * 90)
+  if is_held { wait(10s) }
+  _ = tasks.all(
+    () => if is_held { _ = send("legal", "RELEASE case-1") },
+    () => {
+      while send("system-0", "NOTICES") == no_notices {}
+      expect send("system-0", "NOTICES {group_size - 1}") == no_notices
+      interrupt()
+    },
+  )
+  set_disk_fault(:ok)
+}
+
+fn has_notices(consumer: Str, count: Int) -> Bool {
+  send(consumer, "NOTICES {count - 1}").count("traveler") == 1
+}
+
+test "a kill partway through a group loses no notice, and the rest are erased unasked" {
+  with_server(() => {
+    erase_group_despite(is_held: each(false, true), () => kill())
+    start([])
+    wait(10s)
+    expect crowd.all(name => has_notices(name, group_size))
+  })
+}
+
+test "a HOLD partway through a group keeps the rest, and they're erased once it ends" {
+  with_server(() => {
+    erase_group_despite(is_held: each(false, true), () => {
+      expect send("desk", "HOLD case-2 1") == `OK {}`
+    })
+
+    wait(10s)
+    kept = read_events("system-0", 1, 1).count("name")
+    expect 0 < kept < group_size and has_notices("system-1", group_size - kept)
+    expect send("desk", "RELEASE case-2") == `OK {"released":1}`
+    expect has_notices("system-1", group_size)
+  })
+}
+
+test "consumers that read partway through a group are sent none of it" {
+  with_server(() => {
+    erase_group_despite(is_held: each(false, true), () => {
+      pages = tasks.map(crowd[..3], name => read_events(name, 1, 1))
+      expect pages.all(page => page.contains("\"personal\":\{},\"erased\":{group_size}"))
+    })
+
+    expect crowd.all(name => has_notices(name, group_size))
+  })
+}
+
 // ## The report
 
 test "the report lists the open requests, and what each is waiting for" {

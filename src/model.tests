@@ -56,9 +56,9 @@ pub fn Booking.expire(edit self, now: Moment) {
   @make_due(_ => is_up)
 }
 
-pub fn Booking.release(edit self, case: Case) {
+pub fn Booking.release(edit self, case: Case, now: Moment) {
   @holds.swap_remove(case)
-  @make_due(_ => false)
+  if @holds.is_empty() { @expire(now) }
 }
 
 fn Booking.make_due(edit self, is_due: fn(Detail) -> Bool) {

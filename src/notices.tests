@@ -25,8 +25,10 @@ fn take_step(edit state: State, consumer: Consumer, choice: Choice) {
     :read => _ = bookings.read_page(edit state, consumer, choice.position, 3, now)
     :erase => _ = erasure.ask(edit state, choice.travelers[0], now)
     :hold => erasure.hold(edit state, "case-1", [choice.position])
-    :release => _ = erasure.release(edit state, "case-1", now)
-    :expire => _ = erasure.expire(edit state, [choice.position], now + keep)
+    :release => while state.holds.is_releasing("case-1") {
+      _ = erasure.release(edit state, "case-1", now)
+    }
+    :expire => while not erasure.expire(edit state, [choice.position], now + keep) {}
     :confirm => {
       for (key, _) in state.requests.notices.queue_of(consumer, NoticeId(0), 9) {
         state.requests.confirm(consumer, key.2, now)
@@ -36,7 +38,7 @@ fn take_step(edit state: State, consumer: Consumer, choice: Choice) {
   }
 }
 
-test "a consumer's notices are the same, whatever another reads and confirms" (_seed: u64) {
+test "a consumer's notices are the same, whatever others read and confirm" (_seed: u64) {
   travelers: List<Traveler> = ["t-ann", "t-bo", "t-cy", "t-di"]
   var alone = State {}
   book(edit alone, travelers)
@@ -50,6 +52,11 @@ test "a consumer's notices are the same, whatever another reads and confirms" (_
 
     if choice.step is :read | :confirm and Sim.below(2) == 0 {
       take_step(edit with_help, "help", choice)
+
+      // Their notices fill a batch after one traveler.
+      if Sim.below(30) == 0 {
+        bookings.send_to_crowd(edit with_help, choice.position, size: 2_000)
+      }
     } else {
       take_step(edit alone, "billing", choice)
       take_step(edit with_help, "billing", choice)

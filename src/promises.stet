@@ -143,7 +143,8 @@ pub spec fn keeps_what_is_put_off(before: State, after: State) -> Bool {
 
 // ## Fields don't outlast their time
 
-// Stored fields have a time limit, unless it ran out while their event was held, as it still is.
+// Stored fields have a time limit, unless it ran out while their event was held. It then still is,
+// or has just been freed.
 pub spec fn limits_all_fields(state: State) -> Bool {
   every key: Key { not overstays(state, key) }
 }
@@ -152,6 +153,7 @@ pub spec fn overstays(state: State, key: Key) -> Bool {
   is_stored(state, key)
     and state.log.expiries.row(key.0) is none
     and state.holds.held.row(key.0) is none
+    and not state.holds.freed.has(key.0)
 }
 
 // ## A complete request leaves nothing behind
@@ -213,9 +215,17 @@ pub spec fn only_erases(before: State, after: State) -> Bool {
     and after.requests.only_waits_longer(before.requests)
 }
 
-// Two such steps that each keep the promises also keep them as one change.
+// Such a step follows all of the store's rules about erasing.
+pub spec fn erases_by_the_rules(before: State, after: State, now: Moment) -> Bool {
+  only_erases(before, after)
+    and are_kept(before, after, now)
+    and after.requests.keeps_notices(before.requests)
+    and (keeps_what_is_put_off(before, after) or not is_valid(before))
+}
+
+// Two such steps that each follow them also do so as one change.
 pub proof fn add_up(first: State, middle: State, last: State, now: Moment) {
-  require only_erases(first, middle), only_erases(middle, last)
+  require erases_by_the_rules(first, middle, now), erases_by_the_rules(middle, last, now)
   require every key: Key {
     every consumer: Consumer {
       if is_erased(middle, last, key) {
@@ -224,8 +234,5 @@ pub proof fn add_up(first: State, middle: State, last: State, now: Moment) {
     }
   }
 
-  claim only_erases(first, last)
-  claim if are_kept(first, middle, now) and are_kept(middle, last, now) {
-    are_kept(first, last, now)
-  }
+  claim erases_by_the_rules(first, last, now)
 }

@@ -31,8 +31,8 @@ pub data Search is Json { field: FieldName, value: Text }
 // If there's more to erase first, try again with this count.
 pub type Attempt = page(Page) | erasing(count: PageSize)
 
-// Erases the overdue fields of up to `count` events, and makes their page once that's done. The
-// background work can be behind, as it is after a restart.
+// Erases the fields that are due in up to `count` events, and makes their page once that's done.
+// The background work can be behind, as it is after a restart.
 pub fn attempt(
   edit state: State,
   consumer: Consumer,
@@ -55,15 +55,23 @@ pub fn attempt(
     identical(state.sent, (old state).sent)
   }
 
-  claim any overdue: List<Position> { erasure.only_expires(old state, state, overdue, now) }
-  claim erasure.keeps_promises(old state, state, now) and state.sent.remembers((old state).sent)
+  claim erasure.only_erases_due(old state, state, now)
+  claim promises.erases_by_the_rules(old state, state, now)
+    and state.sent.remembers((old state).sent)
 
   if from > state.log.next { fail Rejection.missing }
 
   var overdue = state.log.overdue_in(from, from + count, now)
   limit = count_within_batch(state.log, overdue, from, count)
   overdue.retain(position => position < from + limit)
-  if not erasure.expire(edit state, overdue, now) { return :erasing(limit) }
+  has_freed = state.holds.freed.any(position => from <= position < from + limit)
+  if has_freed and not erasure.erase_freed(edit state, now) { return :erasing(limit) }
+
+  spec earlier = state
+  is_ready = erasure.expire(edit state, overdue, now)
+  proof promises.add_up(old state, earlier, state, now)
+  if not is_ready { return :erasing(limit) }
+
   :page(deliver(edit state, consumer, from, limit, now, search))
 }
 
@@ -101,7 +109,9 @@ fn deliver(
 ) -> Page {
   proved require from <= state.log.next
   proved require every at: Position {
-    if from <= at < from + count { not state.log.is_past_limit(at, now) }
+    if from <= at < from + count {
+      not state.log.is_past_limit(at, now) and not state.holds.freed.has(at)
+    }
   }
 
   // It looks at up to `count` events, and at one at least unless it's at the end of the log.

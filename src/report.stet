@@ -4,6 +4,7 @@ import ./holds { Holds }
 import ./names { Consumer, Dispute, NoticeId, Position, RequestId, Traveler }
 import ./rejection { Rejection }
 import ./requests { Request, Requests }
+import ./state { State }
 
 pub const page_size = 100
 
@@ -24,28 +25,32 @@ pub data Status is Json {
   confirmed: List<Consumer>,
 }
 
-pub fn status(all: Requests, id: RequestId) -> Status {
-  claim fails == (all.completed.row(id) is none and all.open.row(id) is none)
+pub fn status(state: State, id: RequestId) -> Status {
+  claim fails == (state.requests.completed.row(id) is none and state.requests.open.row(id) is none)
   claim if succeeds {
-    result.request == id and result.complete == (all.completed.row(id) is not none)
+    result.request == id and result.complete == (state.requests.completed.row(id) is not none)
   }
 
-  if all.completed.get(id) is some(done) { return describe(all, id, done.request, done.at) }
-  describe(all, id, all.open.get(id) else fail Rejection.missing, none)
+  if state.requests.completed.get(id) is some(done) {
+    return describe(state, id, done.request, done.at)
+  }
+
+  describe(state, id, state.requests.open.get(id) else fail Rejection.missing, none)
 }
 
 pub data Report is Json { open: Int, requests: List<Status> }
 
 // The requests that aren't complete, oldest first.
-pub fn outstanding(all: Requests, after: RequestId) -> Report {
-  rows = all.open.all().after(after).limit(page_size).to_list()
+pub fn outstanding(state: State, after: RequestId) -> Report {
+  rows = state.requests.open.all().after(after).limit(page_size).to_list()
   Report {
-    open: all.open.size(),
-    requests: rows.map(((id, request)) => describe(all, id, request, none)),
+    open: state.requests.open.size(),
+    requests: rows.map(((id, request)) => describe(state, id, request, none)),
   }
 }
 
-fn describe(all: Requests, id: RequestId, request: Request, completed: Moment?) -> Status {
+fn describe(state: State, id: RequestId, request: Request, completed: Moment?) -> Status {
+  all = state.requests
   var unconfirmed = List<Unconfirmed>(), confirmed = List<Consumer>()
   for consumer in request.notified.sorted() {
     match all.notices.waiting_since(id, consumer) {
@@ -54,6 +59,9 @@ fn describe(all: Requests, id: RequestId, request: Request, completed: Moment?) 
     }
   }
 
+  // What was put off in a freed event no longer waits for a hold.
+  freed = state.holds.freed.filter(position => all.put_off.has((id, position)))
+  put_off = all.put_off.all().under(id).limit(page_size + freed.size).keys().map(key => key.1)
   Status {
     request: id,
     traveler: request.traveler,
@@ -61,10 +69,10 @@ fn describe(all: Requests, id: RequestId, request: Request, completed: Moment?) 
     opened: request.opened,
     asked: request.asked,
     completed,
-    erasing: request.sweep is not none,
+    erasing: request.sweep is not none or not freed.is_empty(),
     rewriting: request.unrewritten is not none,
-    held_count: all.put_off.count_under(id),
-    held: all.put_off.all().under(id).limit(page_size).keys().map(key => key.1),
+    held_count: all.put_off.count_under(id) - freed.size,
+    held: put_off.filter(position => not freed.has(position)).first_items(page_size),
     unconfirmed,
     confirmed,
   }

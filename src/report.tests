@@ -1,6 +1,5 @@
 import ./bookings { book, name, now }
 import ./erasure
-import ./state { State }
 
 test "requests, notices and holds come 100 at a time, and a page goes on from the last one" {
   var state = State {}
@@ -13,9 +12,22 @@ test "requests, notices and holds come 100 at a time, and a page goes on from th
   }
 
   for (after, expected) in [(0, 100), (100, 1), (101, 0), (Int.max_value(), 0)] {
-    page = outstanding(state.requests, RequestId(after))
+    page = outstanding(state, RequestId(after))
     expect page.open == 101 and page.requests.size == expected
     expect notices_for(state.requests, "crm", NoticeId(after)).notices.size == expected
     expect holds_after(state.holds, Position.of(after)).holds.size == expected
   }
+}
+
+test "a request whose event is freed, but not yet erased, is erasing and not held" {
+  var state = State {}
+  for _ in 0..102 { book(edit state, ["t-ann"]) }
+  erasure.hold(edit state, "case-1", List<Position>.filled_by(102, i => i + 1))
+  id = erasure.ask(edit state, "t-ann", now)
+  erasure.sweep(edit state, id, now)
+  _ = state.holds.lift("case-1", 1)
+
+  found = status(state, id)
+  expect found.erasing and found.held_count == 101
+  expect found.held == List<Position>.filled_by(100, i => i + 2)
 }

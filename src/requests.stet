@@ -102,15 +102,11 @@ spec fn Requests.goes_on(self, earlier: Requests, id: RequestId) -> Bool {
       or (request.unrewritten is some(erasure) and erasure > earlier.erasure_count))
 }
 
-// Every notice and everything that was put off is still there, and a new notice's request is open.
-pub spec fn Requests.still_waits(self, earlier: Requests) -> Bool {
-  has_notices = every key: NoticeKey {
+// Every notice is still there, and a new notice's request is open.
+pub spec fn Requests.keeps_notices(self, earlier: Requests) -> Bool {
+  every key: NoticeKey {
     identical(@notices.waiting.row(key), earlier.notices.waiting.row(key))
       or (earlier.notices.waiting.row(key) is none and @open.row(key.0) is not none)
-  }
-
-  has_notices and every key: (RequestId, Position) {
-    @put_off.row(key) is not none or earlier.put_off.row(key) is none
   }
 }
 
@@ -160,20 +156,22 @@ pub fn Requests.await_release(edit self, id: RequestId, position: Position, trav
   @put_off.put((id, position), traveler)
 }
 
-// Returns the erasures that were waiting for this event, which the caller has to carry out.
-pub fn Requests.take_put_off(edit self, position: Position) -> List<(RequestId, Traveler)> {
-  claim every (id, traveler) in result { (old @put_off).row((id, position)) == traveler }
-  claim every key: (RequestId, Position) {
-    is_taken = key.1 == position and result.any(taken => taken.0 == key.0)
-    @put_off.row(key) == if is_taken { none } else { (old @put_off).row(key) }
-  }
+pub fn Requests.stop_waiting(edit self, id: RequestId, position: Position) {
+  @put_off.remove((id, position))
+}
 
-  found = @put_off.all_with_key(it => it.position, position).to_list()
-  turns = Map.of(found, ((key, _)) => (key, @turns.get(key.0) else 0))  // An old build gave none.
-  rows = found.sorted_by(row => turns[row.0])
+// The erasures that are waiting for this event, in their turns.
+pub fn Requests.put_off_at(self, position: Position) -> List<(RequestId, Traveler)> {
+  claim every (id, traveler) in result { @put_off.row((id, position)) == traveler }
+
+  rows = @put_off.all_with_key(it => it.position, position).to_list()
   if rows.any(row => row.0.1 != position) { panic("the index only finds this event's rows") }
-  for (key, _) in rows { @put_off.remove(key) }
-  rows.map(((key, traveler)) => (key.0, traveler))
+  turns = Map.of(rows, ((key, _)) => (key, @turns.get(key.0) else 0))  // An old build gave none.
+  rows.sorted_by(row => turns[row.0]).map(((key, traveler)) => (key.0, traveler))
+}
+
+pub fn Requests.count_put_off_at(self, position: Position) -> Int {
+  @put_off.count_by(it => it.position, position)
 }
 
 // Gives each consumer a notice for the positions that it was sent.
@@ -188,7 +186,7 @@ pub fn Requests.notify_all(
     @notices.asks(duty) == ((old @notices).asks(duty) or is_among(duty, id, traveler, sent))
   }
 
-  claim @only_waits_longer(old self) and @still_waits(old self)
+  claim @only_waits_longer(old self) and @keeps_notices(old self)
 
   if sent.is_empty() { return }
   @update(id, request => {
@@ -197,7 +195,7 @@ pub fn Requests.notify_all(
 
   for consumer, positions in sent {
     invariant @open.row(id) is not none
-    invariant @only_waits_longer(old self) and @still_waits(old self)
+    invariant @only_waits_longer(old self) and @keeps_notices(old self)
     invariant every duty: Duty {
       is_added = is_among(duty, id, traveler, sent) and not _rest.has(duty.consumer)
       @notices.asks(duty) == ((old @notices).asks(duty) or is_added)

@@ -7,6 +7,7 @@ import ./grants { Grants }
 import ./holds { Holds }
 import ./promises
 import ./requests { Requests }
+import ./names { Position }
 
 pub data State {
   log: EventLog = events.empty(),
@@ -19,6 +20,13 @@ pub data State {
 pub State is store.Tables
 
 pub const database = saved_state.Database<State>.new()
+
+// Nothing waits for this event, unless it's held or the server is about to erase that.
+fn State.accounts_for_put_off(self, position: Position) -> Bool {
+  @holds.held.has(position)
+    or @holds.freed.has(position)
+    or @requests.count_put_off_at(position) == 0
+}
 
 pub State is saved_state.Stored {
   // This runs after every change, and nothing is saved if a rule is broken.
@@ -107,10 +115,11 @@ pub State is saved_state.Stored {
       none_are_left,
     )
 
-    none_still_wait = after.holds.held.all_changes(before.holds.held, (position, _, hold) => {
-      hold is not none or after.requests.put_off.count_by(it => it.position, position) == 0
-    })
-
+    none_still_wait = before.holds.freed.all(position => after.accounts_for_put_off(position))
+      and after.holds.held.all_changes(
+        before.holds.held,
+        (position, _, _) => after.accounts_for_put_off(position),
+      )
     tx.guard_rule("what was put off is erased when its last hold ends", none_still_wait)
 
     if not tx.skips_proof {

@@ -183,7 +183,7 @@ fn Pair.release(edit self, case: Case) {
   for edit booking in @plain.bookings {
     is_held = @state.holds.held.get(booking.position) is some(hold) and hold.disputes.has(dispute)
     if booking.holds.has(case) and not is_held {
-      booking.release(case)
+      booking.release(case, @now)
       ended += 1
     }
   }
@@ -281,7 +281,7 @@ fn Pair.compare_request(self, person: Person) {
     if not told.is_empty() { unconfirmed.push(reader.name) }
   }
 
-  open = report.outstanding(@state.requests, RequestId(0)).requests
+  open = report.outstanding(@state, RequestId(0)).requests
     .filter(status => status.traveler == person.name)
   is_newly_asked = @plain.asked_since_rewrite.has(person)
   outstanding = @plain.positions_where(person, detail => detail.is_outstanding())
@@ -308,7 +308,7 @@ fn Pair.finish(edit self) {
   }
 
   @rewrite()
-  expect report.outstanding(@state.requests, RequestId(0)).open == 0
+  expect report.outstanding(@state, RequestId(0)).open == 0
 }
 
 test "a short, busy history agrees with the model, and no step breaks a rule" (_seed: u64) {
