@@ -1,8 +1,10 @@
 // Helpers for the tests that work on a State directly, with no server.
+import json { Json }
 import server/saved_state
 import ./events { Fields, NewEvent }
-import ./names { Consumer, Name, Position, Traveler }
+import ./names { Consumer, Name, Position, RequestId, Traveler }
 import ./reading { Page, PageSize, Search }
+import ./report
 import ./state { State }
 
 pub const now = Moment.epoch()
@@ -44,6 +46,15 @@ pub fn read_page(
     :page(page) => page
     :erasing(limit) => read_page(edit state, consumer, from, limit, at, search)
   }
+}
+
+pub data Listing is Json { open: Int, requests: List<report.Status> }
+
+// REPORT's answer, as a client reads it.
+pub fn read_report(state: State, after: RequestId) -> Listing {
+  var sent = "", rest = ""
+  report.outstanding(state, after).write(edit rest, part => sent.add(part))
+  json.decode_strict<Listing>(sent + rest) catch e { panic("it isn't a report: {e}") }
 }
 
 pub fn travelers_at(state: State, position: Position) -> Text {

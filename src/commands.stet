@@ -22,8 +22,12 @@ data Done is Json {}
 data Asked is Json { request: RequestId }
 data Released is Json { released: Int }
 
-// Returns the JSON of the reply. `keep` is how long a new event's personal fields are kept.
-pub fn run(caller: Caller, command: Command, accounts: Accounts, keep: Duration) -> Text {
+pub type Reply = json(Text) | report(report.Report)
+
+fn encoded<T: Json>(value: T) -> Reply { :json(json.encode(value)) }
+
+// `keep` is how long a new event's personal fields are kept.
+pub fn run(caller: Caller, command: Command, accounts: Accounts, keep: Duration) -> Reply {
   // A page is only made for a consumer, and is recorded under its own name. So is a confirmation.
   claim before reading.attempt(_, name, _, _, _, _) {
     caller.role is :consumer and name == caller.name
@@ -63,21 +67,21 @@ pub fn run(caller: Caller, command: Command, accounts: Accounts, keep: Duration)
   if not caller.may_run(command) { fail Rejection.denied }
 
   match command {
-    :append(key, event) => json.encode(append(caller.name, key, event, keep))
-    :read(from, count, _) => json.encode(read_events(caller.name, from, count))
-    :find(from, count, search) => json.encode(read_events(caller.name, from, count, search))
-    :notices(after) => json.encode(list_notices(caller.name, after))
-    :confirm(notice) => json.encode(confirm(caller.name, notice))
-    :sent(position) => json.encode(recipients(position))
-    :erase(traveler) => json.encode(erase(traveler))
-    :status(id) => json.encode(status(id))
-    :report(after) => json.encode(outstanding(after))
-    :hold(dispute, positions) => json.encode(hold(dispute, positions))
-    :release(dispute) => json.encode(release(dispute))
-    :holds(after) => json.encode(report.holds_after(database.state().holds, after))
-    :grant(consumer, grant) => json.encode(set_grant(consumer, grant))
-    :grants => json.encode(database.state().grants.list(accounts.consumer_names()))
-    :trace(traveler, after) => json.encode(trace_traveler(traveler, after))
+    :append(key, event) => encoded(append(caller.name, key, event, keep))
+    :read(from, count, _) => encoded(read_events(caller.name, from, count))
+    :find(from, count, search) => encoded(read_events(caller.name, from, count, search))
+    :notices(after) => encoded(list_notices(caller.name, after))
+    :confirm(notice) => encoded(confirm(caller.name, notice))
+    :sent(position) => encoded(recipients(position))
+    :erase(traveler) => encoded(erase(traveler))
+    :status(id) => encoded(status(id))
+    :report(after) => :report(outstanding(after))
+    :hold(dispute, positions) => encoded(hold(dispute, positions))
+    :release(dispute) => encoded(release(dispute))
+    :holds(after) => encoded(report.holds_after(database.state().holds, after))
+    :grant(consumer, grant) => encoded(set_grant(consumer, grant))
+    :grants => encoded(database.state().grants.list(accounts.consumer_names()))
+    :trace(traveler, after) => encoded(trace_traveler(traveler, after))
   }
 }
 

@@ -7,6 +7,7 @@ import ./requests { Request, Requests }
 import ./state { State }
 
 pub const page_size = 100
+const part_size = 64 << 10
 
 pub data Unconfirmed { consumer: Consumer, since: Moment }
 
@@ -38,15 +39,68 @@ pub fn status(state: State, id: RequestId) -> Status {
   describe(state, id, state.requests.open.get(id) else fail Rejection.missing, none)
 }
 
-pub data Report is Json { open: Int, requests: List<Status> }
+// Each request may list every consumer, which is megabytes of JSON. So a report has each name once,
+// and is written out in parts.
+pub type Report {
+  pub readonly open: Int,
+  numbers: Map<Consumer, Size> = Map(),
+  requests: List<Packed> = [],
+}
+
+// A status whose lists have been taken out, and refer to the report's consumers by number.
+data Packed { status: Status, unconfirmed: List<(Size, Moment)>, confirmed: List<Size> }
 
 // The requests that aren't complete, oldest first.
 pub fn outstanding(state: State, after: RequestId) -> Report {
-  rows = state.requests.open.all().after(after).limit(page_size).to_list()
-  Report {
-    open: state.requests.open.size(),
-    requests: rows.map(((id, request)) => describe(state, id, request, none)),
+  var report = Report { open: state.requests.open.size() }
+
+  // A longer walk would read ahead, and hold many large rows at once.
+  while report.requests.size < page_size {
+    last = report.requests.last()?.status.request else after
+    [(id, request)] = state.requests.open.all().after(last).limit(1).to_list() else break
+    report.add(describe(state, id, request, none))
   }
+
+  report
+}
+
+fn Report.add(edit self, whole: Status) {
+  unconfirmed = whole.unconfirmed.map(each => (@number_of(each.consumer), each.since))
+  confirmed = whole.confirmed.map(consumer => @number_of(consumer))
+  @requests.push(Packed {
+    status: Status { ..whole, unconfirmed: [], confirmed: [] },
+    unconfirmed,
+    confirmed,
+  })
+}
+
+fn Report.number_of(edit self, consumer: Consumer) -> Size {
+  @numbers.get_or_insert(consumer, @numbers.size)
+}
+
+fn Report.unpack(self, packed: Packed) -> Status {
+  Status {
+    ..packed.status,
+    unconfirmed: packed.unconfirmed.map(((number, since)) => {
+      Unconfirmed { consumer: @numbers.key_at(number), since }
+    }),
+    confirmed: packed.confirmed.map(number => @numbers.key_at(number)),
+  }
+}
+
+// Adds its JSON to `text`. Whenever that gets long, it's passed to `send` and emptied.
+pub fn Report.write<E>(self, edit text: Text, send: fn(Str) fails E) {
+  text.add("\{\"open\":{@open},\"requests\":[")
+  for i, packed in @requests {
+    if i > 0 { text.add(",") }
+    text.add(json.encode(@unpack(packed)))
+    if text.size >= part_size {
+      send(text)
+      text.clear()
+    }
+  }
+
+  text.add("]}")
 }
 
 fn describe(state: State, id: RequestId, request: Request, completed: Moment?) -> Status {

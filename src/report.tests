@@ -12,7 +12,7 @@ test "requests, notices and holds come 100 at a time, and a page goes on from th
   }
 
   for (after, expected) in [(0, 100), (100, 1), (101, 0), (Int.max_value(), 0)] {
-    page = outstanding(state, RequestId(after))
+    page = bookings.read_report(state, RequestId(after))
     expect page.open == 101 and page.requests.size == expected
     expect notices_for(state.requests, "crm", NoticeId(after)).notices.size == expected
     expect holds_after(state.holds, Position.of(after)).holds.size == expected
@@ -30,4 +30,18 @@ test "a request whose event is freed, but not yet erased, is erasing and not hel
   found = status(state, id)
   expect found.erasing and found.held_count == 101
   expect found.held == List<Position>.filled_by(100, i => i + 2)
+}
+
+test "a report that's sent in parts has each request as STATUS gives it" {
+  var state = State {}
+  travelers = bookings.group(20)
+  book(edit state, travelers)
+  for i, traveler in travelers {
+    bookings.send_to_crowd(edit state, 1, size: 20 * (i + 1))
+    _ = erasure.ask(edit state, traveler, now + 1s * i)
+    state.requests.confirm("system-{i}", NoticeId(i + 1), now)
+  }
+
+  expect bookings.read_report(state, RequestId(0)).requests
+    == List.filled_by(20, i => status(state, RequestId(i + 1)))
 }

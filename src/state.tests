@@ -281,7 +281,7 @@ fn Pair.compare_request(self, person: Person) {
     if not told.is_empty() { unconfirmed.push(reader.name) }
   }
 
-  open = report.outstanding(@state, RequestId(0)).requests
+  open = bookings.read_report(@state, RequestId(0)).requests
     .filter(status => status.traveler == person.name)
   is_newly_asked = @plain.asked_since_rewrite.has(person)
   outstanding = @plain.positions_where(person, detail => detail.is_outstanding())
@@ -308,7 +308,7 @@ fn Pair.finish(edit self) {
   }
 
   @rewrite()
-  expect report.outstanding(@state, RequestId(0)).open == 0
+  expect bookings.read_report(@state, RequestId(0)).open == 0
 }
 
 test "a short, busy history agrees with the model, and no step breaks a rule" (_seed: u64) {

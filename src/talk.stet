@@ -71,6 +71,7 @@ pub fn handle_connection(edit connection: listener.Connection, accounts: Account
   }
 }
 
+// Returns the reply, or the end of one that it has begun to send.
 fn respond(
   edit connection: listener.Connection,
   caller: Caller,
@@ -87,7 +88,13 @@ fn respond(
     wait_for_event(edit connection, from, wait)
   }
 
-  "OK {commands.run(caller, command, accounts, keep)}"
+  var reply = "OK "
+  match commands.run(caller, command, accounts, keep) {
+    :json(text) => reply.add(text)
+    :report(report) => report.write(edit reply, part => connection.send(part))
+  }
+
+  reply
 }
 
 // If this position is the next to be written, waits until it is, or the client sends something.
