@@ -28,7 +28,7 @@ fn book_with(edit state: State, travelers: [Traveler], fields: Fields, at: Momen
 
 pub fn group(size: Size) -> List<Traveler> { List.filled_by(size, i => name("g-{i}")) }
 
-// With 200 consumers, a batch only has room for ten travelers.
+// With 200 consumers, a batch only has room for five travelers.
 pub fn send_to_crowd(edit state: State, position: Position, size: Int = 200) {
   for i in 0..size { state.sent.record("system-{i}", position) }
 }

@@ -14,7 +14,7 @@ pub const batch_size = 100
 // or written, which is its weight.
 const max_weight = 2_000_000
 const field_weight = 100
-const row_weight = 1_000
+const row_weight = 2_000
 
 // Begins to erase a traveler from every event so far. Call `sweep` until `is_sweeping` is false.
 pub fn ask(edit state: State, traveler: Traveler, now: Moment) -> RequestId {

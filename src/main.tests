@@ -516,8 +516,8 @@ test "a time limit that's far in the future doesn't wrap around" {
 const crowd = List.filled_by(30, i => "system-{i}")
 const group_size = 200
 
-// Leaves a group that takes four batches partway through its expiry or its RELEASE, and then calls
-// `interrupt`.
+// Leaves a group that takes several batches partway through its expiry or its RELEASE, and then
+// calls `interrupt`.
 fn erase_group_despite(is_held: Bool, interrupt: concurrent fn()) {
   start(["CONSUMERS={crowd.map(name => "{name}:the-test-token-of-{name}").join(",")}"])
   members = List.filled_by(group_size, i => "\"g-{i}\":\{\"name\":\"A\"}")

@@ -55,7 +55,7 @@ test "a consumer's notices are the same, whatever others read and confirm" (_see
 
       // Their notices fill a batch after one traveler.
       if Sim.below(30) == 0 {
-        bookings.send_to_crowd(edit with_help, choice.position, size: 2_000)
+        bookings.send_to_crowd(edit with_help, choice.position, size: 1_000)
       }
     } else {
       take_step(edit alone, "billing", choice)
