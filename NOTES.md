@@ -42,7 +42,7 @@
 - Only `"*"` in place of a list means all. `["*"]` grants a field of that name.
 - Keys are each producer's own and are kept for good, as are shared fields, so neither may hold personal details.
 - A retry is only compared with what hasn't been erased. So a different event under a used key, if it only differs in the erased travelers, gets the old position and isn't stored.
-- A large event's expiry or RELEASE erases a few travelers at a time, each together with their notices. A HOLD in between keeps the rest. A READ or a FIND that reaches the event waits for all of them, which takes about 10 s for 500 travelers and 1,000 consumers. Later expiries, or other RELEASEs, wait their turn too.
+- A large event's expiry or RELEASE erases a few travelers at a time, each together with their notices. A HOLD in between keeps the rest, even under the dispute that's being released. A READ or a FIND that reaches the event waits for all of them, which takes about 10 s for 500 travelers and 1,000 consumers. Later expiries, or other RELEASEs, wait their turn too.
 - Erasures share one rewrite of all the files, which takes longer as the log grows.
 - The files are rewritten within a few seconds of an erasure, or on a large log, after four times as long as the last rewrite took.
 - Every ERASE waits for a rewrite, even if it finds nothing, since the files may hold part of an APPEND that failed.

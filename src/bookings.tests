@@ -1,8 +1,9 @@
 // Helpers for the tests that work on a State directly, with no server.
 import json { Json }
 import server/saved_state
+import ./erasure
 import ./events { Fields, NewEvent }
-import ./names { Consumer, Name, Position, RequestId, Traveler }
+import ./names { Consumer, Dispute, Name, Position, RequestId, Traveler }
 import ./reading { Page, PageSize, Search }
 import ./report
 import ./state { State }
@@ -46,6 +47,15 @@ pub fn read_page(
     :page(page) => page
     :erasing(limit) => read_page(edit state, consumer, from, limit, at, search)
   }
+}
+
+pub fn finish_release(edit state: State, dispute: Dispute, at: Moment) {
+  while state.holds.is_releasing(dispute) { _ = erasure.release(edit state, dispute, at) }
+}
+
+pub fn release_all(edit state: State, dispute: Dispute, at: Moment) {
+  state.holds.begin_release(dispute)
+  finish_release(edit state, dispute, at)
 }
 
 pub data Listing is Json { open: Int, requests: List<report.Status> }

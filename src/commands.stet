@@ -163,15 +163,20 @@ fn hold(dispute: Dispute, positions: [Position]) -> Done {
 }
 
 fn release(dispute: Dispute) -> Released {
-  var released = 0
-  loop {
+  var released = database.change(rules.no_caller(), (state, tx) => {
+    tx.allow_when_full()
+    state.holds.begin_release(dispute)
+    erasure.release(edit state, dispute, tx.now)
+  })
+
+  while database.state().holds.is_releasing(dispute) {
     released += database.change(rules.no_caller(), (state, tx) => {
       tx.allow_when_full()
       erasure.release(edit state, dispute, tx.now)
     })
-
-    if not database.state().holds.is_releasing(dispute) { return Released { released } }
   }
+
+  Released { released }
 }
 
 fn set_grant(consumer: Consumer, grant: Grant) -> Done {

@@ -162,7 +162,8 @@ pub fn hold(edit state: State, dispute: Dispute, positions: [Position]) {
 }
 
 // Ends a batch of a dispute's holds, unless the last batch still has fields to erase, and erases
-// some of those. Returns how many it ended. Call it until `Holds.is_releasing` is false.
+// some of those. Returns how many it ended. After `Holds.begin_release`, call it until
+// `Holds.is_releasing` is false.
 pub fn release(edit state: State, dispute: Dispute, now: Moment) -> Int {
   claim promises.erases_by_the_rules(old state, state, now)
     and only_erases_due(old state, state, now)
@@ -170,6 +171,7 @@ pub fn release(edit state: State, dispute: Dispute, now: Moment) -> Int {
 
   released = if state.holds.freed.is_empty() { end_holds(edit state, dispute) } else { 0 }
   _ = erase_freed(edit state, now)
+  state.holds.settle_release(dispute)
   released
 }
 
@@ -179,7 +181,7 @@ fn end_holds(edit state: State, dispute: Dispute) -> Int {
   claim if promises.limits_all_fields(old state) { promises.limits_all_fields(state) }
 
   var released = 0, erasure_count = 0
-  for position in state.holds.positions_of(dispute, batch_size) {
+  for position in state.holds.to_release(dispute, batch_size) {
     if erasure_count >= batch_size { break }
     released += 1
     if state.holds.lift(dispute, position) {

@@ -65,6 +65,7 @@ test "a sweep gets past more held events than fit in a batch, and a release gets
   }
 
   expect travelers_at(state, 150) == "t-ann t-bo t-cy" and travelers_at(state, 151) == "t-cy"
+  state.holds.begin_release("case-1")
   for expected in [50, 50, 50, 0] { expect release(edit state, "case-1", now) == expected }
   for position in 1..=160 { expect travelers_at(state, position) == "t-cy" }
 }
@@ -72,30 +73,37 @@ test "a sweep gets past more held events than fit in a batch, and a release gets
 // Returns once the first batch is erased.
 fn begin_releasing_group() -> State {
   var state = State {}
-  book(edit state, bookings.group(30))
+  book(edit state, bookings.group(100))
   bookings.send_to_crowd(edit state, 1)
-  hold(edit state, "case-1", [1])
+  book(edit state, ["t-ann"])
+  hold(edit state, "case-1", [1, 2])
 
   // The background work may not have seen that the time is up.
-  if each(true, false) { expect expire(edit state, [1], now + keep) }
-  expect release(edit state, "case-1", now + keep) == 1 and 0 < state.log.personal.size() < 30
+  has_seen = each(true, false)
+  if has_seen { expect expire(edit state, [1], now + keep) }
+  state.holds.begin_release("case-1")
+  expect release(edit state, "case-1", now + keep) == if has_seen { 1 } else { 2 }
+  expect 0 < state.log.personal.count_under(1) < 100
   state
 }
 
-fn finish_releasing(edit state: State, dispute: Dispute) {
-  while state.holds.is_releasing(dispute) { _ = release(edit state, dispute, now + keep) }
-}
-
-test "a hold between two batches of a release keeps the rest of the group" {
+test "a hold between two batches of a release keeps what's left, even under the same dispute" {
   var state = begin_releasing_group()
   left = travelers_at(state, 1)
-  hold(edit state, "case-2", [1])
-  finish_releasing(edit state, "case-1")
+  dispute: Dispute = each("case-1", "case-2")
+  hold(edit state, dispute, [1, 2])
+  bookings.finish_release(edit state, "case-1", now + keep)
   expect bookings.read_page(edit state, "crm", 1, 1, now + keep).events[0].personal.size > 0
-  expect travelers_at(state, 1) == left
+  expect travelers_at(state, 1) == left and travelers_at(state, 2) == "t-ann"
 
-  finish_releasing(edit state, "case-2")
+  bookings.release_all(edit state, dispute, now + keep)
   expect state.log.personal.size() == 0
+}
+
+test "a release that's sent again finishes the group whose hold had already ended" {
+  var state = begin_releasing_group()
+  bookings.release_all(edit state, "case-1", now + keep)
+  expect state.log.personal.size() == 0 and state.holds.held.size() == 0
 }
 
 test "a READ or an ERASE between two batches of a release leaves nothing waiting" {
@@ -103,8 +111,8 @@ test "a READ or an ERASE between two batches of a release leaves nothing waiting
   id = ask(edit state, "g-9", now + keep)
   expect state.requests.put_off.count_under(id) == 0
 
-  expect bookings.read_page(edit state, "crm", 1, 1, now + keep).events[0].erased == 30
-  expect state.requests.put_off.size() == 0 and state.requests.notices.waiting.size() == 30 * 200
+  expect bookings.read_page(edit state, "crm", 1, 1, now + keep).events[0].erased == 100
+  expect state.requests.put_off.size() == 0 and state.requests.notices.waiting.size() == 100 * 200
 }
 
 test "the store refuses to end an event's last hold and keep what was put off" {

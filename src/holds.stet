@@ -19,6 +19,10 @@ pub HoldIndexes is store.Indexes<Position, Hold> {
 pub type Holds {
   pub readonly held: store.Table<Position, Hold, store.InMemory, HoldIndexes> = store.Table(),
   pub readonly freed: List<Position> = [],
+
+  // The disputes whose RELEASE is under way, and the events that each has held again since it
+  // began.
+  releasing: store.Table<Dispute, Set<Position>> = store.Table(),
 }
 
 pub Holds is store.Tables
@@ -44,6 +48,7 @@ pub fn Holds.place(edit self, dispute: Dispute, position: Position) {
   if hold.disputes.size > max_disputes_per_event { fail Rejection.many }
   @held.put(position, hold)
   @freed.retain(other => other != position)
+  _ = @releasing.update(dispute, kept => { kept.add(position) })
 }
 
 // Returns whether the event is now free.
@@ -65,11 +70,17 @@ pub fn Holds.lift(edit self, dispute: Dispute, position: Position) -> Bool {
 
 pub fn Holds.clear_freed(edit self) { @freed.clear() }
 
-pub fn Holds.is_releasing(self, dispute: Dispute) -> Bool {
-  not @freed.is_empty() or not @positions_of(dispute, 1).is_empty()
+pub fn Holds.begin_release(edit self, dispute: Dispute) { @releasing.put(dispute, Set()) }
+pub fn Holds.is_releasing(self, dispute: Dispute) -> Bool { @releasing.has(dispute) }
+
+// The first `limit` events that a dispute's RELEASE has yet to get to.
+pub fn Holds.to_release(self, dispute: Dispute, limit: Size) -> List<Position> {
+  kept = @releasing.get(dispute) else return []
+  positions = @held.all_with_key(it => it.dispute, dispute).limit(limit + kept.size).keys()
+  positions.filter(position => not kept.has(position)).first_items(limit)
 }
 
-// The first `limit` events that a dispute holds.
-pub fn Holds.positions_of(self, dispute: Dispute, limit: Int) -> List<Position> {
-  @held.all_with_key(it => it.dispute, dispute).limit(limit).keys()
+// Ends the RELEASE, unless it has more holds to end or fields to erase.
+pub fn Holds.settle_release(edit self, dispute: Dispute) {
+  if @freed.is_empty() and @to_release(dispute, 1).is_empty() { @releasing.remove(dispute) }
 }

@@ -554,14 +554,15 @@ test "a kill partway through a group loses no notice, and the rest are erased un
 
 test "a HOLD partway through a group keeps the rest, and they're erased once it ends" {
   with_server(() => {
+    dispute: Str = each("case-1", "case-2")
     erase_group_despite(is_held: each(false, true), () => {
-      expect send("desk", "HOLD case-2 1") == `OK {}`
+      expect send("desk", "HOLD {dispute} 1") == `OK {}`
     })
 
     wait(10s)
     kept = read_events("system-0", 1, 1).count("name")
     expect 0 < kept < group_size and has_notices("system-1", group_size - kept)
-    expect send("desk", "RELEASE case-2") == `OK {"released":1}`
+    expect send("desk", "RELEASE {dispute}") == `OK {"released":1}`
     expect has_notices("system-1", group_size)
   })
 }

@@ -25,9 +25,7 @@ fn take_step(edit state: State, consumer: Consumer, choice: Choice) {
     :read => _ = bookings.read_page(edit state, consumer, choice.position, 3, now)
     :erase => _ = erasure.ask(edit state, choice.travelers[0], now)
     :hold => erasure.hold(edit state, "case-1", [choice.position])
-    :release => while state.holds.is_releasing("case-1") {
-      _ = erasure.release(edit state, "case-1", now)
-    }
+    :release => bookings.release_all(edit state, "case-1", now)
     :expire => while not erasure.expire(edit state, [choice.position], now + keep) {}
     :confirm => {
       for (key, _) in state.requests.notices.queue_of(consumer, NoticeId(0), 9) {

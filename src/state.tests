@@ -178,6 +178,7 @@ fn Pair.hold(edit self, case: Case, from: Position, count: Int) {
 
 fn Pair.release(edit self, case: Case) {
   dispute = name(case.name)
+  @state.holds.begin_release(dispute)
   released = erasure.release(edit @state, dispute, @now)
   var ended = 0
   for edit booking in @plain.bookings {
