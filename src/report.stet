@@ -7,6 +7,7 @@ import ./requests { Request, Requests }
 import ./state { State }
 
 pub const page_size = 100
+const requests_per_walk = 5
 const part_size = 64 << 10
 
 pub data Unconfirmed { consumer: Consumer, since: Moment }
@@ -54,11 +55,12 @@ data Packed { status: Status, unconfirmed: List<(Size, Moment)>, confirmed: List
 pub fn outstanding(state: State, after: RequestId) -> Report {
   var report = Report { open: state.requests.open.size() }
 
-  // A longer walk would read ahead, and hold many large rows at once.
-  while report.requests.size < page_size {
+  // A walk of the whole page would hold too many large rows at once.
+  for _ in 0..page_size / requests_per_walk {
     last = report.requests.last()?.status.request else after
-    [(id, request)] = state.requests.open.all().after(last).limit(1).to_list() else break
-    report.add(describe(state, id, request, none))
+    rows = state.requests.open.all().after(last).limit(requests_per_walk).to_list()
+    for (id, request) in rows { report.add(describe(state, id, request, none)) }
+    if rows.size < requests_per_walk { break }
   }
 
   report
