@@ -80,6 +80,10 @@ pub fn sweep(edit state: State, id: RequestId, now: Moment, resume_after: Durati
 
   prove promises.are_kept(old state, state, now)
 
+  prove if found.get(count) is some(next) {
+    next <= found[found.size - 1] and every at in found { at >= next or found[..count].has(at) }
+  }
+
   rest = found.get(count).map(from => Sweep { ..range, from, resume_at: now + resume_after })
   state.requests.set_sweep(id, rest)
   prove promises.are_kept(old state, state, now)
@@ -255,6 +259,10 @@ fn erase_put_off(edit state: State, due: Due, now: Moment) -> Bool {
 
     if weight >= max_weight { return false }
     count = count_for_notice(state, traveler, positions)
+    prove if promises.is_valid(old state) {
+      every at in positions { promises.may_put_off(state, id, (at, traveler)) }
+    }
+
     spec earlier = state
     weight += erase_unless_held(edit state, id, traveler, positions[..count], now)
     proof promises.add_up(old state, earlier, state, now)

@@ -153,10 +153,12 @@ pub fn EventLog.positions_of(
 ) -> List<Position> {
   claim result.size <= max(limit, 0)
   claim every position in result { from <= position < before }
+  claim result.is_sorted()
 
   rows = @personal.all_with_key(it => it.traveler, traveler).from(from).before(before)
   positions = rows.limit(limit).keys().map(key => key.0)
   if not positions.all(at => from <= at < before) { panic("a walk stays in its range") }
+  if not positions.is_sorted() { panic("a walk goes in order") }
   positions
 }
 

@@ -22,7 +22,7 @@ import ./talk
 
 // The store's rules take each of these steps at its word. So it's only taken through a function
 // whose claims say when it may be.
-claim never uses Deliveries.record except [reading.attempt]
+claim never uses Deliveries.record except [reading.deliver]
 claim never uses Holds.lift except [erasure.release]
 claim never uses Holds.clear_freed except [erasure.erase_freed]
 claim never uses Notices.confirm except [Requests.confirm]

@@ -207,7 +207,8 @@ pub spec fn only_erases(before: State, after: State) -> Bool {
   after.log.next == before.log.next
     and (every key: Key { is_stored(before, key) or not is_stored(after, key) })
     and (every at: Position {
-      before.log.expiries.row(at) is not none or after.log.expiries.row(at) is none
+      after.log.expiries.row(at) == before.log.expiries.row(at)
+        or after.log.expiries.row(at) is none
     })
     and (every duty: Duty {
       after.requests.notices.asks(duty) or not before.requests.notices.asks(duty)
@@ -225,7 +226,9 @@ pub spec fn erases_by_the_rules(before: State, after: State, now: Moment) -> Boo
 
 // Two such steps that each follow them also do so as one change.
 pub proof fn add_up(first: State, middle: State, last: State, now: Moment) {
-  require erases_by_the_rules(first, middle, now), erases_by_the_rules(middle, last, now)
+  require erases_by_the_rules(first, middle, now)
+  require only_erases(middle, last), last.requests.keeps_notices(middle.requests)
+  require if is_valid(first) { erases_by_the_rules(middle, last, now) }
   require every key: Key {
     every consumer: Consumer {
       if is_erased(middle, last, key) {
