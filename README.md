@@ -48,7 +48,7 @@ A command is one line of up to 64 KiB, and the first is `AUTH token`. Each gets 
 | operator | `STATUS request` | Says whether it's `complete`, and what it waits for: `erasing`, `rewriting`, `held` events or `unconfirmed` consumers. |
 | operator | `REPORT [after]` | Counts the `open` requests, and lists their statuses, oldest first. |
 | operator | `HOLD dispute position…` | Holds up to 1,000 events at a time, which puts off their erasure. |
-| operator | `RELEASE dispute` | Ends the dispute's holds, and erases what was waiting only for them. |
+| operator | `RELEASE dispute` | Ends the dispute's holds, and erases what was waiting only for them before it answers. |
 | operator | `HOLDS [after]` | Lists the held positions, and their disputes. |
 | operator | `SENT position` | Lists the consumers that were sent it, with or without personal fields. |
 | operator | `GRANT {"consumer":"crm","fields":["mail"]}` | Replaces the list of personal fields that the consumer may be sent: up to 100 different names, which match exactly. `"*"` in place of the list is all, which every consumer starts with. The consumer needn't have a token yet. |
@@ -81,9 +81,12 @@ Of who may do what, once they've signed in:
 - Only a consumer can read, find or confirm, and only under its own name.
 - Only an operator can erase, hold, release or grant.
 
+Of connections:
+- A consumer is only served after it has been given a seat. Consumers never have more seats than three quarters of the room, nor any one more than a quarter. Working out the room, giving a seat whenever one is free, and keeping it for just as long as the connection, are only tested.
+
 Of the code that does each command's work:
 - **Once STATUS calls an ERASE's request complete, the traveler has no fields in any event from before that ERASE.** This supposes that the lookup of a traveler's events misses none, which is only tested. It also supposes that no other command ends the ERASE's search early, which is checked as each request is completed.
-- ERASE leaves other travelers alone, and what this one books afterward. An expiry leaves other events alone. RELEASE only erases what a hold had put off.
+- ERASE leaves other travelers alone, and what this one books afterward. An expiry leaves other events alone. RELEASE, READ and FIND only erase what's overdue, or what a hold had put off.
 - A HOLD that's accepted holds each event that it names. Neither HOLD nor RELEASE changes another dispute's holds.
 - APPEND with a new key stores the event as it was sent, at the next position.
 - A READ's page starts where it was asked to, skips no position, and is only empty at the end of the log.
@@ -101,16 +104,18 @@ The proofs take the library's store on trust, and are about changes that finish:
 
 A change that fails a check isn't saved. Besides repeating the simpler rules above, the server checks these, which aren't proved:
 - A traveler has one open request at most. So another request can't erase their fields and take over the wait for consumers.
-- When an event's last hold ends, nothing that was put off still waits, and no fields whose expiry was put off are left. The proof about overdue fields relies on that.
+- When an event's last hold ends, it stays marked as being erased until nothing that was put off is left, or it's held again. The proof about overdue fields relies on that.
 - When a request is completed, a last lookup finds none of its traveler's fields in the events that it covered.
 - A rewrite is only recorded for a request whose last erasure it covered.
 
 ## What's only tested
 
 - That the work gets done: an ERASE and a RELEASE end, fields expire without being read, and a request with nothing to wait for is completed.
+- That the largest bookings can be erased in each way at 64 MB, with 1,000 consumers.
+- That a consumer's notice numbers don't depend on the others' notices. Random histories are run with and without the other consumers.
 - That NOTICES, REPORT, HOLDS, GRANTS and the rest of STATUS list the right things, and that TRACE lists all of a traveler's events, in order. Random histories, some with hundreds of events and steps between the batches, are compared with a plain model.
 - That erased values have left the files before a request is complete. It's proved that each ERASE and each erasure asks for a new rewrite, and that a rewrite is only recorded if it succeeded. Tests alone cover what it removes, that it only counts for erasures that were saved before it began, and that nothing else ends a request's wait for one.
-- That personal values stay out of the server's log lines, that what a FIND looks for isn't saved, that operators' replies and notices don't depend on them, that no reply depends on an erased one, and that nothing a consumer is sent, even where its page ends, depends on one outside its grant. Timing isn't compared.
+- That personal values stay out of the server's log lines, that what a FIND looks for isn't saved, that operators' replies and notices don't depend on them, that no reply depends on an erased one, and that nothing a consumer is sent, even where its page ends, depends on one outside its grant. Timing isn't compared. The exception is that who was sent an event may depend on its values, as after a FIND, and replies that follow that record, such as SENT, may show it.
 - Crashes, power failures, a bad disk and clients that race, all in simulation.
-- That data from before there were grants still opens, and counts as sent with all its fields.
+- That data from before there were grants still opens, and counts as sent with all its fields, and that notices from when consumers shared their numbers keep them.
 - Parsing, sign-in, the other commands' roles, an APPEND's retry, a READ's wait and that FIND has none, when a page ends early, the order of names, reminders and the JSON of the replies.
