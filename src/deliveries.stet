@@ -115,17 +115,7 @@ pub fn Deliveries.recipients_of(self, position: Position, fields: Fields) -> Lis
   claim every who: Consumer { result.has(who) == @was_sent_any(who, position, fields) }
 
   if fields.is_empty() { return [] }
-  prove fields.has(fields.key_at(0))
-
-  found = @recipients_where(position, sent => sent.has_any(position, fields))
-  prove every who: Consumer {
-    found.has(who)
-      == (@was_sent_whole(who, position)
-        or (@limited.row((position / block_size, who)) is some(sent)
-          and sent.has_any(position, fields)))
-  }
-
-  found
+  @recipients_where(position, sent => sent.has_any(position, fields))
 }
 
 // Like `recipients_of` for each of these positions, but it only reads each limited row once.

@@ -233,8 +233,6 @@ fn put_off_in(state: State, positions: [Position]) -> Due {
 
   var due: Due = Map()
   for position in positions {
-    invariant is_put_off(state, due)
-
     for waiting in state.requests.put_off_at(position) {
       invariant is_put_off(state, due)
 
