@@ -120,6 +120,7 @@ pub fn to_forget(port: net.Port, name: Str) -> Map<Text, List<Int>> {
       check_equal(notice.at("notice").json(), "{count}")
       edit positions = found.get_or_insert(notice.at("traveler").text(), [])
       for position in notice.at("positions").items() { positions.push(position.int()) }
+      positions.sort()
     }
 
     if count == before { return found }
