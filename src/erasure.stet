@@ -69,6 +69,12 @@ pub fn sweep(edit state: State, id: RequestId, now: Moment, resume_after: Durati
     state.requests.covers(id, was.traveler, was.asked_before)
   }
 
+  // A request that's waiting for a rewrite goes on waiting.
+  claim if (old state).requests.open.row(id)?.unrewritten is some(was) {
+    state.requests.open.row(id)?.unrewritten is some(erasure)
+      and (erasure == was or erasure > (old state).requests.erasure_count)
+  }
+
   request = state.requests.open.get(id) else return
   range = request.sweep else return
   found = state.log.positions_of(request.traveler, range.from, range.before, batch_size + 1)
