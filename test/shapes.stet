@@ -1,5 +1,5 @@
-// Any booking that's accepted can be erased at 64 MB, with a notice for just those who were sent
-// it. This tries the extreme shapes, and one that's drawn at random.
+// Checks that bookings of a given shape can be erased in each way at 64 MB, with a notice for just
+// those who were sent them.
 import json
 import net
 import tasks
@@ -9,7 +9,7 @@ import ./harness {
 }
 
 // The same travelers are in each event, with as many fields as fit in its line.
-data Shape {
+pub data Shape {
   events: Size = 1,
   travelers: Size = 1,
   id_size: Size = 3,
@@ -18,13 +18,7 @@ data Shape {
   has_lists: Bool = false,  // whether they read under a list of 100 fields
 }
 
-const extremes: List<Shape> = [
-  Shape { events: 110, consumers: 2 },
-  Shape { travelers: 500, id_size: 115 },
-  Shape { name_size: 640, has_lists: true },
-]
-
-fn draw_shape() -> Shape {
+pub fn draw_shape() -> Shape {
   events = 1 + Random.below(1 << Random.below(8))
   Shape {
     events,
@@ -129,8 +123,7 @@ fn Shape.erase(self, port: net.Port, way: Way) {
   }
 }
 
-fn main() {
-  shapes = extremes + [draw_shape()]
+pub fn erase_each_way(shapes: [Shape]) {
   _ = tasks.map(Way.all, way => {
     for i, shape in shapes {
       Log.line("trying to {way} {shape}")
