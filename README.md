@@ -12,8 +12,6 @@ A TCP log of booking events that can forget a traveler. Producers mark personal 
 
 Each variable lists `name:token` pairs. Make real tokens from 16 random bytes. `--keep` is how long an event's personal fields are kept. There's no TLS, so use a private network or a tunnel. An erasure doesn't reach backups or freed disk blocks, so expire the first and encrypt the disk.
 
-There's room for one connection for each 2 MB of the memory limit, which is `STET_MEMORY` or else the machine's memory. Consumers together may hold three quarters of those, and any one consumer a quarter. At `STET_MEMORY=64M`, that's 24 and 8 of 32. A consumer's sign-in beyond that gets `ERR down`, and its connection closes. More memory raises these limits, as far as the limit on open files allows.
-
 In another terminal, with bash:
 
     as() {
@@ -40,10 +38,10 @@ A command is one line of up to 64 KiB, and the first is `AUTH token`. Each gets 
 | Role | Command | What it does |
 |-|-|-|
 | producer | `APPEND key {json}` | Adds an event, and returns its `position`, counting from 1. Values are strings. `fields` are kept for good, and `personal` has the fields of up to 500 travelers. A retry with the same key stores nothing. |
-| consumer | `READ from count [seconds]` | Returns up to `count` (1,000 at most) `events`, and the `next` position. At the end of the log, it waits up to `seconds` (30 at most). An event has only the personal fields that the consumer is granted when the page is made, and leaves out a traveler with none to show. Its `erased` is how many travelers it has lost, which is the same for every consumer. |
+| consumer | `READ from count [seconds]` | Returns up to `count` (1,000 at most) `events`, and the `next` position. A page may end early, so only an empty one means the end of the log. There it waits up to `seconds` (30 at most). An event has only the personal fields that the consumer is granted when the page is made, and leaves out a traveler with none to show. Its `erased` is how many travelers it has lost, which is the same for every consumer. |
 | consumer | `FIND from count {"field":"mail","value":"a@x"}` | Looks through up to `count` (1,000 at most) events, and returns those that match, as a READ would. `next` is the first position that it didn't look at. An event matches if a shared field, or a traveler's field that the consumer is granted, has exactly that name and value. Either may be empty. An event that it passes over doesn't count as sent, so it brings no notice. It never waits. |
-| consumer | `NOTICES [after]` | Lists its unconfirmed notices, which are numbered 1, 2, 3 and so on for each consumer. Each names a traveler, and the positions at which this consumer was ever sent any of their fields, whatever its grant is now. |
-| consumer | `CONFIRM notice` | Says that it has forgotten those fields. The number is that of its own notice, and one that it never had is `missing`. |
+| consumer | `NOTICES [after]` | Lists its unconfirmed notices, which are numbered 1, 2, 3 and so on for each consumer. Each names a traveler, and the positions at which this consumer was ever sent any of their fields, whatever its grant is now. A notice lists 100 positions at most, or fewer if the traveler has 20,000 fields in them, so one request may bring several. |
+| consumer | `CONFIRM notice` | Says that it has forgotten those fields. The number is that of its own notice, and one that it never had is `missing`. Confirming twice is harmless. |
 | operator | `ERASE traveler` | Erases the traveler from every event so far that isn't held, and returns the `request`. |
 | operator | `STATUS request` | Says whether it's `complete`, and what it waits for: `erasing`, `rewriting`, `held` events or `unconfirmed` consumers. |
 | operator | `REPORT [after]` | Counts the `open` requests, and lists their statuses, oldest first. |
@@ -66,6 +64,20 @@ A consumer with unconfirmed notices is also sent `REMIND {"oldest":1,"newest":3}
 **A producer must never reuse a key** for a different event. After an erasure the server can't always tell that from a retry, and then it answers `OK` and stores nothing.
 
 The errors are `bad` (arguments), `denied`, `missing`, `conflict` (the key belongs to a different event), `many` (over 100 disputes on one event), `long`, `unknown` and `down`. A bad token, `long` and `unknown` close the connection. After `down` or no reply, the command may have been done wholly or partly, so send it again.
+
+## Limits
+
+There's room for one connection for each 2 MB of the memory limit, which is `STET_MEMORY` or else the machine's memory. Consumers together may hold three quarters of those, and any one consumer a quarter. At `STET_MEMORY=64M`, that's 24 and 8 of 32. A consumer's sign-in beyond that gets `ERR down`, and its connection closes. More memory raises these limits, as far as the limit on open files allows.
+
+The server makes one change at a time, so some work holds up other work:
+- A READ of 1,000 of the largest events, with little of them granted, holds up other writes for up to a second. So does a FIND that passes over them, and nonstop searching slows bookings even when the events are small.
+- The expiry or RELEASE of an event with 500 travelers takes about 12 seconds if 1,000 consumers were sent it. Bookings go on meanwhile, but a READ or a FIND that reaches the event waits for all of it, and so do later expiries or other RELEASEs.
+- A rewrite copies all the files, so it takes longer as the log grows.
+
+These limits remain at 64 MB with 1,000 consumers:
+- TRACE loses its connection on a booking of 5,000 fields that they all read. With 100 fields it answers.
+- With very long consumer names or field names, a REPORT or an ERASE may lose its connection, and have to be sent again.
+- An ERASE looks up who was sent each of up to 100 events in one change, however much they were sent. If each consumer was sent 60 KB of field names under a list of granted fields, that takes about half a second for each 64 positions of the log that it touches. The store refuses a change that reads for about a minute, so an ERASE of 100 such events, all far apart, may be refused.
 
 ## What's proved
 
