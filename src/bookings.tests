@@ -19,10 +19,10 @@ pub fn book(edit state: State, travelers: [Traveler], seat: Str = "4", at: Momen
 
 pub fn book_wide(edit state: State, travelers: [Traveler], field_count: Size) {
   fields = List<(Text, Text)>.filled_by(field_count, i => ("f{i}", "x"))
-  book_with(edit state, travelers, Map.of_pairs(fields), now)
+  book_with(edit state, travelers, Map.of_pairs(fields))
 }
 
-fn book_with(edit state: State, travelers: [Traveler], fields: Fields, at: Moment) {
+pub fn book_with(edit state: State, travelers: [Traveler], fields: Fields, at: Moment = now) {
   personal = Map.of(travelers, traveler => (traveler, fields))
   _ = state.log.append("shop", name("k{state.log.next}"), NewEvent { personal }, at, keep)
 }

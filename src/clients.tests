@@ -1,23 +1,50 @@
-// What the scenes share: the server's settings, and clients that talk to it.
+// What the scenes share: the server, and clients that talk to it.
 import json
 import net
-import server/scenarios { close, write_bytes, write_bytes_until }
+import server/scenarios { close, start, write_bytes, write_bytes_until }
+import ./main
 
-pub fn settings_keeping(keep: Str) -> List<Str> {
+const usual_consumers: List<Text> = ["audit", "billing", "crm", "help", "seats", "stats"]
+
+// Runs the scene against the real main, on a simulated network, disk and clock. `saved` is what the
+// data folder starts with.
+pub fn with_server(
+  scene: fn(),
+  keep: Str = "90d",
+  consumers: [Text] = usual_consumers,
+  saved: [(Str, [u8])] = [],
+) {
+  scenarios.run(main.main, autostart: false, () => {
+    for (name, contents) in saved { scenarios.write_file("data/{name}", contents) }
+    start(flags(keep) + accounts(consumers))
+    scene()
+  })
+}
+
+pub fn flags(keep: Str = "90d", folder: Str = "data") -> List<Text> {
+  ["--listen", "127.0.0.1:8090", "--data", folder, "--keep", keep]
+}
+
+pub fn accounts(consumers: [Text] = usual_consumers) -> List<Text> {
   [
-    "--listen",
-    "127.0.0.1:8090",
-    "--data",
-    "data",
-    "--keep",
-    keep,
-    "PRODUCERS=shop:the-test-token-of-shop,kiosk:the-test-token-of-kiosk",
-    "CONSUMERS=billing:the-test-token-of-billing,crm:the-test-token-of-crm,stats:the-test-token-of-stats",
-    "OPERATORS=desk:the-test-token-of-desk,legal:the-test-token-of-legal",
+    "PRODUCERS={tokens_of(["shop", "kiosk"])}",
+    "CONSUMERS={tokens_of(consumers)}",
+    "OPERATORS={tokens_of(["desk", "legal"])}",
   ]
 }
 
-pub fn sign_in_line(client: Str) -> Text { "AUTH the-test-token-of-{client}\n" }
+// A name that's listed twice gets a second token.
+fn tokens_of(clients: [Text]) -> Text {
+  pairs = List.filled_by(clients.size, i => {
+    name = clients[i]
+    "{name}:{token_of(name)}{if clients[..i].has(name) { "-2" } else { "" }}"
+  })
+
+  pairs.join(",")
+}
+
+pub fn token_of(client: Str) -> Text { "the-test-token-of-{client}" }
+pub fn sign_in_line(client: Str) -> Text { "AUTH {token_of(client)}\n" }
 
 pub fn find_command(range: Str, field: Str, value: Str) -> Text {
   "FIND {range} \{\"field\":{json.quote(field)},\"value\":{json.quote(value)}}"
@@ -36,10 +63,29 @@ pub fn send(client: Str, command: Str) -> Text {
   without_times(replies_in(received.bytes()).get(1) else "")
 }
 
-// Every unconfirmed notice, as its consumer, its traveler and its positions.
-pub fn notices_of(consumers: [Text]) -> List<Text> {
-  consumers.flat_map(consumer => {
-    listing = json.parse(send(consumer, "NOTICES").trim_prefix("OK "))
+// The JSON of a reply, which has to be OK.
+pub fn body_of(reply: Str) -> json.Doc {
+  expect reply.starts_with("OK ")
+  json.parse(reply.trim_prefix("OK "))
+}
+
+// Has shop append these to a log that ends at `from`. The key at position 1 is k1, and so on.
+pub fn append_all(events: [Text], from: Int = 1) {
+  appends = List.filled_by(events.size, i => "APPEND k{from + i} {events[i]}\n")
+  received = write_bytes("bulk", sign_in_line("shop") + appends.join(""), 1m)
+  close("bulk")
+  expect replies_in(received.bytes())[1..]
+    == List.filled_by(events.size, i => "OK \{\"position\":{from + i}}")
+}
+
+pub fn is_complete(request: Int) -> Bool {
+  body_of(send("desk", "STATUS {request}")).at("complete").bool()
+}
+
+// The usual consumers' unconfirmed notices, each as its consumer, its traveler and its positions.
+pub fn all_notices() -> List<Text> {
+  usual_consumers.flat_map(consumer => {
+    listing = body_of(send(consumer, "NOTICES"))
     listing.at("notices")
       .items()
       .map(notice => "{consumer} {notice.at("traveler").text()} {notice.at("positions").json()}")

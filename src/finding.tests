@@ -1,23 +1,11 @@
 // Scenes in which consumers look for events with FIND.
-import json
 import tasks
 import server/scenarios { kill, move_clock, set_disk_fault, start, wait, write_bytes }
-import ./clients { exchange, find_command, send, sign_in_line }
-import ./main
+import ./clients {
+  all_notices, append_all, body_of, exchange, find_command, send, sign_in_line, with_server,
+}
 
 with scenarios
-
-const consumers: List<Text> = ["billing", "crm", "help"]
-
-fn with_server(events: [Text], scene: fn()) {
-  scenarios.run(main.main, autostart: false, settings: clients.settings_keeping("90d"), () => {
-    start(["CONSUMERS={consumers.map(name => "{name}:the-test-token-of-{name}").join(",")}"])
-    appends = List.filled_by(events.size, i => "APPEND k{i} {events[i]}\n").join("")
-    replies = write_bytes("bulk", sign_in_line("shop") + appends, 1m)
-    expect replies.bytes().ends_with(":{events.size}}\n")
-    scene()
-  })
-}
 
 const four_bookings: List<Text> = [
   `{"fields":{"train":"IC 5"},"personal":{"t-1":{"name":"Ann","mail":"a@x"},"t-2":{"name":"Bo"}}}`,
@@ -33,7 +21,7 @@ fn find(consumer: Str, range: Str, field: Str, value: Str) -> Text {
 fn empty_page(next: Int) -> Text { "OK \{\"events\":[],\"next\":{next}}" }
 
 fn expect_page(reply: Str, positions: [Int], next: Int) {
-  page = json.parse(reply.trim_prefix("OK "))
+  page = body_of(reply)
   expect page.at("events").items().map(event => event.at("position").int()) == positions
   expect page.at("next").int() == next
 }
@@ -63,7 +51,8 @@ fn billing_finds_an_empty_note() {
 }
 
 test "each matching event comes once, just as a READ has it" {
-  with_server(four_bookings, () => {
+  with_server(() => {
+    append_all(four_bookings)
     help_finds_a_mail()
     _ = exchange("raw", sign_in_line("help"))
     found = exchange("raw", "{find_command("1 1", "mail", "a@x")}\n")
@@ -72,7 +61,8 @@ test "each matching event comes once, just as a READ has it" {
 }
 
 test "FIND looks at `count` events, and doesn't wait at the end of the log" {
-  with_server(four_bookings, () => {
+  with_server(() => {
+    append_all(four_bookings)
     crm_finds_a_train()
     began = Clock.monotonic()
     expect find("crm", "5 10", "train", "IC 5") == empty_page(5)
@@ -82,15 +72,17 @@ test "FIND looks at `count` events, and doesn't wait at the end of the log" {
 }
 
 test "names and values match whole and exactly, and may be empty" {
-  with_server(four_bookings, () => {
+  with_server(() => {
+    append_all(four_bookings)
     billing_finds_an_empty_note()
-    expect send("shop", `APPEND last {"personal":{"t-5":{"":""}}}`) == `OK {"position":5}`
+    append_all([`{"personal":{"t-5":{"":""}}}`], from: 5)
     expect_page(find("billing", "1 10", "", ""), [5], next: 6)
   })
 }
 
 test "a field outside the grant only matches where it's shared, and isn't sent with a match" {
-  with_server(four_bookings + [`{"fields":{"mail":"a@x"}}`], () => {
+  with_server(() => {
+    append_all(four_bookings + [`{"fields":{"mail":"a@x"}}`])
     expect send("desk", `GRANT {"consumer":"help","fields":["name"]}`) == `OK {}`
     expect_page(find("help", "1 10", "mail", "a@x"), [5], next: 6)
     expect send("desk", "SENT 1") == `OK {"consumers":[]}`
@@ -100,7 +92,8 @@ test "a field outside the grant only matches where it's shared, and isn't sent w
 }
 
 test "a malformed FIND leaves the connection open, and only a consumer may send one" {
-  with_server(four_bookings, () => {
+  with_server(() => {
+    append_all(four_bookings)
     malformed: List<Text> = [
       "FIND",
       "FIND 1 10",
@@ -124,7 +117,8 @@ fn with_note(train: Str, size: Size) -> Text {
 
 test "a page can be empty in the middle of the log" {
   events = List.filled_by(2_500, i => with_note(if i + 1 == 2_400 { "IC 9" } else { "IC 5" }, 500))
-  with_server(events, () => {
+  with_server(() => {
+    append_all(events)
     expect find("help", "1 1000", "train", "IC 9") == empty_page(1_001)
     expect find("help", "1001 1000", "train", "IC 9") == empty_page(2_001)
     expect_page(find("help", "2001 1000", "train", "IC 9"), [2_400], next: 2_501)
@@ -132,7 +126,8 @@ test "a page can be empty in the middle of the log" {
 }
 
 test "a page of large matches ends early, and the next goes on from there" {
-  with_server(List.filled(10, with_note("IC 9", 50_000)), () => {
+  with_server(() => {
+    append_all(List.filled(10, with_note("IC 9", 50_000)))
     expect_page(find("help", "1 10", "train", "IC 9"), [1, 2, 3], next: 4)
     expect send("desk", "SENT 4") == `OK {"consumers":[]}`
     expect_page(find("help", "4 10", "train", "IC 9"), [4, 5, 6], next: 7)
@@ -143,10 +138,9 @@ test "a page of large matches ends early, and the next goes on from there" {
 
 // ## What counts as sent
 
-fn all_notices() -> List<Text> { clients.notices_of(consumers) }
-
 test "only what was found counts as sent and brings a notice, even after a crash" {
-  with_server(four_bookings, () => {
+  with_server(() => {
+    append_all(four_bookings)
     help_finds_a_mail()
     crm_finds_a_train()
     billing_finds_an_empty_note()
@@ -166,7 +160,8 @@ test "only what was found counts as sent and brings a notice, even after a crash
 }
 
 test "an expiry brings no notice for an event that was passed over" {
-  with_server(four_bookings, () => {
+  with_server(() => {
+    append_all(four_bookings)
     expect_page(find("help", "1 10", "mail", "c@x"), [2], next: 5)
     move_clock(scenarios.day * 90)
     expect find("crm", "1 10", "mail", "c@x") == empty_page(5)
@@ -176,7 +171,8 @@ test "an expiry brings no notice for an event that was passed over" {
 }
 
 test "when FINDs, a GRANT and an ERASE race, there's a notice exactly if a value was sent" {
-  with_server(four_bookings, () => {
+  with_server(() => {
+    append_all(four_bookings)
     commands: List<(Text, Text)> = [
       ("help", find_command("1 10", "mail", "c@x")),
       ("crm", find_command("1 10", "train", "IC 5")),
@@ -193,14 +189,16 @@ test "when FINDs, a GRANT and an ERASE race, there's a notice exactly if a value
 }
 
 test "a match isn't sent if that can't be recorded" {
-  with_server(four_bookings, () => {
+  with_server(() => {
+    append_all(four_bookings)
     set_disk_fault(:full)
     expect find("help", "1 10", "mail", "c@x") == "ERR down"
   })
 }
 
 test "whatever fails, a match that arrived is on record, and nothing that was passed over is" {
-  with_server(four_bookings, () => {
+  with_server(() => {
+    append_all(four_bookings)
     page = simulate(() => find("help", "1 10", "mail", "c@x"))
     expect send("desk", "ERASE t-1") == `OK {"request":1}` and all_notices().is_empty()
     expect send("desk", "ERASE t-3") == `OK {"request":2}`

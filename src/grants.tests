@@ -2,19 +2,9 @@
 import json
 import tasks
 import server/scenarios { kill, power_loss, start, wait }
-import ./clients { exchange, send, sign_in_line }
-import ./main
+import ./clients { all_notices, append_all, exchange, is_complete, send, sign_in_line, with_server }
 
 with scenarios
-
-fn with_server(scene: fn(), keep: Str = "90d", files: [(Str, [u8])] = []) {
-  scenarios.run(main.main, autostart: false, settings: clients.settings_keeping(keep), () => {
-    for (name, contents) in files { scenarios.write_file("data/{name}", contents) }
-    tokens = ["seats", "crm", "billing", "audit"].map(name => "{name}:the-test-token-of-{name}")
-    start(["CONSUMERS={tokens.join(",")},crm:the-second-token-of-crm"])
-    scene()
-  })
-}
 
 fn entry(consumer: Str, fields: Str) -> Text {
   "\{\"consumer\":{json.quote(consumer)},\"fields\":{fields}}"
@@ -37,8 +27,11 @@ fn grant_as_needed() {
 
 // ## GRANT and GRANTS
 
+// crm has two tokens, and has to be listed once.
+const with_tokens: List<Text> = ["seats", "crm", "billing", "audit", "crm"]
+
 test "GRANTS lists each consumer that has a token or a list, even after a power failure" {
-  with_server(() => {
+  with_server(consumers: with_tokens, () => {
     grant_as_needed()
     grant("future", `["name"]`)
     power_loss()
@@ -58,7 +51,7 @@ test "GRANTS lists each consumer that has a token or a list, even after a power 
 }
 
 test "a GRANT that's refused changes nothing" {
-  with_server(() => {
+  with_server(consumers: with_tokens, () => {
     grant_as_needed()
     listed = send("desk", "GRANTS")
     too_many = json.encode(List.filled_by(101, i => "f{i}"))
@@ -76,7 +69,7 @@ test "a GRANT that's refused changes nothing" {
 }
 
 test "a name can be any text, however long, and names are sorted by their bytes" {
-  with_server(() => {
+  with_server(consumers: with_tokens, () => {
     long = "x{each("é", "\0").repeat(9_000)}"
     (first, second, third) = ("{long}1", "{long}2", "{long}3")
     for consumer in [third, second, first] { grant(consumer, "[]") }
@@ -101,26 +94,16 @@ test "a name can be any text, however long, and names are sorted by their bytes"
 
 const ann_and_bo = `{"fields":{"train":"IC 5"},"personal":{"t-1":{"name":"Ann","mail":"a@x","card":"4111"},"t-2":{"name":"Bo"}}}`
 
-fn append(position: Int, event: Str) {
-  expect send("shop", "APPEND k{position} {event}") == "OK \{\"position\":{position}}"
-}
-
 // Reads the log's last event.
 fn expect_read(consumer: Str, position: Int, personal: Str, erased: Int = 0) {
   expect send(consumer, "READ {position} 10")
     .ends_with("\"personal\":{personal},\"erased\":{erased}}],\"next\":{position + 1}}")
 }
 
-fn all_notices() -> List<Text> { clients.notices_of(["audit", "billing", "crm", "seats"]) }
-
-fn is_complete(request: Int) -> Bool {
-  json.parse(send("desk", "STATUS {request}").trim_prefix("OK ")).at("complete").bool()
-}
-
-// All but audit read the first event.
+// Those who have a list read the first event.
 fn share_first_event() {
   grant_as_needed()
-  append(1, ann_and_bo)
+  append_all([ann_and_bo])
   expect_read("billing", 1, `{"t-1":{"name":"Ann","card":"4111"},"t-2":{"name":"Bo"}}`)
   expect_read("crm", 1, `{"t-1":{"mail":"a@x"}}`)
   expect send("seats", "READ 1 10")
@@ -172,7 +155,7 @@ test "a narrower grant excuses no notice, even after a crash" {
 test "a held event goes by the grants, and a traveler with no fields is sent to nobody" {
   with_server(() => {
     share_first_event()
-    append(2, `{"personal":{"t-3":{"mail":"c@x"},"t-4":{}}}`)
+    append_all([`{"personal":{"t-3":{"mail":"c@x"},"t-4":{}}}`], from: 2)
     expect send("desk", "HOLD d-1 2") == `OK {}`
     expect send("desk", "ERASE t-3") == `OK {"request":1}`
     expect_read("billing", 2, `{}`)
@@ -196,7 +179,7 @@ test "a READ that's waiting goes by the grant in force when its page is made" {
     expect exchange("tail", "{sign_in_line("billing")}READ 1 1 30\n") == "OK \{}\n"
     grant("billing", `["name"]`)
     expect exchange("tail", "") == ""
-    append(1, `{"personal":{"t-5":{"name":"Di","Name":"DI","card":"5500"}}}`)
+    append_all([`{"personal":{"t-5":{"name":"Di","Name":"DI","card":"5500"}}}`])
     expect exchange("tail", "").contains(`"personal":{"t-5":{"name":"Di"}},`)
   })
 }
@@ -205,7 +188,7 @@ test "an expiry gives each consumer a notice for just the travelers that it was 
   with_server(keep: "3s", () => {
     grant("seats", "[]")
     grant("crm", `["mail"]`)
-    append(1, ann_and_bo)
+    append_all([ann_and_bo])
     pages = tasks.map(["billing", "crm", "seats"], consumer => send(consumer, "READ 1 1"))
     expect pages.all(page => page.contains(`"erased":0`))
     wait(10s)
@@ -217,7 +200,7 @@ test "when a GRANT, a READ and an ERASE race, there's a notice exactly if a valu
   with_server(() => {
     (first, second) = each(("[]", `["name"]`), (`"*"`, `["mail"]`))
     grant("crm", first)
-    append(1, ann_and_bo)
+    append_all([ann_and_bo])
     commands: List<(Text, Text)> = [
       ("crm", "READ 1 1"),
       ("desk", "GRANT {entry("crm", second)}"),
@@ -232,7 +215,7 @@ test "when a GRANT, a READ and an ERASE race, there's a notice exactly if a valu
 
 test "whatever fails, a GRANT that was answered stays in force, and what was sent is on record" {
   with_server(() => {
-    append(1, ann_and_bo)
+    append_all([ann_and_bo])
     (reply, page) = simulate(() => {
       (send("desk", "GRANT {entry("crm", `["mail"]`)}"), send("crm", "READ 1 1"))
     })
@@ -280,7 +263,7 @@ test "TRACE names the fields that each consumer was ever sent, until they're era
 const old_journal = embed "../test/before-grants/"
 
 test "what was sent before there were grants counts as sent with all its fields" {
-  with_server(files: old_journal, () => {
+  with_server(saved: old_journal, () => {
     grant("seats", "[]")
     expect_read("seats", 1, `{}`)
     expect send("desk", "SENT 1") == `OK {"consumers":["seats"]}`

@@ -1,42 +1,21 @@
 // These tests run the real main on a simulated network, disk and clock.
 import fake_net
-import json
 import sim
 import tasks
 import server/scenarios {
   checkpoint, kill, move_clock, power_loss, send_sigterm, set_disk_fault, start, wait, write_bytes,
 }
-import ./clients { exchange, send, sign_in_line }
+import ./clients {
+  append_all, body_of, exchange, is_complete, send, sign_in_line, token_of, with_server,
+}
 import ./traces { is_in_files, tagged }
 
 with scenarios
-
-fn with_server(scene: fn()) {
-  scenarios.run(main, settings: clients.settings_keeping("90d"), scene)
-}
 
 const ann_alone = `{"fields":{"train":"IC 5"},"personal":{"t-ann":{"name":"Ann Ash"}}}`
 
 const ann_and_bo =
   `{"fields":{"train":"IC 7"},"personal":{"t-ann":{"name":"Ann Ash"},"t-bo":{"name":"Bo Birch"}}}`
-
-// Appends these to an empty log.
-fn append_all(events: [Str]) {
-  for i, event in events {
-    expect send("shop", "APPEND k{i + 1} {event}").starts_with("OK")
-  }
-}
-
-fn append_tagging(value: Str, events: [Str]) {
-  for i, event in events {
-    expect send("shop", "APPEND k{i + 1} {tagged(event, value)}").starts_with("OK")
-  }
-}
-
-fn append_copies(count: Size, event: Str) {
-  appends = List.filled_by(count, i => "APPEND k{i} {event}\n").join("")
-  expect write_bytes("bulk", sign_in_line("shop") + appends, 1m).bytes().ends_with("{count}}\n")
-}
 
 // ## Appending
 
@@ -190,12 +169,6 @@ test "a producer's retry doesn't bring erased fields back" {
   })
 }
 
-fn is_complete(request: Int) -> Bool {
-  status = send("desk", "STATUS {request}")
-  expect status.starts_with("OK")
-  status.contains(`"complete":true`)
-}
-
 test "a request for a traveler who isn't in the log only waits for a rewrite" {
   with_server(() => {
     expect send("desk", "STATUS 1") == "ERR missing"
@@ -208,7 +181,7 @@ test "a request for a traveler who isn't in the log only waits for a rewrite" {
 
 test "a request is complete only once the values are gone from the files" {
   with_server(() => {
-    append_tagging("Ann Ash", [ann_alone, tagged(ann_and_bo, "Bo Birch")])
+    append_all([tagged(ann_alone, "Ann Ash"), tagged(tagged(ann_and_bo, "Ann Ash"), "Bo Birch")])
     expect send("desk", "ERASE t-ann") == `OK {"request":1}`
     expect is_in_files("Ann Ash") and not is_complete(1)
 
@@ -348,7 +321,7 @@ test "a consumer is reminded of a new notice, at sign-in, and each minute until 
 
 test "a held event is erased when its last dispute ends, and its later readers are notified too" {
   with_server(() => {
-    append_tagging("Ann Ash", [ann_alone, ann_and_bo])
+    append_all([tagged(ann_alone, "Ann Ash"), tagged(ann_and_bo, "Ann Ash")])
     for dispute in ["case-1", "case-2"] { expect send("legal", "HOLD {dispute} 2") == `OK {}` }
     expect send("desk", "ERASE t-ann") == `OK {"request":1}`
     expect not read_events("billing", 1, 1).contains("Ann Ash")
@@ -381,11 +354,6 @@ test "a hold that names a missing event holds nothing" {
 
 // ## Long erasures
 
-fn body_of(reply: Str) -> json.Doc {
-  expect reply.starts_with("OK ")
-  json.parse(reply.trim_prefix("OK "))
-}
-
 // The positions at which this consumer is sent Ann's fields now.
 fn read_ann(consumer: Str) -> List<Int> {
   var positions = List<Int>()
@@ -412,7 +380,7 @@ fn confirm_all(consumer: Str) -> List<Int> {
 test "others can read, hold and confirm between the batches of an ERASE or a RELEASE" {
   with_server(() => {
     all = List.filled_by(450, i => i + 1)
-    append_copies(all.size, ann_and_bo)
+    append_all(List<Text>.filled(all.size, ann_and_bo))
     expect read_ann("billing") == all
     (command, reply) =
       each(("ERASE t-ann", `OK {"request":1}`), ("RELEASE case-1", `OK {"released":450}`))
@@ -456,13 +424,10 @@ test "others can read, hold and confirm between the batches of an ERASE or a REL
 
 test "fields are erased when their time is up, and an erasure that's asked for then waits too" {
   with_server(() => {
-    append_tagging("Ann Ash", [ann_alone])
+    append_all([tagged(ann_alone, "Ann Ash")])
     _ = read_events("billing", 1, 1)
     move_clock(scenarios.day * 89)
-    expect send(
-      "shop",
-      tagged(`APPEND k2 {"personal":{"t-ann":{"seat":"Window 41"}}}`, "Window 41"),
-    ) == `OK {"position":2}`
+    append_all([tagged(`{"personal":{"t-ann":{"seat":"Window 41"}}}`, "Window 41")], from: 2)
     wait(10s)
     expect send("billing", "NOTICES") == no_notices
 
@@ -502,7 +467,7 @@ test "a hold keeps fields past their time, until it ends" {
 }
 
 test "a time limit that's far in the future doesn't wrap around" {
-  scenarios.run(main, settings: clients.settings_keeping("9999999d"), () => {
+  with_server(keep: "9999999d", () => {
     append_all([ann_alone])
     kill()
     start([])
@@ -519,7 +484,7 @@ const group_size = 200
 // Leaves a group that takes several batches partway through its expiry or its RELEASE, and then
 // calls `interrupt`.
 fn erase_group_despite(is_held: Bool, interrupt: concurrent fn()) {
-  start(["CONSUMERS={crowd.map(name => "{name}:the-test-token-of-{name}").join(",")}"])
+  start(clients.accounts(crowd))
   members = List.filled_by(group_size, i => "\"g-{i}\":\{\"name\":\"A\"}")
   append_all(["\{\"personal\":\{{members.join(",")}}}"])
   for name in crowd { _ = read_events(name, 1, 1) }
@@ -630,7 +595,7 @@ fn survive(faults: fn()) {
 // A test only has time for so many faults, so two tests share them out.
 fn rewrite_despite(faults: fn()) {
   with_server(() => {
-    append_tagging("Ann Ash", [ann_alone, ann_and_bo])
+    append_all([tagged(ann_alone, "Ann Ash"), tagged(ann_and_bo, "Ann Ash")])
     expect send("desk", "ERASE t-ann") == `OK {"request":1}`
     survive(faults)
 
@@ -689,31 +654,10 @@ test "whatever fails in an APPEND, a complete request leaves none of its values 
   erase_after(append => { _ = simulate(() => send("shop", append)) })
 }
 
-test "an erasure that a crash cuts off between batches goes on by itself" {
-  with_server(() => {
-    append_copies(201, tagged(ann_alone, "Ann Ash"))
-    set_disk_fault(:slow(1s))
-    _ = tasks.all(
-      () => send("desk", "ERASE t-ann"),
-      () => {
-        wait(1500ms)
-        kill()
-      },
-    )
-    set_disk_fault(:ok)
-    start([])
-    expect send("desk", "STATUS 1").contains(`"erasing":true`)
-
-    wait(15s)
-    expect is_complete(1) and not is_in_files("Ann Ash")
-    expect not read_events("crm", 201, 1).contains("Ann Ash")
-  })
-}
-
 // Stops an ERASE of this many events between two of its batches.
 fn erase_despite(count: Size, cut_off: concurrent fn()) {
   with_server(() => {
-    append_copies(count, ann_alone)
+    append_all(List.filled(count, tagged(ann_alone, "Ann Ash")))
     set_disk_fault(:slow(1s))
     (reply, _) = tasks.all(
       () => send("desk", "ERASE t-ann"),
@@ -726,10 +670,17 @@ fn erase_despite(count: Size, cut_off: concurrent fn()) {
     set_disk_fault(:ok)
     if not scenarios.program_is_running() { start([]) }
 
+    // The server may check its indexes before it listens.
+    expect scenarios.becomes_true(2s, () => send("desk", "STATUS 1").contains(`"erasing":true`))
+
     wait(15s)
-    expect is_complete(1)
+    expect is_complete(1) and not is_in_files("Ann Ash")
     expect not read_events("crm", count, 1).contains("Ann Ash")
   })
+}
+
+test "an erasure that a crash cuts off between batches goes on by itself" {
+  erase_despite(201, () => kill())
 }
 
 test "a long erasure that a crash cuts off is finished within seconds" {
@@ -753,9 +704,8 @@ fn main_with_room_for_32() -> u8 {
 }
 
 test "consumers that sign in at once leave room for the others, even at one public address" {
-  scenarios.run(main_with_room_for_32, settings: clients.settings_keeping("90d"), () => {
-    tokens = List.filled_by(4, i => "system-{i}:the-test-token-of-system-{i}")
-    start(["CONSUMERS={tokens.join(",")}"])
+  scenarios.run(main_with_room_for_32, autostart: false, () => {
+    start(clients.flags() + clients.accounts(List.filled_by(4, i => "system-{i}")))
     fake_net.at("1.2.3.4")
     sockets = List.filled_by(24, _ => clients.connect())
     replies = tasks.map_index(24, i => {
@@ -791,7 +741,7 @@ test "a READ that would wait is answered if its client has closed its sending si
 
 test "nothing runs without a valid token" {
   with_server(() => {
-    for first_line in ["AUTH the-test-token-of-nobody", "AUTH ", "AUTH", `APPEND k1 {}`] {
+    for first_line in ["AUTH {token_of("nobody")}", "AUTH ", "AUTH", `APPEND k1 {}`] {
       reply = write_bytes(first_line, "{first_line}\nAPPEND k2 \{}\n", 5s)
       expect reply.bytes() == "ERR denied\n" and reply.is_closed()
     }
@@ -850,8 +800,9 @@ test "a READ that isn't allowed is refused without waiting for an event" {
 fn with_short_tokens(scene: fn()) {
   with_server(() => {
     start([
-      "PRODUCERS=shop:shop-1", "CONSUMERS=crm:crm-1",
-      "OPERATORS=desk:desk-1,legal:the-test-token-of-legal",
+      "PRODUCERS=shop:shop-1",
+      "CONSUMERS=crm:crm-1",
+      "OPERATORS=desk:desk-1,legal:{token_of("legal")}",
     ])
     fake_net.at("1.2.3.4")
     scene()
@@ -881,7 +832,7 @@ test "the server doesn't start if a token has two roles" {
   with_server(() => {
     kill()
     since = checkpoint()
-    start([each("CONSUMERS=a:the-test-token-of-shop", "OPERATORS=a:the-test-token-of-crm")])
+    start([each("CONSUMERS=a:{token_of("shop")}", "OPERATORS=a:{token_of("crm")}")])
     expect since.exit_codes() == [2]
   })
 }

@@ -1,17 +1,8 @@
 // Each consumer's notices are numbered by themselves, whatever the others were sent.
 import server/scenarios { start, wait }
-import ./clients { exchange, find_command, send, sign_in_line }
-import ./main
+import ./clients { exchange, find_command, send, sign_in_line, with_server }
 
 with scenarios
-
-fn with_server(scene: fn(), files: [(Str, [u8])] = []) {
-  scenarios.run(main.main, autostart: false, settings: clients.settings_keeping("90d"), () => {
-    for (name, contents) in files { scenarios.write_file("data/{name}", contents) }
-    start(["CONSUMERS=billing:the-test-token-of-billing,help:the-test-token-of-help"])
-    scene()
-  })
-}
 
 fn run_all(steps: [(Str, Str)]) {
   for (client, command) in steps { expect send(client, command).starts_with("OK") }
@@ -79,7 +70,7 @@ test "a RELEASE's numbers don't show whether another consumer kept an earlier re
 const old_journal = embed "../test/shared-numbers/"
 
 test "saved notices keep their numbers, and new ones are higher than any that their consumer had" {
-  with_server(files: old_journal, () => {
+  with_server(saved: old_journal, () => {
     expect send("billing", "NOTICES") == listing([(2, "t-2", 1)])
     run_all([
       ("billing", "CONFIRM 2"),

@@ -1,7 +1,6 @@
 // Scenes that look for a personal value where it mustn't be, and for any reply that depends on one.
 import server/scenarios { checkpoint, kill, move_clock, set_disk_fault, start, wait }
-import ./clients { exchange, find_command, send, settings_keeping }
-import ./main
+import ./clients { append_all, exchange, find_command, send, with_server }
 import ./traces
 
 with scenarios
@@ -15,11 +14,11 @@ fn booking_for(traveler: Str, value: Str) -> Text {
 // Runs the scene for two names, each on a new disk, and expects it to see the same in both. The
 // second is long enough to fill a page, if its size were still counted.
 fn expect_same_for_any_name(scene: fn(Str) -> List<Text>) {
-  scenarios.run(main.main, autostart: false, settings: settings_keeping("90d"), () => {
+  with_server(() => {
     var seen = List<List<Text>>()
     values: List<Text> = [name, "Zed Yew ".repeat(3_000)]
     for world, value in values {
-      start(["--listen", "127.0.0.1:8090", "--data", "world-{world}", "--keep", "90d"])
+      start(clients.flags(folder: "world-{world}"))
       seen.push(scene(value))
     }
 
@@ -35,10 +34,7 @@ fn ask_everything() -> List<Text> {
 
 test "nothing that an operator is told depends on a personal value, and nor does a notice" {
   expect_same_for_any_name(value => {
-    for i in 1..=2 {
-      expect send("shop", "APPEND k{i} {booking_for("t-ann", value)}").starts_with("OK")
-    }
-
+    append_all(List.filled(2, booking_for("t-ann", value)))
     expect send("crm", "READ 1 9").contains(value)
     var seen = ask_everything()
     for command in ["HOLD case-1 1", "READ 1 9", "ERASE t-ann", "RELEASE case-1"] {
@@ -55,10 +51,7 @@ test "nothing that an operator is told depends on a personal value, and nor does
 test "no later reply depends on a value that was erased, even to a client that guesses it" {
   has_expired = each(false, true)
   expect_same_for_any_name(value => {
-    for i in 1..=5 {
-      expect send("shop", "APPEND k{i} {booking_for("t-ann", value)}").starts_with("OK")
-    }
-
+    append_all(List.filled(5, booking_for("t-ann", value)))
     expect send("crm", "READ 1 1").contains(value)
     if has_expired {
       move_clock(scenarios.day * 90)
@@ -90,7 +83,7 @@ test "a TRACE doesn't depend on a personal value" {
   expect_same_for_any_name(value => {
     expect send("desk", `GRANT {"consumer":"crm","fields":["name"]}`) == `OK {}`
     event = `{"personal":{"t-ann":{"card":"<value>","name":"<value>"}}}`.replace("<value>", value)
-    for i in 1..=5 { expect send("shop", "APPEND k{i} {event}").starts_with("OK") }
+    append_all(List.filled(5, event))
     for consumer in ["billing", "crm"] { expect send(consumer, "READ 1 1").contains(value) }
 
     reply = send("desk", "TRACE t-ann")
@@ -104,10 +97,7 @@ test "nothing that a consumer is sent depends on a value outside its grant" {
   expect_same_for_any_name(value => {
     expect send("desk", "GRANT \{\"consumer\":\"crm\",\"fields\":{granted}}") == `OK {}`
     event = `{"personal":{"t-ann":{"card":"<value>"},"t-bo":{"card":"<value>","name":"Bo"}}}`
-    for i in 1..=5 {
-      expect send("shop", "APPEND k{i} {event.replace("<value>", value)}").starts_with("OK")
-    }
-
+    append_all(List.filled(5, event.replace("<value>", value)))
     expect send("billing", "READ 1 1").contains(value)
     var seen: List<Text> = [send("crm", "READ 1 9")]
     for command in ["HOLD case-1 1", "ERASE t-ann", "ERASE t-bo", "RELEASE case-1"] {
@@ -126,10 +116,7 @@ test "FIND doesn't confirm a guess at a value outside the grant, or show its siz
     expect send("desk", "GRANT \{\"consumer\":\"crm\",\"fields\":{granted}}") == `OK {}`
     event =
       `{"fields":{"train":"IC 5"},"personal":{"t-bo":{"a":"<value>","b":"<value>","name":"Bo"}}}`
-    for i in 1..=5 {
-      expect send("shop", "APPEND k{i} {event.replace("<value>", value)}").starts_with("OK")
-    }
-
+    append_all(List.filled(5, event.replace("<value>", value)))
     expect send("billing", find_command("1 1", "a", value)).contains(value)
     var seen: List<Text> = [send("crm", find_command("1 9", "a", name)), send("desk", "SENT 1")]
     seen.push(send("crm", find_command("2 9", "train", "IC 5")))
@@ -140,8 +127,8 @@ test "FIND doesn't confirm a guess at a value outside the grant, or show its siz
 }
 
 test "what a FIND looks for is neither logged nor saved" {
-  scenarios.run(main.main, settings: settings_keeping("90d"), () => {
-    expect send("shop", "APPEND k1 {booking_for("t-cy", "Cy Elm")}") == `OK {"position":1}`
+  with_server(() => {
+    append_all([booking_for("t-cy", "Cy Elm")])
     since = checkpoint()
     expect send("crm", traces.tagged(find_command("1 9", "name", name), name)).starts_with("OK")
     wait(10s)
@@ -150,10 +137,10 @@ test "what a FIND looks for is neither logged nor saved" {
 }
 
 test "a personal value isn't logged or quoted when its command is refused" {
-  scenarios.run(main.main, settings: settings_keeping("90d"), () => {
+  with_server(() => {
     since = checkpoint()
     event = booking_for("t-ann", name)
-    expect send("shop", "APPEND k1 {event}") == `OK {"position":1}`
+    append_all([event])
     for (client, command, reply) in [
       ("shop", "APPEND k1 {booking_for("t-cy", name)}", "ERR conflict"),
       ("shop", "APPEND k2 {booking_for(name, name)}", "ERR bad"),
@@ -188,7 +175,7 @@ test "a personal value isn't logged at any point in its life, even if the disk f
     ("crm", "CONFIRM 1"),
   ]
   failing = each(0..steps.size)
-  scenarios.run(main.main, settings: settings_keeping("90d"), () => {
+  with_server(() => {
     since = checkpoint()
     for i, (client, command) in steps {
       if i == failing {

@@ -21,8 +21,7 @@ test "events come 100 at a time, and a page goes on from the last one" {
 test "a page ends with the event that takes its JSON past 128 KiB, even if that's the first" {
   var state = State {}
   fields: Fields = Map<Text, Text>.of_pairs([(`"`.repeat(15_000), "4")])
-  event = NewEvent { personal: Map.of_pairs([(name("t-ann"), fields)]) }
-  for i in 0..9 { _ = state.log.append("shop", name("k{i}"), event, now, keep) }
+  for _ in 0..9 { bookings.book_with(edit state, ["t-ann"], fields) }
 
   for i, expected in [5, 4, 3, 2, 1, 1] {
     expect list(state, "t-ann", none).events.size == expected
