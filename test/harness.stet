@@ -94,6 +94,18 @@ pub fn call(edit connection: listener.Connection, command: Str) -> Text {
   reply.strip_prefix("OK ") else panic("{command.first_bytes(40)} got {reply}")
 }
 
+// Reads from the start of the log through position `last`, and returns all the pages' text.
+pub fn read_log(edit consumer: listener.Connection, last: Int) -> Text {
+  var next = 1, pages = ""
+  while next <= last {
+    page = call(edit consumer, "READ {next} 1000")
+    next = json.parse(page).at("next").int()
+    pages.add(page)
+  }
+
+  pages
+}
+
 pub fn check_equal(found: Str, expected: Str) {
   if found != expected {
     panic("expected {expected.first_bytes(200)}, but got {found.first_bytes(200)}")

@@ -3,9 +3,8 @@
 import json
 import net
 import tasks
-import server/listener
 import ./harness {
-  Setup, as_client, call, check_equal, send, systems, to_forget, wait_until, with_server,
+  Setup, as_client, call, check_equal, read_log, send, systems, to_forget, wait_until, with_server,
 }
 
 // The same travelers are in each event, with as many fields as fit in its line.
@@ -45,17 +44,6 @@ fn object(keys: [Text], value: Str) -> Text {
   "\{{keys.map(key => "\"{key}\":{value}").join(",")}}"
 }
 
-fn Shape.read_log(self, edit consumer: listener.Connection) -> Text {
-  var next = 1, pages = ""
-  while next <= @events {
-    page = call(edit consumer, "READ {next} 1000")
-    next = json.parse(page).at("next").int()
-    pages.add(page)
-  }
-
-  pages
-}
-
 // The events are left held, so that they can't expire before they're read.
 fn Shape.fill(self, port: net.Port) {
   personal = object(@ids(), object(@field_names(), `""`))
@@ -67,7 +55,7 @@ fn Shape.fill(self, port: net.Port) {
   listed = json.encode(@field_names().first_items(100))
   for name in systems(@consumers)[1..] {
     if @has_lists { grant(port, name, listed) }
-    as_client(port, name, consumer => { _ = @read_log(edit consumer) })
+    as_client(port, name, consumer => { _ = read_log(edit consumer, @events) })
 
     // Grants are kept in memory, and 1,000 of the longest wouldn't fit.
     if @has_lists { grant(port, name, `"*"`) }
@@ -85,7 +73,7 @@ fn Shape.check_erased(self, port: net.Port) {
   }
 
   as_client(port, "system-0", consumer => {
-    erased = @read_log(edit consumer).count("\"personal\":\{},\"erased\":{@travelers}}")
+    erased = read_log(edit consumer, @events).count("\"personal\":\{},\"erased\":{@travelers}}")
     check_equal("{erased}", "{@events}")
     check_equal(call(edit consumer, "NOTICES"), `{"notices":[]}`)
   })

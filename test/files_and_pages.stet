@@ -8,7 +8,7 @@ import net
 import sha256
 import tasks
 import server/listener
-import ./harness { Setup, as_client, call, with_server }
+import ./harness { Setup, as_client, call, read_log, wait_until, with_server }
 
 const producers = 10
 const events_each = 500
@@ -60,25 +60,9 @@ fn fill(port: net.Port) {
   as_client(port, "shop", shop => { _ = call(edit shop, largest) })
 }
 
-fn read_log(edit consumer: listener.Connection) -> Text {
-  var next = 1, pages = ""
-  while next <= event_count + 1 {
-    page = call(edit consumer, "READ {next} 1000")
-    next = json.parse(page).at("next").int()
-    pages.add(page)
-  }
-
-  pages
-}
-
 fn erase_and_await_rewrite(edit desk: listener.Connection) {
   _ = call(edit desk, "ERASE t-ann")
-  for _ in 0..600 {
-    if call(edit desk, "STATUS 1").contains(`"rewriting":false`) { return }
-    _ = tasks.sleep(100ms)
-  }
-
-  panic("the files weren't rewritten")
+  wait_until(1m, () => call(edit desk, "STATUS 1").contains(`"rewriting":false`))
 }
 
 fn confirm_all(edit consumer: listener.Connection) {
@@ -133,20 +117,20 @@ fn read_past_hidden(port: net.Port) {
 fn erase_while_reading(port: net.Port) {
   fill(port)
   as_client(port, "crm", crm => {
-    if read_log(edit crm).count(ann) != event_count { panic("events are missing") }
+    if read_log(edit crm, event_count + 1).count(ann) != event_count { panic("events are missing") }
   })
 
   _ = tasks.all(
     () => as_client(port, "desk", desk => erase_and_await_rewrite(edit desk)),
     () => as_client(port, "crm", crm => {
-      for _ in 0..30 { _ = read_log(edit crm) }
+      for _ in 0..30 { _ = read_log(edit crm, event_count + 1) }
     }),
   )
   if count_in_files(ann) > 0 { panic("the erased name is still in a file") }
   if count_in_files(bo) != event_count { panic("a name that was kept can't be found in a file") }
 
   as_client(port, "crm", crm => {
-    log = read_log(edit crm)
+    log = read_log(edit crm, event_count + 1)
     if log.contains(ann) or log.count(bo) != event_count { panic("wrong fields") }
     confirm_all(edit crm)
   })
