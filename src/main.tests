@@ -5,10 +5,10 @@ import tasks
 import server/scenarios {
   checkpoint, kill, move_clock, power_loss, send_sigterm, set_disk_fault, start, wait, write_bytes,
 }
-import ./clients {
+import ./scenes/clients {
   append_all, body_of, exchange, is_complete, send, sign_in_line, token_of, with_server,
 }
-import ./traces { is_in_files, tagged }
+import ./scenes/file_search { is_in_files, tagged }
 
 with scenarios
 
@@ -636,7 +636,7 @@ fn erase_after(faults: fn(Str)) {
 
     expect send("desk", "ERASE t-ann") == `OK {"request":1}`
     expect scenarios.becomes_true(1m, () => is_complete(1))
-    expect not traces.has_trace("Ann Ash")
+    expect not file_search.has_trace("Ann Ash")
   })
 }
 

@@ -2,7 +2,7 @@
 import json
 import net
 import server/scenarios { close, start, write_bytes, write_bytes_until }
-import ./main
+import ../main
 
 const usual_consumers: List<Text> = ["audit", "billing", "crm", "help", "seats", "stats"]
 

@@ -1,7 +1,7 @@
 // Scenes that look for a personal value where it mustn't be, and for any reply that depends on one.
 import server/scenarios { checkpoint, kill, move_clock, set_disk_fault, start, wait }
 import ./clients { append_all, exchange, find_command, send, with_server }
-import ./traces
+import ./file_search
 
 with scenarios
 
@@ -130,9 +130,10 @@ test "what a FIND looks for is neither logged nor saved" {
   with_server(() => {
     append_all([booking_for("t-cy", "Cy Elm")])
     since = checkpoint()
-    expect send("crm", traces.tagged(find_command("1 9", "name", name), name)).starts_with("OK")
+    expect send("crm", file_search.tagged(find_command("1 9", "name", name), name))
+      .starts_with("OK")
     wait(10s)
-    expect since.places_reached(name).is_empty() and not traces.has_trace(name)
+    expect since.places_reached(name).is_empty() and not file_search.has_trace(name)
   })
 }
 

@@ -260,7 +260,7 @@ test "TRACE names the fields that each consumer was ever sent, until they're era
 // ## Old data
 
 // The journal that the program wrote before it had grants, once seats had read `ann_and_bo`.
-const old_journal = embed "../test/before-grants/"
+const old_journal = embed "../../test/before-grants/"
 
 test "what was sent before there were grants counts as sent with all its fields" {
   with_server(saved: old_journal, () => {

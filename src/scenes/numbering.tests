@@ -67,7 +67,7 @@ test "a RELEASE's numbers don't show whether another consumer kept an earlier re
 }
 
 // The journal of the first test's steps with a@x, from when all consumers shared one sequence.
-const old_journal = embed "../test/shared-numbers/"
+const old_journal = embed "../../test/shared-numbers/"
 
 test "saved notices keep their numbers, and new ones are higher than any that their consumer had" {
   with_server(saved: old_journal, () => {
