@@ -78,6 +78,12 @@ pub fn append_all(events: [Text], from: Int = 1) {
     == List.filled_by(events.size, i => "OK \{\"position\":{from + i}}")
 }
 
+pub fn read_events(consumer: Str, from: Int, count: Int) -> Text {
+  page = send(consumer, "READ {from} {count}")
+  expect page.starts_with("OK")
+  page
+}
+
 pub fn is_complete(request: Int) -> Bool {
   body_of(send("desk", "STATUS {request}")).at("complete").bool()
 }
