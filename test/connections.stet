@@ -1,4 +1,4 @@
-// Has consumers take all the connections that they can, of the 32 that 64 MB has room for.
+// Has consumers take all the connections that they can. There's room for one in each 2 MB.
 import net
 import tasks
 import ./harness { Client, Setup, call, check_equal, send, systems, with_server }
@@ -47,8 +47,21 @@ fn all_consumers_listen(port: net.Port) {
   for edit client in silent { _ = call(edit client.connection, "NOTICES") }
 }
 
+fn four_consumers_take_turns(port: net.Port) {
+  var silent = List<Client>()
+  for i, name in systems(4) {
+    silent.append(sign_in_all(port, List.filled(17, name), admitted: if i < 3 { 16 } else { 0 }))
+  }
+
+  _ = send(port, "shop", `APPEND k1 {}`)
+  for edit client in silent { _ = call(edit client.connection, "NOTICES") }
+}
+
 fn main() {
   setup = Setup { consumers: systems(60), memory: "64M" }
   with_server(setup, port => one_consumer_listens(port))
   with_server(setup, port => all_consumers_listen(port))
+
+  roomier = Setup { ..setup, folder: "roomier", memory: "128M" }
+  with_server(roomier, port => four_consumers_take_turns(port))
 }

@@ -53,6 +53,10 @@ pub fn find_command(range: Str, field: Str, value: Str) -> Text {
 // Signs in on a new connection, and sends one command. Returns the reply without its times, or an
 // empty text if there wasn't one.
 pub fn send(client: Str, command: Str) -> Text {
+  without_times(send_keeping_times(client, command))
+}
+
+pub fn send_keeping_times(client: Str, command: Str) -> Text {
   received = write_bytes_until(
     client,
     "{sign_in_line(client)}{command}\n",
@@ -60,7 +64,7 @@ pub fn send(client: Str, command: Str) -> Text {
     reply => replies_in(reply.bytes()).size == 2 and reply.bytes().ends_with("\n"),
   )
   close(client)
-  without_times(replies_in(received.bytes()).get(1) else "")
+  replies_in(received.bytes()).get(1) else ""
 }
 
 // The JSON of a reply, which has to be OK.

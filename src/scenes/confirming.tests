@@ -1,8 +1,10 @@
 // Scenes in which consumers get notices, and a request waits for them to confirm.
 import tasks
-import server/scenarios { wait }
-import ./clients { append_all, exchange, is_complete, read_events, send, sign_in_line, with_server }
-import ./samples { ann_alone, ann_and_bo, no_notices }
+import server/scenarios { start, wait }
+import ./clients {
+  append_all, exchange, is_complete, read_events, send, sign_in_line, token_of, with_server,
+}
+import ./samples { ann_alone, ann_and_bo, no_notices, notices_reply, only_anns_name }
 
 with scenarios
 
@@ -45,6 +47,53 @@ test "a request is complete once each consumer has confirmed its own notice" {
     expect send("crm", "CONFIRM 1") == `OK {}`
     expect send("crm", "NOTICES") == no_notices
     expect is_complete(1)
+  })
+}
+
+test "a consumer that has lost its token is still waited for, and can confirm under a new one" {
+  with_server(() => {
+    append_all([only_anns_name])
+    expect send("desk", `GRANT {"consumer":"crm","fields":["name"]}`) == `OK {}`
+    _ = read_events("crm", 1, 10)
+
+    start(clients.accounts(consumers: ["billing"]))
+    expect send("desk", "ERASE t-1") == `OK {"request":1}`
+    wait(5s)
+    expect send("desk", "STATUS 1")
+      == `OK {"request":1,"traveler":"t-1","complete":false,"erasing":false,"rewriting":false,`
+        + `"held_count":0,"held":[],"unconfirmed":[{"consumer":"crm"}],"confirmed":[]}`
+
+    start(["CONSUMERS=billing:{token_of("billing")},crm:{token_of("new-crm")}"])
+    expect send("desk", "GRANTS")
+      == `OK {"grants":[{"consumer":"billing","fields":"*"},{"consumer":"crm","fields":["name"]}]}`
+    expect send("new-crm", "NOTICES") == notices_reply([(1, "t-1", [1])])
+    expect send("new-crm", "CONFIRM 1") == `OK {}` and is_complete(1)
+  })
+}
+
+fn positions(first: Int, last: Int) -> List<Int> {
+  List.filled_by(last + 1 - first, i => first + i)
+}
+
+test "a notice ends at 100 positions, or at the one that brings it to 20,000 fields" {
+  with_server(() => {
+    fields = List.filled_by(5_000, i => "\"f{i}\":\"x\"").join(",")
+    wide = `{"personal":{"t-2":{<fields>}}}`.replace("<fields>", fields)
+    append_all(List<Text>.filled(250, only_anns_name) + List.filled(5, wide))
+    var next = 1
+    while next <= 255 {
+      next = clients.body_of(read_events("crm", next, 1_000)).at("next").int()
+    }
+
+    expect send("desk", "ERASE t-1") == `OK {"request":1}`
+    expect send("desk", "ERASE t-2") == `OK {"request":2}`
+    expect send("crm", "NOTICES") == notices_reply([
+      (1, "t-1", positions(1, 100)),
+      (2, "t-1", positions(101, 200)),
+      (3, "t-1", positions(201, 250)),
+      (4, "t-2", positions(251, 254)),
+      (5, "t-2", [255]),
+    ])
   })
 }
 

@@ -2,7 +2,7 @@
 import server/scenarios { set_disk_fault, wait }
 import ./clients { append_all, is_complete, send, with_server }
 import ./file_search { is_in_files, tagged }
-import ./samples { ann_alone, ann_and_bo, bo_without_ann }
+import ./samples { ann_alone, ann_and_bo, bo_without_ann, only_anns_name, only_bos_name }
 
 with scenarios
 
@@ -23,6 +23,16 @@ test "a producer's retry doesn't bring erased fields back" {
     expect send("desk", "ERASE t-ann") == `OK {"request":1}`
     expect send("shop", "APPEND k1 {ann_alone}") == `OK {"position":1}`
     expect send("crm", "READ 1 9").ends_with(`"personal":{},"erased":1}],"next":2}`)
+  })
+}
+
+test "an event that only differs in its erased travelers counts as a retry, and isn't stored" {
+  with_server(() => {
+    append_all([only_anns_name])
+    expect send("desk", "ERASE t-1") == `OK {"request":1}`
+    expect send("shop", "APPEND k1 {only_bos_name}") == `OK {"position":1}`
+    expect send("desk", "TRACE t-2") == `OK {"events":[]}`
+    expect send("shop", `APPEND k1 {}`) == "ERR conflict"
   })
 }
 

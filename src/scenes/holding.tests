@@ -2,7 +2,7 @@
 import server/scenarios { wait }
 import ./clients { append_all, is_complete, read_events, send, with_server }
 import ./file_search { is_in_files, tagged }
-import ./samples { ann_alone, ann_and_bo, bo_without_ann, no_notices }
+import ./samples { ann_alone, ann_and_bo, bo_without_ann, no_notices, only_anns_name }
 
 with scenarios
 
@@ -36,5 +36,20 @@ test "a hold that names a missing event holds nothing" {
     append_all([ann_alone])
     expect send("legal", "HOLD case-1 1 2") == "ERR missing"
     expect send("legal", "HOLDS") == `OK {"holds":[]}`
+  })
+}
+
+test "a hold that comes after an erasure brings nothing back, and keeps no request open" {
+  with_server(() => {
+    append_all([only_anns_name])
+    expect send("desk", "ERASE t-1") == `OK {"request":1}`
+    expect send("legal", "HOLD d 1 1") == `OK {}`
+
+    wait(5s)
+    expect is_complete(1) and send("desk", "STATUS 1").contains(`"held":[]`)
+    expect read_events("crm", 1, 10).contains(`"personal":{},"erased":1`)
+    expect send("legal", "HOLDS") == `OK {"holds":[{"position":1,"disputes":["d"]}]}`
+    expect send("legal", "RELEASE d") == `OK {"released":1}`
+    expect send("crm", "NOTICES") == no_notices
   })
 }

@@ -1,20 +1,12 @@
 // Each consumer's notices are numbered by themselves, whatever the others were sent.
 import server/scenarios { start, wait }
 import ./clients { exchange, find_command, send, sign_in_line, with_server }
+import ./samples { notices_reply }
 
 with scenarios
 
 fn run_all(steps: [(Str, Str)]) {
   for (client, command) in steps { expect send(client, command).starts_with("OK") }
-}
-
-// Each notice is a number, a traveler and one position.
-fn listing(notices: [(Int, Str, Int)]) -> Text {
-  listed = notices.map(((id, traveler, position)) => {
-    "\{\"notice\":{id},\"traveler\":\"{traveler}\",\"positions\":[{position}]}"
-  })
-
-  "OK \{\"notices\":[{listed.join(",")}]}"
 }
 
 const grant_names = `GRANT {"consumer":"billing","fields":["name"]}`
@@ -32,13 +24,17 @@ test "a notice's number doesn't show whether another consumer's FIND matched" {
       ("desk", "ERASE t-2"),
     ])
 
-    expect send("billing", "NOTICES") == listing([(1, "t-2", 1)])
+    expect send("billing", "NOTICES") == notices_reply([(1, "t-2", [1])])
     expect exchange("waiting", sign_in_line("billing")).lines()
       == [`OK {}`, `REMIND {"oldest":1,"newest":1}`]
     expect send("billing", "CONFIRM 2") == "ERR missing"
     expect send("billing", "CONFIRM 1") == `OK {}`
     expect send("help", "NOTICES")
-      == if mail == "a@x" { listing([(1, "t-1", 1), (2, "t-2", 1)]) } else { listing([]) }
+      == if mail == "a@x" {
+        notices_reply([(1, "t-1", [1]), (2, "t-2", [1])])
+      } else {
+        notices_reply([])
+      }
   })
 }
 
@@ -62,7 +58,7 @@ test "a RELEASE's numbers don't show whether another consumer kept an earlier re
       ("desk", "RELEASE case-1"),
     ])
 
-    expect send("billing", "NOTICES") == listing([(1, "t-2", 2), (2, "t-1", 2)])
+    expect send("billing", "NOTICES") == notices_reply([(1, "t-2", [2]), (2, "t-1", [2])])
   })
 }
 
@@ -71,7 +67,7 @@ const old_journal = embed "../../test/shared-numbers/"
 
 test "saved notices keep their numbers, and new ones are higher than any that their consumer had" {
   with_server(saved: old_journal, () => {
-    expect send("billing", "NOTICES") == listing([(2, "t-2", 1)])
+    expect send("billing", "NOTICES") == notices_reply([(2, "t-2", [1])])
     run_all([
       ("billing", "CONFIRM 2"),
       ("help", "CONFIRM 1"),
@@ -83,7 +79,7 @@ test "saved notices keep their numbers, and new ones are higher than any that th
     ])
 
     expect send("billing", "CONFIRM 1") == "ERR missing"
-    expect send("billing", "NOTICES 2") == listing([(3, "t-3", 2)])
-    expect send("help", "NOTICES") == listing([(3, "t-2", 1), (4, "t-3", 2)])
+    expect send("billing", "NOTICES 2") == notices_reply([(3, "t-3", [2])])
+    expect send("help", "NOTICES") == notices_reply([(3, "t-2", [1]), (4, "t-3", [2])])
   })
 }
