@@ -66,7 +66,7 @@ fn expire_or_wait() {
   } else {
     database.change(rules.no_caller(), (state, tx) => {
       tx.allow_when_full()
-      _ = erasure.expire(edit state, state.log.longest_overdue(tx.now, erasure.batch_size), tx.now)
+      erasure.expire_oldest(edit state, tx.now)
     })
   }
 }

@@ -7,10 +7,15 @@ import ./rejection { Rejection }
 import ./requests { Sweep }
 import ./state { State }
 
-// Other writers wait for a change, so long work is cut into batches of about this many erasures.
-pub const batch_size = 100
+// The most events that a batch of the background work expires.
+const events_per_batch = 100
 
-// A change also keeps the rows that it edits in memory. So it stops at about this many bytes, read
+// A RELEASE ends this many holds at a time, or fewer once they've freed this many erasures. A
+// notice only lists events that were freed together, so consumers can see both numbers.
+const holds_per_batch = 100
+const erasures_per_batch = 100
+
+// A change keeps the rows that it edits in memory. So it stops at about this many bytes, read
 // or written, which is its weight.
 const max_weight = 2_000_000
 const field_weight = 100
@@ -77,8 +82,9 @@ pub fn sweep(edit state: State, id: RequestId, now: Moment, resume_after: Durati
 
   request = state.requests.open.get(id) else return
   range = request.sweep else return
-  found = state.log.positions_of(request.traveler, range.from, range.before, batch_size + 1)
-  count = count_for_notice(state, request.traveler, found.first_items(batch_size))
+  found =
+    state.log.positions_of(request.traveler, range.from, range.before, notices.max_positions + 1)
+  count = count_for_notice(state, request.traveler, found)
   _ = erase_unless_held(edit state, id, request.traveler, found[..count], now)
   prove if promises.is_valid(old state) {
     every at in found { promises.may_put_off(old state, id, (at, request.traveler)) }
@@ -94,6 +100,10 @@ pub fn sweep(edit state: State, id: RequestId, now: Moment, resume_after: Durati
   state.requests.set_sweep(id, rest)
   prove promises.are_kept(old state, state, now)
   state.requests.settle(id, now)
+}
+
+pub fn expire_oldest(edit state: State, now: Moment) {
+  _ = expire(edit state, state.log.longest_overdue(now, events_per_batch), now)
 }
 
 // Erases a batch of travelers from those of these events whose time is up, in order. Returns
@@ -191,8 +201,8 @@ fn end_holds(edit state: State, dispute: Dispute) -> Int {
   claim if promises.limits_all_fields(old state) { promises.limits_all_fields(state) }
 
   var released = 0, erasure_count = 0
-  for position in state.holds.to_release(dispute, batch_size) {
-    if erasure_count >= batch_size { break }
+  for position in state.holds.to_release(dispute, holds_per_batch) {
+    if erasure_count >= erasures_per_batch { break }
     released += 1
     if state.holds.lift(dispute, position) {
       erasure_count += state.requests.count_put_off_at(position)
@@ -290,15 +300,16 @@ fn has_expired_fields(state: State, position: Position) -> Bool {
 // How many of these events to erase together, under one notice. Consumers see where a notice ends,
 // so this mustn't go by the sizes of values, or by who else was sent them.
 fn count_for_notice(state: State, traveler: Traveler, positions: [Position]) -> Size {
-  claim min(1, positions.size) <= result <= positions.size
+  claim min(1, positions.size) <= result <= min(positions.size, notices.max_positions)
 
+  most = min(positions.size, notices.max_positions)
   var field_count = 0
-  for count in 1..positions.size {
+  for count in 1..most {
     field_count += state.log.personal.read((positions[count - 1], traveler), it => it.size) else 0
-    if field_count * field_weight >= max_weight { return count }
+    if field_count >= notices.max_fields { return count }
   }
 
-  positions.size
+  most
 }
 
 // Removes the traveler's fields from these events, or for a held one, puts that off. Each consumer

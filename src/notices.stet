@@ -4,6 +4,11 @@ import server/store
 import ./names { Consumer, NoticeId, Position, RequestId, Traveler }
 import ./rejection { Rejection }
 
+// A notice ends with the event that brings it to this many positions, or to this many of the
+// traveler's fields.
+pub const max_positions = 100
+pub const max_fields = 20_000
+
 // Tells a consumer to forget this traveler's fields from these events, which it was sent.
 pub data Notice { traveler: Traveler, positions: List<Position>, since: Moment }
 

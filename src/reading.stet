@@ -11,6 +11,9 @@ import ./state { State }
 // A page ends with the event that takes it past about this many bytes.
 pub const max_page_bytes = 128 << 10
 
+// It also ends with the event that brings it to this many travelers whose time is up.
+const max_overdue_travelers = 100
+
 pub type PageSize = Int where 1 <= it <= 1_000
 
 // `erased` is the number of travelers whose fields have been removed.
@@ -62,7 +65,7 @@ pub fn attempt(
   if from > state.log.next { fail Rejection.missing }
 
   var overdue = state.log.overdue_in(from, from + count, now)
-  limit = count_within_batch(state.log, overdue, from, count)
+  limit = count_for_page(state.log, overdue, from, count)
   overdue.retain(position => position < from + limit)
   has_freed = state.holds.freed.any(position => from <= position < from + limit)
   if has_freed and not erasure.erase_freed(edit state, now) { return :erasing(limit) }
@@ -75,14 +78,9 @@ pub fn attempt(
   :page(deliver(edit state, consumer, from, limit, now, search))
 }
 
-// A page ends with the event that brings its overdue travelers to a batch. It doesn't go by their
+// How many events a page may look at, given those that are overdue. This doesn't go by a batch's
 // weight, which would tell a consumer about the others' notices.
-fn count_within_batch(
-  log: EventLog,
-  overdue: [Position],
-  from: Position,
-  count: PageSize,
-) -> PageSize {
+fn count_for_page(log: EventLog, overdue: [Position], from: Position, count: PageSize) -> PageSize {
   proved require every at in overdue { from <= at < from + count }
 
   claim result <= count
@@ -90,7 +88,7 @@ fn count_within_batch(
   var travelers = 0
   for position in overdue {
     travelers += log.personal.count_under(position)
-    if travelers >= erasure.batch_size { return position + 1 - from }
+    if travelers >= max_overdue_travelers { return position + 1 - from }
   }
 
   count
