@@ -111,12 +111,12 @@ fn rewrite_if_needed() -> Duration {
   covered = rewrite_files()
   took = Clock.monotonic() - began
   loop {
-    has_more = database.change(rules.no_caller(), (state, tx) => {
+    progress = database.change(rules.no_caller(), (state, tx) => {
       tx.allow_when_full()
       state.requests.mark_rewritten(covered, tx.now)
     })
 
-    if not has_more { return took }
+    if progress is :finished { return took }
   }
 }
 

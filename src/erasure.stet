@@ -1,4 +1,5 @@
 // Erases a traveler's fields. Each function here is one change to the store, or part of one.
+import ./batches { Batch, Progress }
 import ./events { Fields }
 import ./names { Consumer, Dispute, Position, RequestId, Traveler }
 import ./notices { Duty }
@@ -14,12 +15,6 @@ const events_per_batch = 100
 // notice only lists events that were freed together, so consumers can see both numbers.
 const holds_per_batch = 100
 const erasures_per_batch = 100
-
-// A change keeps the rows that it edits in memory. So it stops at about this many bytes, read
-// or written, which is its weight.
-const max_weight = 2_000_000
-const field_weight = 100
-const row_weight = 2_000
 
 // Begins to erase a traveler from every event so far. Call `sweep` until `is_sweeping` is false.
 pub fn ask(edit state: State, traveler: Traveler, now: Moment) -> RequestId {
@@ -85,7 +80,10 @@ pub fn sweep(edit state: State, id: RequestId, now: Moment, resume_after: Durati
   found =
     state.log.positions_of(request.traveler, range.from, range.before, notices.max_positions + 1)
   count = count_for_notice(state, request.traveler, found)
-  _ = erase_unless_held(edit state, id, request.traveler, found[..count], now)
+
+  // The batch is one notice's events, whatever they weigh.
+  var batch = Batch()
+  erase_unless_held(edit state, id, request.traveler, found[..count], edit batch, now)
   prove if promises.is_valid(old state) {
     every at in found { promises.may_put_off(old state, id, (at, request.traveler)) }
   }
@@ -106,40 +104,39 @@ pub fn expire_oldest(edit state: State, now: Moment) {
   _ = expire(edit state, state.log.longest_overdue(now, events_per_batch), now)
 }
 
-// Erases a batch of travelers from those of these events whose time is up, in order. Returns
-// whether that was all of them.
-pub fn expire(edit state: State, positions: [Position], now: Moment) -> Bool {
+// Erases a batch of travelers from those of these events whose time is up, in order.
+pub fn expire(edit state: State, positions: [Position], now: Moment) -> Progress {
   claim only_expires(old state, state, positions, now)
     and promises.erases_by_the_rules(old state, state, now)
-  claim if result {
+  claim if result is :finished {
     every at in positions { not state.log.is_past_limit(at, now) }
   }
 
-  var weight = 0
+  var batch = Batch()
   for done, position in positions {
     invariant only_expires(old state, state, positions, now)
     invariant promises.erases_by_the_rules(old state, state, now)
     invariant every at in positions[..done] { not state.log.is_past_limit(at, now) }
 
     if not state.log.is_overdue(position, now) { continue }
-    if weight >= max_weight { return false }
+    if batch.is_full() { return :unfinished }
     spec earlier = state
-    is_done = expire_event(edit state, position, edit weight, now)
+    progress = expire_event(edit state, position, edit batch, now)
     proof promises.add_up(old state, earlier, state, now)
-    if not is_done { return false }
+    if progress is :unfinished { return :unfinished }
   }
 
-  true
+  :finished
 }
 
 // The event stays overdue until its last traveler is erased, so a crash or a hold can come between
 // any two batches. Putting a traveler off takes little, so a held event needs only one.
-fn expire_event(edit state: State, position: Position, edit weight: Int, now: Moment) -> Bool {
+fn expire_event(edit state: State, position: Position, edit batch: Batch, now: Moment) -> Progress {
   proved require state.log.is_past_limit(position, now)
 
   claim only_expires(old state, state, [position], now)
     and promises.erases_by_the_rules(old state, state, now)
-  claim result == (state.log.expiries.row(position) is none)
+  claim (result is :finished) == (state.log.expiries.row(position) is none)
 
   is_held = state.holds.held.has(position)
   if is_held { state.log.clear_expiry(position) }
@@ -152,19 +149,19 @@ fn expire_event(edit state: State, position: Position, edit weight: Int, now: Mo
 
     invariant promises.erases_by_the_rules(old state, state, now)
 
-    if weight >= max_weight and not is_held { return false }
+    if batch.is_full() and not is_held { return :unfinished }
     spec earlier = state
     id = state.requests.open_for(traveler, now)
     proof promises.add_up(old state, earlier, state, now)
     spec opened = state
-    weight += erase_unless_held(edit state, id, traveler, [position], now)
+    erase_unless_held(edit state, id, traveler, [position], edit batch, now)
     proof promises.add_up(old state, opened, state, now)
   }
 
   spec emptied = state
   state.log.clear_expiry(position)
   proof promises.add_up(old state, emptied, state, now)
-  true
+  :finished
 }
 
 pub fn hold(edit state: State, dispute: Dispute, positions: [Position]) {
@@ -212,20 +209,20 @@ fn end_holds(edit state: State, dispute: Dispute) -> Int {
   released
 }
 
-// Erases a batch of what's due in the freed events. Returns whether that was all of it.
-pub fn erase_freed(edit state: State, now: Moment) -> Bool {
+// Erases a batch of what's waiting in the freed events.
+pub fn erase_freed(edit state: State, now: Moment) -> Progress {
   claim promises.erases_by_the_rules(old state, state, now)
     and only_erases_due(old state, state, now)
-  claim if result { state.holds.freed.is_empty() }
+  claim if result is :finished { state.holds.freed.is_empty() }
 
   freed = copy state.holds.freed
-  if not erase_put_off(edit state, put_off_in(state, freed), now) { return false }
+  if erase_put_off(edit state, put_off_in(state, freed), now) is :unfinished { return :unfinished }
 
   // The background work may not have seen that their time is up.
   spec earlier = state
-  is_done = expire(edit state, freed, now)
+  progress = expire(edit state, freed, now)
   proof promises.add_up(old state, earlier, state, now)
-  if not is_done { return false }
+  if progress is :unfinished { return :unfinished }
 
   for done, position in freed {
     invariant every key: Key {
@@ -238,52 +235,51 @@ pub fn erase_freed(edit state: State, now: Moment) -> Bool {
   }
 
   state.holds.clear_freed()
-  true
+  :finished
 }
 
-// The events that each request is waiting for.
-type Due = Map<(RequestId, Traveler), List<Position>>
+// The events in which holds have put off each request.
+type PutOffByRequest = Map<(RequestId, Traveler), List<Position>>
 
-fn put_off_in(state: State, positions: [Position]) -> Due {
+fn put_off_in(state: State, positions: [Position]) -> PutOffByRequest {
   claim is_put_off(state, result)
 
-  var due: Due = Map()
+  var put_off: PutOffByRequest = Map()
   for position in positions {
     for waiting in state.requests.put_off_at(position) {
-      invariant is_put_off(state, due)
+      invariant is_put_off(state, put_off)
 
-      due.get_or_insert(waiting, []).push(position)
+      put_off.get_or_insert(waiting, []).push(position)
     }
   }
 
-  due
+  put_off
 }
 
-// Returns false if it stopped because the batch was full.
-fn erase_put_off(edit state: State, due: Due, now: Moment) -> Bool {
-  proved require is_put_off(state, due)
+fn erase_put_off(edit state: State, put_off: PutOffByRequest, now: Moment) -> Progress {
+  proved require is_put_off(state, put_off)
 
   claim promises.erases_by_the_rules(old state, state, now)
     and only_erases_due(old state, state, now)
 
-  var weight = 0
-  for (id, traveler), positions in due {
+  var batch = Batch()
+  for (id, traveler), positions in put_off {
     invariant promises.erases_by_the_rules(old state, state, now)
       and only_erases_due(old state, state, now)
 
-    if weight >= max_weight { return false }
+    if batch.is_full() { return :unfinished }
     count = count_for_notice(state, traveler, positions)
     prove if promises.is_valid(old state) {
       every at in positions { promises.may_put_off(state, id, (at, traveler)) }
     }
 
     spec earlier = state
-    weight += erase_unless_held(edit state, id, traveler, positions[..count], now)
+    erase_unless_held(edit state, id, traveler, positions[..count], edit batch, now)
     proof promises.add_up(old state, earlier, state, now)
-    if count < positions.size { return false }
+    if count < positions.size { return :unfinished }
   }
 
-  true
+  :finished
 }
 
 // Whether the event has personal fields, though its time limit is gone.
@@ -313,15 +309,15 @@ fn count_for_notice(state: State, traveler: Traveler, positions: [Position]) -> 
 }
 
 // Removes the traveler's fields from these events, or for a held one, puts that off. Each consumer
-// that was sent any of the removed fields gets one notice, which lists just those events. Returns
-// the weight of that.
+// that was sent any of the removed fields gets one notice, which lists just those events.
 fn erase_unless_held(
   edit state: State,
   id: RequestId,
   traveler: Traveler,
   positions: [Position],
+  edit batch: Batch,
   now: Moment,
-) -> Int {
+) {
   // It removes exactly this traveler's fields in those of the events that aren't held.
   claim every key: Key {
     has_erased_if(key.1 == traveler and positions.has(key.0), old state, state, key)
@@ -394,9 +390,10 @@ fn erase_unless_held(
   prove state.requests.only_waits_longer((old state).requests)
 
   // Consumers that were notified earlier count too, since they're in the request's row.
-  rows = positions.size + (state.requests.open.read(id, request => request.notified.size) else 0)
-  field_count = erased.map((_, fields) => fields.size).sum()
-  rows * row_weight + field_count * field_weight + copies.bytes_read
+  notified = state.requests.open.read(id, request => request.notified.size) else 0
+  batch.add_rows(positions.size + notified)
+  batch.add_fields(erased.map((_, fields) => fields.size).sum())
+  batch.add_bytes(copies.bytes_read)
 }
 
 spec fn may_act(state: State, id: RequestId, key: Key, now: Moment) -> Bool {
@@ -447,10 +444,10 @@ spec fn has_put_off_if(
     }
 }
 
-spec fn is_put_off(state: State, due: Due) -> Bool {
+spec fn is_put_off(state: State, put_off: PutOffByRequest) -> Bool {
   every waiting: (RequestId, Traveler) {
     every at: Position {
-      if due.get(waiting) is some(positions) and positions.has(at) {
+      if put_off.get(waiting) is some(positions) and positions.has(at) {
         state.requests.put_off.row((waiting.0, at)) == waiting.1
       }
     }
@@ -460,17 +457,17 @@ spec fn is_put_off(state: State, due: Due) -> Bool {
 // Only fields that were overdue or put off are gone, and none from a held event. Only a time limit
 // that was up is gone, and no fields are left without theirs.
 pub spec fn only_erases_due(before: State, after: State, now: Moment) -> Bool {
-  has_other_fields = every key: Key {
+  only_due_fields_go = every key: Key {
     is_due = before.log.is_past_limit(key.0, now) or before.requests.has_put_off(key)
     has_erased_if(false, before, after, key) or has_erased_if(is_due, before, after, key)
   }
 
-  has_other_limits = every at: Position {
+  only_passed_limits_go = every at: Position {
     after.log.expiries.row(at) == before.log.expiries.row(at)
       or (after.log.expiries.row(at) is none and before.log.is_past_limit(at, now))
   }
 
-  has_other_fields
-    and has_other_limits
+  only_due_fields_go
+    and only_passed_limits_go
     and (promises.limits_all_fields(after) or not promises.limits_all_fields(before))
 }

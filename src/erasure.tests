@@ -33,12 +33,12 @@ test "a large group expires in batches, and a hold between two of them keeps the
   book(edit state, bookings.group(30))
   bookings.send_to_crowd(edit state, 1)
 
-  expect not expire(edit state, [1], now + keep)
+  expect expire(edit state, [1], now + keep) is :unfinished
   left = travelers_at(state, 1)
   expect 0 < state.log.personal.size() < 30
 
   hold(edit state, "case-1", [1])
-  expect expire(edit state, [1], now + keep) and travelers_at(state, 1) == left
+  expect expire(edit state, [1], now + keep) is :finished and travelers_at(state, 1) == left
   expect state.requests.put_off.size() == state.log.personal.size()
 }
 
@@ -80,7 +80,7 @@ fn begin_releasing_group() -> State {
 
   // The background work may not have seen that the time is up.
   has_seen = each(true, false)
-  if has_seen { expect expire(edit state, [1], now + keep) }
+  if has_seen { expect expire(edit state, [1], now + keep) is :finished }
   state.holds.begin_release("case-1")
   expect release(edit state, "case-1", now + keep) == if has_seen { 1 } else { 2 }
   expect 0 < state.log.personal.count_under(1) < 100

@@ -26,7 +26,7 @@ fn take_step(edit state: State, consumer: Consumer, choice: Choice) {
     :erase => _ = erasure.ask(edit state, choice.travelers[0], now)
     :hold => erasure.hold(edit state, "case-1", [choice.position])
     :release => bookings.release_all(edit state, "case-1", now)
-    :expire => while not erasure.expire(edit state, [choice.position], now + keep) {}
+    :expire => while erasure.expire(edit state, [choice.position], now + keep) is :unfinished {}
     :confirm => {
       for (key, _) in state.requests.notices.queue_of(consumer, NoticeId(0), 9) {
         state.requests.confirm(consumer, key.2, now)

@@ -68,12 +68,12 @@ pub fn attempt(
   limit = count_for_page(state.log, overdue, from, count)
   overdue.retain(position => position < from + limit)
   has_freed = state.holds.freed.any(position => from <= position < from + limit)
-  if has_freed and not erasure.erase_freed(edit state, now) { return :erasing(limit) }
+  if has_freed and erasure.erase_freed(edit state, now) is :unfinished { return :erasing(limit) }
 
   spec earlier = state
-  is_ready = erasure.expire(edit state, overdue, now)
+  progress = erasure.expire(edit state, overdue, now)
   proof promises.add_up(old state, earlier, state, now)
-  if not is_ready { return :erasing(limit) }
+  if progress is :unfinished { return :erasing(limit) }
 
   :page(deliver(edit state, consumer, from, limit, now, search))
 }

@@ -3,13 +3,14 @@
 // A traveler has one open request at most, and any further erasure joins it. Otherwise a second
 // request would find nothing left to erase, and be complete while consumers still had the values.
 import server/store
+import ./batches { Progress }
 import ./names { Consumer, NoticeId, Position, RequestId, Traveler }
 import ./notices { Duty, Notice, NoticeKey, Notices }
 
-const settled_per_change = 500
+const settled_per_batch = 500
 
 // A change keeps the requests that it edits in memory, with their lists of consumers.
-const consumers_per_change = 10_000
+const consumers_per_batch = 10_000
 
 // The part of the log, `from..before`, that has yet to be searched for the traveler. If nothing has
 // gone on with it by `resume_at`, as after a crash, the server does.
@@ -238,17 +239,17 @@ pub fn Requests.needs_rewrite(self) -> Bool {
   not @open.all_by(it => it.unrewritten).limit(1).keys().is_empty()
 }
 
-// Records that the files no longer hold what the first `erasure_count` erasures removed. It does a
-// batch of requests, and returns whether there may be more.
-pub fn Requests.mark_rewritten(edit self, erasure_count: Int, now: Moment) -> Bool {
+// Records, for a batch of requests, that the files no longer hold what the first `erasure_count`
+// erasures removed.
+pub fn Requests.mark_rewritten(edit self, erasure_count: Int, now: Moment) -> Progress {
   claim every id: RequestId { @is_same_or_settled(old self, id, erasure_count) }
 
-  ids = @open.all_by(it => it.unrewritten).through(erasure_count).limit(settled_per_change).keys()
+  ids = @open.all_by(it => it.unrewritten).through(erasure_count).limit(settled_per_batch).keys()
   var consumer_count = 0
   for id in ids {
     invariant every other: RequestId { @is_same_or_settled(old self, other, erasure_count) }
 
-    if consumer_count >= consumers_per_change { return true }
+    if consumer_count >= consumers_per_batch { return :unfinished }
     @update(id, request => {
       consumer_count += request.notified.size
       is_covered = request.unrewritten is some(erasure) and erasure <= erasure_count
@@ -259,7 +260,7 @@ pub fn Requests.mark_rewritten(edit self, erasure_count: Int, now: Moment) -> Bo
     @settle(id, now)
   }
 
-  ids.size == settled_per_change
+  if ids.size < settled_per_batch { :finished } else { :unfinished }
 }
 
 // A request only stops waiting for a rewrite if its last erasure is among the first `covered`.

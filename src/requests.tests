@@ -56,7 +56,7 @@ test "the store refuses a notice for a request that isn't open" {
 test "a rewrite completes the requests that it covered, a batch at a time" {
   var all = empty()
   for i in 0..502 { all.await_rewrite(all.open_for(name("t-{i}"), now)) }
-  expect all.mark_rewritten(501, now)
-  expect not all.mark_rewritten(501, now)
+  expect all.mark_rewritten(501, now) is :unfinished
+  expect all.mark_rewritten(501, now) is :finished
   expect all.open.all().keys() == [RequestId(502)] and all.needs_rewrite()
 }

@@ -49,7 +49,7 @@ fn Pair.take_step(edit self, step: Step, span: Int) {
     :grant => @grant(sim.one_of(Reader.all))
     :pass_time => @now += keep / 4
     :expire => {
-      expect erasure.expire(edit @state, [position], @now)
+      expect erasure.expire(edit @state, [position], @now) is :finished
       @plain.bookings[position - 1].expire(@now)
     }
   }
