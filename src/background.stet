@@ -4,9 +4,12 @@ import server/jobs
 import server/rules
 import server/saved_state
 import server/store
+import ./disputes
 import ./erasure
+import ./expiry
 import ./requests { Requests }
 import ./state { database }
+import ./sweeping
 
 const check_clock_every = 1s
 const min_pause = 2s
@@ -40,7 +43,7 @@ fn resume_sweeps() {
   jobs.when_due(
     database,
     state => state.requests.open.times(it => it.sweeps),
-    (state, tx, id) => erasure.sweep(edit state, id, tx.now, resume_after: 1ms),
+    (state, tx, id) => sweeping.sweep(edit state, id, tx.now, resume_after: 1ms),
   )
 }
 
@@ -66,7 +69,7 @@ fn expire_or_wait() {
   } else {
     database.change(rules.no_caller(), (state, tx) => {
       tx.allow_when_full()
-      erasure.expire_oldest(edit state, tx.now)
+      expiry.expire_oldest(edit state, tx.now)
     })
   }
 }
@@ -79,7 +82,7 @@ fn erase_freed_events() {
     while not database.state().holds.freed.is_empty() {
       database.change(rules.no_caller(), (state, tx) => {
         tx.allow_when_full()
-        _ = erasure.erase_freed(edit state, tx.now)
+        _ = disputes.erase_freed(edit state, tx.now)
       }) catch e {
         if not tasks.is_canceled() { Log.line("can't erase released events yet: {e}") }
         break

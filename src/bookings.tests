@@ -1,7 +1,7 @@
 // Helpers for the tests that work on a State directly, with no server.
 import json { Json }
 import server/saved_state
-import ./erasure
+import ./disputes
 import ./events { Fields, NewEvent }
 import ./names { Consumer, Dispute, Name, Position, RequestId, Traveler }
 import ./reading { Page, PageSize, Search }
@@ -50,7 +50,7 @@ pub fn read_page(
 }
 
 pub fn finish_release(edit state: State, dispute: Dispute, at: Moment) {
-  while state.holds.is_releasing(dispute) { _ = erasure.release(edit state, dispute, at) }
+  while state.holds.is_releasing(dispute) { _ = disputes.release(edit state, dispute, at) }
 }
 
 pub fn release_all(edit state: State, dispute: Dispute, at: Moment) {

@@ -3,6 +3,7 @@ import json { Json }
 import server/rules
 import server/store
 import ./access { Accounts, Caller }
+import ./disputes
 import ./erasure
 import ./events { NewEvent }
 import ./grants { Grant, Grants }
@@ -14,6 +15,7 @@ import ./rejection { Rejection }
 import ./report
 import ./requests { Requests }
 import ./state { database }
+import ./sweeping
 import ./tracing
 
 data Appended is Json { position: Position }
@@ -45,7 +47,7 @@ pub fn run(caller: Caller, command: Command, accounts: Accounts, keep: Duration)
     if command is :find(_, _, given) { used == given } else { used is none }
   }
 
-  claim before erasure.ask(_, traveler, _) {
+  claim before sweeping.ask(_, traveler, _) {
     caller.role is :operator and command is :erase(named) and traveler == named
   }
 
@@ -53,7 +55,7 @@ pub fn run(caller: Caller, command: Command, accounts: Accounts, keep: Duration)
     caller.role is :operator and command is :hold(named, _) and dispute == named
   }
 
-  claim before erasure.release(_, dispute, _) {
+  claim before disputes.release(_, dispute, _) {
     caller.role is :operator and command is :release(named) and dispute == named
   }
 
@@ -133,13 +135,13 @@ fn recipients(position: Position) -> Recipients {
 fn erase(traveler: Traveler) -> Asked {
   id = database.change(rules.no_caller(), (state, tx) => {
     tx.allow_when_full()
-    erasure.ask(edit state, traveler, tx.now)
+    sweeping.ask(edit state, traveler, tx.now)
   })
 
-  while store.read_state(database.state(), state => erasure.is_sweeping(state, id)) {
+  while store.read_state(database.state(), state => sweeping.is_sweeping(state, id)) {
     database.change(rules.no_caller(), (state, tx) => {
       tx.allow_when_full()
-      erasure.sweep(edit state, id, tx.now)
+      sweeping.sweep(edit state, id, tx.now)
     })
   }
 
@@ -157,7 +159,7 @@ fn outstanding(after: RequestId) -> report.Report {
 fn hold(dispute: Dispute, positions: [Position]) -> Done {
   database.change(rules.no_caller(), (state, tx) => {
     tx.allow_when_full()
-    erasure.hold(edit state, dispute, positions)
+    disputes.hold(edit state, dispute, positions)
     Done {}
   })
 }
@@ -166,13 +168,13 @@ fn release(dispute: Dispute) -> Released {
   var released = database.change(rules.no_caller(), (state, tx) => {
     tx.allow_when_full()
     state.holds.begin_release(dispute)
-    erasure.release(edit state, dispute, tx.now)
+    disputes.release(edit state, dispute, tx.now)
   })
 
   while database.state().holds.is_releasing(dispute) {
     released += database.change(rules.no_caller(), (state, tx) => {
       tx.allow_when_full()
-      erasure.release(edit state, dispute, tx.now)
+      disputes.release(edit state, dispute, tx.now)
     })
   }
 

@@ -1,13 +1,13 @@
 import sim
 import ./bookings { book, broken_rule, keep, now }
-import ./erasure
+import ./disputes
 import ./state { State }
 
 // Edits a log whose first event is held, and whose second has had Ann erased.
 fn rule_broken_by(make_edit: fn(edit EventLog), at: Moment = now) -> Text? {
   var before = State {}
   for _ in 0..2 { book(edit before, ["t-ann", "t-bo"]) }
-  erasure.hold(edit before, "case-1", [1])
+  disputes.hold(edit before, "case-1", [1])
   before.log.erase(2, "t-ann")
 
   var after = copy before

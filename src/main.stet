@@ -11,6 +11,7 @@ import ./admission { Admission, Seats }
 import ./background
 import ./commands
 import ./deliveries { Deliveries }
+import ./disputes
 import ./erasure
 import ./grants { Grants }
 import ./holds { Holds }
@@ -18,23 +19,24 @@ import ./notices { Notices }
 import ./reading
 import ./requests { Requests }
 import ./state { database }
+import ./sweeping
 import ./talk
 
 // The store's rules take each of these steps at its word. So it's only taken through a function
 // whose claims say when it may be.
 claim never uses Deliveries.record except [reading.deliver]
-claim never uses Holds.lift except [erasure.release]
-claim never uses Holds.clear_freed except [erasure.erase_freed]
+claim never uses Holds.lift except [disputes.release]
+claim never uses Holds.clear_freed except [disputes.erase_freed]
 claim never uses Notices.confirm except [Requests.confirm]
 claim never uses Requests.confirm except [commands.run]
-claim never uses Requests.begin_sweep except [erasure.ask]
-claim never uses Requests.set_sweep except [erasure.sweep]
+claim never uses Requests.begin_sweep except [sweeping.ask]
+claim never uses Requests.set_sweep except [sweeping.sweep]
 claim never uses Requests.mark_rewritten except [background.rewrite_if_needed]
 
 // Nothing gets around the check of the caller's role.
 claim never uses reading.attempt except [commands.run]
-claim never uses erasure.ask except [commands.run]
-claim never uses erasure.release except [commands.run]
+claim never uses sweeping.ask except [commands.run]
+claim never uses disputes.release except [commands.run]
 claim never uses Holds.place except [commands.run]
 claim never uses Grants.set except [commands.run]
 

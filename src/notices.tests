@@ -1,8 +1,10 @@
 import sim
 import ./bookings { book, keep, now }
-import ./erasure
+import ./disputes
+import ./expiry
 import ./report
 import ./state { State }
+import ./sweeping
 
 test "a consumer's queue has only its own notices, even if its name begins another's" {
   var all = empty()
@@ -23,10 +25,10 @@ fn take_step(edit state: State, consumer: Consumer, choice: Choice) {
   match choice.step {
     :append => book(edit state, choice.travelers)
     :read => _ = bookings.read_page(edit state, consumer, choice.position, 3, now)
-    :erase => _ = erasure.ask(edit state, choice.travelers[0], now)
-    :hold => erasure.hold(edit state, "case-1", [choice.position])
+    :erase => _ = sweeping.ask(edit state, choice.travelers[0], now)
+    :hold => disputes.hold(edit state, "case-1", [choice.position])
     :release => bookings.release_all(edit state, "case-1", now)
-    :expire => while erasure.expire(edit state, [choice.position], now + keep) is :unfinished {}
+    :expire => while expiry.expire(edit state, [choice.position], now + keep) is :unfinished {}
     :confirm => {
       for (key, _) in state.requests.notices.queue_of(consumer, NoticeId(0), 9) {
         state.requests.confirm(consumer, key.2, now)

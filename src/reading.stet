@@ -1,7 +1,9 @@
 // Makes the pages of events that consumers are sent.
 import json { Json }
+import ./disputes
 import ./erasure
 import ./events { EventLog, Fields }
+import ./expiry
 import ./grants { Grant }
 import ./names { Consumer, FieldName, Position, Traveler }
 import ./promises
@@ -68,10 +70,10 @@ pub fn attempt(
   limit = count_for_page(state.log, overdue, from, count)
   overdue.retain(position => position < from + limit)
   has_freed = state.holds.freed.any(position => from <= position < from + limit)
-  if has_freed and erasure.erase_freed(edit state, now) is :unfinished { return :erasing(limit) }
+  if has_freed and disputes.erase_freed(edit state, now) is :unfinished { return :erasing(limit) }
 
   spec earlier = state
-  progress = erasure.expire(edit state, overdue, now)
+  progress = expiry.expire(edit state, overdue, now)
   proof promises.add_up(old state, earlier, state, now)
   if progress is :unfinished { return :erasing(limit) }
 

@@ -1,10 +1,11 @@
 import json
 import ./bookings { book, keep, now, read_page }
+import ./disputes
 
 test "fields that are overdue aren't delivered, even if the background work hasn't got to them" {
   var state = State {}
   for _ in 0..2 { book(edit state, ["t-ann"]) }
-  erasure.hold(edit state, "case-1", [2])
+  disputes.hold(edit state, "case-1", [2])
 
   in_time = read_page(edit state, "billing", 1, 9, now + keep - 1ms)
   expect in_time.events.map(event => event.personal.size) == [1, 1]
@@ -58,7 +59,7 @@ fn Page.positions(self) -> List<Position> { @events.map(event => event.position)
 test "a search doesn't match overdue fields unless they're held, even before they're erased" {
   var state = State {}
   for _ in 0..2 { book(edit state, ["t-ann"]) }
-  erasure.hold(edit state, "case-1", [2])
+  disputes.hold(edit state, "case-1", [2])
 
   expect read_page(edit state, "billing", 1, 9, now + keep - 1ms, for_seat("4")).positions()
     == [1, 2]

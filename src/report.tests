@@ -1,5 +1,6 @@
 import ./bookings { book, name, now }
-import ./erasure
+import ./disputes
+import ./sweeping
 
 test "requests, notices and holds come 100 at a time, and a page goes on from the last one" {
   var state = State {}
@@ -7,8 +8,8 @@ test "requests, notices and holds come 100 at a time, and a page goes on from th
     traveler = name("t-{position}")
     book(edit state, [traveler])
     _ = bookings.read_page(edit state, "crm", position, 1, now)
-    _ = erasure.ask(edit state, traveler, now)
-    erasure.hold(edit state, "case-1", [position])
+    _ = sweeping.ask(edit state, traveler, now)
+    disputes.hold(edit state, "case-1", [position])
   }
 
   for (after, expected) in [(0, 100), (100, 1), (101, 0), (Int.max_value(), 0)] {
@@ -22,9 +23,9 @@ test "requests, notices and holds come 100 at a time, and a page goes on from th
 test "a request whose event is freed, but not yet erased, is erasing and not held" {
   var state = State {}
   for _ in 0..102 { book(edit state, ["t-ann"]) }
-  erasure.hold(edit state, "case-1", List<Position>.filled_by(102, i => i + 1))
-  id = erasure.ask(edit state, "t-ann", now)
-  erasure.sweep(edit state, id, now)
+  disputes.hold(edit state, "case-1", List<Position>.filled_by(102, i => i + 1))
+  id = sweeping.ask(edit state, "t-ann", now)
+  sweeping.sweep(edit state, id, now)
   _ = state.holds.lift("case-1", 1)
 
   found = status(state, id)
@@ -38,7 +39,7 @@ test "a report that's sent in parts has each request as STATUS gives it" {
   book(edit state, travelers)
   for i, traveler in travelers {
     bookings.send_to_crowd(edit state, 1, size: 20 * (i + 1))
-    _ = erasure.ask(edit state, traveler, now + 1s * i)
+    _ = sweeping.ask(edit state, traveler, now + 1s * i)
     state.requests.confirm("system-{i}", NoticeId(i + 1), now)
   }
 

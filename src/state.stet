@@ -5,9 +5,9 @@ import ./deliveries { Deliveries }
 import ./events { EventLog }
 import ./grants { Grants }
 import ./holds { Holds }
+import ./names { Position }
 import ./promises
 import ./requests { Requests }
-import ./names { Position }
 
 pub data State {
   log: EventLog = events.empty(),
@@ -131,7 +131,7 @@ pub State is saved_state.Stored {
           and promises.keeps_what_is_put_off(before, after)
       }
 
-      // `erasure.ask` and `erasure.sweep` do go further, and have their own claims.
+      // `sweeping.ask` and `sweeping.sweep` do go further, and have their own claims.
       proved require if promises.sweeps_no_further(before, after) {
         promises.passes_nothing_over(before, after)
       }

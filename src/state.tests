@@ -3,12 +3,14 @@
 // next.
 import sim
 import ./bookings { broken_rule, keep, name }
-import ./erasure
+import ./disputes
 import ./events { Fields, NewEvent }
+import ./expiry
 import ./model { Booking, Case, Detail, Field, Model, Person, Reader }
 import ./names { NoticeId, Position, RequestId, Traveler }
 import ./reading
 import ./report
+import ./sweeping
 import ./tracing
 
 type Step =
@@ -49,7 +51,7 @@ fn Pair.take_step(edit self, step: Step, span: Int) {
     :grant => @grant(sim.one_of(Reader.all))
     :pass_time => @now += keep / 4
     :expire => {
-      expect erasure.expire(edit @state, [position], @now) is :finished
+      expect expiry.expire(edit @state, [position], @now) is :finished
       @plain.bookings[position - 1].expire(@now)
     }
   }
@@ -150,21 +152,21 @@ fn Pair.deliver(
 }
 
 fn Pair.ask(edit self, person: Person) {
-  @erasing[person] = erasure.ask(edit @state, name(person.name), @now)
+  @erasing[person] = sweeping.ask(edit @state, name(person.name), @now)
   @plain.begin_erasing(person)
   @follow_batch()
 }
 
 fn Pair.sweep(edit self, person: Person) {
   id = @erasing.get(person) else return
-  erasure.sweep(edit @state, id, @now)
+  sweeping.sweep(edit @state, id, @now)
   @follow_batch()
 }
 
 fn Pair.follow_batch(edit self) {
   @plain.follow_erasing((at, person) => not @state.log.personal.has((at, name(person.name))))
   for person, id in copy @erasing {
-    if erasure.is_sweeping(@state, id) { continue }
+    if sweeping.is_sweeping(@state, id) { continue }
     @erasing.swap_remove(person)
     @plain.end_erasing(person)
   }
@@ -172,14 +174,14 @@ fn Pair.follow_batch(edit self) {
 
 fn Pair.hold(edit self, case: Case, from: Position, count: Int) {
   positions = List<Position>.filled_by(min(count, @plain.bookings.size + 1 - from), i => from + i)
-  erasure.hold(edit @state, name(case.name), positions)
+  disputes.hold(edit @state, name(case.name), positions)
   for position in positions { @plain.bookings[position - 1].holds.add(case) }
 }
 
 fn Pair.release(edit self, case: Case) {
   dispute = name(case.name)
   @state.holds.begin_release(dispute)
-  released = erasure.release(edit @state, dispute, @now)
+  released = disputes.release(edit @state, dispute, @now)
   var ended = 0
   for edit booking in @plain.bookings {
     is_held = @state.holds.held.get(booking.position) is some(hold) and hold.disputes.has(dispute)

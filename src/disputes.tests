@@ -1,57 +1,5 @@
 import ./bookings { book, broken_rule, keep, name, now, travelers_at }
-
-test "a long history is erased in batches, and what's booked meanwhile is left alone" {
-  count = each(99, 100, 101, 201)
-  var state = State {}
-  for _ in 0..count { book(edit state, ["t-ann", "t-ann2"]) }
-
-  id = ask(edit state, "t-ann", now)
-  expect is_sweeping(state, id) == (count > 100)
-  book(edit state, ["t-ann"])
-  while is_sweeping(state, id) { sweep(edit state, id, now) }
-
-  for position in 1..=count { expect travelers_at(state, position) == "t-ann2" }
-  expect travelers_at(state, count + 1) == "t-ann"
-}
-
-test "a batch ends sooner for many fields, but not for long values" {
-  var state = State {}
-  for _ in 0..5 {
-    book(edit state, ["t-ann"], seat: each("4", "4".repeat(60_000)))
-  }
-
-  for _ in 0..5 {
-    bookings.book_wide(edit state, ["t-ann"], field_count: 5_000)
-  }
-
-  id = ask(edit state, "t-ann", now)
-  expect state.log.positions_of("t-ann", 1, 11, 10) == [10] and is_sweeping(state, id)
-}
-
-test "a large group expires in batches, and a hold between two of them keeps the rest" {
-  var state = State {}
-  book(edit state, bookings.group(30))
-  bookings.send_to_crowd(edit state, 1)
-
-  expect expire(edit state, [1], now + keep) is :unfinished
-  left = travelers_at(state, 1)
-  expect 0 < state.log.personal.size() < 30
-
-  hold(edit state, "case-1", [1])
-  expect expire(edit state, [1], now + keep) is :finished and travelers_at(state, 1) == left
-  expect state.requests.put_off.size() == state.log.personal.size()
-}
-
-test "asking again during a sweep extends it to the new events" {
-  var state = State {}
-  for _ in 0..250 { book(edit state, ["t-ann"]) }
-
-  id = ask(edit state, "t-ann", now)
-  book(edit state, ["t-ann"])
-  expect ask(edit state, "t-ann", now) == id
-  while is_sweeping(state, id) { sweep(edit state, id, now) }
-  expect state.log.personal.size() == 0
-}
+import ./sweeping
 
 test "a sweep gets past more held events than fit in a batch, and a release gets to them all" {
   var state = State {}
@@ -60,8 +8,8 @@ test "a sweep gets past more held events than fit in a batch, and a release gets
 
   travelers: List<Traveler> = ["t-ann", "t-bo"]
   for traveler in travelers {
-    id = ask(edit state, traveler, now)
-    while is_sweeping(state, id) { sweep(edit state, id, now) }
+    id = sweeping.ask(edit state, traveler, now)
+    while sweeping.is_sweeping(state, id) { sweeping.sweep(edit state, id, now) }
   }
 
   expect travelers_at(state, 150) == "t-ann t-bo t-cy" and travelers_at(state, 151) == "t-cy"
@@ -80,7 +28,10 @@ fn begin_releasing_group() -> State {
 
   // The background work may not have seen that the time is up.
   has_seen = each(true, false)
-  if has_seen { expect expire(edit state, [1], now + keep) is :finished }
+  if has_seen {
+    expect expiry.expire(edit state, [1], now + keep) is :finished
+  }
+
   state.holds.begin_release("case-1")
   expect release(edit state, "case-1", now + keep) == if has_seen { 1 } else { 2 }
   expect 0 < state.log.personal.count_under(1) < 100
@@ -108,7 +59,7 @@ test "a release that's sent again finishes the group whose hold had already ende
 
 test "a READ or an ERASE between two batches of a release leaves nothing waiting" {
   var state = begin_releasing_group()
-  id = ask(edit state, "g-9", now + keep)
+  id = sweeping.ask(edit state, "g-9", now + keep)
   expect state.requests.put_off.count_under(id) == 0
 
   expect bookings.read_page(edit state, "crm", 1, 1, now + keep).events[0].erased == 100
@@ -120,9 +71,9 @@ test "the store refuses to end an event's last hold and keep what was put off" {
   book(edit before, ["t-ann"])
   hold(edit before, "case-1", [1])
   if each(true, false) {
-    _ = ask(edit before, "t-ann", now)
+    _ = sweeping.ask(edit before, "t-ann", now)
   } else {
-    _ = expire(edit before, [1], now + keep)
+    _ = expiry.expire(edit before, [1], now + keep)
   }
 
   var freed = copy before
@@ -131,19 +82,6 @@ test "the store refuses to end an event's last hold and keep what was put off" {
   after.holds.clear_freed()
   expect broken_rule(if each(true, false) { before } else { freed }, after)
     == "what was put off is erased when its last hold ends"
-}
-
-test "a notice lists just the positions at which one of the traveler's fields was sent" {
-  var state = State {}
-  for _ in 0..3 { book(edit state, ["t-ann"]) }
-  state.sent.record("crm", 1)
-  state.sent.record("crm", 2, Set<Text>.of(["mail"]))
-  state.sent.record("crm", 3, Set<Text>.of(["seat"]))
-  state.sent.record("stats", 3, Set())
-
-  _ = ask(edit state, "t-ann", now)
-  expect state.requests.notices.waiting.all().to_list() is [((_, "crm", _), notice)]
-    and notice.positions == [1, 3]
 }
 
 test "an event has 100 disputes at most" {
