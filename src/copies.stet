@@ -1,11 +1,8 @@
-// Who has copies of some fields that are being erased.
+// Who has copies of a traveler's fields, and from which positions.
 import ./names { Consumer, Position }
 
 // Each consumer's positions are listed once, in no particular order.
-pub type Copies {
-  pub readonly positions: Map<Consumer, List<Position>> = Map(),
-  pub bytes_read: Int = 0,  // the size of the field names that were looked through to find them
-}
+pub type Copies { pub readonly positions: Map<Consumer, List<Position>> = Map() }
   // So no notice is empty.
   claim every _, listed in @positions { not listed.is_empty() }
 
@@ -15,23 +12,32 @@ pub spec fn Copies.has(self, who: Consumer, at: Position) -> Bool {
   @positions.get(who) is some(listed) and listed.has(at)
 }
 
-pub fn Copies.add(edit self, consumers: [Consumer], positions: [Position]) {
+// In the order of their names.
+pub fn Copies.consumers(self) -> List<Consumer> {
+  claim every who: Consumer {
+    result.has(who) == any at: Position { @has(who, at) }
+  }
+
+  prove every who, listed in @positions { @has(who, listed[0]) }
+
+  var found = @positions.keys()
+  found.sort()
+  found
+}
+
+pub fn Copies.add(edit self, take consumer: Consumer, take positions: List<Position>) {
   claim every who: Consumer {
     every at: Position {
-      @has(who, at) == ((old self).has(who, at) or (consumers.has(who) and positions.has(at)))
+      is_new = who == old consumer and (old positions).has(at)
+      @has(who, at) == ((old self).has(who, at) or is_new)
     }
   }
 
   if positions.is_empty() { return }
-  for done, consumer in consumers {
-    invariant every who: Consumer {
-      every at: Position {
-        @has(who, at)
-          == ((old self).has(who, at) or (consumers[..done].has(who) and positions.has(at)))
-      }
-    }
-
-    add_each(edit @positions.get_or_insert(consumer, []), positions)
+  if edit @positions.get(consumer) is some(listed) {
+    add_each(edit listed, positions)
+  } else {
+    @positions.put(consumer, positions)
   }
 }
 

@@ -107,114 +107,72 @@ pub fn Deliveries.has_all_of(self, earlier: Deliveries) -> Bool {
 pub fn Deliveries.recipients(self, position: Position) -> List<Consumer> {
   claim every who: Consumer { result.has(who) == @was_sent(who, position) }
 
-  @recipients_where(position, sent => has_bit(sent.positions, position))
+  var rows = @rows_in(position / block_size, sent => sent.positions, on_read: _ => {})
+  rows.retain(row => has_bit(row.positions, position))
+  var found = List<Consumer>()
+  for row in take rows { found.push(row.consumer) }
+  found.sort()
+  found.dedup()
+  found
 }
 
-// Those of them that were sent any of these fields.
-pub fn Deliveries.recipients_of(self, position: Position, fields: Fields) -> List<Consumer> {
-  claim every who: Consumer { result.has(who) == @was_sent_any(who, position, fields) }
-
-  if fields.is_empty() { return [] }
-  @recipients_where(position, sent => sent.has_any(position, fields))
-}
-
-// Like `recipients_of` for each of these positions, but it only reads each limited row once.
-pub fn Deliveries.copies_of(self, stored: Map<Position, Fields>) -> Copies {
+// Who was sent any of these fields, and at which of their positions. `on_read` is told the size of
+// the field names that are looked through to find that out.
+pub fn Deliveries.copies_of(self, stored: Map<Position, Fields>, on_read: fn(Int)) -> Copies {
   claim every who: Consumer {
     every at: Position {
       result.has(who, at) == (stored.get(at) is some(fields) and @was_sent_any(who, at, fields))
     }
   }
 
-  var found = @whole_copies(stored)
-  blocks = Set.of(stored.keys().map(position => position / block_size))
-  for block in blocks {
-    invariant every who: Consumer {
-      every at: Position {
-        is_done = blocks.has(at / block_size) and not _rest.has(at / block_size)
-        found.has(who, at)
-          == (@has_whole_copy(stored, who, at) or (is_done and @has_limited_copy(stored, who, at)))
-      }
-    }
-
-    @add_limited_copies(edit found, block, stored)
-  }
-
-  prove every at: Position {
-    if stored.has(at) { blocks.has(at / block_size) }
-  }
-
   prove every at: Position {
     if stored.get(at) is some(fields) and not fields.is_empty() { fields.has(fields.key_at(0)) }
   }
 
-  found
-}
-
-spec fn Deliveries.has_whole_copy(
-  self,
-  stored: Map<Position, Fields>,
-  who: Consumer,
-  at: Position,
-) -> Bool {
-  stored.get(at) is some(fields) and not fields.is_empty() and @was_sent_whole(who, at)
-}
-
-spec fn Deliveries.has_limited_copy(
-  self,
-  stored: Map<Position, Fields>,
-  who: Consumer,
-  at: Position,
-) -> Bool {
-  stored.get(at) is some(fields)
-    and @limited.row((at / block_size, who)) is some(sent)
-    and sent.has_any(at, fields)
-}
-
-fn Deliveries.whole_copies(self, stored: Map<Position, Fields>) -> Copies {
-  claim every who: Consumer {
-    every at: Position { result.has(who, at) == @has_whole_copy(stored, who, at) }
-  }
+  positions = stored.keys().filter(at => not stored[at].is_empty())
+  blocks = Set.of(positions.map(at => at / block_size))
+  prove every at in positions { blocks.has(at / block_size) }
 
   var found = Copies()
-  for position, fields in stored {
+  for block in blocks {
     invariant every who: Consumer {
       every at: Position {
-        found.has(who, at) == (@has_whole_copy(stored, who, at) and not _rest.has(at))
+        is_done = positions.has(at) and not _rest.has(at / block_size)
+        found.has(who, at)
+          == (is_done and stored.get(at) is some(fields) and @was_sent_any(who, at, fields))
       }
     }
 
-    if not fields.is_empty() { found.add(@whole_recipients(position), [position]) }
+    in_block = positions.filter(at => at / block_size == block)
+    rows = @rows_in(
+      block,
+      sent => sent.positions_with_any(stored, in_block),
+      on_read: sent => on_read(sent.size_of_names()),
+    )
+    add_rows(edit found, rows, in_block)
   }
 
   found
 }
 
-fn Deliveries.add_limited_copies(
-  self,
-  edit found: Copies,
-  block: Int,
-  stored: Map<Position, Fields>,
-) {
+fn add_rows(edit found: Copies, take rows: List<Row>, positions: [Position]) {
   claim every who: Consumer {
     every at: Position {
-      is_new = at / block_size == block and @has_limited_copy(stored, who, at)
+      is_new = positions.has(at) and has_row(old rows, who, at)
       found.has(who, at) == ((old found).has(who, at) or is_new)
     }
   }
 
-  consumers = @limited_consumers(block)
-  for done, consumer in consumers {
+  for done, row in take rows {
     invariant every who: Consumer {
       every at: Position {
-        is_new = at / block_size == block and @has_limited_copy(stored, who, at)
-        found.has(who, at) == ((old found).has(who, at) or (is_new and consumers[..done].has(who)))
+        is_new = positions.has(at) and has_row((old rows)[..done], who, at)
+        found.has(who, at) == ((old found).has(who, at) or is_new)
       }
     }
 
-    sent = @limited_row(block, consumer)
-    for name, _ in sent.fields { found.bytes_read += name.size }
-    found.add([consumer], sent.positions_among(block, stored))
+    sent = positions.filter(at => has_bit(row.positions, at))
+    found.add(row.consumer, sent)
   }
 }
 
@@ -230,98 +188,114 @@ pub fn Deliveries.fields_sent(
   }
 
   key = (at / block_size, who)
-  is_whole = @blocks.get(key) is some(bits) and has_bit(bits, at)
-  sent = @limited.get(key) else Limited {}
-  fields.filter(name => is_whole or sent.has_field(at, name))
+  if @blocks.get(key) is some(bits) and has_bit(bits, at) { return fields }
+  @limited.read(key, sent => fields.filter(name => sent.has_field(at, name))) else []
 }
 
-// The consumers that were sent this position whole, or whose limited deliveries match.
-fn Deliveries.recipients_where(
+// Some of the positions in a block that a consumer was sent.
+data Row { consumer: Consumer, positions: u64 }
+
+spec fn has_row(rows: [Row], who: Consumer, at: Position) -> Bool {
+  rows.any(row => row.consumer == who and has_bit(row.positions, at))
+}
+
+// Walks a block in both tables, so a consumer may come twice. `choose` says which of the positions
+// that were sent under a list count.
+fn Deliveries.rows_in(
   self,
-  position: Position,
-  matches: pure fn(Limited) -> Bool,
-) -> List<Consumer> {
+  block: Int,
+  choose: pure fn(Limited) -> u64,
+  on_read: fn(Limited),
+) -> List<Row> {
   claim every who: Consumer {
-    is_match = @limited.row((position / block_size, who)) is some(sent) and matches(sent)
-    result.has(who) == (@was_sent_whole(who, position) or is_match)
+    every at: Position {
+      is_whole = @blocks.row((block, who)) is some(bits) and has_bit(bits, at)
+      is_chosen = @limited.row((block, who)) is some(sent) and has_bit(choose(sent), at)
+      has_row(result, who, at) == (is_whole or is_chosen)
+    }
   }
 
-  block = position / block_size
-  var found = @whole_recipients(position)
-  consumers = @limited_consumers(block)
-  for done, consumer in consumers {
+  var rows = @whole_rows(block)
+  spec whole = rows
+
+  // These are read one at a time, since all of their field names may not fit in memory.
+  keys = @limited.all().under(block).keys()
+  prove every key: (Int, Consumer) {
+    keys.has(key) == (key.0 == block and @limited.row(key) is not none)
+  }
+
+  for done, key in keys {
     invariant every who: Consumer {
-      is_match = @limited.row((block, who)) is some(sent) and matches(sent)
-      found.has(who)
-        == (@was_sent_whole(who, position) or (consumers[..done].has(who) and is_match))
+      every at: Position {
+        is_chosen = @limited.row((block, who)) is some(sent) and has_bit(choose(sent), at)
+        has_row(rows, who, at)
+          == (has_row(whole, who, at) or (keys[..done].has((block, who)) and is_chosen))
+      }
     }
 
-    if matches(@limited_row(block, consumer)) { found.push(consumer) }
+    sent = @limited.get(key) else panic("a walk only finds stored rows")
+    on_read(sent)
+    rows.push(Row { consumer: key.1, positions: choose(sent) })
   }
 
-  found.sort()
-  found.dedup()
-  found
+  rows
 }
 
-fn Deliveries.whole_recipients(self, position: Position) -> List<Consumer> {
-  claim every who: Consumer { result.has(who) == @was_sent_whole(who, position) }
-
-  rows = @blocks.all().under(position / block_size).to_list()
-  prove every row in rows {
-    row.0.0 == position / block_size and @blocks.row(row.0) == row.1
+fn Deliveries.whole_rows(self, block: Int) -> List<Row> {
+  claim every who: Consumer {
+    every at: Position {
+      has_row(result, who, at) == (@blocks.row((block, who)) is some(bits) and has_bit(bits, at))
+    }
   }
 
-  prove every row in rows {
-    has_bit(row.1, position) == @was_sent_whole(row.0.1, position)
-  }
-
+  entries = @blocks.all().under(block).to_list()
+  prove every entry in entries { entry.0.0 == block and @blocks.row(entry.0) == entry.1 }
   prove every who: Consumer {
-    if @was_sent_whole(who, position) { rows.map(row => row.0).has((position / block_size, who)) }
+    if @blocks.row((block, who)) is not none { entries.map(entry => entry.0).has((block, who)) }
   }
 
-  rows.filter(row => has_bit(row.1, position)).map(row => row.0.1)
+  entries.map(((key, positions)) => Row { consumer: key.1, positions })
 }
 
-// The consumers that have a limited row in this block. Read those rows one at a time, since all of
-// their field names may not fit in memory.
-fn Deliveries.limited_consumers(self, block: Int) -> List<Consumer> {
-  claim every who: Consumer { result.has(who) == (@limited.row((block, who)) is not none) }
-
-  keys = @limited.all().under(block).keys()
-  prove every who: Consumer {
-    keys.has((block, who)) == (@limited.row((block, who)) is not none)
-  }
-
-  keys.map(key => key.1)
-}
-
-fn Deliveries.limited_row(self, block: Int, consumer: Consumer) -> Limited {
-  @limited.get((block, consumer)) else panic("a walk only finds stored rows")
+fn Limited.size_of_names(self) -> Int {
+  var size = 0
+  for name, _ in @fields { size += name.size }
+  size
 }
 
 fn Limited.has_field(self, position: Position, name: FieldName) -> Bool {
   @fields.get(name) is some(bits) and has_bit(bits, position)
 }
 
-fn Limited.has_any(self, position: Position, fields: Fields) -> Bool {
-  claim result == any name: FieldName { fields.has(name) and @has_field(position, name) }
+fn Limited.has_any_stored(self, position: Position, stored: Map<Position, Fields>) -> Bool {
+  claim result == any name: FieldName {
+    stored.get(position) is some(fields) and fields.has(name) and @has_field(position, name)
+  }
 
+  fields = stored.get(position) else return false
   @fields.any((name, bits) => has_bit(bits, position) and fields.has(name))
 }
 
-fn Limited.positions_among(self, block: Int, stored: Map<Position, Fields>) -> List<Position> {
+// The bits of those of these positions at which any of their stored fields was sent.
+fn Limited.positions_with_any(self, stored: Map<Position, Fields>, positions: [Position]) -> u64 {
   claim every at: Position {
-    result.has(at)
-      == (at / block_size == block and stored.get(at) is some(fields) and @has_any(at, fields))
+    has_bit(result, at) == any other in positions {
+      other % block_size == at % block_size and @has_any_stored(other, stored)
+    }
   }
 
-  var found = List<Position>()
-  for position, fields in stored {
-    if position / block_size == block and @has_any(position, fields) { found.push(position) }
+  var bits: u64 = 0
+  for done, position in positions {
+    invariant every at: Position {
+      has_bit(bits, at) == any other in positions[..done] {
+        other % block_size == at % block_size and @has_any_stored(other, stored)
+      }
+    }
+
+    if @has_any_stored(position, stored) { bits |= bit(position) }
   }
 
-  found
+  bits
 }
 
 fn Limited.add(edit self, position: Position, fields: Set<FieldName>) {

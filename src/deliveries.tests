@@ -27,7 +27,10 @@ test "the store refuses to forget a delivery" {
   expect broken_rule(before, after) == rule
 }
 
-fn fields_named(listed: [FieldName]) -> Fields { Map.of(listed, name => (name, name)) }
+fn Deliveries.recipients_of(self, position: Position, listed: [FieldName]) -> List<Consumer> {
+  fields: Fields = Map.of(listed, name => (name, name))
+  @copies_of(Map.of_pairs([(position, fields)]), on_read: _ => {}).consumers()
+}
 
 test "a field isn't confused with another, or with the same one at another position" {
   sent: Position = each(1, 63, 64, 65, 127, 128)
@@ -36,7 +39,7 @@ test "a field isn't confused with another, or with the same one at another posit
   deliveries.record("crm", sent + 1, Set<FieldName>.of(["name"]))
   for position in 1..200 {
     expect deliveries.recipients(position).is_empty() == not (sent <= position <= sent + 1)
-    expect deliveries.recipients_of(position, fields_named(["card", "mail", "Name"])).join(" ")
+    expect deliveries.recipients_of(position, ["card", "mail", "Name"]).join(" ")
       == if position == sent { "crm" } else { "" }
   }
 }
@@ -50,9 +53,9 @@ test "sending a position again adds to its fields, and lists its consumer once" 
   deliveries.record("crm", 1, Set<FieldName>.of(["name"]))
 
   expect deliveries.recipients(1) == ["billing", "crm", "seats"]
-  expect deliveries.recipients_of(1, fields_named([each("card", "name")])) == ["billing", "crm"]
-  expect deliveries.recipients_of(1, fields_named(["mail"])) == ["crm"]
-  expect deliveries.recipients_of(1, Map()).is_empty()
+  expect deliveries.recipients_of(1, [each("card", "name")]) == ["billing", "crm"]
+  expect deliveries.recipients_of(1, ["mail"]) == ["crm"]
+  expect deliveries.recipients_of(1, []).is_empty()
 }
 
 test "the store refuses to forget a limited delivery, or any of its fields" {

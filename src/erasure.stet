@@ -99,7 +99,7 @@ pub fn erase_unless_held(
     if is_erased(old state, state, key) { erased.has(key.0) and not erased.is_empty() }
   }
 
-  copies = state.sent.copies_of(erased)
+  copies = state.sent.copies_of(erased, on_read: size => batch.add_bytes(size))
   state.requests.notify_all(id, traveler, copies.positions, now)
   prove state.requests.only_waits_longer((old state).requests)
 
@@ -107,7 +107,6 @@ pub fn erase_unless_held(
   notified = state.requests.open.read(id, request => request.notified.size) else 0
   batch.add_rows(positions.size + notified)
   batch.add_fields(erased.map((_, fields) => fields.size).sum())
-  batch.add_bytes(copies.bytes_read)
 }
 
 spec fn may_act(state: State, id: RequestId, key: Key, now: Moment) -> Bool {

@@ -45,14 +45,16 @@ fn describe(state: State, traveler: Traveler, position: Position) -> TracedEvent
   fields = stored.keys().sorted()
   prove every name: FieldName { fields.has(name) == stored.has(name) }
 
-  consumers = state.sent.recipients_of(position, stored)
+  spec traced = stored
+  copies = state.sent.copies_of(Map.of_pairs([(position, stored)]), on_read: _ => {})
+  consumers = copies.consumers()
   var sent = List<Recipient>()
   for done, consumer in consumers {
     invariant every who: Consumer {
       sent.any(each => each.consumer == who) == consumers[..done].has(who)
     }
 
-    invariant every each in sent { was_sent_exactly(each, state, position, stored) }
+    invariant every each in sent { was_sent_exactly(each, state, position, traced) }
 
     sent.push(Recipient { consumer, fields: state.sent.fields_sent(consumer, position, fields) })
   }
