@@ -1,14 +1,13 @@
 // The work that no client is waiting for.
 import tasks
 import server/jobs
-import server/rules
 import server/saved_state
 import server/store
 import ./disputes
 import ./erasure
 import ./expiry
 import ./requests { Requests }
-import ./state { database }
+import ./state { change_even_if_full, database }
 import ./sweeping
 
 const check_clock_every = 1s
@@ -67,10 +66,7 @@ fn expire_or_wait() {
       if time_until(next) <= 0s or database.state().log.next != end { break }
     }
   } else {
-    database.change(rules.no_caller(), (state, tx) => {
-      tx.allow_when_full()
-      expiry.expire_oldest(edit state, tx.now)
-    })
+    change_even_if_full((state, tx) => expiry.expire_oldest(edit state, tx.now))
   }
 }
 
@@ -80,10 +76,7 @@ fn time_until(moment: Moment?) -> Duration { (moment else return forever) - Cloc
 fn erase_freed_events() {
   while tasks.sleep(min_pause) is :woke {
     while not database.state().holds.freed.is_empty() {
-      database.change(rules.no_caller(), (state, tx) => {
-        tx.allow_when_full()
-        _ = disputes.erase_freed(edit state, tx.now)
-      }) catch e {
+      change_even_if_full((state, tx) => { _ = disputes.erase_freed(edit state, tx.now) }) catch e {
         if not tasks.is_canceled() { Log.line("can't erase released events yet: {e}") }
         break
       }
@@ -114,10 +107,7 @@ fn rewrite_if_needed() -> Duration {
   covered = rewrite_files()
   took = Clock.monotonic() - began
   loop {
-    progress = database.change(rules.no_caller(), (state, tx) => {
-      tx.allow_when_full()
-      state.requests.mark_rewritten(covered, tx.now)
-    })
+    progress = change_even_if_full((state, tx) => state.requests.mark_rewritten(covered, tx.now))
 
     if progress is :finished { return took }
   }

@@ -1,10 +1,8 @@
 // Carries out a command. A write returns only once it's on disk.
 import json { Json }
-import server/rules
 import server/store
 import ./access { Accounts, Caller }
 import ./disputes
-import ./erasure
 import ./events { NewEvent }
 import ./grants { Grant, Grants }
 import ./holds { Holds }
@@ -14,7 +12,7 @@ import ./reading { Page, PageSize, Search }
 import ./rejection { Rejection }
 import ./report
 import ./requests { Requests }
-import ./state { database }
+import ./state { change, change_even_if_full, database }
 import ./sweeping
 import ./tracing
 
@@ -70,8 +68,8 @@ pub fn run(caller: Caller, command: Command, accounts: Accounts, keep: Duration)
 
   match command {
     :append(key, event) => encoded(append(caller.name, key, event, keep))
-    :read(from, count, _) => encoded(read_events(caller.name, from, count))
-    :find(from, count, search) => encoded(read_events(caller.name, from, count, search))
+    :read(from, count, _) => encoded(make_page(caller.name, from, count))
+    :find(from, count, search) => encoded(make_page(caller.name, from, count, search))
     :notices(after) => encoded(list_notices(caller.name, after))
     :confirm(notice) => encoded(confirm(caller.name, notice))
     :sent(position) => encoded(recipients(position))
@@ -88,20 +86,16 @@ pub fn run(caller: Caller, command: Command, accounts: Accounts, keep: Duration)
 }
 
 fn append(producer: Str, key: Name, event: NewEvent, keep: Duration) -> Appended {
-  database.change(rules.no_caller(), (state, tx) => {
+  change((state, tx) => {
     Appended { position: state.log.append(producer, key, event, tx.now, keep) }
   })
 }
 
-fn read_events(
-  consumer: Consumer,
-  from: Position,
-  count: PageSize,
-  search: Search? = none,
-) -> Page {
+// Serves a READ, or with a `search`, a FIND.
+fn make_page(consumer: Consumer, from: Position, count: PageSize, search: Search? = none) -> Page {
   var limit = count
   loop {
-    attempt = database.change(rules.no_caller(), (state, tx) => {
+    attempt = change((state, tx) => {
       reading.attempt(edit state, consumer, from, limit, tx.now, search)
     })
 
@@ -117,11 +111,8 @@ fn list_notices(consumer: Consumer, after: NoticeId) -> report.NoticeList {
 }
 
 fn confirm(consumer: Consumer, notice: NoticeId) -> Done {
-  database.change(rules.no_caller(), (state, tx) => {
-    tx.allow_when_full()
-    state.requests.confirm(consumer, notice, tx.now)
-    Done {}
-  })
+  change_even_if_full((state, tx) => state.requests.confirm(consumer, notice, tx.now))
+  Done {}
 }
 
 fn recipients(position: Position) -> Recipients {
@@ -133,16 +124,9 @@ fn recipients(position: Position) -> Recipients {
 
 // Returns once every batch is erased, so that no READ after the reply finds the traveler's fields.
 fn erase(traveler: Traveler) -> Asked {
-  id = database.change(rules.no_caller(), (state, tx) => {
-    tx.allow_when_full()
-    sweeping.ask(edit state, traveler, tx.now)
-  })
-
+  id = change_even_if_full((state, tx) => sweeping.ask(edit state, traveler, tx.now))
   while store.read_state(database.state(), state => sweeping.is_sweeping(state, id)) {
-    database.change(rules.no_caller(), (state, tx) => {
-      tx.allow_when_full()
-      sweeping.sweep(edit state, id, tx.now)
-    })
+    change_even_if_full((state, tx) => sweeping.sweep(edit state, id, tx.now))
   }
 
   Asked { request: id }
@@ -157,36 +141,26 @@ fn outstanding(after: RequestId) -> report.Report {
 }
 
 fn hold(dispute: Dispute, positions: [Position]) -> Done {
-  database.change(rules.no_caller(), (state, tx) => {
-    tx.allow_when_full()
-    disputes.hold(edit state, dispute, positions)
-    Done {}
-  })
+  change_even_if_full((state, _) => disputes.hold(edit state, dispute, positions))
+  Done {}
 }
 
 fn release(dispute: Dispute) -> Released {
-  var released = database.change(rules.no_caller(), (state, tx) => {
-    tx.allow_when_full()
+  var released = change_even_if_full((state, tx) => {
     state.holds.begin_release(dispute)
     disputes.release(edit state, dispute, tx.now)
   })
 
   while database.state().holds.is_releasing(dispute) {
-    released += database.change(rules.no_caller(), (state, tx) => {
-      tx.allow_when_full()
-      disputes.release(edit state, dispute, tx.now)
-    })
+    released += change_even_if_full((state, tx) => disputes.release(edit state, dispute, tx.now))
   }
 
   Released { released }
 }
 
 fn set_grant(consumer: Consumer, grant: Grant) -> Done {
-  database.change(rules.no_caller(), (state, tx) => {
-    tx.allow_when_full()
-    state.grants.set(consumer, grant)
-    Done {}
-  })
+  change_even_if_full((state, _) => state.grants.set(consumer, grant))
+  Done {}
 }
 
 fn trace_traveler(traveler: Traveler, after: Position?) -> tracing.Trace {

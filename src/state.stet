@@ -1,4 +1,5 @@
 // All that's saved, and the rules that every change to it has to follow.
+import server/rules
 import server/saved_state
 import server/store
 import ./deliveries { Deliveries }
@@ -20,6 +21,24 @@ pub data State {
 pub State is store.Tables
 
 pub const database = saved_state.Database<State>.new()
+
+// Makes a change that's refused while the disk is nearly full or memory is short. APPEND, READ and
+// FIND use this, since they add data without end, and would use up the room that's kept for
+// erasing.
+pub fn change<T: Copy + Owned, E: Copy + Owned>(step: saved_state.Edit<State, T, E>) -> T {
+  database.change(rules.no_caller(), step)
+}
+
+// Makes a change that may use that room. Erasing, confirming, holding and granting can't wait until
+// someone has made more.
+pub fn change_even_if_full<T: Copy + Owned, E: Copy + Owned>(
+  step: saved_state.Edit<State, T, E>,
+) -> T {
+  change((state, tx) => {
+    tx.allow_when_full()
+    step(edit state, edit tx)
+  })
+}
 
 // Nothing waits for this event, unless it's held or the server is about to erase that.
 fn State.accounts_for_put_off(self, position: Position) -> Bool {
