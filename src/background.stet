@@ -1,10 +1,10 @@
 // The work that no client is waiting for.
+import error
 import tasks
 import server/jobs
 import server/saved_state
 import server/store
 import ./disputes
-import ./erasure
 import ./expiry
 import ./requests { Requests }
 import ./state { change_even_if_full, database }
@@ -12,7 +12,12 @@ import ./sweeping
 
 const check_clock_every = 1s
 const min_pause = 2s
-const pause_after_failure = 30s
+const pause_after_failed_rewrite = 30s
+
+// No connection is left to go on with a sweep that was cut off, so there's no reason to pause. But
+// `jobs.when_due` only saves a step that gives its row another time, and this is the least that's
+// sure to.
+const pause_in_sweep = 1ms
 
 // A rewrite copies the whole store, so the pause after one is this many times as long as it took.
 const pause_ratio = 4
@@ -38,23 +43,38 @@ fn supervise(job: concurrent fn()) {
   }
 }
 
+// Takes a step after each pause, until the server stops. A step returns the next pause, and one
+// that fails is logged and tried again.
+fn repeat(
+  work: LogLine,
+  first_pause: Duration,
+  retry_after: Duration,
+  step: fn() -> Duration fails error.Error,
+) {
+  var pause = first_pause
+  while tasks.sleep(pause) is :woke {
+    pause = step() catch e {
+      if not tasks.is_canceled() { Log.line("can't {work} yet: {e}") }
+      retry_after
+    }
+  }
+}
+
 fn resume_sweeps() {
   jobs.when_due(
     database,
     state => state.requests.open.times(it => it.sweeps),
-    (state, tx, id) => sweeping.sweep(edit state, id, tx.now, resume_after: 1ms),
+    (state, tx, id) => sweeping.sweep(edit state, id, tx.now, resume_after: pause_in_sweep),
   )
 }
 
 // This finishes each event before the next, which `jobs.when_due` wouldn't. Otherwise the order of
 // a consumer's notices would depend on how many of the others' had filled a batch.
 fn expire_events() {
-  while not tasks.is_canceled() {
-    expire_or_wait() catch e {
-      if not tasks.is_canceled() { Log.line("can't expire events yet: {e}") }
-      _ = tasks.sleep(min_pause)
-    }
-  }
+  repeat("expire events", first_pause: 0s, retry_after: min_pause, () => {
+    expire_or_wait()
+    0s
+  })
 }
 
 fn expire_or_wait() {
@@ -74,24 +94,22 @@ fn time_until(moment: Moment?) -> Duration { (moment else return forever) - Cloc
 
 // A RELEASE that's cut off may have ended some holds, and not yet erased what waited for them.
 fn erase_freed_events() {
-  while tasks.sleep(min_pause) is :woke {
+  repeat("erase released events", first_pause: min_pause, retry_after: min_pause, () => {
     while not database.state().holds.freed.is_empty() {
-      change_even_if_full((state, tx) => { _ = disputes.erase_freed(edit state, tx.now) }) catch e {
-        if not tasks.is_canceled() { Log.line("can't erase released events yet: {e}") }
-        break
-      }
+      _ = change_even_if_full((state, tx) => disputes.erase_freed(edit state, tx.now))
     }
-  }
+
+    min_pause
+  })
 }
 
 fn keep_rewriting() {
-  var pause = min_pause
-  while tasks.sleep(pause) is :woke {
-    pause = max(min_pause, rewrite_if_needed() * pause_ratio) catch e {
-      if not tasks.is_canceled() { Log.line("can't rewrite the files yet: {e}") }
-      pause_after_failure
-    }
-  }
+  repeat(
+    "rewrite the files",
+    first_pause: min_pause,
+    retry_after: pause_after_failed_rewrite,
+    () => max(min_pause, rewrite_if_needed() * pause_ratio),
+  )
 }
 
 // Gets erased values out of the store's files, and then lets their requests complete. Returns how
@@ -108,7 +126,6 @@ fn rewrite_if_needed() -> Duration {
   took = Clock.monotonic() - began
   loop {
     progress = change_even_if_full((state, tx) => state.requests.mark_rewritten(covered, tx.now))
-
     if progress is :finished { return took }
   }
 }

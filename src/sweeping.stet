@@ -39,7 +39,8 @@ pub fn is_sweeping(state: State, id: RequestId) -> Bool {
 }
 
 // Erases the next batch of a request's events, if it has any left. Unless it's called again within
-// `resume_after`, the background work goes on with them.
+// `resume_after`, the background work goes on with them. The default is long enough to leave them
+// to the connection that asked.
 pub fn sweep(edit state: State, id: RequestId, now: Moment, resume_after: Duration = 5s) {
   claim promises.are_kept(old state, state, now)
 

@@ -1,5 +1,5 @@
 // Scenes in which an operator has a traveler erased from the log and its files.
-import server/scenarios { set_disk_fault, wait }
+import server/scenarios { checkpoint, set_disk_fault, wait }
 import ./clients { append_all, is_complete, send, with_server }
 import ./file_search { is_in_files, tagged }
 import ./samples { ann_alone, ann_and_bo, bo_without_ann, only_anns_name, only_bos_name }
@@ -78,5 +78,22 @@ test "an erasure that's saved during a rewrite waits for the next one" {
     expect send("desk", "ERASE t-bo") == `OK {"request":2}`
     expect scenarios.becomes_true(1m, () => is_complete(2))
     expect not is_in_files("Bo Birch")
+  })
+}
+
+test "a rewrite that fails is logged, and tried again after half a minute" {
+  with_server(() => {
+    append_all([ann_alone])
+    expect send("desk", "ERASE t-ann") == `OK {"request":1}`
+    since = checkpoint()
+    set_disk_fault(:full)
+    wait(5s)
+    set_disk_fault(:ok)
+    expect since.was_logged("can't rewrite the files yet: ")
+
+    wait(20s)
+    expect not is_complete(1)
+    wait(15s)
+    expect is_complete(1)
   })
 }
