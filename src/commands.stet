@@ -7,6 +7,7 @@ import ./events { NewEvent }
 import ./grants { Grant, Grants }
 import ./holds { Holds }
 import ./names { Consumer, Dispute, Name, NoticeId, Position, RequestId, Traveler }
+import ./notices { NoticeList }
 import ./protocol { Command }
 import ./reading { Page, PageSize, Search }
 import ./rejection { Rejection }
@@ -78,7 +79,7 @@ pub fn run(caller: Caller, command: Command, accounts: Accounts, keep: Duration)
     :report(after) => :report(outstanding(after))
     :hold(dispute, positions) => encoded(hold(dispute, positions))
     :release(dispute) => encoded(release(dispute))
-    :holds(after) => encoded(report.holds_after(database.state().holds, after))
+    :holds(after) => encoded(database.state().holds.list(after))
     :grant(consumer, grant) => encoded(set_grant(consumer, grant))
     :grants => encoded(database.state().grants.list(accounts.consumer_names()))
     :trace(traveler, after) => encoded(trace_traveler(traveler, after))
@@ -106,8 +107,8 @@ fn make_page(consumer: Consumer, from: Position, count: PageSize, search: Search
   }
 }
 
-fn list_notices(consumer: Consumer, after: NoticeId) -> report.NoticeList {
-  store.read_state(database.state(), state => report.notices_for(state.requests, consumer, after))
+fn list_notices(consumer: Consumer, after: NoticeId) -> NoticeList {
+  store.read_state(database.state(), state => state.requests.notices.list(consumer, after))
 }
 
 fn confirm(consumer: Consumer, notice: NoticeId) -> Done {

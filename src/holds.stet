@@ -1,6 +1,8 @@
 // Which events are held, and by which disputes.
+import json { Json }
 import server/store
 import ./names { Dispute, Position }
+import ./pages
 import ./rejection { Rejection }
 
 const max_disputes_per_event = 100
@@ -83,4 +85,14 @@ pub fn Holds.to_release(self, dispute: Dispute, limit: Size) -> List<Position> {
 // Ends the RELEASE, unless it has more holds to end or fields to erase.
 pub fn Holds.settle_release(edit self, dispute: Dispute) {
   if @freed.is_empty() and @to_release(dispute, 1).is_empty() { @releasing.remove(dispute) }
+}
+
+pub data ListedHold { position: Position, disputes: List<Dispute> }
+pub data HoldList is Json { holds: List<ListedHold> }
+
+pub fn Holds.list(self, after: Position?) -> HoldList {
+  rows = @held.all().after(after).limit(pages.max_items).to_list()
+  HoldList {
+    holds: rows.map(((position, hold)) => ListedHold { position, disputes: hold.disputes }),
+  }
 }

@@ -2,6 +2,7 @@
 import json { Json }
 import server/store
 import ./names { Consumer, NoticeId, Position, RequestId, Traveler }
+import ./pages
 import ./rejection { Rejection }
 
 // A notice ends with the event that brings it to this many positions, or to this many of the
@@ -93,6 +94,28 @@ pub fn Notices.queue_of(
   limit: Int,
 ) -> List<(NoticeKey, Notice)> {
   @waiting.all_by(it => it.queue).under(consumer).after((consumer, after)).limit(limit).to_list()
+}
+
+pub data ListedNotice {
+  notice: NoticeId,
+  traveler: Traveler,
+  positions: List<Position>,
+  since: Moment,
+}
+
+pub data NoticeList is Json { notices: List<ListedNotice> }
+
+pub fn Notices.list(self, consumer: Consumer, after: NoticeId) -> NoticeList {
+  notices = @queue_of(consumer, after, pages.max_items).map(((key, notice)) => {
+    ListedNotice {
+      notice: key.2,
+      traveler: notice.traveler,
+      positions: notice.positions,
+      since: notice.since,
+    }
+  })
+
+  NoticeList { notices }
 }
 
 pub data Backlog is Json { oldest: NoticeId, newest: NoticeId }

@@ -2,7 +2,6 @@ import sim
 import ./bookings { book, keep, now }
 import ./disputes
 import ./expiry
-import ./report
 import ./state { State }
 import ./sweeping
 
@@ -62,7 +61,7 @@ test "a consumer's notices are the same, whatever others read and confirm" (_see
       take_step(edit with_help, "billing", choice)
     }
 
-    expect report.notices_for(with_help.requests, "billing", NoticeId(0))
-      == report.notices_for(alone.requests, "billing", NoticeId(0))
+    expect with_help.requests.notices.list("billing", NoticeId(0))
+      == alone.requests.notices.list("billing", NoticeId(0))
   }
 }

@@ -6,14 +6,12 @@ import ./events { EventLog, Fields }
 import ./expiry
 import ./grants { Grant }
 import ./names { Consumer, FieldName, Position, Traveler }
+import ./pages
 import ./promises
 import ./rejection { Rejection }
 import ./state { State }
 
-// A page ends with the event that takes it past about this many bytes.
-pub const max_page_bytes = 128 << 10
-
-// It also ends with the event that brings it to this many travelers whose time is up.
+// A page ends early with the event that brings it to this many travelers whose time is up.
 const max_overdue_travelers = 100
 
 pub type PageSize = Int where 1 <= it <= 1_000
@@ -166,7 +164,7 @@ fn deliver(
 
     invariant has_recorded(old state, state, consumer, grant, page.events)
 
-    if bytes >= max_page_bytes { break }
+    if bytes >= pages.max_bytes { break }
 
     // A search only sees what would be sent, or a match would confirm a guess at a hidden value.
     delivery = as_granted(state.log, grant, page.next)

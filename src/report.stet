@@ -1,12 +1,11 @@
 // What's still outstanding, as operators and consumers are told it.
 import json { Json }
-import ./holds { Holds }
-import ./names { Consumer, Dispute, NoticeId, Position, RequestId, Traveler }
+import ./names { Consumer, Position, RequestId, Traveler }
+import ./pages
 import ./rejection { Rejection }
-import ./requests { Request, Requests }
+import ./requests { Request }
 import ./state { State }
 
-pub const page_size = 100
 const requests_per_walk = 5
 const part_size = 64 << 10
 
@@ -56,7 +55,7 @@ pub fn outstanding(state: State, after: RequestId) -> Report {
   var report = Report { open: state.requests.open.size() }
 
   // A walk of the whole page would hold too many large rows at once.
-  for _ in 0..page_size / requests_per_walk {
+  for _ in 0..pages.max_items / requests_per_walk {
     last = report.requests.last()?.status.request else after
     rows = state.requests.open.all().after(last).limit(requests_per_walk).to_list()
     for (id, request) in rows { report.add(describe(state, id, request, none)) }
@@ -117,7 +116,7 @@ fn describe(state: State, id: RequestId, request: Request, completed: Moment?) -
 
   // What was put off in a freed event no longer waits for a hold.
   freed = state.holds.freed.filter(position => all.put_off.has((id, position)))
-  put_off = all.put_off.all().under(id).limit(page_size + freed.size).keys().map(key => key.1)
+  put_off = all.put_off.all().under(id).limit(pages.max_items + freed.size).keys().map(key => key.1)
   Status {
     request: id,
     traveler: request.traveler,
@@ -128,40 +127,8 @@ fn describe(state: State, id: RequestId, request: Request, completed: Moment?) -
     erasing: request.sweep is not none or not freed.is_empty(),
     rewriting: request.unrewritten is not none,
     held_count: all.put_off.count_under(id) - freed.size,
-    held: put_off.filter(position => not freed.has(position)).first_items(page_size),
+    held: put_off.filter(position => not freed.has(position)).first_items(pages.max_items),
     unconfirmed,
     confirmed,
-  }
-}
-
-pub data ListedNotice {
-  notice: NoticeId,
-  traveler: Traveler,
-  positions: List<Position>,
-  since: Moment,
-}
-
-pub data NoticeList is Json { notices: List<ListedNotice> }
-
-pub fn notices_for(all: Requests, consumer: Consumer, after: NoticeId) -> NoticeList {
-  notices = all.notices.queue_of(consumer, after, page_size).map(((key, notice)) => {
-    ListedNotice {
-      notice: key.2,
-      traveler: notice.traveler,
-      positions: notice.positions,
-      since: notice.since,
-    }
-  })
-
-  NoticeList { notices }
-}
-
-pub data ListedHold { position: Position, disputes: List<Dispute> }
-pub data HoldList is Json { holds: List<ListedHold> }
-
-pub fn holds_after(all: Holds, after: Position?) -> HoldList {
-  rows = all.held.all().after(after).limit(page_size).to_list()
-  HoldList {
-    holds: rows.map(((position, hold)) => ListedHold { position, disputes: hold.disputes }),
   }
 }

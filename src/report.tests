@@ -1,5 +1,6 @@
 import ./bookings { book, name, now }
 import ./disputes
+import ./names { NoticeId }
 import ./sweeping
 
 test "requests, notices and holds come 100 at a time, and a page goes on from the last one" {
@@ -15,8 +16,8 @@ test "requests, notices and holds come 100 at a time, and a page goes on from th
   for (after, expected) in [(0, 100), (100, 1), (101, 0), (Int.max_value(), 0)] {
     page = bookings.read_report(state, RequestId(after))
     expect page.open == 101 and page.requests.size == expected
-    expect notices_for(state.requests, "crm", NoticeId(after)).notices.size == expected
-    expect holds_after(state.holds, Position.of(after)).holds.size == expected
+    expect state.requests.notices.list("crm", NoticeId(after)).notices.size == expected
+    expect state.holds.list(Position.of(after)).holds.size == expected
   }
 }
 

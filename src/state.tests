@@ -8,8 +8,8 @@ import ./events { Fields, NewEvent }
 import ./expiry
 import ./model { Booking, Case, Detail, Field, Model, Person, Reader }
 import ./names { NoticeId, Position, RequestId, Traveler }
+import ./notices { ListedNotice }
 import ./reading
-import ./report
 import ./sweeping
 import ./tracing
 
@@ -204,10 +204,10 @@ fn Pair.rewrite(edit self) {
   @plain.rewrite()
 }
 
-fn Pair.notices(self, reader: Reader) -> List<report.ListedNotice> {
-  var listed = List<report.ListedNotice>()
+fn Pair.notices(self, reader: Reader) -> List<ListedNotice> {
+  var listed = List<ListedNotice>()
   loop {
-    page = report.notices_for(@state.requests, reader.name, listed.last()?.notice else NoticeId(0))
+    page = @state.requests.notices.list(reader.name, listed.last()?.notice else NoticeId(0))
     if page.notices.is_empty() { return listed }
     listed.append(page.notices)
   }
@@ -218,7 +218,7 @@ fn Pair.confirm(edit self, reader: Reader) {
   if not waiting.is_empty() { @confirm_notice(reader, sim.one_of(waiting)) }
 }
 
-fn Pair.confirm_notice(edit self, reader: Reader, notice: report.ListedNotice) {
+fn Pair.confirm_notice(edit self, reader: Reader, notice: ListedNotice) {
   @state.requests.confirm(reader.name, notice.notice, @now)
   for position in notice.positions { @plain.confirm(reader, notice.traveler, position) }
 }

@@ -2,8 +2,7 @@
 import json { Json }
 import ./events { Fields }
 import ./names { Consumer, FieldName, Position, Traveler }
-import ./reading
-import ./report
+import ./pages
 import ./state { State }
 
 pub data Recipient { consumer: Consumer, fields: List<FieldName> }
@@ -27,8 +26,8 @@ pub fn list(state: State, traveler: Traveler, after: Position?) -> Trace {
   var page = Trace { events: [] }, bytes = 0
   if last >= state.log.next { return page }
 
-  for position in state.log.positions_of(traveler, last + 1, state.log.next, report.page_size) {
-    if bytes >= reading.max_page_bytes { break }
+  for position in state.log.positions_of(traveler, last + 1, state.log.next, pages.max_items) {
+    if bytes >= pages.max_bytes { break }
     event = describe(state, traveler, position)
     bytes += json.encode(event).size
     page.events.push(event)
