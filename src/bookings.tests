@@ -7,6 +7,7 @@ import ./names { Consumer, Dispute, Name, Position, RequestId, Traveler }
 import ./reading { Page, PageSize, Search }
 import ./report
 import ./state { State }
+import ./statuses { Status }
 
 pub const now = Moment.epoch()
 pub const keep = 1h
@@ -58,7 +59,7 @@ pub fn release_all(edit state: State, dispute: Dispute, at: Moment) {
   finish_release(edit state, dispute, at)
 }
 
-pub data Listing is Json { open: Int, requests: List<report.Status> }
+pub data Listing is Json { open: Int, requests: List<Status<Consumer>> }
 
 // REPORT's answer, as a client reads it.
 pub fn read_report(state: State, after: RequestId) -> Listing {

@@ -14,6 +14,7 @@ import ./rejection { Rejection }
 import ./report
 import ./requests { Requests }
 import ./state { change, change_even_if_full, database }
+import ./statuses { Status }
 import ./sweeping
 import ./tracing
 
@@ -133,8 +134,8 @@ fn erase(traveler: Traveler) -> Asked {
   Asked { request: id }
 }
 
-fn status(id: RequestId) -> report.Status {
-  store.read_state(database.state(), state => report.status(state, id))
+fn status(id: RequestId) -> Status<Consumer> {
+  store.read_state(database.state(), state => statuses.of(state, id))
 }
 
 fn outstanding(after: RequestId) -> report.Report {

@@ -12,7 +12,6 @@ import ./background
 import ./commands
 import ./deliveries { Deliveries }
 import ./disputes
-import ./erasure
 import ./grants { Grants }
 import ./holds { Holds }
 import ./notices { Notices }

@@ -1,6 +1,6 @@
 import ./bookings { book, name, now }
 import ./disputes
-import ./names { NoticeId }
+import ./names { NoticeId, Position }
 import ./sweeping
 
 test "requests, notices and holds come 100 at a time, and a page goes on from the last one" {
@@ -21,19 +21,6 @@ test "requests, notices and holds come 100 at a time, and a page goes on from th
   }
 }
 
-test "a request whose event is freed, but not yet erased, is erasing and not held" {
-  var state = State {}
-  for _ in 0..102 { book(edit state, ["t-ann"]) }
-  disputes.hold(edit state, "case-1", List<Position>.filled_by(102, i => i + 1))
-  id = sweeping.ask(edit state, "t-ann", now)
-  sweeping.sweep(edit state, id, now)
-  _ = state.holds.lift("case-1", 1)
-
-  found = status(state, id)
-  expect found.erasing and found.held_count == 101
-  expect found.held == List<Position>.filled_by(100, i => i + 2)
-}
-
 test "a report that's sent in parts has each request as STATUS gives it" {
   var state = State {}
   travelers = bookings.group(20)
@@ -45,5 +32,5 @@ test "a report that's sent in parts has each request as STATUS gives it" {
   }
 
   expect bookings.read_report(state, RequestId(0)).requests
-    == List.filled_by(20, i => status(state, RequestId(i + 1)))
+    == List.filled_by(20, i => statuses.of(state, RequestId(i + 1)))
 }
