@@ -81,7 +81,7 @@ test "the store refuses to end an event's last hold and keep what was put off" {
   var after = copy freed
   after.holds.clear_freed()
   expect broken_rule(if each(true, false) { before } else { freed }, after)
-    == "what was put off is erased when its last hold ends"
+    == "an event stays held or freed while an erasure waits for it"
 }
 
 test "an event has 100 disputes at most" {

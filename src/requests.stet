@@ -253,7 +253,10 @@ pub fn Requests.mark_rewritten(edit self, erasure_count: Int, now: Moment) -> Pr
     @update(id, request => {
       consumer_count += request.notified.size
       is_covered = request.unrewritten is some(erasure) and erasure <= erasure_count
-      if not is_covered { panic("a walk stays in its range") }
+      if not is_covered {
+        panic("a rewrite only counts for a request whose last erasure it covered")
+      }
+
       request.unrewritten = none
     })
 
