@@ -95,8 +95,12 @@ fn append(producer: Str, key: Name, event: NewEvent, keep: Duration) -> Appended
 
 // Serves a READ, or with a `search`, a FIND.
 fn make_page(consumer: Consumer, from: Position, count: PageSize, search: Search? = none) -> Page {
+  claim if succeeds { result.is_within(from, count) }
+
   var limit = count
   loop {
+    invariant limit <= count
+
     attempt = change((state, tx) => {
       reading.attempt(edit state, consumer, from, limit, tx.now, search)
     })

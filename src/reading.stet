@@ -28,6 +28,11 @@ pub data Delivery is Json {
 // `next` is the first position that wasn't looked at.
 pub data Page is Json { events: List<Delivery>, next: Position }
 
+// It has at most `count` events, and has looked at no more than that.
+pub spec fn Page.is_within(self, from: Position, count: Int) -> Bool {
+  @events.size <= count and @next <= from + count
+}
+
 // What a FIND looks for, among an event's shared fields and its travelers'.
 pub data Search is Json { field: FieldName, value: Text }
 
@@ -56,6 +61,14 @@ pub fn attempt(
       and any deliver(_, _, _, _, _, _) returned made { identical(made, page) }
   } else {
     identical(state.sent, (old state).sent)
+  }
+
+  // A page stays within `count` events, and so does a retry.
+  claim if succeeds {
+    match result {
+      :page(page) => page.is_within(from, count)
+      :erasing(limit) => limit <= count
+    }
   }
 
   claim erasure.only_erases_due(old state, state, now)
@@ -115,6 +128,7 @@ fn deliver(
   // It looks at up to `count` events, and at one at least unless it's at the end of the log.
   claim from <= result.next <= min(from + count, state.log.next)
     and (result.next == from) == (from == state.log.next)
+    and result.events.size <= count
 
   // Of those, it has each one that matches, once and in order, and no other.
   claim is_in_order(result, from)
@@ -150,6 +164,7 @@ fn deliver(
   var page = Page { events: [], next: from }, bytes = 0
   while page.next < state.log.next and page.next - from < count {
     invariant if page.next == from { bytes == 0 }
+    invariant page.events.size <= page.next - from
     invariant if search is none {
       page.next == from + page.events.size
         and every i, event in page.events { event.position == from + i }
