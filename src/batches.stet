@@ -5,8 +5,7 @@
 pub type Progress = finished | unfinished
 
 // A batch's weight is roughly the bytes that it has read or written. That depends on what other
-// consumers were sent, so it mustn't decide where a notice or a page ends. Tuning these numbers
-// therefore changes no answer.
+// consumers were sent, so it mustn't decide where a notice or a page ends.
 const max_weight = 2_000_000
 const field_weight = 100
 const row_weight = 2_000
