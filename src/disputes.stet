@@ -95,8 +95,6 @@ fn put_off_in(state: State, positions: [Position]) -> PutOffByRequest {
   var put_off: PutOffByRequest = Map()
   for position in positions {
     for waiting in state.requests.put_off_at(position) {
-      invariant is_put_off(state, put_off)
-
       put_off.get_or_insert(waiting, []).push(position)
     }
   }

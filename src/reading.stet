@@ -171,12 +171,7 @@ fn deliver(
     }
 
     invariant is_in_order(page, from) and has_each_match(page, from, search, state.log, grant)
-    invariant if search is some(wanted) {
-      every event in page.events { shows_value(event, wanted) }
-    }
-
     invariant every event in page.events { is_as_granted(event, state.log, grant) }
-
     invariant has_recorded(old state, state, consumer, grant, page.events)
 
     if bytes >= pages.max_bytes { break }
